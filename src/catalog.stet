@@ -1,0 +1,24 @@
+// The collection's records. They're only ever added, so a correction is a later record.
+import time { Date }
+import server/store
+import ./labels { Name, SpecimenId }
+
+pub type Note = Text where it.char_count() <= 1_000
+
+// When a record took effect, who entered it, and why.
+pub data Stamp { date: Date, recorded_by: Text, note: Note }
+
+pub data Identification { name: Name, stamp: Stamp }
+
+pub type Catalog {
+  // Each specimen's identifications, oldest first.
+  pub readonly specimens: store.Table<SpecimenId, List<Identification>> = store.Table(),
+}
+
+pub Catalog is store.Tables
+
+pub fn Catalog.new() -> Catalog { Catalog {} }
+
+pub fn Catalog.identify(edit self, specimen: SpecimenId, name: Name, stamp: Stamp) {
+  @specimens.put(specimen, (@specimens.get(specimen) else []) + [Identification { name, stamp }])
+}

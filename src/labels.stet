@@ -1,0 +1,52 @@
+// Species names and specimen numbers. Each has just one stored spelling, so that "apis  MELLIFERA"
+// can't get a history, or a holotype, apart from that of "Apis mellifera".
+
+// A genus, a species and perhaps a subspecies, as in "Polygonia c-album".
+pub type Name = distinct Text where is_name(it)
+
+pub Name is Shown {
+  fn text(self) -> Text { Text(self) }
+}
+
+pub Name is FromText {
+  misfit = "a genus, a species and perhaps a subspecies, in up to 200 unaccented letters"
+  fn read(text: Str) -> Name? { Name.of(capitalized(single_spaced(text))) }
+}
+
+// A specimen's number in the collection, as in "ENT 1921/44".
+pub type SpecimenId = distinct Text where is_specimen_id(it)
+
+pub SpecimenId is Shown {
+  fn text(self) -> Text { Text(self) }
+}
+
+pub SpecimenId is FromText {
+  misfit = "up to 100 printable ASCII characters, with a letter or a digit among them"
+  fn read(text: Str) -> SpecimenId? { SpecimenId.of(single_spaced(text).upper_ascii()) }
+}
+
+fn is_name(text: Str) -> Bool {
+  words = text.split(' ').list()
+  text.size <= 200
+    and 2 <= words.size <= 3
+    and words.all(word => is_latin_word(word))
+    and text == capitalized(text)
+}
+
+fn is_latin_word(word: Str) -> Bool {
+  word.split('-').all(part => part != "" and part.bytes.all(byte => byte.is_letter()))
+}
+
+fn is_specimen_id(text: Str) -> Bool {
+  text.size <= 100
+    and text.bytes.all(byte => byte is ' '..='~')
+    and text.bytes.any(byte => byte.is_letter() or byte.is_digit())
+    and text == single_spaced(text).upper_ascii()
+}
+
+fn single_spaced(text: Str) -> Text { text.words().list().join(" ") }
+
+fn capitalized(text: Str) -> Text {
+  initial = text.first_bytes(1)
+  initial.upper_ascii() + text[initial.size..].lower_ascii()
+}

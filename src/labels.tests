@@ -1,0 +1,43 @@
+test "a name has one spelling" {
+  typed = each("Apis mellifera", "apis mellifera", " APIS \t Mellifera\n")
+  expect Name.read(typed) == Name("Apis mellifera")
+}
+
+test "a name may have a hyphen or a subspecies" {
+  typed = each("Polygonia c-album", "Apis mellifera ligustica")
+  expect Name.read(typed) == Name(typed)
+}
+
+test "what isn't a species name is refused" {
+  typed = each(
+    "",
+    "Apis",
+    "Apis sp.",
+    "Apis mellifera Linnaeus, 1758",
+    "Aedes (Stegomyia) aegypti",
+    "Apis -",
+    "Äpis mellifera",
+    "Apis a b c",
+  )
+  expect Name.read(typed) is none
+}
+
+test "a specimen's number has one spelling" {
+  expect SpecimenId.read(each("ENT 1921/44", " ent  1921/44 ")) == SpecimenId("ENT 1921/44")
+}
+
+test "what isn't a specimen's number is refused" {
+  expect SpecimenId.read(each("", " ", "..", "É1", "A\u{0}")) is none
+}
+
+test "labels have a limit on their length" {
+  expect Name.read("A " + "b".repeat(198)) is not none
+  expect Name.read("A " + "b".repeat(199)) is none
+  expect SpecimenId.read("1".repeat(100)) is not none
+  expect SpecimenId.read("1".repeat(101)) is none
+}
+
+test "a label reads back as itself" (typed: Text) {
+  if Name.read("Apis {typed}") is some(name) { expect Name.read("{name}") == name }
+  if SpecimenId.read(typed) is some(id) { expect SpecimenId.read("{id}") == id }
+}

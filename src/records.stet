@@ -1,0 +1,31 @@
+// The routes that add a record to the catalog.
+import json { Json }
+import time { Date }
+import server/http { Created, Request, Response, SignedIn }
+import server/saved_state { Tx }
+import server/verbs { Verbs }
+import ./catalog { Note, Stamp }
+import ./labels { Name, SpecimenId }
+import ./state { database }
+
+pub fn add_routes(edit router: http.Router<Text>) {
+  router.write("POST /identifications", identify)
+}
+
+data NewIdentification is Json { specimen: SpecimenId, name: Name, note: Note = "" }
+
+// The day on which the record takes effect.
+data Recorded is Json { date: Date }
+
+fn identify(caller: SignedIn<Text>, request: Request, new: NewIdentification) -> Response {
+  database.write(request, caller, (state, tx) => {
+    stamp = stamp_for(tx, new.note)
+    state.catalog.identify(new.specimen, new.name, stamp)
+    Created(Recorded { date: stamp.date }).respond()
+  })
+}
+
+fn stamp_for(tx: Tx, note: Note) -> Stamp {
+  member = tx.members.get(tx.user_id) else panic("no route removes a member")
+  Stamp { date: time.date(tx.now), recorded_by: member.name, note }
+}

@@ -1,0 +1,27 @@
+// These tests break each rule in `State.rules` on purpose. The routes never do, so nothing else
+// would notice if a rule were weakened or removed.
+import time { Date }
+import ./catalog { Stamp }
+import ./labels { Name, SpecimenId }
+
+const bee = SpecimenId("B1")
+const stamp = Stamp { date: Date { year: 2027, month: 3, day: 1 }, recorded_by: "ann", note: "" }
+
+fn identified_as(names: [Str]) -> State {
+  var state = State {}
+  for name in names { state.catalog.identify(bee, Name(name), stamp) }
+  state
+}
+
+fn is_allowed(before: State, after: State) -> Bool {
+  var tx = saved_state.fake_tx("ann", stamp.date.start_of_day())
+  saved_state.run_rules(before, after, edit tx)
+  tx.broken_rule is none
+}
+
+test "no identification is edited or removed" {
+  before = identified_as(["Aus bus"])
+  expect is_allowed(before, identified_as(["Aus bus", "Aus cus"]))
+  expect not is_allowed(before, identified_as(["Aus cus"]))
+  expect not is_allowed(before, identified_as([]))
+}
