@@ -1,14 +1,30 @@
 // These tests run the real server on a simulated network, disk and clock. Each begins on
 // 2027-03-01, just after 09:00 UTC.
 import json
-import server/scenarios { Reply, TestClient, anonymous, as_user, kill, start, stored_rows }
+import server/scenarios { Reply, TestClient, anonymous, as_user, kill, start }
 
 with scenarios
 
-fn with_server(scene: fn()) { scenarios.run(main, scene) }
+fn with_server(scene: fn()) {
+  scenarios.run(main, settings: ["ADMIN_NAME=root", "ADMIN_PASSWORD=root password"], scene)
+}
 
-fn sign_up(name: Str) -> TestClient {
-  as_user(name).with_login(anonymous().post("/join", "name={name}&password={name}+password", :form))
+fn log_in(name: Str) -> TestClient {
+  as_user(name)
+    .with_login(anonymous().post("/login", "name={name}&password={name}+password", :form))
+}
+
+fn set_role(client: TestClient, id: Str, role: Role) -> Reply {
+  client.put("/members/{id}/role", json.object().put("role", role.name).finish())
+}
+
+fn sign_up(name: Str, role: Role) -> TestClient {
+  joined = anonymous().post("/join", "name={name}&password={name}+password", :form)
+  if role != :reader {
+    expect set_role(log_in("root"), joined.text_at("id"), role).status() == 204
+  }
+
+  as_user(name).with_login(joined)
 }
 
 fn identify(client: TestClient, specimen: Str, name: Str) -> Reply {
@@ -20,16 +36,37 @@ fn identify(client: TestClient, specimen: Str, name: Str) -> Reply {
 
 test "an identification is dated by the server" {
   with_server(() => {
-    reply = identify(sign_up("ann"), "B1", "Apis mellifera")
+    reply = identify(sign_up("ann", :assistant), "B1", "Apis mellifera")
     expect reply.status() == 201 and reply.text_at("date") == "2027-03-01"
   })
 }
 
 test "an identification needs a token, a specimen and a species name" {
   with_server(() => {
-    ann = sign_up("ann")
+    ann = sign_up("ann", :assistant)
     expect identify(anonymous(), "B1", "Apis mellifera").status() == 401
     expect identify(ann, "", "Apis mellifera").text_at("field") == "specimen"
     expect identify(ann, "B1", "Apis").text_at("field") == "name"
+  })
+}
+
+test "each role may do only its own work" {
+  role = each(Role.all)
+  with_server(() => {
+    ann = sign_up("ann", role)
+    expect identify(ann, "B1", "Aus bus").status() == if role == :reader { 403 } else { 201 }
+    expect ann.get("/members").status() == if role == :admin { 200 } else { 403 }
+    expect set_role(ann, "nobody", :curator).status() == if role == :admin { 404 } else { 403 }
+  })
+}
+
+test "an assistant who is made a reader can no longer identify" {
+  with_server(() => {
+    (ann, root) = (sign_up("ann", :assistant), log_in("root"))
+    listed = root.get("/members")
+    row = if listed.text_at("members.0.name") == "ann" { "members.0" } else { "members.1" }
+    expect listed.text_at("{row}.role") == "assistant"
+    expect set_role(root, listed.text_at("{row}.id"), :reader).status() == 204
+    expect identify(ann, "B1", "Aus bus").status() == 403
   })
 }

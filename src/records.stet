@@ -1,11 +1,12 @@
 // The routes that add a record to the catalog.
 import json { Json }
 import time { Date }
-import server/http { Created, Request, Response, SignedIn }
+import server/http { Created, Request, Response }
 import server/saved_state { Tx }
 import server/verbs { Verbs }
 import ./catalog { Note, Stamp }
 import ./labels { Name, SpecimenId }
+import ./roles { Assistant }
 import ./state { database }
 
 pub fn add_routes(edit router: http.Router<Text>) {
@@ -17,8 +18,8 @@ data NewIdentification is Json { specimen: SpecimenId, name: Name, note: Note = 
 // The day on which the record takes effect.
 data Recorded is Json { date: Date }
 
-fn identify(caller: SignedIn<Text>, request: Request, new: NewIdentification) -> Response {
-  database.write(request, caller, (state, tx) => {
+fn identify(by: Assistant, request: Request, new: NewIdentification) -> Response {
+  database.write(request, by.caller, (state, tx) => {
     stamp = stamp_for(tx, new.note)
     state.catalog.identify(new.specimen, new.name, stamp)
     Created(Recorded { date: stamp.date }).respond()

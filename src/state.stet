@@ -2,6 +2,7 @@
 import server/saved_state { Tx }
 import server/store
 import ./catalog { Catalog }
+import ./roles { Role }
 
 pub type State { pub catalog: Catalog = Catalog() }
 pub State is store.Tables
@@ -21,5 +22,8 @@ pub State is saved_state.Stored {
     })
 
     tx.guard_rule("no identification is edited or removed", keeps_identifications)
+
+    may_identify = specimens.all_changes(was.specimens, (_, _, _) => tx.role >= Role.assistant.rank)
+    tx.guard_rule("a reader can't identify a specimen", may_identify)
   }
 }

@@ -13,8 +13,8 @@ fn identified_as(names: [Str]) -> State {
   state
 }
 
-fn is_allowed(before: State, after: State) -> Bool {
-  var tx = saved_state.fake_tx("ann", stamp.date.start_of_day())
+fn is_allowed(before: State, after: State, role: Role = :admin) -> Bool {
+  var tx = saved_state.fake_tx("ann", stamp.date.start_of_day(), role.rank)
   saved_state.run_rules(before, after, edit tx)
   tx.broken_rule is none
 }
@@ -24,4 +24,9 @@ test "no identification is edited or removed" {
   expect is_allowed(before, identified_as(["Aus bus", "Aus cus"]))
   expect not is_allowed(before, identified_as(["Aus cus"]))
   expect not is_allowed(before, identified_as([]))
+}
+
+test "a reader can't identify a specimen" {
+  role = each(Role.all)
+  expect is_allowed(State {}, identified_as(["Aus bus"]), role) == (role != :reader)
 }
