@@ -9,6 +9,7 @@ import server/http
 import server/members
 import server/saved_state
 import ./accounts
+import ./histories
 import ./records
 import ./roles { Role }
 import ./state { database }
@@ -16,6 +17,7 @@ import ./state { database }
 fn add_routes(edit router: http.Router<Text>) {
   accounts.add_routes(edit router)
   records.add_routes(edit router)
+  histories.add_routes(edit router)
   router.health("/healthz", () => true)
 }
 

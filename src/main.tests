@@ -1,6 +1,7 @@
 // These tests run the real server on a simulated network, disk and clock. Each begins on
 // 2027-03-01, just after 09:00 UTC.
 import json
+import tasks
 import server/scenarios { Reply, TestClient, anonymous, as_user, kill, start }
 
 with scenarios
@@ -68,5 +69,37 @@ test "an assistant who is made a reader can no longer identify" {
     expect listed.text_at("{row}.role") == "assistant"
     expect set_role(root, listed.text_at("{row}.id"), :reader).status() == 204
     expect identify(ann, "B1", "Aus bus").status() == 403
+  })
+}
+
+test "a disputed specimen keeps every opinion, under any spelling of its number" {
+  with_server(() => {
+    (ann, bo) = (sign_up("ann", :assistant), sign_up("bo", :assistant))
+    _ = identify(ann, "ENT 1921/44", "aus BUS")
+    _ = bo.post("/identifications", `{"specimen":"ent 1921/44","name":"Aus cus","note":"wings"}`)
+
+    history = sign_up("rae", :reader).get("/specimens/Ent%201921%2F44")
+    expect history.text_at("specimen") == "ENT 1921/44"
+    expect history.int_at("identifications.size") == 2
+    expect history.json_at("identifications.0")
+      == `{"name":"Aus bus","date":"2027-03-01","recorded_by":"ann","note":""}`
+    expect history.json_at("identifications.1")
+      == `{"name":"Aus cus","date":"2027-03-01","recorded_by":"bo","note":"wings"}`
+    expect ann.get("/specimens/B2").status() == 404
+  })
+}
+
+test "whatever fails, an acknowledged identification is kept and a retry doesn't repeat it" {
+  with_server(() => {
+    ann = sign_up("ann", :assistant)
+    names = ["Aus bus", "Aus cus"]
+    clients = ["first", "second"].map(key => ann.with_header("idempotency-key", key))
+    replies = simulate(() => tasks.map_index(2, i => identify(clients[i], "B1", names[i])))
+    for i, reply in replies {
+      if reply.end is :status(201) { expect ann.get("/specimens/B1").contains(names[i]) }
+    }
+
+    for i, client in clients { expect identify(client, "B1", names[i]).status() == 201 }
+    expect ann.get("/specimens/B1").int_at("identifications.size") == 2
   })
 }
