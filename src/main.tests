@@ -2,7 +2,7 @@
 // 2027-03-01, just after 09:00 UTC.
 import json
 import tasks
-import server/scenarios { Reply, TestClient, anonymous, as_user, kill, start }
+import server/scenarios { Reply, TestClient, anonymous, as_user, day, move_clock }
 
 with scenarios
 
@@ -101,5 +101,16 @@ test "whatever fails, an acknowledged identification is kept and a retry doesn't
 
     for i, client in clients { expect identify(client, "B1", names[i]).status() == 201 }
     expect ann.get("/specimens/B1").int_at("identifications.size") == 2
+  })
+}
+
+test "a clock that was set back can't put records out of order" {
+  with_server(() => {
+    ann = sign_up("ann", :assistant)
+    expect identify(ann, "B1", "Aus bus").status() == 201
+    move_clock(-10h)
+    expect identify(ann, "B1", "Aus cus").text_at("error") == "date_closed"
+    move_clock(10h)
+    expect identify(ann, "B1", "Aus cus").status() == 201
   })
 }

@@ -6,6 +6,7 @@ import server/saved_state { Tx }
 import server/verbs { Verbs }
 import ./catalog { Note, Stamp }
 import ./labels { Name, SpecimenId }
+import ./refusals { refused }
 import ./roles { Assistant }
 import ./state { database }
 
@@ -15,14 +16,11 @@ pub fn add_routes(edit router: http.Router<Text>) {
 
 data NewIdentification is Json { specimen: SpecimenId, name: Name, note: Note = "" }
 
-// The day on which the record takes effect.
-data Recorded is Json { date: Date }
-
 fn identify(by: Assistant, request: Request, new: NewIdentification) -> Response {
   database.write(request, by.caller, (state, tx) => {
     stamp = stamp_for(tx, new.note)
-    state.catalog.identify(new.specimen, new.name, stamp)
-    Created(Recorded { date: stamp.date }).respond()
+    state.catalog.identify(new.specimen, new.name, stamp) catch e { fail refused(e) }
+    recorded(stamp)
   })
 }
 
@@ -30,3 +28,8 @@ fn stamp_for(tx: Tx, note: Note) -> Stamp {
   member = tx.members.get(tx.user_id) else panic("no route removes a member")
   Stamp { date: time.date(tx.now), recorded_by: member.name, note }
 }
+
+// The day on which the record takes effect.
+data Recorded is Json { date: Date }
+
+fn recorded(stamp: Stamp) -> Response { Created(Recorded { date: stamp.date }).respond() }

@@ -14,16 +14,22 @@ pub State is saved_state.Stored {
 
   fn rules(before: State, after: State, edit tx: Tx) {
     // A new table won't compile until it's listed here.
-    State { catalog: Catalog { specimens } } = after
+    State { catalog: Catalog { specimens, first_open_day } } = after
     was = before.catalog
 
+    tx.guard_rule("a closed day never opens again", was.first_open_day <= first_open_day)
+
     keeps_identifications = specimens.all_changes(was.specimens, (_, earlier, later) => {
-      (later else []).starts_with(earlier else [])
+      only_adds(earlier else [], later else [], it => was.first_open_day <= it.stamp.date)
     })
 
-    tx.guard_rule("no identification is edited or removed", keeps_identifications)
+    tx.guard_rule("identifications are only added, and only for open days", keeps_identifications)
 
     may_identify = specimens.all_changes(was.specimens, (_, _, _) => tx.role >= Role.assistant.rank)
     tx.guard_rule("a reader can't identify a specimen", may_identify)
   }
+}
+
+fn only_adds<T: Equal>(earlier: [T], later: [T], is_allowed: fn(T) -> Bool) -> Bool {
+  later.starts_with(earlier) and later[earlier.size..].all(record => is_allowed(record))
 }

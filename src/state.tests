@@ -5,16 +5,19 @@ import ./catalog { Stamp }
 import ./labels { Name, SpecimenId }
 
 const bee = SpecimenId("B1")
-const stamp = Stamp { date: Date { year: 2027, month: 3, day: 1 }, recorded_by: "ann", note: "" }
+
+fn on(day: Int) -> Stamp {
+  Stamp { date: Date { year: 2027, month: 3, day }, recorded_by: "ann", note: "" }
+}
 
 fn identified_as(names: [Str]) -> State {
   var state = State {}
-  for name in names { state.catalog.identify(bee, Name(name), stamp) }
+  for name in names { state.catalog.identify(bee, Name(name), on(5)) }
   state
 }
 
 fn is_allowed(before: State, after: State, role: Role = :admin) -> Bool {
-  var tx = saved_state.fake_tx("ann", stamp.date.start_of_day(), role.rank)
+  var tx = saved_state.fake_tx("ann", on(5).date.start_of_day(), role.rank)
   saved_state.run_rules(before, after, edit tx)
   tx.broken_rule is none
 }
@@ -29,4 +32,12 @@ test "no identification is edited or removed" {
 test "a reader can't identify a specimen" {
   role = each(Role.all)
   expect is_allowed(State {}, identified_as(["Aus bus"]), role) == (role != :reader)
+}
+
+test "no identification is added for a closed day" {
+  wasp = SpecimenId("W1")
+  var before = State {}, after = identified_as(["Aus bus"])
+  before.catalog.identify(wasp, Name("Aus bus"), on(6))
+  after.catalog.identify(wasp, Name("Aus bus"), on(6))
+  expect not is_allowed(before, after)
 }
