@@ -10,9 +10,16 @@ pub data Stamp { date: Date, recorded_by: Text, note: Note }
 
 pub data Identification { name: Name, stamp: Stamp }
 
+// Makes a name a synonym of `senior`. With none, it reverses the ruling before it.
+pub data Ruling { senior: Name?, stamp: Stamp }
+
+// `since` is the date of the first record that mentions the name. Rulings are oldest first.
+pub data NameHistory { since: Date, rulings: List<Ruling> = [] }
+
 pub type Catalog {
   // Each specimen's identifications, oldest first.
   pub readonly specimens: store.Table<SpecimenId, List<Identification>> = store.Table(),
+  pub readonly names: store.Table<Name, NameHistory> = store.Table(),
 
   // No record can be added for an earlier day, and none has been added for a later one.
   pub readonly first_open_day: Date = Date { year: 0, month: 1, day: 1 },
@@ -22,14 +29,60 @@ pub Catalog is store.Tables
 
 pub fn Catalog.new() -> Catalog { Catalog {} }
 
-pub type Refusal = date_closed
+pub type Refusal = date_closed | unknown_name | already_a_synonym | not_a_synonym | synonym_loop
+
+// ## What was in force on a date
+
+// Every record is in force by this date, so it gives the catalog as it is now.
+pub const latest: Date = Date { year: 9999, month: 12, day: 31 }
+
+// Returns the name that this one gave way to, or none if it wasn't a synonym.
+pub fn Catalog.senior_on(self, name: Name, date: Date) -> Name? {
+  history = try @names.get(name)
+  ruling = try history.rulings.last_where(it => it.stamp.date <= date)
+  ruling.senior
+}
+
+// Follows synonyms from `name`, which comes first in the result. The accepted name comes last.
+pub fn Catalog.chain_on(self, name: Name, date: Date) -> List<Name> {
+  var chain: List<Name> = [name]
+  while @senior_on(chain[chain.size - 1], date) is some(senior) { chain.push(senior) }
+  chain
+}
 
 // ## Adding records
 
 pub fn Catalog.identify(edit self, specimen: SpecimenId, name: Name, stamp: Stamp) {
   @check_open(stamp.date)
+  @mention(name, stamp.date)
   @specimens.put(specimen, (@specimens.get(specimen) else []) + [Identification { name, stamp }])
   @first_open_day = stamp.date
+}
+
+pub fn Catalog.declare_synonym(edit self, junior: Name, senior: Name, stamp: Stamp) {
+  @check_open(stamp.date)
+  if @senior_on(junior, stamp.date) is not none { fail Refusal.already_a_synonym }
+  if @chain_on(senior, stamp.date).has(junior) { fail Refusal.synonym_loop }
+  @mention(senior, stamp.date)
+  @add_ruling(junior, Ruling { senior, stamp })
+}
+
+pub fn Catalog.reverse_synonym(edit self, name: Name, stamp: Stamp) {
+  @check_open(stamp.date)
+  if not @names.has(name) { fail Refusal.unknown_name }
+  if @senior_on(name, stamp.date) is none { fail Refusal.not_a_synonym }
+  @add_ruling(name, Ruling { senior: none, stamp })
+}
+
+fn Catalog.add_ruling(edit self, name: Name, ruling: Ruling) {
+  var history = @names.get(name) else NameHistory { since: ruling.stamp.date }
+  history.rulings.push(ruling)
+  @names.put(name, history)
+  @first_open_day = ruling.stamp.date
+}
+
+fn Catalog.mention(edit self, name: Name, date: Date) {
+  if not @names.has(name) { @names.insert(name, NameHistory { since: date }) }
 }
 
 fn Catalog.check_open(self, date: Date) {

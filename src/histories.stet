@@ -10,6 +10,7 @@ import ./state { database }
 
 pub fn add_routes(edit router: http.Router<Text>) {
   router.read("GET /specimens/:number*", show_specimen)
+  router.read("GET /names/:name", show_name)
 }
 
 data IdentificationView { name: Name, date: Date, recorded_by: Text, note: Text }
@@ -24,5 +25,23 @@ fn show_specimen(_: SignedIn<Text>, request: Request, number: http.WithSlashes) 
     })
 
     SpecimenView { specimen, identifications }
+  })
+}
+
+data RulingView { synonym_of: Name?, date: Date, recorded_by: Text, note: Text }
+RulingView is Json { writes_null = true }
+
+data NameView { name: Name, since: Date, rulings: List<RulingView> }
+NameView is Json { writes_null = true }
+
+fn show_name(_: SignedIn<Text>, request: Request, name: Name) -> NameView {
+  database.read(request, state => {
+    history = error.found(state.catalog.names.get(name))
+    rulings = history.rulings.map(it => {
+      Stamp { date, recorded_by, note } = it.stamp
+      RulingView { synonym_of: it.senior, date, recorded_by, note }
+    })
+
+    NameView { name, since: history.since, rulings }
   })
 }

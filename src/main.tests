@@ -35,6 +35,14 @@ fn identify(client: TestClient, specimen: Str, name: Str) -> Reply {
   )
 }
 
+fn declare(client: TestClient, name: Str, senior: Str) -> Reply {
+  client.post("/synonyms", json.object().put("name", name).put("synonym_of", senior).finish())
+}
+
+fn reverse_ruling(client: TestClient, name: Str) -> Reply {
+  client.post("/reversals", json.object().put("name", name).finish())
+}
+
 test "an identification is dated by the server" {
   with_server(() => {
     reply = identify(sign_up("ann", :assistant), "B1", "Apis mellifera")
@@ -56,6 +64,9 @@ test "each role may do only its own work" {
   with_server(() => {
     ann = sign_up("ann", role)
     expect identify(ann, "B1", "Aus bus").status() == if role == :reader { 403 } else { 201 }
+    as_curator = if role is :curator | :admin { 201 } else { 403 }
+    expect declare(ann, "Aus bus", "Aus cus").status() == as_curator
+    expect reverse_ruling(ann, "Aus bus").status() == as_curator
     expect ann.get("/members").status() == if role == :admin { 200 } else { 403 }
     expect set_role(ann, "nobody", :curator).status() == if role == :admin { 404 } else { 403 }
   })
@@ -112,5 +123,47 @@ test "a clock that was set back can't put records out of order" {
     expect identify(ann, "B1", "Aus cus").text_at("error") == "date_closed"
     move_clock(10h)
     expect identify(ann, "B1", "Aus cus").status() == 201
+  })
+}
+
+test "a ruling that would make a loop is refused, until a link is reversed" {
+  with_server(() => {
+    cy = sign_up("cy", :curator)
+    expect declare(cy, "Aus bus", "aus BUS").text_at("error") == "synonym_loop"
+    expect declare(cy, "Aus bus", "Aus cus").status() == 201
+    expect declare(cy, "Aus cus", "Aus dus").status() == 201
+    expect declare(cy, "Aus dus", "Aus bus").text_at("error") == "synonym_loop"
+    expect reverse_ruling(cy, "Aus cus").status() == 201
+    expect declare(cy, "Aus dus", "Aus bus").status() == 201
+  })
+}
+
+test "a ruling has to be reversed before another is made, and both stay on record" {
+  with_server(() => {
+    cy = sign_up("cy", :curator)
+    expect reverse_ruling(cy, "Aus bus").status() == 404
+    _ = declare(cy, "Aus bus", "Aus cus")
+    expect declare(cy, "Aus bus", "Aus dus").text_at("error") == "already_a_synonym"
+    expect cy.get("/names/Aus%20dus").status() == 404
+    _ = reverse_ruling(cy, "Aus bus")
+    expect reverse_ruling(cy, "Aus bus").text_at("error") == "not_a_synonym"
+
+    history = cy.get("/names/aus%20bus")
+    expect history.int_at("rulings.size") == 2
+    expect history.text_at("rulings.0.synonym_of") == "Aus cus"
+    expect history.json_at("rulings.1")
+      == `{"synonym_of":null,"date":"2027-03-01","recorded_by":"cy","note":""}`
+  })
+}
+
+test "curators who act at once can't make a loop between them" {
+  with_server(() => {
+    curators = ["cy", "di", "ed"].map(name => sign_up(name, :curator))
+    names = ["Aus bus", "Aus cus", "Aus dus"]
+    statuses = simulate(only: [], () => {
+      tasks.map_index(3, i => declare(curators[i], names[i], names[(i + 1) % 3]).status())
+    })
+
+    expect statuses.sorted() == [201, 201, 409]
   })
 }

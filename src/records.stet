@@ -7,11 +7,13 @@ import server/verbs { Verbs }
 import ./catalog { Note, Stamp }
 import ./labels { Name, SpecimenId }
 import ./refusals { refused }
-import ./roles { Assistant }
+import ./roles { Assistant, Curator }
 import ./state { database }
 
 pub fn add_routes(edit router: http.Router<Text>) {
   router.write("POST /identifications", identify)
+  router.write("POST /synonyms", declare_synonym)
+  router.write("POST /reversals", reverse_synonym)
 }
 
 data NewIdentification is Json { specimen: SpecimenId, name: Name, note: Note = "" }
@@ -20,6 +22,26 @@ fn identify(by: Assistant, request: Request, new: NewIdentification) -> Response
   database.write(request, by.caller, (state, tx) => {
     stamp = stamp_for(tx, new.note)
     state.catalog.identify(new.specimen, new.name, stamp) catch e { fail refused(e) }
+    recorded(stamp)
+  })
+}
+
+data NewSynonym is Json { name: Name, synonym_of: Name, note: Note = "" }
+
+fn declare_synonym(by: Curator, request: Request, new: NewSynonym) -> Response {
+  database.write(request, by.caller, (state, tx) => {
+    stamp = stamp_for(tx, new.note)
+    state.catalog.declare_synonym(new.name, new.synonym_of, stamp) catch e { fail refused(e) }
+    recorded(stamp)
+  })
+}
+
+data NewReversal is Json { name: Name, note: Note = "" }
+
+fn reverse_synonym(by: Curator, request: Request, new: NewReversal) -> Response {
+  database.write(request, by.caller, (state, tx) => {
+    stamp = stamp_for(tx, new.note)
+    state.catalog.reverse_synonym(new.name, stamp) catch e { fail refused(e) }
     recorded(stamp)
   })
 }

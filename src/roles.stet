@@ -15,6 +15,7 @@ pub Role is Json
 
 // A handler that takes one of these runs only for someone who has that role, or a higher one.
 pub type Assistant = verbs.HasRole<Text, 1>
+pub type Curator = verbs.HasRole<Text, 2>
 pub type Admin = http.Staff<Text>
 
 pub fn Role.of_rank(rank: Int) -> Role {

@@ -1,7 +1,7 @@
 // The stored data, and the rules that every change to it has to pass, whichever route made it.
 import server/saved_state { Tx }
 import server/store
-import ./catalog { Catalog }
+import ./catalog { Catalog, NameHistory, Ruling }
 import ./roles { Role }
 
 pub type State { pub catalog: Catalog = Catalog() }
@@ -14,10 +14,18 @@ pub State is saved_state.Stored {
 
   fn rules(before: State, after: State, edit tx: Tx) {
     // A new table won't compile until it's listed here.
-    State { catalog: Catalog { specimens, first_open_day } } = after
+    State { catalog: Catalog { specimens, names, first_open_day } } = after
     was = before.catalog
 
     tx.guard_rule("a closed day never opens again", was.first_open_day <= first_open_day)
+
+    keeps_names = names.all_changes(was.names, (_, earlier, later) => match (earlier, later) {
+      (_, none) => false
+      (none, some(added)) => was.first_open_day <= added.since
+      (some(old_history), some(history)) => history.since == old_history.since
+    })
+
+    tx.guard_rule("names are only added, and only for open days", keeps_names)
 
     keeps_identifications = specimens.all_changes(was.specimens, (_, earlier, later) => {
       only_adds(earlier else [], later else [], it => was.first_open_day <= it.stamp.date)
@@ -25,10 +33,24 @@ pub State is saved_state.Stored {
 
     tx.guard_rule("identifications are only added, and only for open days", keeps_identifications)
 
+    keeps_rulings = names.all_changes(was.names, (_, earlier, later) => {
+      only_adds(rulings_in(earlier), rulings_in(later), it => was.first_open_day <= it.stamp.date)
+    })
+
+    tx.guard_rule("rulings are only added, and only for open days", keeps_rulings)
+
     may_identify = specimens.all_changes(was.specimens, (_, _, _) => tx.role >= Role.assistant.rank)
     tx.guard_rule("a reader can't identify a specimen", may_identify)
+
+    may_rule = names.all_changes(was.names, (_, earlier, later) => {
+      tx.role >= Role.curator.rank or rulings_in(earlier) == rulings_in(later)
+    })
+
+    tx.guard_rule("only a curator can rule on a name", may_rule)
   }
 }
+
+fn rulings_in(history: NameHistory?) -> List<Ruling> { history?.rulings else [] }
 
 fn only_adds<T: Equal>(earlier: [T], later: [T], is_allowed: fn(T) -> Bool) -> Bool {
   later.starts_with(earlier) and later[earlier.size..].all(record => is_allowed(record))

@@ -4,40 +4,73 @@ import time { Date }
 import ./catalog { Stamp }
 import ./labels { Name, SpecimenId }
 
-const bee = SpecimenId("B1")
+// A record, with the day of the month that it's for.
+type Entry = identified(Int, Text, Text) | synonym(Int, Text, Text)
 
 fn on(day: Int) -> Stamp {
   Stamp { date: Date { year: 2027, month: 3, day }, recorded_by: "ann", note: "" }
 }
 
-fn identified_as(names: [Str]) -> State {
+fn state_of(entries: [Entry]) -> State {
   var state = State {}
-  for name in names { state.catalog.identify(bee, Name(name), on(5)) }
+  edit catalog = state.catalog
+  for entry in entries {
+    match entry {
+      :identified(day, specimen, name) =>
+        catalog.identify(SpecimenId(specimen), Name(name), on(day))
+      :synonym(day, junior, senior) => catalog.declare_synonym(Name(junior), Name(senior), on(day))
+    }
+  }
+
   state
 }
 
-fn is_allowed(before: State, after: State, role: Role = :admin) -> Bool {
-  var tx = saved_state.fake_tx("ann", on(5).date.start_of_day(), role.rank)
-  saved_state.run_rules(before, after, edit tx)
-  tx.broken_rule is none
+// Returns the rule that's broken by a change from one history to the other, or "" if none is.
+fn broken_by(before: [Entry], after: [Entry], role: Role = :admin) -> Text {
+  var tx = saved_state.fake_tx("ann", on(31).date.start_of_day(), role.rank)
+  saved_state.run_rules(state_of(before), state_of(after), edit tx)
+  tx.broken_rule?.text() else ""
 }
 
-test "no identification is edited or removed" {
-  before = identified_as(["Aus bus"])
-  expect is_allowed(before, identified_as(["Aus bus", "Aus cus"]))
-  expect not is_allowed(before, identified_as(["Aus cus"]))
-  expect not is_allowed(before, identified_as([]))
+const bee = Entry.identified(5, "B1", "Aus bus")
+const wasp = Entry.identified(6, "W1", "Aus cus")
+const sunk = Entry.synonym(6, "Aus bus", "Aus cus")
+
+test "a closed day never opens again" {
+  expect broken_by([bee, wasp], [bee]) == "a closed day never opens again"
+}
+
+test "no identification is edited, removed or added for a closed day" {
+  rule = "identifications are only added, and only for open days"
+  expect broken_by([bee], [bee, :identified(5, "B1", "Aus cus")]) == ""
+  expect broken_by([bee], [:identified(5, "B2", "Aus bus")]) == rule
+  expect broken_by([bee, wasp], [bee, :identified(6, "W1", "Aus bus"), wasp]) == rule
+  expect broken_by([bee, bee], [bee]) == rule
+  expect broken_by([bee, wasp], [bee, bee, wasp]) == rule
+}
+
+test "no ruling is edited, removed or added for a closed day" {
+  rule = "rulings are only added, and only for open days"
+  expect broken_by([bee, wasp], [bee, wasp, sunk]) == ""
+  expect broken_by([bee, wasp, sunk], [bee, wasp, :synonym(6, "Aus bus", "Aus dus")]) == rule
+  expect broken_by([bee, wasp, sunk], [bee, wasp]) == rule
+  ant = Entry.identified(5, "A1", "Aus dus")
+  expect broken_by([bee, ant, wasp], [bee, ant, :synonym(5, "Aus bus", "Aus dus"), wasp]) == rule
+}
+
+test "a name keeps the date of its first mention" {
+  rule = "names are only added, and only for open days"
+  expect broken_by([bee], [:identified(6, "B1", "Aus bus")]) == rule
+  expect broken_by([bee, wasp], [wasp]) == rule
+  expect broken_by([wasp], [bee, wasp]) == rule
 }
 
 test "a reader can't identify a specimen" {
   role = each(Role.all)
-  expect is_allowed(State {}, identified_as(["Aus bus"]), role) == (role != :reader)
+  expect (broken_by([], [bee], role) == "") == (role != :reader)
 }
 
-test "no identification is added for a closed day" {
-  wasp = SpecimenId("W1")
-  var before = State {}, after = identified_as(["Aus bus"])
-  before.catalog.identify(wasp, Name("Aus bus"), on(6))
-  after.catalog.identify(wasp, Name("Aus bus"), on(6))
-  expect not is_allowed(before, after)
+test "only a curator can rule on a name" {
+  role = each(Role.all)
+  expect (broken_by([], [sunk], role) == "") == (role is :curator | :admin)
 }
