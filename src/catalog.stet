@@ -16,10 +16,13 @@ pub data Ruling { senior: Name?, stamp: Stamp }
 // `since` is the date of the first record that mentions the name. Rulings are oldest first.
 pub data NameHistory { since: Date, rulings: List<Ruling> = [] }
 
+pub data Holotype { specimen: SpecimenId, stamp: Stamp }
+
 pub type Catalog {
   // Each specimen's identifications, oldest first.
   pub readonly specimens: store.Table<SpecimenId, List<Identification>> = store.Table(),
   pub readonly names: store.Table<Name, NameHistory> = store.Table(),
+  pub readonly holotypes: store.Table<Name, Holotype> = store.Table(),
 
   // No record can be added for an earlier day, and none has been added for a later one.
   pub readonly first_open_day: Date = Date { year: 0, month: 1, day: 1 },
@@ -29,7 +32,14 @@ pub Catalog is store.Tables
 
 pub fn Catalog.new() -> Catalog { Catalog {} }
 
-pub type Refusal = date_closed | unknown_name | already_a_synonym | not_a_synonym | synonym_loop
+pub type Refusal =
+  | date_closed
+  | unknown_name
+  | unknown_specimen
+  | already_a_synonym
+  | not_a_synonym
+  | synonym_loop
+  | has_a_holotype
 
 // ## What was in force on a date
 
@@ -72,6 +82,17 @@ pub fn Catalog.reverse_synonym(edit self, name: Name, stamp: Stamp) {
   if not @names.has(name) { fail Refusal.unknown_name }
   if @senior_on(name, stamp.date) is none { fail Refusal.not_a_synonym }
   @add_ruling(name, Ruling { senior: none, stamp })
+}
+
+// This can't be undone, so the name and the specimen have to be on record, which catches most
+// typing mistakes.
+pub fn Catalog.record_holotype(edit self, name: Name, specimen: SpecimenId, stamp: Stamp) {
+  @check_open(stamp.date)
+  if not @names.has(name) { fail Refusal.unknown_name }
+  if not @specimens.has(specimen) { fail Refusal.unknown_specimen }
+  if @holotypes.has(name) { fail Refusal.has_a_holotype }
+  @holotypes.insert(name, Holotype { specimen, stamp })
+  @first_open_day = stamp.date
 }
 
 fn Catalog.add_ruling(edit self, name: Name, ruling: Ruling) {

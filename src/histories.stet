@@ -31,7 +31,8 @@ fn show_specimen(_: SignedIn<Text>, request: Request, number: http.WithSlashes) 
 data RulingView { synonym_of: Name?, date: Date, recorded_by: Text, note: Text }
 RulingView is Json { writes_null = true }
 
-data NameView { name: Name, since: Date, rulings: List<RulingView> }
+data HolotypeView { specimen: SpecimenId, date: Date, recorded_by: Text, note: Text }
+data NameView { name: Name, since: Date, holotype: HolotypeView?, rulings: List<RulingView> }
 NameView is Json { writes_null = true }
 
 fn show_name(_: SignedIn<Text>, request: Request, name: Name) -> NameView {
@@ -42,6 +43,11 @@ fn show_name(_: SignedIn<Text>, request: Request, name: Name) -> NameView {
       RulingView { synonym_of: it.senior, date, recorded_by, note }
     })
 
-    NameView { name, since: history.since, rulings }
+    holotype = state.catalog.holotypes.get(name).map(it => {
+      Stamp { date, recorded_by, note } = it.stamp
+      HolotypeView { specimen: it.specimen, date, recorded_by, note }
+    })
+
+    NameView { name, since: history.since, holotype, rulings }
   })
 }

@@ -43,6 +43,10 @@ fn reverse_ruling(client: TestClient, name: Str) -> Reply {
   client.post("/reversals", json.object().put("name", name).finish())
 }
 
+fn typify(client: TestClient, name: Str, specimen: Str) -> Reply {
+  client.post("/holotypes", json.object().put("name", name).put("specimen", specimen).finish())
+}
+
 test "an identification is dated by the server" {
   with_server(() => {
     reply = identify(sign_up("ann", :assistant), "B1", "Apis mellifera")
@@ -67,6 +71,7 @@ test "each role may do only its own work" {
     as_curator = if role is :curator | :admin { 201 } else { 403 }
     expect declare(ann, "Aus bus", "Aus cus").status() == as_curator
     expect reverse_ruling(ann, "Aus bus").status() == as_curator
+    expect typify(ann, "Aus bus", "B1").status() == as_curator
     expect ann.get("/members").status() == if role == :admin { 200 } else { 403 }
     expect set_role(ann, "nobody", :curator).status() == if role == :admin { 404 } else { 403 }
   })
@@ -165,5 +170,38 @@ test "curators who act at once can't make a loop between them" {
     })
 
     expect statuses.sorted() == [201, 201, 409]
+  })
+}
+
+test "a name has one holotype, and keeps it after becoming a synonym" {
+  with_server(() => {
+    cy = sign_up("cy", :curator)
+    _ = identify(cy, "B1", "Aus bus")
+    _ = identify(cy, "C1", "Aus cus")
+    expect typify(cy, "Aus dus", "B1").text_at("error") == "unknown_name"
+    expect typify(cy, "Aus bus", "D1").text_at("error") == "unknown_specimen"
+    expect typify(cy, "Aus bus", "B1").status() == 201
+    expect typify(cy, "AUS  BUS", "C1").text_at("error") == "has_a_holotype"
+
+    _ = declare(cy, "Aus bus", "Aus cus")
+    expect cy.get("/names/Aus%20cus").json_at("holotype") == "null"
+    expect typify(cy, "Aus bus", "C1").text_at("error") == "has_a_holotype"
+    expect typify(cy, "Aus cus", "C1").status() == 201
+    expect cy.get("/names/Aus%20bus").text_at("holotype.specimen") == "B1"
+    expect cy.get("/names/Aus%20cus").text_at("holotype.specimen") == "C1"
+  })
+}
+
+test "when curators record a holotype at once, just one succeeds" {
+  with_server(() => {
+    curators = ["cy", "di", "ed"].map(name => sign_up(name, :curator))
+    for i, curator in curators { _ = identify(curator, "B{i}", "Aus bus") }
+    statuses = simulate(only: [], () => {
+      tasks.map_index(3, i => typify(curators[i], "Aus bus", "B{i}").status())
+    })
+
+    expect statuses.sorted() == [201, 409, 409]
+    winner = statuses.find(201) else panic("one has just been seen to succeed")
+    expect curators[0].get("/names/Aus%20bus").text_at("holotype.specimen") == "B{winner}"
   })
 }

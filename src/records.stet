@@ -14,6 +14,7 @@ pub fn add_routes(edit router: http.Router<Text>) {
   router.write("POST /identifications", identify)
   router.write("POST /synonyms", declare_synonym)
   router.write("POST /reversals", reverse_synonym)
+  router.write("POST /holotypes", record_holotype)
 }
 
 data NewIdentification is Json { specimen: SpecimenId, name: Name, note: Note = "" }
@@ -42,6 +43,16 @@ fn reverse_synonym(by: Curator, request: Request, new: NewReversal) -> Response 
   database.write(request, by.caller, (state, tx) => {
     stamp = stamp_for(tx, new.note)
     state.catalog.reverse_synonym(new.name, stamp) catch e { fail refused(e) }
+    recorded(stamp)
+  })
+}
+
+data NewHolotype is Json { name: Name, specimen: SpecimenId, note: Note = "" }
+
+fn record_holotype(by: Curator, request: Request, new: NewHolotype) -> Response {
+  database.write(request, by.caller, (state, tx) => {
+    stamp = stamp_for(tx, new.note)
+    state.catalog.record_holotype(new.name, new.specimen, stamp) catch e { fail refused(e) }
     recorded(stamp)
   })
 }

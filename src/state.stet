@@ -14,7 +14,7 @@ pub State is saved_state.Stored {
 
   fn rules(before: State, after: State, edit tx: Tx) {
     // A new table won't compile until it's listed here.
-    State { catalog: Catalog { specimens, names, first_open_day } } = after
+    State { catalog: Catalog { specimens, names, holotypes, first_open_day } } = after
     was = before.catalog
 
     tx.guard_rule("a closed day never opens again", was.first_open_day <= first_open_day)
@@ -39,6 +39,9 @@ pub State is saved_state.Stored {
 
     tx.guard_rule("rulings are only added, and only for open days", keeps_rulings)
 
+    keeps_holotypes = holotypes.all_old_rows(was.holotypes, _ => false)
+    tx.guard_rule("a name keeps its holotype", keeps_holotypes)
+
     may_identify = specimens.all_changes(was.specimens, (_, _, _) => tx.role >= Role.assistant.rank)
     tx.guard_rule("a reader can't identify a specimen", may_identify)
 
@@ -47,6 +50,9 @@ pub State is saved_state.Stored {
     })
 
     tx.guard_rule("only a curator can rule on a name", may_rule)
+
+    may_typify = holotypes.all_changes(was.holotypes, (_, _, _) => tx.role >= Role.curator.rank)
+    tx.guard_rule("only a curator can record a holotype", may_typify)
   }
 }
 

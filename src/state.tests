@@ -5,7 +5,7 @@ import ./catalog { Stamp }
 import ./labels { Name, SpecimenId }
 
 // A record, with the day of the month that it's for.
-type Entry = identified(Int, Text, Text) | synonym(Int, Text, Text)
+type Entry = identified(Int, Text, Text) | synonym(Int, Text, Text) | holotype(Int, Text, Text)
 
 fn on(day: Int) -> Stamp {
   Stamp { date: Date { year: 2027, month: 3, day }, recorded_by: "ann", note: "" }
@@ -19,6 +19,8 @@ fn state_of(entries: [Entry]) -> State {
       :identified(day, specimen, name) =>
         catalog.identify(SpecimenId(specimen), Name(name), on(day))
       :synonym(day, junior, senior) => catalog.declare_synonym(Name(junior), Name(senior), on(day))
+      :holotype(day, name, specimen) =>
+        catalog.record_holotype(Name(name), SpecimenId(specimen), on(day))
     }
   }
 
@@ -35,6 +37,7 @@ fn broken_by(before: [Entry], after: [Entry], role: Role = :admin) -> Text {
 const bee = Entry.identified(5, "B1", "Aus bus")
 const wasp = Entry.identified(6, "W1", "Aus cus")
 const sunk = Entry.synonym(6, "Aus bus", "Aus cus")
+const typified = Entry.holotype(6, "Aus bus", "B1")
 
 test "a closed day never opens again" {
   expect broken_by([bee, wasp], [bee]) == "a closed day never opens again"
@@ -65,6 +68,14 @@ test "a name keeps the date of its first mention" {
   expect broken_by([wasp], [bee, wasp]) == rule
 }
 
+test "a name keeps its holotype" {
+  before = [bee, wasp, typified]
+  rule = "a name keeps its holotype"
+  expect broken_by(before, [bee, wasp, typified, sunk]) == ""
+  expect broken_by(before, [bee, wasp, :holotype(6, "Aus bus", "W1")]) == rule
+  expect broken_by(before, [bee, wasp]) == rule
+}
+
 test "a reader can't identify a specimen" {
   role = each(Role.all)
   expect (broken_by([], [bee], role) == "") == (role != :reader)
@@ -73,4 +84,9 @@ test "a reader can't identify a specimen" {
 test "only a curator can rule on a name" {
   role = each(Role.all)
   expect (broken_by([], [sunk], role) == "") == (role is :curator | :admin)
+}
+
+test "only a curator can record a holotype" {
+  role = each(Role.all)
+  expect (broken_by([bee], [bee, typified], role) == "") == (role is :curator | :admin)
 }
