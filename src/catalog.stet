@@ -46,6 +46,18 @@ pub type Refusal =
 // Every record is in force by this date, so it gives the catalog as it is now.
 pub const latest: Date = Date { year: 9999, month: 12, day: 31 }
 
+// What a publication can cite.
+pub type Subject = name(Name) | specimen(SpecimenId)
+
+// Returns the cited name itself, or the specimen's latest identification. It's none if the subject
+// wasn't yet on record.
+pub fn Catalog.name_on(self, subject: Subject, date: Date) -> Name? {
+  match subject {
+    :name(name) => if (try @names.get(name)).since <= date { name } else { none }
+    :specimen(id) => (try @specimens.get(id)).last_where(it => it.stamp.date <= date)?.name
+  }
+}
+
 // Returns the name that this one gave way to, or none if it wasn't a synonym.
 pub fn Catalog.senior_on(self, name: Name, date: Date) -> Name? {
   history = try @names.get(name)
@@ -106,6 +118,17 @@ fn Catalog.mention(edit self, name: Name, date: Date) {
   if not @names.has(name) { @names.insert(name, NameHistory { since: date }) }
 }
 
+// ## Closing days
+
+pub fn Catalog.is_closed(self, date: Date) -> Bool { date < @first_open_day }
+
+pub fn Catalog.close_through(edit self, date: Date) {
+  require date < latest
+
+  if @is_closed(date) { return }
+  @first_open_day = date.plus_days(1) else panic("only the latest date has no day after it")
+}
+
 fn Catalog.check_open(self, date: Date) {
-  if date < @first_open_day { fail Refusal.date_closed }
+  if @is_closed(date) { fail Refusal.date_closed }
 }

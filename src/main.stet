@@ -9,6 +9,7 @@ import server/http
 import server/members
 import server/saved_state
 import ./accounts
+import ./citations
 import ./histories
 import ./records
 import ./roles { Role }
@@ -18,6 +19,7 @@ fn add_routes(edit router: http.Router<Text>) {
   accounts.add_routes(edit router)
   records.add_routes(edit router)
   histories.add_routes(edit router)
+  citations.add_routes(edit router)
   router.health("/healthz", () => true)
 }
 

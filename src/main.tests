@@ -2,7 +2,11 @@
 // 2027-03-01, just after 09:00 UTC.
 import json
 import tasks
-import server/scenarios { Reply, TestClient, anonymous, as_user, day, move_clock }
+import time
+import server/scenarios {
+  Reply, TestClient, anonymous, as_user, checkpoint, day, move_clock, power_loss, set_disk_fault,
+  start, wait,
+}
 
 with scenarios
 
@@ -45,6 +49,11 @@ fn reverse_ruling(client: TestClient, name: Str) -> Reply {
 
 fn typify(client: TestClient, name: Str, specimen: Str) -> Reply {
   client.post("/holotypes", json.object().put("name", name).put("specimen", specimen).finish())
+}
+
+// `kind` is "name" or "specimen".
+fn cite(client: TestClient, kind: Str, subject: Str, date: Str) -> Reply {
+  client.post("/citations", json.object().put(kind, subject).put("date", date).finish())
 }
 
 test "an identification is dated by the server" {
@@ -203,5 +212,104 @@ test "when curators record a holotype at once, just one succeeds" {
     expect statuses.sorted() == [201, 409, 409]
     winner = statuses.find(201) else panic("one has just been seen to succeed")
     expect curators[0].get("/names/Aus%20bus").text_at("holotype.specimen") == "B{winner}"
+  })
+}
+
+test "a cited name resolves through the rulings of its date, whatever came later" {
+  with_server(() => {
+    (cy, rae) = (sign_up("cy", :curator), sign_up("rae", :reader))
+    _ = declare(cy, "Aus bus", "Aus cus")
+    move_clock(day)
+    _ = declare(cy, "Aus cus", "Aus dus")
+    move_clock(day)
+    expect cite(rae, "name", "Aus bus", "2027-03-01").body
+      == [
+        `{"then":{"accepted_name":"Aus cus","chain":["Aus bus","Aus cus"]},`,
+        `"now":{"accepted_name":"Aus dus","chain":["Aus bus","Aus cus","Aus dus"]},`,
+        `"is_final":true}`,
+      ].join("")
+
+    _ = reverse_ruling(cy, "Aus bus")
+    answer = cite(rae, "name", "Aus bus", "2027-03-02")
+    expect answer.text_at("then.accepted_name") == "Aus dus"
+    expect answer.text_at("now.accepted_name") == "Aus bus"
+    expect cite(rae, "name", "Aus dus", "2027-03-01").json_at("then") == "null"
+  })
+}
+
+test "a cited specimen resolves through the identification of its date" {
+  with_server(() => {
+    cy = sign_up("cy", :curator)
+    _ = identify(cy, "B1", "Aus bus")
+    _ = declare(cy, "Aus bus", "Aus cus")
+    move_clock(day)
+    _ = identify(cy, "B1", "Xus yus")
+
+    answer = cite(cy, "specimen", "b1", "2027-03-01")
+    expect answer.json_at("then.chain") == `["Aus bus","Aus cus"]`
+    expect answer.text_at("now.accepted_name") == "Xus yus"
+    expect cite(cy, "specimen", "B1", "2027-02-28").json_at("then") == "null"
+  })
+}
+
+test "today's answer isn't final, and tomorrow has none" {
+  with_server(() => {
+    cy = sign_up("cy", :curator)
+    _ = identify(cy, "B1", "Aus bus")
+    expect cite(cy, "specimen", "B1", "2027-03-01").json_at("is_final") == "false"
+    future = each("2027-03-02", "9999-12-31")
+    expect cite(cy, "specimen", "B1", future).text_at("error") == "future_date"
+    expect identify(cy, "B1", "Aus cus").status() == 201
+  })
+}
+
+test "a citation needs one known subject and a real date" {
+  with_server(() => {
+    rae = sign_up("rae", :reader)
+    expect cite(anonymous(), "name", "Aus bus", "2027-02-28").status() == 401
+    expect cite(rae, each("name", "specimen"), "Aus bus", "2027-02-28").status() == 404
+    expect cite(rae, "name", "Aus bus", "2027-02-29").status() == 400
+    expect rae.post("/citations", `{"date":"2027-02-28"}`).status() == 400
+    both = `{"name":"Aus bus","specimen":"B1","date":"2027-02-28"}`
+    expect rae.post("/citations", both).status() == 400
+  })
+}
+
+test "a final answer outlasts a power failure and a clock that's set back" {
+  with_server(() => {
+    cy = sign_up("cy", :curator)
+    _ = identify(cy, "B1", "Aus bus")
+    move_clock(day)
+    answer = cite(cy, "specimen", "B1", "2027-03-01")
+    expect answer.json_at("is_final") == "true"
+
+    power_loss()
+    start([])
+    move_clock(-day)
+    expect declare(cy, "Aus bus", "Aus cus").text_at("error") == "date_closed"
+    expect cite(cy, "specimen", "B1", "2027-03-01").body == answer.body
+  })
+}
+
+test "a record that's still being saved at midnight is part of that day's answer" {
+  with_server(() => {
+    (cy, rae) = (sign_up("cy", :curator), sign_up("rae", :reader))
+    _ = identify(cy, "B1", "Aus bus")
+    move_clock(
+      (time.parse("2027-03-01T23:59:59Z") else panic("a real time"))
+        - Moment.from_ms(checkpoint().at)
+    )
+    set_disk_fault(:slow(3s))
+    (ruling, answer) = tasks.all(
+      () => declare(cy, "Aus bus", "Aus cus"),
+      () => {
+        wait(2s)
+        cite(rae, "specimen", "B1", "2027-03-01")
+      },
+    )
+
+    expect ruling.text_at("date") == "2027-03-01"
+    expect answer.text_at("then.accepted_name") == "Aus cus"
+    expect answer.json_at("is_final") == "true"
   })
 }

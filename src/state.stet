@@ -1,4 +1,5 @@
 // The stored data, and the rules that every change to it has to pass, whichever route made it.
+import time
 import server/saved_state { Tx }
 import server/store
 import ./catalog { Catalog, NameHistory, Ruling }
@@ -18,6 +19,10 @@ pub State is saved_state.Stored {
     was = before.catalog
 
     tx.guard_rule("a closed day never opens again", was.first_open_day <= first_open_day)
+
+    closes_only_the_past =
+      first_open_day == was.first_open_day or first_open_day <= time.date(tx.now)
+    tx.guard_rule("a day isn't closed until it's over", closes_only_the_past)
 
     keeps_names = names.all_changes(was.names, (_, earlier, later) => match (earlier, later) {
       (_, none) => false

@@ -29,7 +29,7 @@ fn state_of(entries: [Entry]) -> State {
 
 // Returns the rule that's broken by a change from one history to the other, or "" if none is.
 fn broken_by(before: [Entry], after: [Entry], role: Role = :admin) -> Text {
-  var tx = saved_state.fake_tx("ann", on(31).date.start_of_day(), role.rank)
+  var tx = saved_state.fake_tx("ann", on(20).date.start_of_day(), role.rank)
   saved_state.run_rules(state_of(before), state_of(after), edit tx)
   tx.broken_rule?.text() else ""
 }
@@ -41,6 +41,11 @@ const typified = Entry.holotype(6, "Aus bus", "B1")
 
 test "a closed day never opens again" {
   expect broken_by([bee, wasp], [bee]) == "a closed day never opens again"
+}
+
+test "a day isn't closed until it's over" {
+  expect broken_by([], [:identified(20, "B1", "Aus bus")]) == ""
+  expect broken_by([], [:identified(21, "B1", "Aus bus")]) == "a day isn't closed until it's over"
 }
 
 test "no identification is edited, removed or added for a closed day" {

@@ -1,0 +1,63 @@
+// The route that says what a cited name or specimen meant on a date, and what it means now.
+import error
+import json { Json }
+import time { Date }
+import server/http { Request, SignedIn }
+import server/rules
+import server/verbs { Verbs }
+import ./catalog { Catalog, Subject, latest }
+import ./labels { Name, SpecimenId }
+import ./state { database }
+
+pub fn add_routes(edit router: http.Router<Text>) { router.write("POST /citations", resolve) }
+
+data Citation is Json { name: Name?, specimen: SpecimenId?, date: Date }
+
+// `chain` goes from the cited name, or the specimen's identification, to the accepted name.
+data Meaning { accepted_name: Name, chain: List<Name> }
+
+// `then` is none if the subject wasn't yet on record. It can't change once `is_final` is true.
+data Answer { then: Meaning?, now: Meaning, is_final: Bool }
+Answer is Json { writes_null = true }
+
+fn resolve(caller: SignedIn<Text>, request: Request, citation: Citation) -> Answer {
+  subject: Subject = match (citation.name, citation.specimen) {
+    (some(name), none) => :name(name)
+    (none, some(specimen)) => :specimen(specimen)
+    else => fail error.bad_request("Cite either a name or a specimen.")
+  }
+
+  close_if_past(caller, citation.date)
+  database.read(request, state => answer(state.catalog, subject, citation.date))
+}
+
+// The clock alone can't make an answer final. A record from just before midnight may still be on
+// its way to the disk, and the clock may be set back. So the first citation of a past day saves
+// that the day is closed, and takes its turn behind any such record.
+fn close_if_past(caller: SignedIn<Text>, date: Date) {
+  if database.state().catalog.is_closed(date) { return }
+  today = time.date(Clock.now())
+  if date > today {
+    fail error.bad_request("That date is in the future.", code: "future_date")
+  }
+
+  if date == today { return }
+
+  database.change(rules.caller(caller), (state, tx) => {
+    tx.allow_when_full()
+    if date < time.date(tx.now) { state.catalog.close_through(date) }
+  })
+}
+
+fn answer(catalog: Catalog, subject: Subject, date: Date) -> Answer {
+  Answer {
+    then: meaning_on(catalog, subject, date),
+    now: error.found(meaning_on(catalog, subject, latest)),
+    is_final: catalog.is_closed(date),
+  }
+}
+
+fn meaning_on(catalog: Catalog, subject: Subject, date: Date) -> Meaning? {
+  chain = catalog.chain_on(try catalog.name_on(subject, date), date)
+  Meaning { accepted_name: chain[chain.size - 1], chain }
+}
