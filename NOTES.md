@@ -1,7 +1,7 @@
 # Notes
 
 ## Open questions about the spec
-- **May a record be backdated?** A backdated record would change past answers, yet most citations are older than this service. So the collection's earlier history is entered first, oldest first, and an admin then opens the catalog for good. From then on, a record takes effect on the day that it's entered, and history that was left out can't be added.
+- **May a record be backdated?** A backdated record would change past answers, yet most citations are older than this service. So the collection's earlier history is entered first, oldest first, and an admin then makes the catalog live for good. From then on, a record takes effect on the day that it's entered, and history that was left out can't be added.
 - **Can a holotype that was entered by mistake be corrected?** The spec lets curators reverse synonym rulings, but not holotypes. So a holotype is permanent, and there are no lectotypes or neotypes.
 - **What is a name?** It's taken to be a genus, a species and perhaps a subspecies, with no author or year. So two homonyms count as one name.
 

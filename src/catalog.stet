@@ -26,6 +26,9 @@ pub type Catalog {
 
   // No record can be added for an earlier day, and none has been added for a later one.
   pub readonly first_open_day: Date = Date { year: 0, month: 1, day: 1 },
+
+  // Until the catalog is live, its earlier history is being entered, and it answers no citations.
+  pub readonly is_live: Bool = false,
 }
 
 pub Catalog is store.Tables
@@ -34,6 +37,9 @@ pub fn Catalog.new() -> Catalog { Catalog {} }
 
 pub type Refusal =
   | date_closed
+  | date_needed
+  | future_date
+  | not_live
   | unknown_name
   | unknown_specimen
   | already_a_synonym
@@ -73,6 +79,17 @@ pub fn Catalog.chain_on(self, name: Name, date: Date) -> List<Name> {
 }
 
 // ## Adding records
+
+// Returns the day on which a new record takes effect, given the one that its author asked for.
+pub fn Catalog.effective_date(self, asked: Date?, today: Date) -> Date {
+  // A forgotten date mustn't mean today while history is being entered, since that would close
+  // every earlier day.
+  if asked is none and not @is_live { fail Refusal.date_needed }
+  date = asked else today
+  if date > today { fail Refusal.future_date }
+  if date < today and @is_live { fail Refusal.date_closed }
+  date
+}
 
 pub fn Catalog.identify(edit self, specimen: SpecimenId, name: Name, stamp: Stamp) {
   @check_open(stamp.date)
@@ -119,6 +136,8 @@ fn Catalog.mention(edit self, name: Name, date: Date) {
 }
 
 // ## Closing days
+
+pub fn Catalog.go_live(edit self) { @is_live = true }
 
 pub fn Catalog.is_closed(self, date: Date) -> Bool { date < @first_open_day }
 

@@ -7,6 +7,7 @@ import server/rules
 import server/verbs { Verbs }
 import ./catalog { Catalog, Subject, latest }
 import ./labels { Name, SpecimenId }
+import ./refusals { refused }
 import ./state { database }
 
 pub fn add_routes(edit router: http.Router<Text>) { router.write("POST /citations", resolve) }
@@ -27,6 +28,7 @@ fn resolve(caller: SignedIn<Text>, request: Request, citation: Citation) -> Answ
     else => fail error.bad_request("Cite either a name or a specimen.")
   }
 
+  if not database.state().catalog.is_live { fail refused(:not_live) }
   close_if_past(caller, citation.date)
   database.read(request, state => answer(state.catalog, subject, citation.date))
 }
@@ -37,9 +39,7 @@ fn resolve(caller: SignedIn<Text>, request: Request, citation: Citation) -> Answ
 fn close_if_past(caller: SignedIn<Text>, date: Date) {
   if database.state().catalog.is_closed(date) { return }
   today = time.date(Clock.now())
-  if date > today {
-    fail error.bad_request("That date is in the future.", code: "future_date")
-  }
+  if date > today { fail refused(:future_date) }
 
   if date == today { return }
 

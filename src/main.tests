@@ -10,8 +10,15 @@ import server/scenarios {
 
 with scenarios
 
-fn with_server(scene: fn()) {
+fn with_new_server(scene: fn()) {
   scenarios.run(main, settings: ["ADMIN_NAME=root", "ADMIN_PASSWORD=root password"], scene)
+}
+
+fn with_server(scene: fn()) {
+  with_new_server(() => {
+    expect log_in("root").post("/go-live", "").status() == 204
+    scene()
+  })
 }
 
 fn log_in(name: Str) -> TestClient {
@@ -82,6 +89,7 @@ test "each role may do only its own work" {
     expect reverse_ruling(ann, "Aus bus").status() == as_curator
     expect typify(ann, "Aus bus", "B1").status() == as_curator
     expect ann.get("/members").status() == if role == :admin { 200 } else { 403 }
+    expect ann.post("/go-live", "").status() == if role == :admin { 204 } else { 403 }
     expect set_role(ann, "nobody", :curator).status() == if role == :admin { 404 } else { 403 }
   })
 }
@@ -311,5 +319,50 @@ test "a record that's still being saved at midnight is part of that day's answer
     expect ruling.text_at("date") == "2027-03-01"
     expect answer.text_at("then.accepted_name") == "Aus cus"
     expect answer.json_at("is_final") == "true"
+  })
+}
+
+fn identify_on(client: TestClient, date: Str, name: Str) -> Reply {
+  body = json.object().put("specimen", "B1").put("name", name).put("date", date).finish()
+  client.post("/identifications", body)
+}
+
+test "earlier history is entered oldest first, and answers citations once the catalog is live" {
+  with_new_server(() => {
+    cy = sign_up("cy", :curator)
+    expect identify_on(cy, "1901-05-01", "Aus bus").text_at("date") == "1901-05-01"
+    for (path, body) in [
+      ("/holotypes", `{"name":"Aus bus","specimen":"B1","date":"1901-05-01"}`),
+      ("/synonyms", `{"name":"Aus bus","synonym_of":"Aus cus","date":"1930-01-01"}`),
+      ("/reversals", `{"name":"Aus bus","date":"1975-01-01"}`),
+    ] {
+      expect cy.post(path, body).status() == 201
+    }
+
+    expect identify_on(cy, "1974-12-31", "Aus dus").text_at("error") == "date_closed"
+    expect identify_on(cy, "2027-03-02", "Aus dus").text_at("error") == "future_date"
+    expect identify(cy, "B1", "Aus dus").text_at("error") == "date_needed"
+    expect cite(cy, "specimen", "B1", "2000-01-01").text_at("error") == "not_live"
+    expect identify_on(cy, "1980-01-01", "Aus dus").status() == 201
+
+    _ = log_in("root").post("/go-live", "")
+    for (date, name) in [
+      ("1929-12-31", "Aus bus"),
+      ("1930-01-01", "Aus cus"),
+      ("1974-12-31", "Aus cus"),
+      ("1975-01-01", "Aus bus"),
+      ("1980-01-01", "Aus dus"),
+    ] {
+      expect cite(cy, "specimen", "B1", date).text_at("then.accepted_name") == name
+    }
+  })
+}
+
+test "once the catalog is live, a record can only be for today" {
+  with_server(() => {
+    ann = sign_up("ann", :assistant)
+    expect identify_on(ann, "2027-02-28", "Aus bus").text_at("error") == "date_closed"
+    expect identify_on(ann, "2027-03-02", "Aus bus").text_at("error") == "future_date"
+    expect identify_on(ann, "2027-03-01", "Aus bus").status() == 201
   })
 }

@@ -1,13 +1,14 @@
-// The routes that add a record to the catalog.
+// The routes that add records to the catalog, and the one that ends the entry of its earlier
+// history.
 import json { Json }
 import time { Date }
 import server/http { Created, Request, Response }
 import server/saved_state { Tx }
 import server/verbs { Verbs }
-import ./catalog { Note, Stamp }
+import ./catalog { Catalog, Note, Stamp }
 import ./labels { Name, SpecimenId }
 import ./refusals { refused }
-import ./roles { Assistant, Curator }
+import ./roles { Admin, Assistant, Curator }
 import ./state { database }
 
 pub fn add_routes(edit router: http.Router<Text>) {
@@ -15,51 +16,60 @@ pub fn add_routes(edit router: http.Router<Text>) {
   router.write("POST /synonyms", declare_synonym)
   router.write("POST /reversals", reverse_synonym)
   router.write("POST /holotypes", record_holotype)
+  router.write("POST /go-live", go_live)
 }
 
-data NewIdentification is Json { specimen: SpecimenId, name: Name, note: Note = "" }
+data NewIdentification is Json { specimen: SpecimenId, name: Name, date: Date?, note: Note = "" }
 
 fn identify(by: Assistant, request: Request, new: NewIdentification) -> Response {
   database.write(request, by.caller, (state, tx) => {
-    stamp = stamp_for(tx, new.note)
+    stamp = stamp_for(state.catalog, tx, new.date, new.note)
     state.catalog.identify(new.specimen, new.name, stamp) catch e { fail refused(e) }
     recorded(stamp)
   })
 }
 
-data NewSynonym is Json { name: Name, synonym_of: Name, note: Note = "" }
+data NewSynonym is Json { name: Name, synonym_of: Name, date: Date?, note: Note = "" }
 
 fn declare_synonym(by: Curator, request: Request, new: NewSynonym) -> Response {
   database.write(request, by.caller, (state, tx) => {
-    stamp = stamp_for(tx, new.note)
+    stamp = stamp_for(state.catalog, tx, new.date, new.note)
     state.catalog.declare_synonym(new.name, new.synonym_of, stamp) catch e { fail refused(e) }
     recorded(stamp)
   })
 }
 
-data NewReversal is Json { name: Name, note: Note = "" }
+data NewReversal is Json { name: Name, date: Date?, note: Note = "" }
 
 fn reverse_synonym(by: Curator, request: Request, new: NewReversal) -> Response {
   database.write(request, by.caller, (state, tx) => {
-    stamp = stamp_for(tx, new.note)
+    stamp = stamp_for(state.catalog, tx, new.date, new.note)
     state.catalog.reverse_synonym(new.name, stamp) catch e { fail refused(e) }
     recorded(stamp)
   })
 }
 
-data NewHolotype is Json { name: Name, specimen: SpecimenId, note: Note = "" }
+data NewHolotype is Json { name: Name, specimen: SpecimenId, date: Date?, note: Note = "" }
 
 fn record_holotype(by: Curator, request: Request, new: NewHolotype) -> Response {
   database.write(request, by.caller, (state, tx) => {
-    stamp = stamp_for(tx, new.note)
+    stamp = stamp_for(state.catalog, tx, new.date, new.note)
     state.catalog.record_holotype(new.name, new.specimen, stamp) catch e { fail refused(e) }
     recorded(stamp)
   })
 }
 
-fn stamp_for(tx: Tx, note: Note) -> Stamp {
+fn go_live(admin: Admin, request: Request) -> Response {
+  database.write(request, admin, (state, _) => {
+    state.catalog.go_live()
+    http.empty(204)
+  })
+}
+
+fn stamp_for(catalog: Catalog, tx: Tx, asked: Date?, note: Note) -> Stamp {
   member = tx.members.get(tx.user_id) else panic("no route removes a member")
-  Stamp { date: time.date(tx.now), recorded_by: member.name, note }
+  date = catalog.effective_date(asked, time.date(tx.now)) catch e { fail refused(e) }
+  Stamp { date, recorded_by: member.name, note }
 }
 
 // The day on which the record takes effect.

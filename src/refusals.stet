@@ -6,12 +6,17 @@ pub fn refused(refusal: Refusal) -> error.Error {
   error.new(status(refusal), message(refusal), code: "{refusal}")
 }
 
-fn status(refusal: Refusal) -> u16 {
-  if refusal is :unknown_name | :unknown_specimen { 404 } else { 409 }
+table status(refusal: Refusal) -> u16 {
+  :date_needed or :future_date       => 400
+  :unknown_name or :unknown_specimen => 404
+  else                               => 409
 }
 
 table message(refusal: Refusal) -> error.Sentence {
   :date_closed       => "Records can no longer be added for that day."
+  :date_needed       => "Until the catalog is live, each record needs a date."
+  :future_date       => "That date is in the future."
+  :not_live          => "The catalog isn't live yet, since its earlier history is being entered."
   :unknown_name      => "No record mentions that name."
   :unknown_specimen  => "That specimen hasn't been identified."
   :already_a_synonym => "That name is already a synonym. Reverse that ruling first."

@@ -4,8 +4,12 @@ import time { Date }
 import ./catalog { Stamp }
 import ./labels { Name, SpecimenId }
 
-// A record, with the day of the month that it's for.
-type Entry = identified(Int, Text, Text) | synonym(Int, Text, Text) | holotype(Int, Text, Text)
+// A record, with the day of the month that it's for, or going live. Today is the 20th.
+type Entry =
+  | identified(Int, Text, Text)
+  | synonym(Int, Text, Text)
+  | holotype(Int, Text, Text)
+  | live
 
 fn on(day: Int) -> Stamp {
   Stamp { date: Date { year: 2027, month: 3, day }, recorded_by: "ann", note: "" }
@@ -21,6 +25,7 @@ fn state_of(entries: [Entry]) -> State {
       :synonym(day, junior, senior) => catalog.declare_synonym(Name(junior), Name(senior), on(day))
       :holotype(day, name, specimen) =>
         catalog.record_holotype(Name(name), SpecimenId(specimen), on(day))
+      :live => catalog.go_live()
     }
   }
 
@@ -75,10 +80,11 @@ test "a name keeps the date of its first mention" {
 
 test "a name keeps its holotype" {
   before = [bee, wasp, typified]
-  rule = "a name keeps its holotype"
+  rule = "holotypes are only added, and only for open days"
   expect broken_by(before, [bee, wasp, typified, sunk]) == ""
   expect broken_by(before, [bee, wasp, :holotype(6, "Aus bus", "W1")]) == rule
   expect broken_by(before, [bee, wasp]) == rule
+  expect broken_by([bee, wasp], [bee, :holotype(5, "Aus bus", "B1"), wasp]) == rule
 }
 
 test "a reader can't identify a specimen" {
@@ -94,4 +100,16 @@ test "only a curator can rule on a name" {
 test "only a curator can record a holotype" {
   role = each(Role.all)
   expect (broken_by([bee], [bee, typified], role) == "") == (role is :curator | :admin)
+}
+
+test "only an admin makes the catalog live, and it stays so" {
+  role = each(Role.all)
+  expect (broken_by([], [:live], role) == "") == (role == :admin)
+  expect broken_by([:live], [], role) == "only an admin makes the catalog live, and it stays so"
+}
+
+test "a live catalog takes no backdated record" {
+  before: List<Entry> = [bee, wasp, :live]
+  expect broken_by(before, before + [:identified(20, "B1", "Aus cus")]) == ""
+  expect broken_by(before, before + [each(wasp, sunk, typified)]) != ""
 }
