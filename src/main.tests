@@ -3,6 +3,8 @@
 import json
 import tasks
 import time
+import server/access_test { Customer }
+import server/request_search
 import server/scenarios {
   Reply, TestClient, anonymous, as_user, checkpoint, day, move_clock, power_loss, set_disk_fault,
   start, wait,
@@ -365,4 +367,46 @@ test "once the catalog is live, a record can only be for today" {
     expect identify_on(ann, "2027-03-02", "Aus bus").text_at("error") == "future_date"
     expect identify_on(ann, "2027-03-01", "Aus bus").status() == 201
   })
+}
+
+// ## Every route, including any that's added later
+
+fn set_up_members(name: Str) -> Customer {
+  root = log_in("root")
+  curator = sign_up(name, :curator)
+  assistant = sign_up("{name}-assistant", :assistant)
+  reader = sign_up("{name}-reader", :reader)
+  (junior, senior, specimen) = ("Aus {name}", "Bus {name}", name.upper_ascii())
+  _ = identify(assistant, specimen, junior)
+  _ = declare(curator, junior, senior)
+  _ = reverse_ruling(curator, junior)
+  _ = declare(curator, junior, senior)
+  _ = typify(curator, junior, specimen)
+  _ = cite(reader, "name", junior, "2027-02-28")
+  _ = reader.get("/names/Aus%20{name}")
+  _ = reader.get("/specimens/{specimen}")
+  Customer {
+    people: [curator, assistant, reader],
+    staff: [root],
+    staff_only: ["/members/*", "/go-live"],
+    refused: [
+      (
+        assistant,
+        "POST PUT PATCH DELETE /* except /identifications /citations /join /login /logout",
+      ),
+      (reader, "POST PUT PATCH DELETE /* except /citations /join /login /logout"),
+    ],
+  }
+}
+
+test "no route does more than its caller's role allows" {
+  set_time_limit(5m)
+  access_test.run(with_server, set_up_members, [:shared("/*")])
+}
+
+// These save nothing when they're repeated, which is all that the search can do with them.
+const only_save_once = ["POST /go-live", "POST /citations"]
+
+test "no sequence of requests breaks a rule" (seed: request_search.Seed) {
+  request_search.run(with_server, seed, set_up_members, except: only_save_once)
 }
