@@ -9,61 +9,12 @@ import server/scenarios {
   Reply, TestClient, anonymous, as_user, checkpoint, day, move_clock, power_loss, set_disk_fault,
   start, wait,
 }
+import ./clients {
+  cite, declare, identify, log_in, reverse_ruling, set_role, sign_up, typify, with_new_server,
+  with_server,
+}
 
 with scenarios
-
-fn with_new_server(scene: fn()) {
-  scenarios.run(main, settings: ["ADMIN_NAME=root", "ADMIN_PASSWORD=root password"], scene)
-}
-
-fn with_server(scene: fn()) {
-  with_new_server(() => {
-    expect log_in("root").post("/go-live", "").status() == 204
-    scene()
-  })
-}
-
-fn log_in(name: Str) -> TestClient {
-  as_user(name)
-    .with_login(anonymous().post("/login", "name={name}&password={name}+password", :form))
-}
-
-fn set_role(client: TestClient, id: Str, role: Role) -> Reply {
-  client.put("/members/{id}/role", json.object().put("role", role.name).finish())
-}
-
-fn sign_up(name: Str, role: Role) -> TestClient {
-  joined = anonymous().post("/join", "name={name}&password={name}+password", :form)
-  if role != :reader {
-    expect set_role(log_in("root"), joined.text_at("id"), role).status() == 204
-  }
-
-  as_user(name).with_login(joined)
-}
-
-fn identify(client: TestClient, specimen: Str, name: Str) -> Reply {
-  client.post(
-    "/identifications",
-    json.object().put("specimen", specimen).put("name", name).finish(),
-  )
-}
-
-fn declare(client: TestClient, name: Str, senior: Str) -> Reply {
-  client.post("/synonyms", json.object().put("name", name).put("synonym_of", senior).finish())
-}
-
-fn reverse_ruling(client: TestClient, name: Str) -> Reply {
-  client.post("/reversals", json.object().put("name", name).finish())
-}
-
-fn typify(client: TestClient, name: Str, specimen: Str) -> Reply {
-  client.post("/holotypes", json.object().put("name", name).put("specimen", specimen).finish())
-}
-
-// `kind` is "name" or "specimen".
-fn cite(client: TestClient, kind: Str, subject: Str, date: Str) -> Reply {
-  client.post("/citations", json.object().put(kind, subject).put("date", date).finish())
-}
 
 test "an identification is dated by the server" {
   with_server(() => {

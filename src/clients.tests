@@ -1,0 +1,58 @@
+// Starts the server for a test, and makes its usual requests.
+import json
+import server/scenarios { Reply, TestClient, anonymous, as_user }
+import ./main
+import ./roles { Role }
+
+pub fn with_new_server(scene: fn()) {
+  scenarios.run(main.main, settings: ["ADMIN_NAME=root", "ADMIN_PASSWORD=root password"], scene)
+}
+
+pub fn with_server(scene: fn()) {
+  with_new_server(() => {
+    expect log_in("root").post("/go-live", "").status() == 204
+    scene()
+  })
+}
+
+pub fn log_in(name: Str) -> TestClient {
+  as_user(name)
+    .with_login(anonymous().post("/login", "name={name}&password={name}+password", :form))
+}
+
+pub fn set_role(client: TestClient, id: Str, role: Role) -> Reply {
+  client.put("/members/{id}/role", json.object().put("role", role.name).finish())
+}
+
+pub fn sign_up(name: Str, role: Role) -> TestClient {
+  joined = anonymous().post("/join", "name={name}&password={name}+password", :form)
+  if role != :reader {
+    expect set_role(log_in("root"), joined.text_at("id"), role).status() == 204
+  }
+
+  as_user(name).with_login(joined)
+}
+
+pub fn identify(client: TestClient, specimen: Str, name: Str) -> Reply {
+  client.post(
+    "/identifications",
+    json.object().put("specimen", specimen).put("name", name).finish(),
+  )
+}
+
+pub fn declare(client: TestClient, name: Str, senior: Str) -> Reply {
+  client.post("/synonyms", json.object().put("name", name).put("synonym_of", senior).finish())
+}
+
+pub fn reverse_ruling(client: TestClient, name: Str) -> Reply {
+  client.post("/reversals", json.object().put("name", name).finish())
+}
+
+pub fn typify(client: TestClient, name: Str, specimen: Str) -> Reply {
+  client.post("/holotypes", json.object().put("name", name).put("specimen", specimen).finish())
+}
+
+// `kind` is "name" or "specimen".
+pub fn cite(client: TestClient, kind: Str, subject: Str, date: Str) -> Reply {
+  client.post("/citations", json.object().put(kind, subject).put("date", date).finish())
+}
