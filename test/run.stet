@@ -1,0 +1,83 @@
+// Tries the built server on real sockets and files, with the largest fields and a long chain of
+// synonyms. It starts in an empty folder, with the program's path in PROGRAM and its address in
+// URL.
+import exec
+import json { Json }
+import settings
+import web
+
+data Login is Json { name: Text, password: Text }
+data Session is Json { token: Text }
+data Recorded is Json { date: Text }
+data Meaning { accepted_name: Text, chain: List<Text> }
+data Answer is Json { then: Meaning, now: Meaning, is_final: Bool }
+
+const admin_name: Literal = "root"
+const admin_password: Literal = "a long password"
+const links = 2_000
+
+// Starts the server, and waits until it says that it's ready.
+fn start() -> exec.Child {
+  program = settings.program("PROGRAM") else panic("PROGRAM isn't set")
+  options = exec.Start {
+    output: :pipe,
+    settings: [
+      exec.EnvVar { name: "ADMIN_NAME", value: "{admin_name}" },
+      exec.EnvVar { name: "ADMIN_PASSWORD", value: "{admin_password}" },
+    ],
+    overrides: exec.any_environment(),
+  }
+
+  :started(server) = exec.start(program, options) else panic("the server didn't start")
+  if Exec.stream(server, :output)?.next() is none { panic("the server didn't start") }
+  server
+}
+
+// A different name of the greatest length for each number.
+fn long_name(number: Int) -> Text {
+  var name = "Aus "
+  for digit in number.zero_pad(196).bytes { name.push(digit - '0' + 'a') }
+  name
+}
+
+// Returns the status of the reply.
+fn declare(api: web.Client, junior: Int, senior: Int) -> Int {
+  ruling = json.object().put("name", long_name(junior)).put("synonym_of", long_name(senior))
+  body = ruling.put("date", "1950-01-01").finish()
+  request = web.Request { method: "POST", body: :bytes("application/json", body.bytes) }
+  :response(reply) = api.send("/synonyms", request) else panic("the server didn't reply")
+  reply.status
+}
+
+fn main() {
+  url = settings.url("URL") else panic("URL isn't set")
+  var api = web.Client { site: web.site(url) }, server = start()
+  admin = Login { name: admin_name, password: admin_password }
+  token = api.post_json<Session>("/login", json.encode(admin)).token
+  api.auth = web.bearer_from_secret(copy token, url)
+
+  specimen = "7".repeat(100)
+  identification = json.object().put("specimen", specimen).put("name", long_name(0))
+  noted = identification.put("date", "1900-01-01").put("note", "🐝".repeat(1_000))
+  _ = api.post_json<Recorded>("/identifications", noted.finish())
+  for number in 0..links {
+    if declare(api, number, number + 1) != 201 { panic("a ruling was refused") }
+  }
+
+  if declare(api, links, 0) != 409 { panic("a loop wasn't refused") }
+  _ = api.request("/go-live", web.Request { method: "POST" })
+  _ = api.post_json<Recorded>("/reversals", json.object().put("name", long_name(1)).finish())
+
+  _ = exec.stop(server, :kill, 0s)
+  server = start()
+  citation = json.object().put("specimen", specimen).put("date", "1960-01-01").finish()
+  answer = api.post_json<Answer>("/citations", citation)
+  if answer.then.chain != List.filled_by(links + 1, number => long_name(number))
+      or answer.then.accepted_name != long_name(links)
+      or answer.now.accepted_name != long_name(1)
+      or not answer.is_final {
+    panic("the answer is wrong after a restart")
+  }
+
+  if exec.stop(server, :term, 10s) is not :exited(0) { panic("the server didn't stop cleanly") }
+}
