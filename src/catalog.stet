@@ -13,15 +13,16 @@ pub data Identification { name: Name, stamp: Stamp }
 // Makes a name a synonym of `senior`. With none, it reverses the ruling before it.
 pub data Ruling { senior: Name?, stamp: Stamp }
 
-// `since` is the date of the first record that mentions the name. Rulings are oldest first.
-pub data NameHistory { since: Date, rulings: List<Ruling> = [] }
-
 pub data Holotype { specimen: SpecimenId, stamp: Stamp }
 
 pub type Catalog {
-  // Each specimen's identifications, oldest first.
-  pub readonly specimens: store.Table<SpecimenId, List<Identification>> = store.Table(),
-  pub readonly names: store.Table<Name, NameHistory> = store.Table(),
+  // The date of the first record that mentions each name.
+  pub readonly names: store.Table<Name, Date> = store.Table(),
+
+  // A specimen's identifications and a name's rulings are numbered from 0, oldest first. Each is a
+  // row of its own, so that saving one doesn't write the earlier ones again.
+  pub readonly identifications: store.Table<(SpecimenId, Int), Identification> = store.Table(),
+  pub readonly rulings: store.Table<(Name, Int), Ruling> = store.Table(),
   pub readonly holotypes: store.Table<Name, Holotype> = store.Table(),
 
   // No record can be added for an earlier day, and none has been added for a later one.
@@ -59,16 +60,28 @@ pub type Subject = name(Name) | specimen(SpecimenId)
 // wasn't yet on record.
 pub fn Catalog.name_on(self, subject: Subject, date: Date) -> Name? {
   match subject {
-    :name(name) => if (try @names.get(name)).since <= date { name } else { none }
-    :specimen(id) => (try @specimens.get(id)).last_where(it => it.stamp.date <= date)?.name
+    :name(name) => if (try @names.get(name)) <= date { name } else { none }
+    :specimen(id) => @identification_on(id, date)
   }
+}
+
+fn Catalog.identification_on(self, specimen: SpecimenId, date: Date) -> Name? {
+  for number in reverse 0..@identifications.count_under(specimen) {
+    identification = @identifications.get((specimen, number)) else panic("numbers have no gaps")
+    if identification.stamp.date <= date { return identification.name }
+  }
+
+  none
 }
 
 // Returns the name that this one gave way to, or none if it wasn't a synonym.
 pub fn Catalog.senior_on(self, name: Name, date: Date) -> Name? {
-  history = try @names.get(name)
-  ruling = try history.rulings.last_where(it => it.stamp.date <= date)
-  ruling.senior
+  for number in reverse 0..@rulings.count_under(name) {
+    ruling = @rulings.get((name, number)) else panic("numbers have no gaps")
+    if ruling.stamp.date <= date { return ruling.senior }
+  }
+
+  none
 }
 
 // Follows synonyms from `name`, which comes first in the result. The accepted name comes last.
@@ -94,7 +107,8 @@ pub fn Catalog.effective_date(self, asked: Date?, today: Date) -> Date {
 pub fn Catalog.identify(edit self, specimen: SpecimenId, name: Name, stamp: Stamp) {
   @check_open(stamp.date)
   @mention(name, stamp.date)
-  @specimens.put(specimen, (@specimens.get(specimen) else []) + [Identification { name, stamp }])
+  number = @identifications.count_under(specimen)
+  @identifications.insert((specimen, number), Identification { name, stamp })
   @first_open_day = stamp.date
 }
 
@@ -102,6 +116,7 @@ pub fn Catalog.declare_synonym(edit self, junior: Name, senior: Name, stamp: Sta
   @check_open(stamp.date)
   if @senior_on(junior, stamp.date) is not none { fail Refusal.already_a_synonym }
   if @chain_on(senior, stamp.date).has(junior) { fail Refusal.synonym_loop }
+  @mention(junior, stamp.date)
   @mention(senior, stamp.date)
   @add_ruling(junior, Ruling { senior, stamp })
 }
@@ -118,21 +133,19 @@ pub fn Catalog.reverse_synonym(edit self, name: Name, stamp: Stamp) {
 pub fn Catalog.record_holotype(edit self, name: Name, specimen: SpecimenId, stamp: Stamp) {
   @check_open(stamp.date)
   if not @names.has(name) { fail Refusal.unknown_name }
-  if not @specimens.has(specimen) { fail Refusal.unknown_specimen }
+  if @identifications.count_under(specimen) == 0 { fail Refusal.unknown_specimen }
   if @holotypes.has(name) { fail Refusal.has_a_holotype }
   @holotypes.insert(name, Holotype { specimen, stamp })
   @first_open_day = stamp.date
 }
 
 fn Catalog.add_ruling(edit self, name: Name, ruling: Ruling) {
-  var history = @names.get(name) else NameHistory { since: ruling.stamp.date }
-  history.rulings.push(ruling)
-  @names.put(name, history)
+  @rulings.insert((name, @rulings.count_under(name)), ruling)
   @first_open_day = ruling.stamp.date
 }
 
 fn Catalog.mention(edit self, name: Name, date: Date) {
-  if not @names.has(name) { @names.insert(name, NameHistory { since: date }) }
+  if not @names.has(name) { @names.insert(name, date) }
 }
 
 // ## Closing days

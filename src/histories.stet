@@ -19,11 +19,12 @@ data SpecimenView is Json { specimen: SpecimenId, identifications: List<Identifi
 fn show_specimen(_: SignedIn<Text>, request: Request, number: http.WithSlashes) -> SpecimenView {
   specimen = error.found(SpecimenId.read(number.text))
   database.read(request, state => {
-    identifications = error.found(state.catalog.specimens.get(specimen)).map(it => {
+    identifications = state.catalog.identifications.all().under(specimen).values().map(it => {
       Stamp { date, recorded_by, note } = it.stamp
       IdentificationView { name: it.name, date, recorded_by, note }
     })
 
+    if identifications.is_empty() { fail error.not_found() }
     SpecimenView { specimen, identifications }
   })
 }
@@ -37,8 +38,8 @@ NameView is Json { writes_null = true }
 
 fn show_name(_: SignedIn<Text>, request: Request, name: Name) -> NameView {
   database.read(request, state => {
-    history = error.found(state.catalog.names.get(name))
-    rulings = history.rulings.map(it => {
+    since = error.found(state.catalog.names.get(name))
+    rulings = state.catalog.rulings.all().under(name).values().map(it => {
       Stamp { date, recorded_by, note } = it.stamp
       RulingView { synonym_of: it.senior, date, recorded_by, note }
     })
@@ -48,6 +49,6 @@ fn show_name(_: SignedIn<Text>, request: Request, name: Name) -> NameView {
       HolotypeView { specimen: it.specimen, date, recorded_by, note }
     })
 
-    NameView { name, since: history.since, holotype, rulings }
+    NameView { name, since, holotype, rulings }
   })
 }

@@ -2,7 +2,7 @@
 import time
 import server/saved_state { Tx }
 import server/store
-import ./catalog { Catalog, NameHistory, Ruling }
+import ./catalog { Catalog }
 import ./roles { Role }
 
 pub type State { pub catalog: Catalog = Catalog() }
@@ -15,7 +15,8 @@ pub State is saved_state.Stored {
 
   fn rules(before: State, after: State, edit tx: Tx) {
     // A new table won't compile until it's listed here.
-    State { catalog: Catalog { specimens, names, holotypes, first_open_day, is_live } } = after
+    State { catalog } = after
+    Catalog { names, identifications, rulings, holotypes, first_open_day, is_live } = catalog
     was = before.catalog
     today = time.date(tx.now)
 
@@ -30,46 +31,42 @@ pub State is saved_state.Stored {
     closes_only_the_past = first_open_day == was.first_open_day or first_open_day <= today
     tx.guard_rule("a day isn't closed until it's over", closes_only_the_past)
 
-    keeps_names = names.all_changes(was.names, (_, earlier, later) => match (earlier, later) {
-      (_, none) => false
-      (none, some(added)) => earliest <= added.since
-      (some(old_history), some(history)) => history.since == old_history.since
+    keeps_names = names.all_changes(was.names, (_, earlier, later) => {
+      earlier is none and later is some(since) and earliest <= since
     })
 
     tx.guard_rule("names are only added, and only for open days", keeps_names)
 
-    keeps_identifications = specimens.all_changes(was.specimens, (_, earlier, later) => {
-      only_adds(earlier else [], later else [], it => earliest <= it.stamp.date)
-    })
+    keeps_identifications = identifications.all_changes(
+      was.identifications,
+      (_, earlier, later) => {
+        earlier is none and later is some(added) and earliest <= added.stamp.date
+      },
+    )
 
     tx.guard_rule("identifications are only added, and only for open days", keeps_identifications)
 
-    keeps_rulings = names.all_changes(was.names, (_, earlier, later) => {
-      only_adds(rulings_in(earlier), rulings_in(later), it => earliest <= it.stamp.date)
+    keeps_rulings = rulings.all_changes(was.rulings, (_, earlier, later) => {
+      earlier is none and later is some(added) and earliest <= added.stamp.date
     })
 
     tx.guard_rule("rulings are only added, and only for open days", keeps_rulings)
 
-    keeps_holotypes = holotypes.all_old_rows(was.holotypes, _ => false)
-      and holotypes.all_new_values(was.holotypes, it => it.stamp.date, date => earliest <= date)
-    tx.guard_rule("holotypes are only added, and only for open days", keeps_holotypes)
-
-    may_identify = specimens.all_changes(was.specimens, (_, _, _) => tx.role >= Role.assistant.rank)
-    tx.guard_rule("a reader can't identify a specimen", may_identify)
-
-    may_rule = names.all_changes(was.names, (_, earlier, later) => {
-      tx.role >= Role.curator.rank or rulings_in(earlier) == rulings_in(later)
+    keeps_holotypes = holotypes.all_changes(was.holotypes, (_, earlier, later) => {
+      earlier is none and later is some(added) and earliest <= added.stamp.date
     })
 
+    tx.guard_rule("holotypes are only added, and only for open days", keeps_holotypes)
+
+    is_assistant = tx.role >= Role.assistant.rank
+    may_identify = identifications.all_changes(was.identifications, (_, _, _) => is_assistant)
+    tx.guard_rule("a reader can't identify a specimen", may_identify)
+
+    is_curator = tx.role >= Role.curator.rank
+    may_rule = rulings.all_changes(was.rulings, (_, _, _) => is_curator)
     tx.guard_rule("only a curator can rule on a name", may_rule)
 
-    may_typify = holotypes.all_changes(was.holotypes, (_, _, _) => tx.role >= Role.curator.rank)
+    may_typify = holotypes.all_changes(was.holotypes, (_, _, _) => is_curator)
     tx.guard_rule("only a curator can record a holotype", may_typify)
   }
-}
-
-fn rulings_in(history: NameHistory?) -> List<Ruling> { history?.rulings else [] }
-
-fn only_adds<T: Equal>(earlier: [T], later: [T], is_allowed: fn(T) -> Bool) -> Bool {
-  later.starts_with(earlier) and later[earlier.size..].all(record => is_allowed(record))
 }
