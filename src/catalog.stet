@@ -95,6 +95,10 @@ pub fn Catalog.chain_on(self, name: Name, date: Date) -> List<Name> {
 
 // Returns the day on which a new record takes effect, given the one that its author asked for.
 pub fn Catalog.effective_date(self, asked: Date?, today: Date) -> Date {
+  claim if succeeds {
+    result <= today and if @is_live { result == today } else { asked == result }
+  }
+
   // A forgotten date mustn't mean today while history is being entered, since that would close
   // every earlier day.
   if asked is none and not @is_live { fail Refusal.date_needed }

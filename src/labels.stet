@@ -25,23 +25,24 @@ pub SpecimenId is FromText {
   fn read(text: Str) -> SpecimenId? { SpecimenId.of(single_spaced(text).upper_ascii()) }
 }
 
+// Proofs about the tables that have these as keys fail if either function allocates.
 fn is_name(text: Str) -> Bool {
-  words = text.split(' ').list()
-  text.size <= 200
-    and 2 <= words.size <= 3
-    and words.all(word => is_latin_word(word))
-    and text == capitalized(text)
-}
-
-fn is_latin_word(word: Str) -> Bool {
-  word.split('-').all(part => part != "" and part.bytes.all(byte => byte.is_letter()))
+  bytes = text.bytes
+  3 <= bytes.size <= 200
+    and 1 <= bytes.count(byte => byte == ' ') <= 2
+    and bytes[0] is 'A'..='Z'
+    and bytes[bytes.size - 1] is 'a'..='z'
+    and every at in 1..bytes.size {
+      bytes[at] is 'a'..='z' or (bytes[at] is ' ' | '-' and bytes[at - 1].is_letter())
+    }
 }
 
 fn is_specimen_id(text: Str) -> Bool {
   text.size <= 100
-    and text.bytes.all(byte => byte is ' '..='~')
+    and text.bytes.all(byte => byte is ' '..='~' and byte is not 'a'..='z')
     and text.bytes.any(byte => byte.is_letter() or byte.is_digit())
-    and text == single_spaced(text).upper_ascii()
+    and text == text.trim()
+    and not text.contains("  ")
 }
 
 fn single_spaced(text: Str) -> Text { text.words().list().join(" ") }

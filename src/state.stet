@@ -26,16 +26,21 @@ pub State is saved_state.Stored {
     may_go_live = is_live == was.is_live or (is_live and tx.role >= Role.admin.rank)
     tx.guard_rule("only an admin makes the catalog live, and it stays so", may_go_live)
 
-    tx.guard_rule("a closed day never opens again", was.first_open_day <= first_open_day)
+    stays_closed = was.first_open_day <= first_open_day
+    kept_stays_closed = tx.keeps_rule("a closed day never opens again", stays_closed)
+    proved require kept_stays_closed
 
     closes_only_the_past = first_open_day == was.first_open_day or first_open_day <= today
-    tx.guard_rule("a day isn't closed until it's over", closes_only_the_past)
+    kept_closes_only_the_past =
+      tx.keeps_rule("a day isn't closed until it's over", closes_only_the_past)
+    proved require kept_closes_only_the_past
 
     keeps_names = names.all_changes(was.names, (_, earlier, later) => {
       earlier is none and later is some(since) and earliest <= since
     })
 
-    tx.guard_rule("names are only added, and only for open days", keeps_names)
+    kept_names = tx.keeps_rule("names are only added, and only for open days", keeps_names)
+    proved require kept_names
 
     keeps_identifications = identifications.all_changes(
       was.identifications,
@@ -44,19 +49,24 @@ pub State is saved_state.Stored {
       },
     )
 
-    tx.guard_rule("identifications are only added, and only for open days", keeps_identifications)
+    kept_identifications =
+      tx.keeps_rule("identifications are only added, and only for open days", keeps_identifications)
+    proved require kept_identifications
 
     keeps_rulings = rulings.all_changes(was.rulings, (_, earlier, later) => {
       earlier is none and later is some(added) and earliest <= added.stamp.date
     })
 
-    tx.guard_rule("rulings are only added, and only for open days", keeps_rulings)
+    kept_rulings = tx.keeps_rule("rulings are only added, and only for open days", keeps_rulings)
+    proved require kept_rulings
 
     keeps_holotypes = holotypes.all_changes(was.holotypes, (_, earlier, later) => {
       earlier is none and later is some(added) and earliest <= added.stamp.date
     })
 
-    tx.guard_rule("holotypes are only added, and only for open days", keeps_holotypes)
+    kept_holotypes =
+      tx.keeps_rule("holotypes are only added, and only for open days", keeps_holotypes)
+    proved require kept_holotypes
 
     is_assistant = tx.role >= Role.assistant.rank
     may_identify = identifications.all_changes(was.identifications, (_, _, _) => is_assistant)
