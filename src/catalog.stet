@@ -1,4 +1,6 @@
 // The collection's records. They're only ever added, so a correction is a later record.
+part terms, proofs/past
+
 import time { Date }
 import server/store
 import ./labels { Name, SpecimenId }
@@ -15,14 +17,17 @@ pub data Ruling { senior: Name?, stamp: Stamp }
 
 pub data Holotype { specimen: SpecimenId, stamp: Stamp }
 
+pub type Identifications = store.Table<(SpecimenId, Int), Identification>
+pub type Rulings = store.Table<(Name, Int), Ruling>
+
 pub type Catalog {
   // The date of the first record that mentions each name.
   pub readonly names: store.Table<Name, Date> = store.Table(),
 
   // A specimen's identifications and a name's rulings are numbered from 0, oldest first. Each is a
   // row of its own, so that saving one doesn't write the earlier ones again.
-  pub readonly identifications: store.Table<(SpecimenId, Int), Identification> = store.Table(),
-  pub readonly rulings: store.Table<(Name, Int), Ruling> = store.Table(),
+  pub readonly identifications: Identifications = store.Table(),
+  pub readonly rulings: Rulings = store.Table(),
   pub readonly holotypes: store.Table<Name, Holotype> = store.Table(),
 
   // No record can be added for an earlier day, and none has been added for a later one.
@@ -59,6 +64,8 @@ pub type Subject = name(Name) | specimen(SpecimenId)
 // Returns the cited name itself, or the specimen's latest identification. It's none if the subject
 // wasn't yet on record.
 pub fn Catalog.name_on(self, subject: Subject, date: Date) -> Name? {
+  claim result == @named(subject, date)
+
   match subject {
     :name(name) => if (try @names.get(name)) <= date { name } else { none }
     :specimen(id) => @identification_on(id, date)
@@ -66,7 +73,12 @@ pub fn Catalog.name_on(self, subject: Subject, date: Date) -> Name? {
 }
 
 fn Catalog.identification_on(self, specimen: SpecimenId, date: Date) -> Name? {
+  claim result == identified_as(@identifications, specimen, date)
+
   for number in reverse 0..@identifications.count_under(specimen) {
+    invariant identified_as(@identifications, specimen, date)
+      == last_identified(@identifications, specimen, date, number)
+
     identification = @identifications.get((specimen, number)) else panic("numbers have no gaps")
     if identification.stamp.date <= date { return identification.name }
   }
@@ -76,7 +88,11 @@ fn Catalog.identification_on(self, specimen: SpecimenId, date: Date) -> Name? {
 
 // Returns the name that this one gave way to, or none if it wasn't a synonym.
 pub fn Catalog.senior_on(self, name: Name, date: Date) -> Name? {
+  claim result == senior_of(@rulings, name, date)
+
   for number in reverse 0..@rulings.count_under(name) {
+    invariant senior_of(@rulings, name, date) == last_ruled(@rulings, name, date, number)
+
     ruling = @rulings.get((name, number)) else panic("numbers have no gaps")
     if ruling.stamp.date <= date { return ruling.senior }
   }
@@ -86,8 +102,16 @@ pub fn Catalog.senior_on(self, name: Name, date: Date) -> Name? {
 
 // Follows synonyms from `name`, which comes first in the result. The accepted name comes last.
 pub fn Catalog.chain_on(self, name: Name, date: Date) -> List<Name> {
+  claim is_chain(@rulings, name, date, result)
+
   var chain: List<Name> = [name]
-  while @senior_on(chain[chain.size - 1], date) is some(senior) { chain.push(senior) }
+  while @senior_on(chain[chain.size - 1], date) is some(senior) {
+    invariant chain.size > 0 and chain[0] == name
+    invariant every i in 1..chain.size { senior_of(@rulings, chain[i - 1], date) == chain[i] }
+
+    chain.push(senior)
+  }
+
   chain
 }
 
@@ -109,27 +133,34 @@ pub fn Catalog.effective_date(self, asked: Date?, today: Date) -> Date {
 }
 
 pub fn Catalog.identify(edit self, specimen: SpecimenId, name: Name, stamp: Stamp) {
+  claim @keeps_past_of(old self)
+
   @check_open(stamp.date)
   @mention(name, stamp.date)
-  number = @identifications.count_under(specimen)
-  @identifications.insert((specimen, number), Identification { name, stamp })
+  add_identification(edit @identifications, specimen, Identification { name, stamp })
   @first_open_day = stamp.date
 }
 
 pub fn Catalog.declare_synonym(edit self, junior: Name, senior: Name, stamp: Stamp) {
+  claim @keeps_past_of(old self)
+
   @check_open(stamp.date)
   if @senior_on(junior, stamp.date) is not none { fail Refusal.already_a_synonym }
   if @chain_on(senior, stamp.date).has(junior) { fail Refusal.synonym_loop }
   @mention(junior, stamp.date)
   @mention(senior, stamp.date)
-  @add_ruling(junior, Ruling { senior, stamp })
+  add_ruling(edit @rulings, junior, Ruling { senior, stamp })
+  @first_open_day = stamp.date
 }
 
 pub fn Catalog.reverse_synonym(edit self, name: Name, stamp: Stamp) {
+  claim @keeps_past_of(old self)
+
   @check_open(stamp.date)
   if not @names.has(name) { fail Refusal.unknown_name }
   if @senior_on(name, stamp.date) is none { fail Refusal.not_a_synonym }
-  @add_ruling(name, Ruling { senior: none, stamp })
+  add_ruling(edit @rulings, name, Ruling { senior: none, stamp })
+  @first_open_day = stamp.date
 }
 
 // This can't be undone, so the name and the specimen have to be on record, which catches most
@@ -143,9 +174,46 @@ pub fn Catalog.record_holotype(edit self, name: Name, specimen: SpecimenId, stam
   @first_open_day = stamp.date
 }
 
-fn Catalog.add_ruling(edit self, name: Name, ruling: Ruling) {
-  @rulings.insert((name, @rulings.count_under(name)), ruling)
-  @first_open_day = ruling.stamp.date
+fn add_identification(edit rows: Identifications, specimen: SpecimenId, added: Identification) {
+  // It stands from its own date on, and nothing else changes.
+  claim every other: SpecimenId, date: Date {
+    identified_as(rows, other, date)
+      == if other == specimen and added.stamp.date <= date {
+        some(added.name)
+      } else {
+        identified_as(old rows, other, date)
+      }
+  }
+
+  number = rows.count_under(specimen)
+  rows.insert((specimen, number), added)
+  prove every other: SpecimenId, date: Date {
+    last_identified(rows, other, date, (old rows).count_in(:under(other)))
+      == identified_as(old rows, other, date)
+  } by {
+    same_identifications(rows, old rows, other, date, (old rows).count_in(:under(other)))
+  }
+}
+
+fn add_ruling(edit rows: Rulings, name: Name, added: Ruling) {
+  // It stands from its own date on, and nothing else changes.
+  claim every other: Name, date: Date {
+    senior_of(rows, other, date)
+      == if other == name and added.stamp.date <= date {
+        added.senior
+      } else {
+        senior_of(old rows, other, date)
+      }
+  }
+
+  number = rows.count_under(name)
+  rows.insert((name, number), added)
+  prove every other: Name, date: Date {
+    last_ruled(rows, other, date, (old rows).count_in(:under(other)))
+      == senior_of(old rows, other, date)
+  } by {
+    same_rulings(rows, old rows, other, date, (old rows).count_in(:under(other)))
+  }
 }
 
 fn Catalog.mention(edit self, name: Name, date: Date) {

@@ -5,7 +5,7 @@ import time { Date }
 import server/http { Request, SignedIn }
 import server/rules
 import server/verbs { Verbs }
-import ./catalog { Catalog, Subject, latest }
+import ./catalog { Catalog, Subject, is_chain, latest, one_chain }
 import ./labels { Name, SpecimenId }
 import ./refusals { refused }
 import ./state { database }
@@ -58,6 +58,34 @@ fn answer(catalog: Catalog, subject: Subject, date: Date) -> Answer {
 }
 
 fn meaning_on(catalog: Catalog, subject: Subject, date: Date) -> Meaning? {
+  claim if catalog.named(subject, date) is some(name) {
+    result is some(meaning)
+      and is_chain(catalog.rulings, name, date, meaning.chain)
+      and meaning.chain.last() == meaning.accepted_name
+  } else {
+    result is none
+  }
+
   chain = catalog.chain_on(try catalog.name_on(subject, date), date)
   Meaning { accepted_name: chain[chain.size - 1], chain }
+}
+
+// Every change keeps the past (see `State.rules`), so a final answer is given again after it.
+pub proof fn final_answer_stands(earlier: Catalog, later: Catalog, subject: Subject, date: Date) {
+  require later.keeps_past_of(earlier)
+
+  claim if answer(earlier, subject, date) returns first and first.is_final {
+    if answer(later, subject, date) returns second { second.is_final and second.then == first.then }
+  }
+
+  if earlier.is_closed(date) and earlier.named(subject, date) is some(name) {
+    one_chain(
+      earlier.rulings,
+      later.rulings,
+      name,
+      date,
+      earlier.chain_on(name, date),
+      later.chain_on(name, date),
+    )
+  }
 }

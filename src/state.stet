@@ -68,6 +68,11 @@ pub State is saved_state.Stored {
       tx.keeps_rule("holotypes are only added, and only for open days", keeps_holotypes)
     proved require kept_holotypes
 
+    // This is too slow to test as the server runs, so it's only proved, for every route.
+    if not tx.skips_proof {
+      proved require catalog.keeps_past_of(was)
+    }
+
     is_assistant = tx.role >= Role.assistant.rank
     may_identify = identifications.all_changes(was.identifications, (_, _, _) => is_assistant)
     tx.guard_rule("a reader can't identify a specimen", may_identify)

@@ -1,0 +1,64 @@
+// The terms that claims about the catalog use. None of this is built into the program.
+part of catalog
+
+// What the last of a name's first `count` rulings says, leaving out those after `date`.
+pub spec fn last_ruled(rows: Rulings, name: Name, date: Date, count: Int) -> Name? {
+  if not (0 < count <= Int.max_value()) { return none }
+  if rows.row((name, count - 1)) is some(ruling) and ruling.stamp.date <= date {
+    ruling.senior
+  } else {
+    last_ruled(rows, name, date, count - 1)
+  }
+}
+
+pub spec fn senior_of(rows: Rulings, name: Name, date: Date) -> Name? {
+  last_ruled(rows, name, date, rows.count_in(:under(name)))
+}
+
+// The same for a specimen's identifications.
+pub spec fn last_identified(
+  rows: Identifications,
+  id: SpecimenId,
+  date: Date,
+  count: Int,
+) -> Name? {
+  if not (0 < count <= Int.max_value()) { return none }
+  if rows.row((id, count - 1)) is some(identification) and identification.stamp.date <= date {
+    identification.name
+  } else {
+    last_identified(rows, id, date, count - 1)
+  }
+}
+
+pub spec fn identified_as(rows: Identifications, id: SpecimenId, date: Date) -> Name? {
+  last_identified(rows, id, date, rows.count_in(:under(id)))
+}
+
+// The name that a citation starts from.
+pub spec fn Catalog.named(self, subject: Subject, date: Date) -> Name? {
+  match subject {
+    :name(name) => if @names.row(name) is some(since) and since <= date { name } else { none }
+    :specimen(id) => identified_as(@identifications, id, date)
+  }
+}
+
+// Each name in `chain` gives way to the next, from `name` to one that's accepted.
+pub spec fn is_chain(rows: Rulings, name: Name, date: Date, chain: [Name]) -> Bool {
+  chain.size > 0
+    and chain[0] == name
+    and (every i in 1..chain.size { senior_of(rows, chain[i - 1], date) == chain[i] })
+    and senior_of(rows, chain[chain.size - 1], date) is none
+}
+
+// The days that were closed still are, and the same records are in force on them.
+pub spec fn Catalog.keeps_past_of(self, was: Catalog) -> Bool {
+  was.first_open_day <= @first_open_day
+    and (every subject: Subject, date: Date {
+      if date < was.first_open_day { @named(subject, date) == was.named(subject, date) }
+    })
+    and (every name: Name, date: Date {
+      if date < was.first_open_day {
+        senior_of(@rulings, name, date) == senior_of(was.rulings, name, date)
+      }
+    })
+}
