@@ -1,5 +1,5 @@
 // The collection's records. They're only ever added, so a correction is a later record.
-part terms, proofs/past
+part terms, proofs/past, proofs/loops
 
 import time { Date }
 import server/store
@@ -142,24 +142,29 @@ pub fn Catalog.identify(edit self, specimen: SpecimenId, name: Name, stamp: Stam
 }
 
 pub fn Catalog.declare_synonym(edit self, junior: Name, senior: Name, stamp: Stamp) {
+  claim if (old self).is_sound() { @is_sound() }
   claim @keeps_past_of(old self)
 
   @check_open(stamp.date)
   if @senior_on(junior, stamp.date) is not none { fail Refusal.already_a_synonym }
-  if @chain_on(senior, stamp.date).has(junior) { fail Refusal.synonym_loop }
+  chain = @chain_on(senior, stamp.date)
+  if chain.has(junior) { fail Refusal.synonym_loop }
   @mention(junior, stamp.date)
   @mention(senior, stamp.date)
   add_ruling(edit @rulings, junior, Ruling { senior, stamp })
+  proof no_new_loop(old self, @rulings, junior, Ruling { senior, stamp }, chain)
   @first_open_day = stamp.date
 }
 
 pub fn Catalog.reverse_synonym(edit self, name: Name, stamp: Stamp) {
+  claim if (old self).is_sound() { @is_sound() }
   claim @keeps_past_of(old self)
 
   @check_open(stamp.date)
   if not @names.has(name) { fail Refusal.unknown_name }
   if @senior_on(name, stamp.date) is none { fail Refusal.not_a_synonym }
   add_ruling(edit @rulings, name, Ruling { senior: none, stamp })
+  proof no_new_loop(old self, @rulings, name, Ruling { senior: none, stamp }, [])
   @first_open_day = stamp.date
 }
 

@@ -68,9 +68,10 @@ pub State is saved_state.Stored {
       tx.keeps_rule("holotypes are only added, and only for open days", keeps_holotypes)
     proved require kept_holotypes
 
-    // This is too slow to test as the server runs, so it's only proved, for every route.
+    // These are too slow to test as the server runs, so they're only proved, for every route.
     if not tx.skips_proof {
       proved require catalog.keeps_past_of(was)
+      proved require if was.is_sound() { catalog.is_sound() }
     }
 
     is_assistant = tx.role >= Role.assistant.rank

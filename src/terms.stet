@@ -62,3 +62,27 @@ pub spec fn Catalog.keeps_past_of(self, was: Catalog) -> Bool {
       }
     })
 }
+
+// Following synonyms from `name` reaches an accepted name within this many links.
+pub spec fn ends_within(rows: Rulings, name: Name, date: Date, links: Int) -> Bool {
+  senior = senior_of(rows, name, date) else return true
+  links > 0 and ends_within(rows, senior, date, links - 1)
+}
+
+// A number of links, with no upper limit.
+pub spec data Links { count: Int }
+
+pub spec fn ends(rows: Rulings, name: Name, date: Date) -> Bool {
+  any links: Links { ends_within(rows, name, date, links.count) }
+}
+
+// Following synonyms always ends, from any name and on any date. To keep that true, a new ruling
+// relies on there being none for a later day.
+pub spec fn Catalog.is_sound(self) -> Bool {
+  (every name: Name, date: Date { ends(@rulings, name, date) })
+    and (every name: Name, date: Date {
+      if @first_open_day <= date {
+        senior_of(@rulings, name, date) == senior_of(@rulings, name, @first_open_day)
+      }
+    })
+}

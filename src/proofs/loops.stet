@@ -1,0 +1,105 @@
+// Lemmas for the proof that following synonyms always ends.
+part of catalog
+
+pub proof fn new_catalog_is_sound() {
+  claim Catalog().is_sound()
+
+  prove every name: Name, date: Date { ends(Catalog().rulings, name, date) } by {
+    ends_after(Catalog().rulings, name, date, 0)
+  }
+}
+
+proof fn ends_after(rows: Rulings, name: Name, date: Date, count: Int) {
+  require ends_within(rows, name, date, count)
+
+  claim ends(rows, name, date)
+
+  spec links = Links { count }
+  prove ends_within(rows, name, date, links.count)
+}
+
+// A name that gives way to one whose synonyms end has synonyms that end.
+proof fn ends_through(rows: Rulings, name: Name, senior: Name, date: Date) {
+  require senior_of(rows, name, date) == senior, ends(rows, senior, date)
+
+  claim ends(rows, name, date)
+
+  prove every links: Links {
+    if ends_within(rows, senior, date, links.count) { ends(rows, name, date) }
+  } by {
+    ends_after(rows, name, date, max(links.count, 0) + 1)
+  }
+}
+
+// If every name whose link has changed still ends, then so does each name that ended before.
+proof fn still_ends(was: Rulings, now: Rulings, name: Name, date: Date, count: Int) {
+  require every other: Name {
+    senior_of(now, other, date) == senior_of(was, other, date) or ends(now, other, date)
+  }
+
+  require ends_within(was, name, date, count)
+
+  claim ends(now, name, date)
+
+  if senior_of(now, name, date) is some(senior) {
+    if senior_of(was, name, date) == senior {
+      still_ends(was, now, senior, date, count - 1)
+      ends_through(now, name, senior, date)
+    }
+  } else {
+    ends_after(now, name, date, 0)
+  }
+}
+
+proof fn chain_ends(rows: Rulings, name: Name, date: Date, chain: [Name]) {
+  require is_chain(rows, name, date, chain)
+
+  claim ends(rows, name, date)
+
+  if senior_of(rows, name, date) is some(senior) {
+    chain_ends(rows, senior, date, chain[1..])
+    ends_through(rows, name, senior, date)
+  } else {
+    ends_after(rows, name, date, 0)
+  }
+}
+
+// A ruling leaves no loop if it reverses a link, or links `junior` to a chain that it isn't in.
+proof fn no_new_loop(was: Catalog, now: Rulings, junior: Name, ruling: Ruling, chain: [Name]) {
+  require was.first_open_day <= ruling.stamp.date
+  require every other: Name, date: Date {
+    senior_of(now, other, date)
+      == if other == junior and ruling.stamp.date <= date {
+        ruling.senior
+      } else {
+        senior_of(was.rulings, other, date)
+      }
+  }
+
+  require if ruling.senior is some(senior) {
+    is_chain(was.rulings, senior, ruling.stamp.date, chain) and not chain.has(junior)
+  }
+
+  claim if was.is_sound() {
+    every name: Name, date: Date { ends(now, name, date) }
+  }
+
+  if was.is_sound() {
+    prove every date: Date {
+      if ruling.stamp.date <= date { ends(now, junior, date) }
+    } by {
+      if ruling.senior is some(senior) {
+        chain_ends(now, senior, date, chain)
+        ends_through(now, junior, senior, date)
+      } else {
+        ends_after(now, junior, date, 0)
+      }
+    }
+
+    prove every name: Name, date: Date, links: Links {
+      if ends_within(was.rulings, name, date, links.count) { ends(now, name, date) }
+    } by {
+      still_ends(was.rulings, now, name, date, links.count)
+    }
+  }
+}
