@@ -133,6 +133,11 @@ pub fn Catalog.effective_date(self, asked: Date?, today: Date) -> Date {
 }
 
 pub fn Catalog.identify(edit self, specimen: SpecimenId, name: Name, stamp: Stamp) {
+  claim succeeds == (old @first_open_day <= stamp.date)
+  claim if succeeds {
+    identified_as(@identifications, specimen, stamp.date) == name
+  }
+
   claim @keeps_past_of(old self)
 
   @check_open(stamp.date)
@@ -142,6 +147,11 @@ pub fn Catalog.identify(edit self, specimen: SpecimenId, name: Name, stamp: Stam
 }
 
 pub fn Catalog.declare_synonym(edit self, junior: Name, senior: Name, stamp: Stamp) {
+  claim succeeds
+    == (old @first_open_day <= stamp.date
+      and senior_of(old @rulings, junior, stamp.date) is none
+      and not (old self).chain_on(senior, stamp.date).has(junior))
+  claim if succeeds { senior_of(@rulings, junior, stamp.date) == senior }
   claim if (old self).is_sound() { @is_sound() }
   claim @keeps_past_of(old self)
 
@@ -157,6 +167,7 @@ pub fn Catalog.declare_synonym(edit self, junior: Name, senior: Name, stamp: Sta
 }
 
 pub fn Catalog.reverse_synonym(edit self, name: Name, stamp: Stamp) {
+  claim if succeeds { senior_of(@rulings, name, stamp.date) is none }
   claim if (old self).is_sound() { @is_sound() }
   claim @keeps_past_of(old self)
 
