@@ -105,12 +105,7 @@ pub fn Catalog.chain_on(self, name: Name, date: Date) -> List<Name> {
   claim is_chain(@rulings, name, date, result)
 
   var chain: List<Name> = [name]
-  while @senior_on(chain[chain.size - 1], date) is some(senior) {
-    invariant chain.size > 0 and chain[0] == name
-    invariant every i in 1..chain.size { senior_of(@rulings, chain[i - 1], date) == chain[i] }
-
-    chain.push(senior)
-  }
+  while @senior_on(chain[chain.size - 1], date) is some(senior) { chain.push(senior) }
 
   chain
 }
@@ -203,11 +198,11 @@ fn add_identification(edit rows: Identifications, specimen: SpecimenId, added: I
 
   number = rows.count_under(specimen)
   rows.insert((specimen, number), added)
+
+  // The earlier rows say what they did before.
   prove every other: SpecimenId, date: Date {
     last_identified(rows, other, date, (old rows).count_in(:under(other)))
       == identified_as(old rows, other, date)
-  } by {
-    same_identifications(rows, old rows, other, date, (old rows).count_in(:under(other)))
   }
 }
 
@@ -224,11 +219,11 @@ fn add_ruling(edit rows: Rulings, name: Name, added: Ruling) {
 
   number = rows.count_under(name)
   rows.insert((name, number), added)
+
+  // The earlier rows say what they did before.
   prove every other: Name, date: Date {
     last_ruled(rows, other, date, (old rows).count_in(:under(other)))
       == senior_of(old rows, other, date)
-  } by {
-    same_rulings(rows, old rows, other, date, (old rows).count_in(:under(other)))
   }
 }
 

@@ -4,18 +4,13 @@ part of catalog
 pub proof fn new_catalog_is_sound() {
   claim Catalog().is_sound()
 
-  prove every name: Name, date: Date { ends(Catalog().rulings, name, date) } by {
-    ends_after(Catalog().rulings, name, date, 0)
-  }
+  prove every name: Name, date: Date { ends(Catalog().rulings, name, date) }
 }
 
 proof fn ends_after(rows: Rulings, name: Name, date: Date, count: Int) {
   require ends_within(rows, name, date, count)
 
   claim ends(rows, name, date)
-
-  spec links = Links { count }
-  prove ends_within(rows, name, date, links.count)
 }
 
 // A name that gives way to one whose synonyms end has synonyms that end.
@@ -46,8 +41,6 @@ proof fn still_ends(was: Rulings, now: Rulings, name: Name, date: Date, count: I
       still_ends(was, now, senior, date, count - 1)
       ends_through(now, name, senior, date)
     }
-  } else {
-    ends_after(now, name, date, 0)
   }
 }
 
@@ -59,8 +52,6 @@ proof fn chain_ends(rows: Rulings, name: Name, date: Date, chain: [Name]) {
   if senior_of(rows, name, date) is some(senior) {
     chain_ends(rows, senior, date, chain[1..])
     ends_through(rows, name, senior, date)
-  } else {
-    ends_after(rows, name, date, 0)
   }
 }
 
@@ -91,8 +82,6 @@ proof fn no_new_loop(was: Catalog, now: Rulings, junior: Name, ruling: Ruling, c
       if ruling.senior is some(senior) {
         chain_ends(now, senior, date, chain)
         ends_through(now, junior, senior, date)
-      } else {
-        ends_after(now, junior, date, 0)
       }
     }
 

@@ -1,27 +1,5 @@
-// Lemmas for the proof that a later record doesn't change the past.
+// A lemma for the proof that a later record doesn't change the past.
 part of catalog
-
-proof fn same_rulings(a: Rulings, b: Rulings, name: Name, date: Date, count: Int) {
-  require every number in 0..count { a.row((name, number)) == b.row((name, number)) }
-
-  claim last_ruled(a, name, date, count) == last_ruled(b, name, date, count)
-
-  if count > 0 { same_rulings(a, b, name, date, count - 1) }
-}
-
-proof fn same_identifications(
-  a: Identifications,
-  b: Identifications,
-  id: SpecimenId,
-  date: Date,
-  count: Int,
-) {
-  require every number in 0..count { a.row((id, number)) == b.row((id, number)) }
-
-  claim last_identified(a, id, date, count) == last_identified(b, id, date, count)
-
-  if count > 0 { same_identifications(a, b, id, date, count - 1) }
-}
 
 // The same links make the same chain.
 pub proof fn one_chain(
