@@ -9,7 +9,7 @@ pub Name is Shown {
 }
 
 pub Name is FromText {
-  misfit = "a genus, a species and perhaps a subspecies, in up to 200 unaccented letters"
+  misfit = "must be a genus, a species and perhaps a subspecies, in up to 200 unaccented letters"
   fn read(text: Str) -> Name? { Name.of(capitalized(single_spaced(text))) }
 }
 
@@ -21,7 +21,7 @@ pub SpecimenId is Shown {
 }
 
 pub SpecimenId is FromText {
-  misfit = "up to 100 printable ASCII characters, with a letter or a digit among them"
+  misfit = "must be up to 100 printable ASCII characters, with a letter or a digit among them"
   fn read(text: Str) -> SpecimenId? { SpecimenId.of(single_spaced(text).upper_ascii()) }
 }
 
