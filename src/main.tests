@@ -58,6 +58,17 @@ test "an assistant who is made a reader can no longer identify" {
   })
 }
 
+test "an admin can page through all of the members" {
+  with_server(() => {
+    root = log_in("root")
+    for number in 0..200 { _ = sign_up("reader{number}", :reader) }
+    first = root.get("/members")
+    second = root.get("/members?after={first.text_at("next").percent_encode()}")
+    expect first.int_at("members.size") == 200 and second.int_at("members.size") == 1
+    expect not first.contains(second.text_at("members.0.id")) and second.json_at("next") == "null"
+  })
+}
+
 test "a disputed specimen keeps every opinion, under any spelling of its number" {
   with_server(() => {
     (ann, bo) = (sign_up("ann", :assistant), sign_up("bo", :assistant))
