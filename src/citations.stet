@@ -50,6 +50,11 @@ fn close_if_past(caller: SignedIn<Text>, date: Date) {
 }
 
 fn answer(catalog: Catalog, subject: Subject, date: Date) -> Answer {
+  claim if succeeds {
+    result.then == meaning_on(catalog, subject, date)
+      and some(result.now) == meaning_on(catalog, subject, latest)
+  }
+
   Answer {
     then: meaning_on(catalog, subject, date),
     now: error.found(meaning_on(catalog, subject, latest)),
