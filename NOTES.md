@@ -12,3 +12,16 @@
 4. Once I've been told what a past citation meant, nothing changes that answer.
 5. No record that was acknowledged is ever edited or lost.
 6. Only assistants and curators identify specimens, and only curators rule on names.
+
+## Other rules
+- When identifications disagree, the latest stands, whoever made it. The others stay in the specimen's history, and a mistake is corrected by another identification.
+- A name is on record from the first identification or synonym ruling that mentions it, and a specimen from its first identification. Citing one that has never been mentioned gets 404.
+- A name is two or three words of unaccented letters and hyphens, in up to 200 characters. A specimen's number is up to 100 printable ASCII characters, with a letter or a digit among them. Case and extra spaces are ignored in both. A note has up to 1,000 characters.
+- A name may give way to one that is itself a synonym. A name that's already a synonym needs its ruling reversed before it takes another.
+- A holotype needs a name and a specimen that are on record. The specimen needn't be identified as that name, may define several names, and is cited by its identification like any other.
+- A cited name's `now` starts again from that name, and not from what it meant then.
+- A date means the end of that day in UTC, and records of one day apply in the order that they were entered. A date after today is refused, in a record or a citation.
+- A day is closed once there's a record for a later day, or once it or a later day has been cited after it ended. A record for a closed day gets 409 `date_closed`. So if the clock is set back into one, records are refused until it catches up, and a record made while the clock is far ahead can only be undone from a backup.
+- A mistaken date in the earlier history can't be taken back either. Start again with an empty data folder.
+- Anyone may join and read the whole catalog, including notes and the names of those who made the records.
+- An admin can make another admin, but can't change an admin's role. Accounts aren't deleted or renamed, and passwords aren't changed.
