@@ -50,9 +50,11 @@ fn close_if_past(caller: SignedIn<Text>, date: Date) {
 }
 
 fn answer(catalog: Catalog, subject: Subject, date: Date) -> Answer {
+  claim succeeds == catalog.is_on_record(subject, latest)
   claim if succeeds {
     result.then == meaning_on(catalog, subject, date)
       and some(result.now) == meaning_on(catalog, subject, latest)
+      and result.is_final == (date < catalog.first_open_day)
   }
 
   Answer {
@@ -75,10 +77,13 @@ fn meaning_on(catalog: Catalog, subject: Subject, date: Date) -> Meaning? {
   Meaning { accepted_name: chain[chain.size - 1], chain }
 }
 
-// Every change keeps the past (see `State.rules`), so a final answer is given again after it.
+// Every change keeps the past (see `State.rules`), so a final answer is given again after it, and
+// doesn't turn into a refusal.
 pub proof fn final_answer_stands(earlier: Catalog, later: Catalog, subject: Subject, date: Date) {
   require later.keeps_past_of(earlier)
 
+  // Only a subject that had no answer before can be refused.
+  claim if answer(later, subject, date) fails { not (answer(earlier, subject, date) returns _) }
   claim if answer(earlier, subject, date) returns first and first.is_final {
     if answer(later, subject, date) returns second { second.is_final and second.then == first.then }
   }

@@ -42,6 +42,10 @@ pub spec fn Catalog.named(self, subject: Subject, date: Date) -> Name? {
   }
 }
 
+pub spec fn Catalog.is_on_record(self, subject: Subject, date: Date) -> Bool {
+  @named(subject, date) is not none
+}
+
 // Each name in `chain` gives way to the next, from `name` to one that's accepted.
 pub spec fn is_chain(rows: Rulings, name: Name, date: Date, chain: [Name]) -> Bool {
   chain.size > 0
@@ -50,9 +54,14 @@ pub spec fn is_chain(rows: Rulings, name: Name, date: Date, chain: [Name]) -> Bo
     and senior_of(rows, chain[chain.size - 1], date) is none
 }
 
-// The days that were closed still are, and the same records are in force on them.
+// The days that were closed still are, and the same records are in force on them. Whatever could be
+// cited still can.
 pub spec fn Catalog.keeps_past_of(self, was: Catalog) -> Bool {
   was.first_open_day <= @first_open_day
+    and (@is_live or not was.is_live)
+    and (every subject: Subject {
+      if was.is_on_record(subject, latest) { @is_on_record(subject, latest) }
+    })
     and (every subject: Subject, date: Date {
       if date < was.first_open_day { @named(subject, date) == was.named(subject, date) }
     })

@@ -1,5 +1,12 @@
-// A lemma for the proof that a later record doesn't change the past.
+// Lemmas for the proof that a later record doesn't change the past.
 part of catalog
+
+// What each change keeps, any number of them keep.
+pub proof fn past_is_kept_for_good(first: Catalog, second: Catalog, third: Catalog) {
+  require second.keeps_past_of(first), third.keeps_past_of(second)
+
+  claim third.keeps_past_of(first)
+}
 
 // The same links make the same chain.
 pub proof fn one_chain(
