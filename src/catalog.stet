@@ -128,9 +128,19 @@ pub fn Catalog.effective_date(self, asked: Date?, today: Date) -> Date {
 }
 
 pub fn Catalog.identify(edit self, specimen: SpecimenId, name: Name, stamp: Stamp) {
+  spec added = Identification { name, stamp }
   claim succeeds == (old @first_open_day <= stamp.date)
   claim if succeeds {
-    identified_as(@identifications, specimen, stamp.date) == name
+    adds_identification(old @identifications, @identifications, specimen, added)
+      and adds_names(old @names, @names, [name], stamp.date)
+      and identical(self, Catalog {
+        ..old self,
+        names: @names,
+        identifications: @identifications,
+        first_open_day: stamp.date,
+      })
+  } else {
+    identical(self, old self)
   }
 
   claim @keeps_past_of(old self)
@@ -146,7 +156,19 @@ pub fn Catalog.declare_synonym(edit self, junior: Name, senior: Name, stamp: Sta
     == (old @first_open_day <= stamp.date
       and senior_of(old @rulings, junior, stamp.date) is none
       and not (old self).chain_on(senior, stamp.date).has(junior))
-  claim if succeeds { senior_of(@rulings, junior, stamp.date) == senior }
+  claim if succeeds {
+    adds_ruling(old @rulings, @rulings, junior, Ruling { senior, stamp })
+      and adds_names(old @names, @names, [junior, senior], stamp.date)
+      and identical(self, Catalog {
+        ..old self,
+        names: @names,
+        rulings: @rulings,
+        first_open_day: stamp.date,
+      })
+  } else {
+    identical(self, old self)
+  }
+
   claim if (old self).is_sound() { @is_sound() }
   claim @keeps_past_of(old self)
 
@@ -162,7 +184,17 @@ pub fn Catalog.declare_synonym(edit self, junior: Name, senior: Name, stamp: Sta
 }
 
 pub fn Catalog.reverse_synonym(edit self, name: Name, stamp: Stamp) {
-  claim if succeeds { senior_of(@rulings, name, stamp.date) is none }
+  claim succeeds
+    == (old @first_open_day <= stamp.date
+      and (old @names).row(name) is not none
+      and senior_of(old @rulings, name, stamp.date) is not none)
+  claim if succeeds {
+    adds_ruling(old @rulings, @rulings, name, Ruling { senior: none, stamp })
+      and identical(self, Catalog { ..old self, rulings: @rulings, first_open_day: stamp.date })
+  } else {
+    identical(self, old self)
+  }
+
   claim if (old self).is_sound() { @is_sound() }
   claim @keeps_past_of(old self)
 
@@ -177,6 +209,19 @@ pub fn Catalog.reverse_synonym(edit self, name: Name, stamp: Stamp) {
 // This can't be undone, so the name and the specimen have to be on record, which catches most
 // typing mistakes.
 pub fn Catalog.record_holotype(edit self, name: Name, specimen: SpecimenId, stamp: Stamp) {
+  claim succeeds
+    == (old @first_open_day <= stamp.date
+      and (old @names).row(name) is not none
+      and (old @identifications).count_in(:under(specimen)) > 0
+      and (old @holotypes).row(name) is none)
+  claim if succeeds {
+    @holotypes.row(name) == Holotype { specimen, stamp }
+      and @holotypes.differs_only_at(old @holotypes, name)
+      and identical(self, Catalog { ..old self, holotypes: @holotypes, first_open_day: stamp.date })
+  } else {
+    identical(self, old self)
+  }
+
   @check_open(stamp.date)
   if not @names.has(name) { fail Refusal.unknown_name }
   if @identifications.count_under(specimen) == 0 { fail Refusal.unknown_specimen }
@@ -186,15 +231,7 @@ pub fn Catalog.record_holotype(edit self, name: Name, specimen: SpecimenId, stam
 }
 
 fn add_identification(edit rows: Identifications, specimen: SpecimenId, added: Identification) {
-  // It stands from its own date on, and nothing else changes.
-  claim every other: SpecimenId, date: Date {
-    identified_as(rows, other, date)
-      == if other == specimen and added.stamp.date <= date {
-        some(added.name)
-      } else {
-        identified_as(old rows, other, date)
-      }
-  }
+  claim adds_identification(old rows, rows, specimen, added)
 
   number = rows.count_under(specimen)
   rows.insert((specimen, number), added)
@@ -207,15 +244,7 @@ fn add_identification(edit rows: Identifications, specimen: SpecimenId, added: I
 }
 
 fn add_ruling(edit rows: Rulings, name: Name, added: Ruling) {
-  // It stands from its own date on, and nothing else changes.
-  claim every other: Name, date: Date {
-    senior_of(rows, other, date)
-      == if other == name and added.stamp.date <= date {
-        added.senior
-      } else {
-        senior_of(old rows, other, date)
-      }
-  }
+  claim adds_ruling(old rows, rows, name, added)
 
   number = rows.count_under(name)
   rows.insert((name, number), added)

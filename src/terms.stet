@@ -54,6 +54,57 @@ pub spec fn is_chain(rows: Rulings, name: Name, date: Date, chain: [Name]) -> Bo
     and senior_of(rows, chain[chain.size - 1], date) is none
 }
 
+// `added` is saved as the specimen's last identification, and stands from its own date on. Its
+// earlier days and all other specimens are left as they were.
+pub spec fn adds_identification(
+  was: Identifications,
+  now: Identifications,
+  id: SpecimenId,
+  added: Identification,
+) -> Bool {
+  number = was.count_in(:under(id))
+  0 <= number <= Int.max_value()
+    and now.row((id, number)) == added
+    and now.differs_only_at(was, (id, number))
+    and every other: SpecimenId, date: Date {
+      identified_as(now, other, date)
+        == if other == id and added.stamp.date <= date {
+          some(added.name)
+        } else {
+          identified_as(was, other, date)
+        }
+    }
+}
+
+// The same for a name's ruling.
+pub spec fn adds_ruling(was: Rulings, now: Rulings, name: Name, added: Ruling) -> Bool {
+  number = was.count_in(:under(name))
+  0 <= number <= Int.max_value()
+    and now.row((name, number)) == added
+    and now.differs_only_at(was, (name, number))
+    and every other: Name, date: Date {
+      senior_of(now, other, date)
+        == if other == name and added.stamp.date <= date {
+          added.senior
+        } else {
+          senior_of(was, other, date)
+        }
+    }
+}
+
+// The names in `mentioned` that are new are on record from `date`, and all others are as they were.
+pub spec fn adds_names(
+  was: store.Table<Name, Date>,
+  now: store.Table<Name, Date>,
+  mentioned: [Name],
+  date: Date,
+) -> Bool {
+  every name: Name {
+    now.row(name)
+      == if mentioned.has(name) and was.row(name) is none { some(date) } else { was.row(name) }
+  }
+}
+
 // The days that were closed still are, and the same records are in force on them. Whatever could be
 // cited still can.
 pub spec fn Catalog.keeps_past_of(self, was: Catalog) -> Bool {

@@ -58,15 +58,7 @@ proof fn chain_ends(rows: Rulings, name: Name, date: Date, chain: [Name]) {
 // A ruling leaves no loop if it reverses a link, or links `junior` to a chain that it isn't in.
 proof fn no_new_loop(was: Catalog, now: Rulings, junior: Name, ruling: Ruling, chain: [Name]) {
   require was.first_open_day <= ruling.stamp.date
-  require every other: Name, date: Date {
-    senior_of(now, other, date)
-      == if other == junior and ruling.stamp.date <= date {
-        ruling.senior
-      } else {
-        senior_of(was.rulings, other, date)
-      }
-  }
-
+  require adds_ruling(was.rulings, now, junior, ruling)
   require if ruling.senior is some(senior) {
     is_chain(was.rulings, senior, ruling.stamp.date, chain) and not chain.has(junior)
   }
