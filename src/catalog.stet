@@ -143,6 +143,7 @@ pub fn Catalog.identify(edit self, specimen: SpecimenId, name: Name, stamp: Stam
     identical(self, old self)
   }
 
+  claim if (old self).knows_its_names() { @knows_its_names() }
   claim @keeps_past_of(old self)
 
   @check_open(stamp.date)
@@ -170,6 +171,7 @@ pub fn Catalog.declare_synonym(edit self, junior: Name, senior: Name, stamp: Sta
   }
 
   claim if (old self).is_sound() { @is_sound() }
+  claim if (old self).knows_its_names() { @knows_its_names() }
   claim @keeps_past_of(old self)
 
   @check_open(stamp.date)
@@ -188,6 +190,14 @@ pub fn Catalog.reverse_synonym(edit self, name: Name, stamp: Stamp) {
     == (old @first_open_day <= stamp.date
       and (old @names).row(name) is not none
       and senior_of(old @rulings, name, stamp.date) is not none)
+
+  // No curator is stuck with a mistaken synonym.
+  claim if (old self).knows_its_names()
+      and old @first_open_day <= stamp.date
+      and senior_of(old @rulings, name, stamp.date) is not none {
+    succeeds
+  }
+
   claim if succeeds {
     adds_ruling(old @rulings, @rulings, name, Ruling { senior: none, stamp })
       and identical(self, Catalog { ..old self, rulings: @rulings, first_open_day: stamp.date })
@@ -196,6 +206,7 @@ pub fn Catalog.reverse_synonym(edit self, name: Name, stamp: Stamp) {
   }
 
   claim if (old self).is_sound() { @is_sound() }
+  claim if (old self).knows_its_names() { @knows_its_names() }
   claim @keeps_past_of(old self)
 
   @check_open(stamp.date)

@@ -73,6 +73,11 @@ fn meaning_on(catalog: Catalog, subject: Subject, date: Date) -> Meaning? {
     result is none
   }
 
+  // A reader is never told of a name that nobody had used by that date.
+  claim if catalog.knows_its_names() and result is some(meaning) {
+    every name in meaning.chain { catalog.is_on_record(:name(name), date) }
+  }
+
   chain = catalog.chain_on(try catalog.name_on(subject, date), date)
   Meaning { accepted_name: chain[chain.size - 1], chain }
 }

@@ -72,6 +72,7 @@ pub State is saved_state.Stored {
     if not tx.skips_proof {
       proved require catalog.keeps_past_of(was)
       proved require if was.is_sound() { catalog.is_sound() }
+      proved require if was.knows_its_names() { catalog.knows_its_names() }
     }
 
     is_assistant = tx.role >= Role.assistant.rank

@@ -146,3 +146,19 @@ pub spec fn Catalog.is_sound(self) -> Bool {
       }
     })
 }
+
+// A name is on record on every date on which a specimen or a synonym leads to it or from it. To
+// keep that true, a new record relies on no name being from a later day.
+pub spec fn Catalog.knows_its_names(self) -> Bool {
+  (every id: SpecimenId, date: Date {
+    if identified_as(@identifications, id, date) is some(name) { @is_on_record(:name(name), date) }
+  })
+    and (every junior: Name, date: Date {
+      if senior_of(@rulings, junior, date) is some(senior) {
+        @is_on_record(:name(junior), date) and @is_on_record(:name(senior), date)
+      }
+    })
+    and (every name: Name {
+      if @names.row(name) is some(since) { since <= @first_open_day }
+    })
+}

@@ -3,6 +3,7 @@ part of catalog
 
 pub proof fn new_catalog_is_sound() {
   claim Catalog().is_sound()
+  claim Catalog().knows_its_names()
 
   prove every name: Name, date: Date { ends(Catalog().rulings, name, date) }
 }
