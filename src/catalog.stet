@@ -79,6 +79,8 @@ fn Catalog.identification_on(self, specimen: SpecimenId, date: Date) -> Name? {
     invariant identified_as(@identifications, specimen, date)
       == last_identified(@identifications, specimen, date, number)
 
+    // `State.rules` proves that no change leaves a gap, so the next line doesn't panic.
+    prove if @has_no_gaps() { @identifications.row((specimen, number)) is not none }
     identification = @identifications.get((specimen, number)) else panic("numbers have no gaps")
     if identification.stamp.date <= date { return identification.name }
   }
@@ -93,6 +95,8 @@ pub fn Catalog.senior_on(self, name: Name, date: Date) -> Name? {
   for number in reverse 0..@rulings.count_under(name) {
     invariant senior_of(@rulings, name, date) == last_ruled(@rulings, name, date, number)
 
+    // `State.rules` proves that no change leaves a gap, so the next line doesn't panic.
+    prove if @has_no_gaps() { @rulings.row((name, number)) is not none }
     ruling = @rulings.get((name, number)) else panic("numbers have no gaps")
     if ruling.stamp.date <= date { return ruling.senior }
   }
@@ -144,6 +148,7 @@ pub fn Catalog.identify(edit self, specimen: SpecimenId, name: Name, stamp: Stam
   }
 
   claim if (old self).knows_its_names() { @knows_its_names() }
+  claim if (old self).has_no_gaps() { @has_no_gaps() }
   claim @keeps_past_of(old self)
 
   @check_open(stamp.date)
@@ -172,6 +177,7 @@ pub fn Catalog.declare_synonym(edit self, junior: Name, senior: Name, stamp: Sta
 
   claim if (old self).is_sound() { @is_sound() }
   claim if (old self).knows_its_names() { @knows_its_names() }
+  claim if (old self).has_no_gaps() { @has_no_gaps() }
   claim @keeps_past_of(old self)
 
   @check_open(stamp.date)
@@ -207,6 +213,7 @@ pub fn Catalog.reverse_synonym(edit self, name: Name, stamp: Stamp) {
 
   claim if (old self).is_sound() { @is_sound() }
   claim if (old self).knows_its_names() { @knows_its_names() }
+  claim if (old self).has_no_gaps() { @has_no_gaps() }
   claim @keeps_past_of(old self)
 
   @check_open(stamp.date)
@@ -243,6 +250,7 @@ pub fn Catalog.record_holotype(edit self, name: Name, specimen: SpecimenId, stam
 
 fn add_identification(edit rows: Identifications, specimen: SpecimenId, added: Identification) {
   claim adds_identification(old rows, rows, specimen, added)
+  claim if numbers_identifications(old rows) { numbers_identifications(rows) }
 
   number = rows.count_under(specimen)
   rows.insert((specimen, number), added)
@@ -256,6 +264,7 @@ fn add_identification(edit rows: Identifications, specimen: SpecimenId, added: I
 
 fn add_ruling(edit rows: Rulings, name: Name, added: Ruling) {
   claim adds_ruling(old rows, rows, name, added)
+  claim if numbers_rulings(old rows) { numbers_rulings(rows) }
 
   number = rows.count_under(name)
   rows.insert((name, number), added)

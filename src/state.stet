@@ -73,6 +73,7 @@ pub State is saved_state.Stored {
       proved require catalog.keeps_past_of(was)
       proved require if was.is_sound() { catalog.is_sound() }
       proved require if was.knows_its_names() { catalog.knows_its_names() }
+      proved require if was.has_no_gaps() { catalog.has_no_gaps() }
     }
 
     is_assistant = tx.role >= Role.assistant.rank

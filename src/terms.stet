@@ -162,3 +162,21 @@ pub spec fn Catalog.knows_its_names(self) -> Bool {
       if @names.row(name) is some(since) { since <= @first_open_day }
     })
 }
+
+// Each history's rows are numbered 0, 1, 2 and so on. A gap would make a citation panic, and a
+// stray number would hide a record from it.
+pub spec fn Catalog.has_no_gaps(self) -> Bool {
+  numbers_identifications(@identifications) and numbers_rulings(@rulings)
+}
+
+pub spec fn numbers_identifications(rows: Identifications) -> Bool {
+  every id: SpecimenId, number: Int {
+    (rows.row((id, number)) is not none) == (0 <= number < rows.count_in(:under(id)))
+  }
+}
+
+pub spec fn numbers_rulings(rows: Rulings) -> Bool {
+  every name: Name, number: Int {
+    (rows.row((name, number)) is not none) == (0 <= number < rows.count_in(:under(name)))
+  }
+}

@@ -1,9 +1,11 @@
 // Lemmas for the proof that following synonyms always ends.
 part of catalog
 
+// A new server starts out with what `State.rules` says that every change keeps true.
 pub proof fn new_catalog_is_sound() {
   claim Catalog().is_sound()
   claim Catalog().knows_its_names()
+  claim Catalog().has_no_gaps()
 
   prove every name: Name, date: Date { ends(Catalog().rulings, name, date) }
 }
