@@ -118,6 +118,8 @@ pub fn Catalog.chain_on(self, name: Name, date: Date) -> List<Name> {
 
 // Returns the day on which a new record takes effect, given the one that its author asked for.
 pub fn Catalog.effective_date(self, asked: Date?, today: Date) -> Date {
+  claim succeeds
+    == if @is_live { asked is none or asked == today } else { asked is some(day) and day <= today }
   claim if succeeds {
     result <= today and if @is_live { result == today } else { asked == result }
   }
@@ -282,12 +284,24 @@ fn Catalog.mention(edit self, name: Name, date: Date) {
 
 // ## Closing days
 
-pub fn Catalog.go_live(edit self) { @is_live = true }
+pub fn Catalog.go_live(edit self) {
+  claim identical(self, Catalog { ..old self, is_live: true })
+
+  @is_live = true
+}
 
 pub fn Catalog.is_closed(self, date: Date) -> Bool { date < @first_open_day }
 
 pub fn Catalog.close_through(edit self, date: Date) {
   require date < latest
+
+  // It closes that day, and no later one.
+  claim date < @first_open_day
+  claim every day: Date {
+    if date < day and old @first_open_day <= day { @first_open_day <= day }
+  }
+
+  claim identical(self, Catalog { ..old self, first_open_day: @first_open_day })
 
   if @is_closed(date) { return }
   @first_open_day = date.plus_days(1) else panic("only the latest date has no day after it")

@@ -67,6 +67,10 @@ fn go_live(admin: Admin, request: Request) -> Response {
 }
 
 fn stamp_for(catalog: Catalog, tx: Tx, asked: Date?, note: Note) -> Stamp {
+  claim if succeeds {
+    result.date == catalog.effective_date(asked, time.date(tx.now)) and result.note == note
+  }
+
   member = tx.members.get(tx.user_id) else panic("no route removes a member")
   date = catalog.effective_date(asked, time.date(tx.now)) catch e { fail refused(e) }
   Stamp { date, recorded_by: member.name, note }
