@@ -1,6 +1,8 @@
-// Compares the server with a model that keeps a whole snapshot for each day. The model is written
-// from the spec, and calls nothing of the server's.
-import server/scenarios { TestClient, day, move_clock, power_loss, start }
+// Compares the server with a model that keeps a whole snapshot after each record. The model is
+// written from the spec and NOTES.md, and calls nothing of the server's.
+import json
+import time { Date }
+import server/scenarios { Reply, TestClient, day, move_clock, power_loss, start }
 import ./clients
 
 with scenarios
@@ -27,9 +29,12 @@ data Snapshot {
 }
 
 // Returns none if the synonyms go round in a loop.
-fn Snapshot.accepted(self, species: Species) -> Species? {
-  var at = species
-  for _ in Species.all { at = @gives_way_to.get(at) else return at }
+fn Snapshot.chain(self, species: Species) -> List<Species>? {
+  var chain: List<Species> = [species]
+  for _ in Species.all {
+    chain.push(@gives_way_to.get(chain[chain.size - 1]) else return chain)
+  }
+
   none
 }
 
@@ -57,84 +62,171 @@ fn Snapshot.after(self, step: Step) -> Snapshot? {
     :next_day | :power_cut => {}
   }
 
-  if Species.all.all(species => next.accepted(species) is not none) { next } else { none }
+  if Species.all.all(species => next.chain(species) is not none) { next } else { none }
 }
 
-fn spelled(species: Species?) -> Text {
-  if species is some(it) { "Apis {it.name}" } else { "nothing" }
+// Days are counted from the one on which a test begins.
+fn date_of(day_number: Int) -> Text {
+  date = Date { year: 2027, month: 3, day: 1 }.plus_days(day_number) else panic("a nearby day")
+  "{date}"
 }
 
-// Returns whether the server accepted the step.
-fn take_step(curator: TestClient, step: Step) -> Bool {
-  reply = match step {
-    :identify(specimen, species) => clients.identify(curator, specimen.name, spelled(species))
-    :declare(junior, senior) => clients.declare(curator, spelled(junior), spelled(senior))
-    :reverse_ruling(species) => clients.reverse_ruling(curator, spelled(species))
-    :typify(species, specimen) => clients.typify(curator, spelled(species), specimen.name)
+// A record that was accepted, and how it left the collection.
+data Entry { step: Step, day: Int, by: Text, note: Text, after: Snapshot }
+
+data Model { entries: List<Entry> = [], today: Int = 0 }
+
+fn Model.now(self) -> Snapshot { @entries.last()?.after else Snapshot {} }
+
+fn Model.evening_of(self, day_number: Int) -> Snapshot {
+  @entries.last_where(entry => entry.day <= day_number)?.after else Snapshot {}
+}
+
+// ## The replies that the model expects
+
+type Subject = name(Species) | specimen(Pinned)
+
+const subjects: List<Subject> =
+  Species.all.map(it => Subject.name(it)) + Pinned.all.map(it => Subject.specimen(it))
+
+fn spelled(species: Species) -> Text { "Apis {species.name}" }
+
+fn numbered(specimen: Pinned) -> Text { specimen.name.upper_ascii() }
+
+// Returns none if the subject isn't on record.
+fn Snapshot.meaning(self, subject: Subject) -> Text? {
+  species = match subject {
+    :name(cited) => try @known.first_where(it => it == cited)
+    :specimen(cited) => try @identified_as.get(cited)
+  }
+
+  chain = (@chain(species) else panic("no snapshot has a loop")).map(it => spelled(it))
+  json.object().put("accepted_name", chain[chain.size - 1]).put("chain", chain).finish()
+}
+
+fn Model.answer(self, subject: Subject, day_number: Int) -> Text? {
+  now = try @now().meaning(subject)
+  then = @evening_of(day_number).meaning(subject) else "null"
+  "\{\"then\":{then},\"now\":{now},\"is_final\":{day_number < @today}}"
+}
+
+// `value` is JSON.
+fn Entry.shown(self, field: Str, value: Str) -> Text {
+  "\{\"{field}\":{value},\"date\":\"{date_of(@day)}\",\"recorded_by\":\"{@by}\",\"note\":\"{@note}\"}"
+}
+
+fn Model.specimen_history(self, specimen: Pinned) -> Text? {
+  var shown = List<Text>()
+  for entry in @entries {
+    if entry.step is :identify(id, species) and id == specimen {
+      shown.push(entry.shown("name", json.quote(spelled(species))))
+    }
+  }
+
+  if shown.is_empty() { return none }
+  "\{\"specimen\":\"{numbered(specimen)}\",\"identifications\":[{shown.join(",")}]}"
+}
+
+fn Model.name_history(self, species: Species) -> Text? {
+  since = (try @entries.first_where(entry => entry.after.known.has(species))).day
+  var holotype = "null", rulings = List<Text>()
+  for entry in @entries {
+    match entry.step {
+      :declare(junior, senior) if junior == species =>
+        rulings.push(entry.shown("synonym_of", json.quote(spelled(senior))))
+      :reverse_ruling(junior) if junior == species =>
+        rulings.push(entry.shown("synonym_of", "null"))
+      :typify(defined, specimen) if defined == species =>
+        holotype = entry.shown("specimen", json.quote(numbered(specimen)))
+      else => {}
+    }
+  }
+
+  heading = "\"name\":\"{spelled(species)}\",\"since\":\"{date_of(since)}\""
+  "\{{heading},\"holotype\":{holotype},\"rulings\":[{rulings.join(",")}]}"
+}
+
+// ## Comparing them with the server's
+
+// Returns none for a 404.
+fn found(reply: Reply) -> Text? {
+  expect reply.status() is 200 | 404
+  if reply.status() == 200 { reply.body } else { none }
+}
+
+fn Model.compare_citations(self, client: TestClient, day_number: Int) {
+  for subject in subjects {
+    reply = match subject {
+      :name(species) => clients.cite(client, "name", spelled(species), date_of(day_number))
+      :specimen(specimen) => clients.cite(client, "specimen", specimen.name, date_of(day_number))
+    }
+
+    expect found(reply) == @answer(subject, day_number)
+  }
+}
+
+fn Model.compare_histories(self, client: TestClient) {
+  for species in Species.all {
+    expect found(client.get("/names/Apis%20{species.name}")) == @name_history(species)
+  }
+
+  for specimen in Pinned.all {
+    expect found(client.get("/specimens/{specimen.name}")) == @specimen_history(specimen)
+  }
+}
+
+// Returns the route and the fields of a step that adds a record.
+fn request_for(step: Step) -> (Text, List<(Text, Text)>) {
+  match step {
+    :identify(specimen, species) =>
+      ("/identifications", [("specimen", specimen.name), ("name", spelled(species))])
+    :declare(junior, senior) =>
+      ("/synonyms", [("name", spelled(junior)), ("synonym_of", spelled(senior))])
+    :reverse_ruling(species) => ("/reversals", [("name", spelled(species))])
+    :typify(species, specimen) =>
+      ("/holotypes", [("name", spelled(species)), ("specimen", specimen.name)])
+    else => panic("only records are sent")
+  }
+}
+
+// Sends a record, which the server has to accept just when the model does.
+fn Model.record(edit self, curator: TestClient, step: Step, note: Str) {
+  (path, fields) = request_for(step)
+  var body = Map.of_pairs(fields)
+  body["note"] = note
+  reply = curator.post(path, json.encode(body))
+  if @now().after(step) is some(after) {
+    expect reply.status() == 201 and reply.text_at("date") == date_of(@today)
+    @entries.push(Entry { step, day: @today, by: curator.name, note, after })
+  } else {
+    expect reply.status() is 404 | 409
+  }
+}
+
+fn Model.take_step(edit self, curator: TestClient, step: Step, note: Str) {
+  match step {
+    :identify(_, _) | :declare(_, _) | :reverse_ruling(_) | :typify(_, _) =>
+      @record(curator, step, note)
     :next_day => {
       move_clock(day)
-      return true
+      @today += 1
     }
     :power_cut => {
       power_loss()
       start([])
-      return true
     }
   }
-
-  expect reply.status() is 201 | 404 | 409
-  reply.status() == 201
-}
-
-// Returns the accepted names then and now.
-fn ask(client: TestClient, kind: Str, subject: Str, date: Str) -> (Text, Text) {
-  reply = clients.cite(client, kind, subject, date)
-  if reply.status() == 404 { return ("nothing", "nothing") }
-  then = if reply.json_at("then") == "null" {
-    "nothing"
-  } else {
-    reply.text_at("then.accepted_name")
-  }
-
-  (then, reply.text_at("now.accepted_name"))
-}
-
-fn Snapshot.name_means(self, species: Species) -> Text {
-  spelled(if @known.has(species) { @accepted(species) } else { none })
-}
-
-fn Snapshot.specimen_means(self, specimen: Pinned) -> Text {
-  if @identified_as.get(specimen) is some(species) { @name_means(species) } else { "nothing" }
 }
 
 fn compare(steps: [Step]) {
   clients.with_server(() => {
-    curator = clients.sign_up("cy", :curator)
-    var now = Snapshot {}, evenings = List<Snapshot>()
-    for step in steps {
-      next = now.after(step)
-      expect take_step(curator, step) == (next is not none)
-      if next is some(snapshot) { now = snapshot }
-      if step is :next_day { evenings.push(now) }
-    }
+    curators = ["cy", "di"].map(name => clients.sign_up(name, :curator))
+    var model = Model {}
+    for index, step in steps { model.take_step(curators[index % 2], step, "step {index}") }
 
-    for index, then in evenings + [now] {
-      date = "2027-03-{(index + 1).zero_pad(2)}"
-      for species in Species.all {
-        expect ask(curator, "name", spelled(species), date)
-          == (then.name_means(species), now.name_means(species))
-      }
-
-      for specimen in Pinned.all {
-        expect ask(curator, "specimen", specimen.name, date)
-          == (then.specimen_means(specimen), now.specimen_means(specimen))
-      }
-    }
-
-    for species, specimen in now.holotypes {
-      history = curator.get("/names/Apis%20{species.name}")
-      expect history.text_at("holotype.specimen") == specimen.name.upper_ascii()
-    }
+    reader = clients.sign_up("rae", :reader)
+    for day_number in -1..=model.today { model.compare_citations(reader, day_number) }
+    model.compare_histories(reader)
   })
 }
 
