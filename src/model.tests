@@ -2,7 +2,7 @@
 // written from the spec and NOTES.md, and calls nothing of the server's.
 import json
 import time { Date }
-import server/scenarios { Reply, TestClient, day, move_clock, power_loss, start }
+import server/scenarios { Reply, TestClient, move_clock, power_loss, start }
 import ./clients
 
 with scenarios
@@ -16,7 +16,11 @@ type Step =
   | declare(Species, Species)
   | reverse_ruling(Species)
   | typify(Species, Pinned)
+  // While earlier history is entered, these two change the date that's sent. After that, they move
+  // the server's clock.
   | next_day
+  | previous_day
+  | cite_yesterday
   | power_cut
 
 type Steps = List<Step> where it.size <= 24
@@ -59,7 +63,7 @@ fn Snapshot.after(self, step: Step) -> Snapshot? {
 
       next.holotypes[species] = specimen
     }
-    :next_day | :power_cut => {}
+    :next_day | :previous_day | :cite_yesterday | :power_cut => {}
   }
 
   if Species.all.all(species => next.chain(species) is not none) { next } else { none }
@@ -74,7 +78,20 @@ fn date_of(day_number: Int) -> Text {
 // A record that was accepted, and how it left the collection.
 data Entry { step: Step, day: Int, by: Text, note: Text, after: Snapshot }
 
-data Model { entries: List<Entry> = [], today: Int = 0 }
+data Model {
+  entries: List<Entry> = [],
+  is_live: Bool = false,
+
+  // The day that the next record is for. Once the catalog is live, that's the server's today.
+  day: Int,
+
+  // The days that have been cited after they ended.
+  cited: List<Int> = [],
+}
+
+fn Model.is_closed(self, day_number: Int) -> Bool {
+  @entries.any(entry => entry.day > day_number) or @cited.any(it => it >= day_number)
+}
 
 fn Model.now(self) -> Snapshot { @entries.last()?.after else Snapshot {} }
 
@@ -107,7 +124,7 @@ fn Snapshot.meaning(self, subject: Subject) -> Text? {
 fn Model.answer(self, subject: Subject, day_number: Int) -> Text? {
   now = try @now().meaning(subject)
   then = @evening_of(day_number).meaning(subject) else "null"
-  "\{\"then\":{then},\"now\":{now},\"is_final\":{day_number < @today}}"
+  "\{\"then\":{then},\"now\":{now},\"is_final\":{@is_closed(day_number)}}"
 }
 
 // `value` is JSON.
@@ -154,14 +171,21 @@ fn found(reply: Reply) -> Text? {
   if reply.status() == 200 { reply.body } else { none }
 }
 
-fn Model.compare_citations(self, client: TestClient, day_number: Int) {
+fn Model.compare_citations(edit self, client: TestClient, day_number: Int) {
+  if @is_live and day_number < @day { @cited.push(day_number) }
   for subject in subjects {
     reply = match subject {
       :name(species) => clients.cite(client, "name", spelled(species), date_of(day_number))
       :specimen(specimen) => clients.cite(client, "specimen", specimen.name, date_of(day_number))
     }
 
-    expect found(reply) == @answer(subject, day_number)
+    if not @is_live {
+      expect reply.text_at("error") == "not_live"
+    } else if day_number > @day and not @is_closed(day_number) {
+      expect reply.text_at("error") == "future_date"
+    } else {
+      expect found(reply) == @answer(subject, day_number)
+    }
   }
 }
 
@@ -194,23 +218,32 @@ fn Model.record(edit self, curator: TestClient, step: Step, note: Str) {
   (path, fields) = request_for(step)
   var body = Map.of_pairs(fields)
   body["note"] = note
+  if not @is_live { body["date"] = date_of(@day) }
   reply = curator.post(path, json.encode(body))
-  if @now().after(step) is some(after) {
-    expect reply.status() == 201 and reply.text_at("date") == date_of(@today)
-    @entries.push(Entry { step, day: @today, by: curator.name, note, after })
+  if not @is_live and @day > 0 {
+    expect reply.status() == 400 and reply.text_at("error") == "future_date"
+  } else if @is_closed(@day) {
+    expect reply.status() == 409 and reply.text_at("error") == "date_closed"
+  } else if @now().after(step) is some(after) {
+    expect reply.status() == 201 and reply.text_at("date") == date_of(@day)
+    @entries.push(Entry { step, day: @day, by: curator.name, note, after })
   } else {
     expect reply.status() is 404 | 409
   }
+}
+
+fn Model.move_by(edit self, days: Int) {
+  @day += days
+  if @is_live { move_clock(24h * days) }
 }
 
 fn Model.take_step(edit self, curator: TestClient, step: Step, note: Str) {
   match step {
     :identify(_, _) | :declare(_, _) | :reverse_ruling(_) | :typify(_, _) =>
       @record(curator, step, note)
-    :next_day => {
-      move_clock(day)
-      @today += 1
-    }
+    :next_day => @move_by(1)
+    :previous_day => @move_by(-1)
+    :cite_yesterday => @compare_citations(curator, @day - 1)
     :power_cut => {
       power_loss()
       start([])
@@ -218,25 +251,63 @@ fn Model.take_step(edit self, curator: TestClient, step: Step, note: Str) {
   }
 }
 
-fn compare(steps: [Step]) {
-  clients.with_server(() => {
-    curators = ["cy", "di"].map(name => clients.sign_up(name, :curator))
-    var model = Model {}
-    for index, step in steps { model.take_step(curators[index % 2], step, "step {index}") }
+fn Model.take_steps(edit self, curators: [TestClient], steps: [Step]) {
+  for index, step in steps {
+    @take_step(curators[index % curators.size], step, "step {index}")
+  }
+}
 
+// The earlier history begins so recently that it may run up to today, or past it.
+const first_day = -3
+
+fn compare(earlier: [Step], steps: [Step]) {
+  clients.with_new_server(() => {
+    curators = ["cy", "di"].map(name => clients.sign_up(name, :curator))
     reader = clients.sign_up("rae", :reader)
-    for day_number in -1..=model.today { model.compare_citations(reader, day_number) }
+    var model = Model { day: first_day }
+    model.take_steps(curators, earlier)
+    model.compare_histories(reader)
+
+    expect clients.log_in("root").post("/go-live", "").status() == 204
+    model.is_live = true
+    model.day = 0
+    model.take_steps(curators, steps)
+
+    // From the day before the first record to the day after the last, and around today.
+    days = model.entries.map(entry => entry.day) + [model.day]
+    (first, last) = (days.min() else 0, days.max() else 0)
+    for day_number in first - 1..=last + 1 { model.compare_citations(reader, day_number) }
     model.compare_histories(reader)
   })
 }
 
 test "the server agrees with a snapshot of each day" (steps: Steps) {
   set_time_limit(120s)
-  compare(steps)
+  compare([], steps)
+}
+
+test "the server agrees with them after its earlier history is entered" (
+  earlier: Steps,
+  steps: Steps,
+) {
+  set_time_limit(120s)
+  compare(earlier, steps)
 }
 
 test "two names can swap places over time, or within a day" {
   there: List<Step> = [:identify(:first, :alba), :declare(:alba, :nigra)]
   back: List<Step> = [:reverse_ruling(:alba), :declare(:nigra, :alba)]
-  compare(there + [each(Step.power_cut, Step.next_day)] + back + [:next_day])
+  steps = there + [each(Step.power_cut, Step.next_day)] + back + [:next_day]
+
+  // The catalog goes live at each point in turn.
+  split = each(0..=steps.size)
+  compare(steps[..split], steps[split..])
+}
+
+test "a final answer is still given when the clock is set back to before its date" {
+  cited: List<Step> = [:identify(:first, :alba), :next_day, :cite_yesterday]
+  compare(
+    [],
+    cited + [:previous_day, :declare(:alba, :nigra), :previous_day, :identify(:first, :rubra)],
+  )
 }
