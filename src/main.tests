@@ -32,6 +32,60 @@ test "an identification needs a token, a specimen and a species name" {
   })
 }
 
+test "logging out ends that token for good, and no other" {
+  with_server(() => {
+    (ann, elsewhere) = (sign_up("ann", :assistant), log_in("ann"))
+    expect identify(ann, "B1", "Aus bus").status() == 201
+    expect ann.post("/logout", "").status() == 204
+    if each(false, true) {
+      power_loss()
+      start([])
+    }
+
+    expect identify(ann, "B1", "Aus cus").status() == 401
+    expect ann.get("/specimens/B1").status() == 401
+    expect ann.post("/logout", "").status() == 401
+    expect elsewhere.get("/specimens/B1").int_at("identifications.size") == 1
+  })
+}
+
+test "a wrong password or a name that's taken gets no token" {
+  with_server(() => {
+    _ = sign_up("cy", :curator)
+    credentials = "name=cy&password=another+password"
+    expect anonymous().post("/login", credentials, :form).status() == 401
+    expect anonymous().post("/join", credentials, :form).status() == 409
+    expect declare(log_in("cy"), "Aus bus", "Aus cus").status() == 201
+  })
+}
+
+test "a note may have 1,000 characters of any size, but not 1,001" {
+  letter = each("a", "🐝")
+  with_server(() => {
+    cy = sign_up("cy", :curator)
+    for (path, fields, history, shown_at) in [
+      (
+        "/identifications",
+        `"specimen":"B1","name":"Aus bus"`,
+        "/specimens/B1",
+        "identifications.0",
+      ),
+      ("/holotypes", `"specimen":"B1","name":"Aus bus"`, "/names/Aus%20bus", "holotype"),
+      ("/synonyms", `"name":"Aus bus","synonym_of":"Aus cus"`, "/names/Aus%20bus", "rulings.0"),
+      ("/reversals", `"name":"Aus bus"`, "/names/Aus%20bus", "rulings.1"),
+    ] {
+      before = cy.get(history).body
+      refusal = cy.post(path, "\{{fields},\"note\":\"{letter.repeat(1_001)}\"}")
+      expect refusal.status() == 400 and refusal.text_at("field") == "note"
+      expect cy.get(history).body == before
+
+      note = letter.repeat(1_000)
+      expect cy.post(path, "\{{fields},\"note\":\"{note}\"}").status() == 201
+      expect cy.get(history).text_at("{shown_at}.note") == note
+    }
+  })
+}
+
 test "each role may do only its own work" {
   role = each(Role.all)
   with_server(() => {
@@ -55,6 +109,16 @@ test "an assistant who is made a reader can no longer identify" {
     expect listed.text_at("{row}.role") == "assistant"
     expect set_role(root, listed.text_at("{row}.id"), :reader).status() == 204
     expect identify(ann, "B1", "Aus bus").status() == 403
+  })
+}
+
+test "an admin can make another admin, but can't change an admin's role" {
+  with_server(() => {
+    root = log_in("root")
+    id = anonymous().post("/join", "name=ann&password=ann+password", :form).text_at("id")
+    expect set_role(root, id, :admin).status() == 204
+    expect set_role(root, id, :reader).status() == 403
+    expect log_in("ann").get("/members").status() == 200
   })
 }
 
@@ -83,6 +147,25 @@ test "a disputed specimen keeps every opinion, under any spelling of its number"
     expect history.json_at("identifications.1")
       == `{"name":"Aus cus","date":"2027-03-01","recorded_by":"bo","note":"wings"}`
     expect ann.get("/specimens/B2").status() == 404
+  })
+}
+
+test "a name's history is since the first record that mentions it" {
+  with_server(() => {
+    cy = sign_up("cy", :curator)
+    _ = identify(cy, "B1", "Aus bus")
+    move_clock(day)
+    _ = declare(cy, "Aus bus", "Aus cus")
+    expect declare(cy, "Aus dus", "Aus dus").text_at("error") == "synonym_loop"
+    move_clock(day)
+    _ = declare(cy, "Aus dus", "Aus bus")
+    _ = identify(cy, "B1", "Aus cus")
+    _ = typify(cy, "Aus bus", "B1")
+    _ = reverse_ruling(cy, "Aus bus")
+
+    expect cy.get("/names/Aus%20bus").text_at("since") == "2027-03-01"
+    expect cy.get("/names/Aus%20cus").text_at("since") == "2027-03-02"
+    expect cy.get("/names/Aus%20dus").text_at("since") == "2027-03-03"
   })
 }
 
