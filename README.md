@@ -36,6 +36,7 @@ The roles are reader, assistant, curator and admin, and each includes those befo
 | `POST /citations` | reader | `date`, and `name` or `specimen` | Returns the accepted name then and now |
 | `GET /names/:name` | reader | | Returns a name's holotype and rulings |
 | `GET /specimens/:number` | reader | | Returns a specimen's identifications. Send a slash as %2F |
+| `GET /specimens?number=` | reader | | The same, even for a number that a path can't hold, such as `A/../B` |
 | `POST /identifications` | assistant | `specimen`, `name` | Says what species a specimen is |
 | `POST /synonyms` | curator | `name`, `synonym_of` | Makes a name give way to another |
 | `POST /reversals` | curator | `name` | Makes a synonym an accepted name again |

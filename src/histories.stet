@@ -10,6 +10,7 @@ import ./state { database }
 
 pub fn add_routes(edit router: http.Router<Text>) {
   router.read("GET /specimens/:number*", show_specimen)
+  router.read("GET /specimens", find_specimen)
   router.read("GET /names/:name", show_name)
 }
 
@@ -17,7 +18,17 @@ data IdentificationView { name: Name, date: Date, recorded_by: Text, note: Text 
 data SpecimenView is Json { specimen: SpecimenId, identifications: List<IdentificationView> }
 
 fn show_specimen(_: SignedIn<Text>, request: Request, number: http.WithSlashes) -> SpecimenView {
-  specimen = error.found(SpecimenId.read(number.text))
+  specimen_history(request, error.found(SpecimenId.read(number.text)))
+}
+
+data WantedSpecimen is http.Query { number: SpecimenId }
+
+// A path can't hold a number such as "A/../B", even with its slashes escaped.
+fn find_specimen(_: SignedIn<Text>, request: Request, wanted: WantedSpecimen) -> SpecimenView {
+  specimen_history(request, wanted.number)
+}
+
+fn specimen_history(request: Request, specimen: SpecimenId) -> SpecimenView {
   database.read(request, state => {
     identifications = state.catalog.identifications.all().under(specimen).values().map(it => {
       Stamp { date, recorded_by, note } = it.stamp

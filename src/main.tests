@@ -150,6 +150,24 @@ test "a disputed specimen keeps every opinion, under any spelling of its number"
   })
 }
 
+test "a specimen's history can be read whatever its number holds" {
+  with_server(() => {
+    ann = sign_up("ann", :assistant)
+    fit_a_path: List<Text> = ["/A", "A/", "A//B", "A%2FB", "A%", "A?B#C", "A+B&C", `A\B`, `A;"B`]
+    for number in fit_a_path + ["A/../B", "../A", "A/.", `A\..\B`] {
+      expect identify(ann, number, "Aus bus").status() == 201
+      history = ann.get("/specimens?number={number.percent_encode()}")
+      expect history.text_at("specimen") == number and history.int_at("identifications.size") == 1
+      if fit_a_path.has(number) {
+        expect ann.get("/specimens/{number.percent_encode()}").body == history.body
+      }
+    }
+
+    expect ann.get("/specimens?number=B2").status() == 404
+    expect anonymous().get("/specimens?number=A%25").status() == 401
+  })
+}
+
 test "a name's history is since the first record that mentions it" {
   with_server(() => {
     cy = sign_up("cy", :curator)
@@ -430,6 +448,7 @@ fn set_up_members(name: Str) -> Customer {
   _ = cite(reader, "name", junior, "2027-02-28")
   _ = reader.get("/names/Aus%20{name}")
   _ = reader.get("/specimens/{specimen}")
+  _ = reader.get("/specimens?number={specimen}")
   Customer {
     people: [curator, assistant, reader],
     staff: [root],
