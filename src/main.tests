@@ -112,6 +112,27 @@ test "an assistant who is made a reader can no longer identify" {
   })
 }
 
+test "a curator who is made a reader while sending a ruling can't finish it" {
+  with_server(() => {
+    joined = anonymous().post("/join", "name=cy&password=cy+password", :form)
+    (cy, id, root) = (as_user("cy").with_login(joined), joined.text_at("id"), log_in("root"))
+    _ = set_role(root, id, :curator)
+    (ruling, demotion) = tasks.all(
+      () => declare(cy.with_slow_body(4s), "Aus bus", "Aus cus"),
+      () => {
+        wait(2s)
+        set_role(root, id, :reader)
+      },
+    )
+
+    // The server library drops a request whose caller's role changed as it arrived, and asks for it
+    // to be sent again.
+    expect demotion.status() == 204 and ruling.status() == 503
+    expect declare(cy, "Aus bus", "Aus cus").status() == 403
+    expect root.get("/names/Aus%20bus").status() == 404
+  })
+}
+
 test "an admin can make another admin, but can't change an admin's role" {
   with_server(() => {
     root = log_in("root")
@@ -288,6 +309,44 @@ test "when curators record a holotype at once, just one succeeds" {
   })
 }
 
+test "whatever fails while curators record a holotype at once, the acknowledged one is kept" {
+  with_server(() => {
+    curators = ["cy", "di"].map(name => sign_up(name, :curator))
+    for i, curator in curators { _ = identify(curator, "B{i}", "Aus bus") }
+    replies = simulate(() => tasks.map_index(2, i => typify(curators[i], "Aus bus", "B{i}")))
+    retries = tasks.map_index(2, i => typify(curators[i], "Aus bus", "B{i}"))
+
+    power_loss()
+    start([])
+    kept = curators[0].get("/names/Aus%20bus").text_at("holotype.specimen")
+    expect (replies + retries).count(reply => reply.end is :status(201)) <= 1
+    for i in 0..2 {
+      if replies[i].end is :status(201) or retries[i].status() == 201 { expect kept == "B{i}" }
+    }
+  })
+}
+
+test "a ruling that's retried on a later day gets its first reply, and isn't made again" {
+  with_server(() => {
+    cy = sign_up("cy", :curator)
+    _ = identify(cy, "B1", "Aus bus")
+    keyed = ["declare", "reverse", "typify"].map(key => cy.with_header("idempotency-key", key))
+    for _ in 0..2 {
+      for reply in [
+        declare(keyed[0], "Aus bus", "Aus cus"),
+        reverse_ruling(keyed[1], "Aus bus"),
+        typify(keyed[2], "Aus bus", "B1"),
+      ] {
+        expect reply.status() == 201 and reply.text_at("date") == "2027-03-01"
+      }
+
+      move_clock(16h)
+    }
+
+    expect cy.get("/names/Aus%20bus").int_at("rulings.size") == 2
+  })
+}
+
 test "a cited name resolves through the rulings of its date, whatever came later" {
   with_server(() => {
     (cy, rae) = (sign_up("cy", :curator), sign_up("rae", :reader))
@@ -364,6 +423,26 @@ test "a final answer outlasts a power failure and a clock that's set back" {
   })
 }
 
+test "whatever fails as a past day is first cited, an answer that was given stands" {
+  with_server(() => {
+    (cy, rae) = (sign_up("cy", :curator), sign_up("rae", :reader))
+    _ = identify(cy, "B1", "Aus bus")
+    move_clock(day)
+    replies = simulate(() => tasks.map_index(2, _ => cite(rae, "specimen", "B1", "2027-03-01")))
+
+    power_loss()
+    start([])
+    move_clock(-day)
+    ruling = declare(cy, "Aus bus", "Aus cus")
+    for reply in replies {
+      if reply.end is :status(200) {
+        expect reply.json_at("is_final") == "true" and ruling.text_at("error") == "date_closed"
+        expect cite(rae, "specimen", "B1", "2027-03-01").body == reply.body
+      }
+    }
+  })
+}
+
 test "a record that's still being saved at midnight is part of that day's answer" {
   with_server(() => {
     (cy, rae) = (sign_up("cy", :curator), sign_up("rae", :reader))
@@ -420,6 +499,32 @@ test "earlier history is entered oldest first, and answers citations once the ca
     ] {
       expect cite(cy, "specimen", "B1", date).text_at("then.accepted_name") == name
     }
+  })
+}
+
+test "earlier history that arrives as the catalog goes live is in the first answer, or refused" {
+  with_new_server(() => {
+    (cy, rae, root) = (sign_up("cy", :curator), sign_up("rae", :reader), log_in("root"))
+    _ = identify_on(cy, "1901-05-01", "Aus bus")
+    (record, answer) = simulate(
+      only: [],
+      () => tasks.all(
+        () => identify_on(cy, "1930-01-01", "Aus cus"),
+        () => {
+          _ = root.post("/go-live", "")
+          cite(rae, "specimen", "B1", "1950-01-01")
+        },
+      ),
+    )
+
+    if record.status() == 201 {
+      expect answer.text_at("then.accepted_name") == "Aus cus"
+    } else {
+      expect record.text_at("error") == "date_closed"
+      expect answer.text_at("then.accepted_name") == "Aus bus"
+    }
+
+    expect cite(rae, "specimen", "B1", "1950-01-01").body == answer.body
   })
 }
 
