@@ -25,6 +25,15 @@ pub SpecimenId is FromText {
   fn read(text: Str) -> SpecimenId? { SpecimenId.of(single_spaced(text).upper_ascii()) }
 }
 
+// No two labels differ only in their case.
+pub proof fn names_have_one_case(a: Name, b: Name) {
+  claim if Text(a).lower_ascii() == Text(b).lower_ascii() { a == b }
+}
+
+pub proof fn specimen_ids_have_one_case(a: SpecimenId, b: SpecimenId) {
+  claim if Text(a).lower_ascii() == Text(b).lower_ascii() { a == b }
+}
+
 // Proofs about the tables that have these as keys fail if either function allocates.
 fn is_name(text: Str) -> Bool {
   bytes = text.bytes

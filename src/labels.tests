@@ -41,3 +41,36 @@ test "a label reads back as itself" (typed: Text) {
   if Name.read("Apis {typed}") is some(name) { expect Name.read("{name}") == name }
   if SpecimenId.read(typed) is some(id) { expect SpecimenId.read("{id}") == id }
 }
+
+type Gap = space | spaces | tab
+
+table typed(gap: Gap) -> Str {
+  :space  => " "
+  :spaces => "   "
+  :tab    => "\t"
+}
+
+type Letter = u8 where it < 26
+type Word = List<(Letter, Bool)> where 1 <= it.size <= 8
+
+// Returns the word in the case that was drawn for each letter, and in lower case.
+fn spellings(word: Word) -> (Text, Text) {
+  var mixed = "", lower = ""
+  for (letter, is_capital) in word {
+    mixed.push(letter + if is_capital { 'A' } else { 'a' })
+    lower.push(letter + 'a')
+  }
+
+  (mixed, lower)
+}
+
+test "case and spacing never make a different label" (first: Word, second: Word, gap: Gap) {
+  ((genus, plain_genus), (species, plain_species)) = (spellings(first), spellings(second))
+  plain = "{plain_genus} {plain_species}"
+  edge = each("", typed(gap))
+  sent = "{edge}{genus}{typed(gap)}{species}{edge}"
+  expect Name.read(sent) is some(name)
+    and name == Name.read(plain)
+    and "{name}".lower_ascii() == plain
+  expect SpecimenId.read(sent) is some(id) and "{id}" == plain.upper_ascii()
+}
