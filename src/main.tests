@@ -423,6 +423,17 @@ test "a final answer outlasts a power failure and a clock that's set back" {
   })
 }
 
+test "citing a day closes no later one" {
+  with_server(() => {
+    cy = sign_up("cy", :curator)
+    _ = identify(cy, "B1", "Aus bus")
+    move_clock(day * 2)
+    expect cite(cy, "specimen", "B1", "2027-03-01").json_at("is_final") == "true"
+    move_clock(-day)
+    expect identify(cy, "B1", "Aus cus").text_at("date") == "2027-03-02"
+  })
+}
+
 test "whatever fails as a past day is first cited, an answer that was given stands" {
   with_server(() => {
     (cy, rae) = (sign_up("cy", :curator), sign_up("rae", :reader))
