@@ -49,12 +49,32 @@ The roles are reader, assistant, curator and admin, and each includes those befo
 The four routes that add a record also take a `date` and a `note`, and reply 201 with the record's date. To retry one safely, send an `Idempotency-Key` header. NOTES.md has the smaller rules.
 
 ## How we know that it works
-**Proved,** for every route, and taking the store's own code on trust:
-- Following synonyms ends at an accepted name, from any name and on any date. A synonym for an open day is refused only if the name already is one, or the link would make a loop.
+**Proved for every route,** including any that's added later:
+- Following synonyms ends at an accepted name, from any name and on any date.
 - No identification, ruling or holotype is edited or removed. A name's holotype is stored under that name, so it has at most one, and keeps it whatever is ruled.
-- The answer that's worked out for a citation follows the last identification and rulings that are dated on or before its date. Once that answer is final, no later change alters its `then`.
-- A live catalog takes no record that's dated before the server's today.
+- Once the answer that's worked out for a citation is final, no run of later changes alters its `then`, makes it no longer final, or turns it into a 404. A live catalog stays live.
+- A name that an identification or a ruling mentions is on record from that record's date at the latest. So a chain never has a name from a later day.
+- A live catalog takes no record that's dated before the server's today, and no day is closed before it's over.
 
-**Checked on every change, and tested:** only assistants and above identify, only curators and above rule on names, and only an admin goes live.
+**Proved of the functions that the routes call:**
+- A citation is answered just when its subject is on record. The answer follows the last identification and rulings that are dated on or before its date, and is final just when that day is closed.
+- A record for a closed day is refused. For an open day, every identification is accepted, and so is every reversal of a synonym. A synonym is accepted unless the name already is one, or the link would make a loop. A holotype is accepted just when its name and specimen are on record and the name has none.
+- An accepted record is saved as it was given. It puts its new names on record from its date, and closes the days before that. Every other specimen's identification, and every other name's rulings and holotype, stay as they were. A refusal changes nothing.
+- A record of the earlier history gets the date that was asked for, if that isn't in the future. A live catalog's records get today's.
+- No two stored names, or specimens' numbers, differ only in their case.
 
-**Only tested:** reading requests and writing replies, reducing a name to one spelling, signing in, that a past day's answer is marked final, that fair reversals and holotypes are accepted, and the two histories. So are curators acting at once, crashes, a failing disk and a clock that's set back. Generated histories are compared with a plain model.
+**Where the proofs stop:**
+- They take the store's own code on trust, and start from an empty catalog. Data that was edited by other means isn't checked when it's loaded.
+- They cover calls that return. It's proved that no history has a gap for a lookup to panic at, and that the stored synonyms end, but not that a request finishes within its limits on time and memory.
+- They don't see a request or a reply. That each route passes on the right fields, and sends what was worked out, is only tested.
+
+**Checked on every change, and tested:** only assistants and above identify, only curators and above rule on names and record holotypes, and only an admin goes live.
+
+**Only tested:**
+- Reading requests and writing replies, which error a refusal gets, the limits on lengths, and reducing what's typed to one spelling.
+- That a citation is refused until the catalog is live, and closes a past day before it's answered.
+- Who a record is credited to, and the histories of names and specimens.
+- Signing in and out, and changing roles. Passwords and tokens are left to the server library, and every member may read the whole catalog.
+- Callers who act at once, retries, crashes, a failing disk and a clock that's set back.
+
+src/model.tests generates histories, both before and after the catalog goes live, and compares each whole answer and history with a plain model's.
