@@ -57,7 +57,7 @@ The four routes that add a record also take a `date` and a `note`, and reply 201
 - A live catalog takes no record that's dated before the server's today, and no day is closed before it's over.
 
 **Proved of the functions that the routes call:**
-- A citation is answered just when its subject is on record. The answer follows the last identification and rulings that are dated on or before its date, and is final just when that day is closed.
+- A citation's answer can be worked out just when its subject is on record. It follows the last identification and rulings that are dated on or before its date, and is final just when that day is closed.
 - A record for a closed day is refused. For an open day, every identification is accepted, and so is every reversal of a synonym. A synonym is accepted unless the name already is one, or the link would make a loop. A holotype is accepted just when its name and specimen are on record and the name has none.
 - An accepted record is saved as it was given. It puts its new names on record from its date, and closes the days before that. Every other specimen's identification, and every other name's rulings and holotype, stay as they were. A refusal changes nothing.
 - A record of the earlier history gets the date that was asked for, if that isn't in the future. A live catalog's records get today's.
@@ -72,7 +72,7 @@ The four routes that add a record also take a `date` and a `note`, and reply 201
 
 **Only tested:**
 - Reading requests and writing replies, which error a refusal gets, the limits on lengths, and reducing what's typed to one spelling.
-- That a citation is refused until the catalog is live, and closes a past day before it's answered.
+- That a citation is refused until the catalog is live or if it's for the future, and closes a past day before it's answered.
 - Who a record is credited to, and the histories of names and specimens.
 - Signing in and out, and changing roles. Passwords and tokens are left to the server library, and every member may read the whole catalog.
 - Callers who act at once, retries, crashes, a failing disk and a clock that's set back.
