@@ -548,6 +548,26 @@ test "once the catalog is live, a record can only be for today" {
   })
 }
 
+test "a clock that's set back can't add to the earlier history once the catalog is live" {
+  with_new_server(() => {
+    _ = identify_on(sign_up("cy", :curator), "1980-01-01", "Aus bus")
+    _ = log_in("root").post("/go-live", "")
+
+    // The machine starts again with its clock wrong, before anything else is recorded or cited.
+    power_loss()
+    error = day * each(1, 3_650)
+    move_clock(-error)
+    start([])
+    record = identify(log_in("cy"), "B1", "Aus cus")
+    move_clock(error)
+
+    cy = log_in("cy")
+    expect cite(cy, "specimen", "B1", "2027-02-28").text_at("then.accepted_name") == "Aus bus"
+    expect record.text_at("error") == "date_closed"
+    expect identify(cy, "B1", "Aus cus").text_at("date") == "2027-03-01"
+  })
+}
+
 // ## Every route, including any that's added later
 
 fn set_up_members(name: Str) -> Customer {
