@@ -89,8 +89,11 @@ data Model {
   cited: List<Int> = [],
 }
 
+// The catalog goes live on day 0, which ends its earlier history.
 fn Model.is_closed(self, day_number: Int) -> Bool {
-  @entries.any(entry => entry.day > day_number) or @cited.any(it => it >= day_number)
+  (@is_live and day_number < 0)
+    or @entries.any(entry => entry.day > day_number)
+    or @cited.any(it => it >= day_number)
 }
 
 fn Model.now(self) -> Snapshot { @entries.last()?.after else Snapshot {} }

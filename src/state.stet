@@ -35,6 +35,11 @@ pub State is saved_state.Stored {
       tx.keeps_rule("a day isn't closed until it's over", closes_only_the_past)
     proved require kept_closes_only_the_past
 
+    // So whatever the clock says later, nothing is added to the earlier history.
+    ends_history = is_live == was.is_live or today <= first_open_day
+    kept_ends_history = tx.keeps_rule("going live closes every earlier day", ends_history)
+    proved require kept_ends_history
+
     keeps_names = names.all_changes(was.names, (_, earlier, later) => {
       earlier is none and later is some(since) and earliest <= since
     })
