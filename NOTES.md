@@ -21,7 +21,7 @@
 - A holotype needs a name and a specimen that are on record. The specimen needn't be identified as that name, may define several names, and is cited by its identification like any other.
 - A cited name's `now` starts again from that name, and not from what it meant then.
 - A date means the end of that day in UTC, and records of one day apply in the order that they were entered. A date after today is refused, in a record or a citation. But a closed day can still be cited if the clock is set back to before it, so that its answers stand.
-- A day is closed once there's a record for a later day, or once it or a later day has been cited after it ended. A record for a closed day gets 409 `date_closed`. So if the clock is set back into one, records are refused until it catches up, and a record or a citation that closes days while the clock is far ahead can only be undone from a backup.
+- A day is closed once there's a record for a later day, once the catalog has gone live on a later day, or once it or a later day has been cited after it ended. A record for a closed day gets 409 `date_closed`. So if the clock is set back into one, records are refused until it catches up, and anything that closes days while the clock is far ahead can only be undone from a backup.
 - A mistaken date in the earlier history can't be taken back either. Start again with an empty data folder.
 - Anyone may join and read the whole catalog, including notes and the names of those who made the records.
 - Logging out ends only the token that was sent. A record whose author's role is lowered while its body is still arriving isn't saved, and gets 503.

@@ -54,7 +54,7 @@ The four routes that add a record also take a `date` and a `note`, and reply 201
 - No identification, ruling or holotype is edited or removed. A name's holotype is stored under that name, so it has at most one, and keeps it whatever is ruled.
 - Once the answer that's worked out for a citation is final, no run of later changes alters its `then`, makes it no longer final, or turns it into a 404. A live catalog stays live.
 - A name that an identification or a ruling mentions is on record from that record's date at the latest. So a chain never has a name from a later day.
-- A live catalog takes no record that's dated before the server's today, and no day is closed before it's over.
+- A live catalog takes no record that's dated before the server's today, or before the day that it went live. No day is closed before it's over.
 
 **Proved of the functions that the routes call:**
 - A citation's answer can be worked out just when its subject is on record. It follows the last identification and rulings that are dated on or before its date, and is final just when that day is closed.

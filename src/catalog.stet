@@ -284,10 +284,14 @@ fn Catalog.mention(edit self, name: Name, date: Date) {
 
 // ## Closing days
 
-pub fn Catalog.go_live(edit self) {
-  claim identical(self, Catalog { ..old self, is_live: true })
+// Closes the days before today too, so that a clock that's set back can't reach them.
+pub fn Catalog.go_live(edit self, today: Date) {
+  claim today <= @first_open_day
+  claim @first_open_day == today or @first_open_day == old @first_open_day
+  claim identical(self, Catalog { ..old self, is_live: true, first_open_day: @first_open_day })
 
   @is_live = true
+  if not @is_closed(today) { @first_open_day = today }
 }
 
 pub fn Catalog.is_closed(self, date: Date) -> Bool { date < @first_open_day }

@@ -60,8 +60,8 @@ fn record_holotype(by: Curator, request: Request, new: NewHolotype) -> Response 
 }
 
 fn go_live(admin: Admin, request: Request) -> Response {
-  database.write(request, admin, (state, _) => {
-    state.catalog.go_live()
+  database.write(request, admin, (state, tx) => {
+    state.catalog.go_live(time.date(tx.now))
     http.empty(204)
   })
 }

@@ -4,12 +4,12 @@ import time { Date }
 import ./catalog { Stamp }
 import ./labels { Name, SpecimenId }
 
-// A record, with the day of the month that it's for, or going live. Today is the 20th.
+// A record or going live, with the day of the month that it's for. Today is the 20th.
 type Entry =
   | identified(Int, Text, Text)
   | synonym(Int, Text, Text)
   | holotype(Int, Text, Text)
-  | live
+  | live(Int)
 
 fn on(day: Int) -> Stamp {
   Stamp { date: Date { year: 2027, month: 3, day }, recorded_by: "ann", note: "" }
@@ -25,7 +25,7 @@ fn state_of(entries: [Entry]) -> State {
       :synonym(day, junior, senior) => catalog.declare_synonym(Name(junior), Name(senior), on(day))
       :holotype(day, name, specimen) =>
         catalog.record_holotype(Name(name), SpecimenId(specimen), on(day))
-      :live => catalog.go_live()
+      :live(day) => catalog.go_live(on(day).date)
     }
   }
 
@@ -104,12 +104,17 @@ test "only a curator can record a holotype" {
 
 test "only an admin makes the catalog live, and it stays so" {
   role = each(Role.all)
-  expect (broken_by([], [:live], role) == "") == (role == :admin)
-  expect broken_by([:live], [], role) == "only an admin makes the catalog live, and it stays so"
+  expect (broken_by([], [:live(20)], role) == "") == (role == :admin)
+  expect broken_by([:live(20)], [], role) == "only an admin makes the catalog live, and it stays so"
+}
+
+test "going live closes every earlier day" {
+  expect broken_by([bee], [bee, :live(20)]) == ""
+  expect broken_by([bee], [bee, :live(19)]) == "going live closes every earlier day"
 }
 
 test "a live catalog takes no backdated record" {
-  before: List<Entry> = [bee, wasp, :live]
+  before: List<Entry> = [bee, wasp, :live(6)]
   expect broken_by(before, before + [:identified(20, "B1", "Aus cus")]) == ""
   expect broken_by(before, before + [each(wasp, sunk, typified)]) != ""
 }
