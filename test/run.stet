@@ -1,37 +1,15 @@
 // Tries the built server on real sockets and files, with the largest fields and a long chain of
-// synonyms. It starts in an empty folder, with the program's path in PROGRAM and its address in
-// URL.
+// synonyms.
 import exec
 import json { Json }
-import settings
 import web
+import ./built { log_in_as_admin, start }
 
-data Login is Json { name: Text, password: Text }
-data Session is Json { token: Text }
 data Recorded is Json { date: Text }
 data Meaning { accepted_name: Text, chain: List<Text> }
 data Answer is Json { then: Meaning, now: Meaning, is_final: Bool }
 
-const admin_name: Literal = "root"
-const admin_password: Literal = "a long password"
 const links = 2_000
-
-// Starts the server, and waits until it says that it's ready.
-fn start() -> exec.Child {
-  program = settings.program("PROGRAM") else panic("PROGRAM isn't set")
-  options = exec.Start {
-    output: :pipe,
-    settings: [
-      exec.EnvVar { name: "ADMIN_NAME", value: "{admin_name}" },
-      exec.EnvVar { name: "ADMIN_PASSWORD", value: "{admin_password}" },
-    ],
-    overrides: exec.any_environment(),
-  }
-
-  :started(server) = exec.start(program, options) else panic("the server didn't start")
-  if Exec.stream(server, :output)?.next() is none { panic("the server didn't start") }
-  server
-}
 
 // A different name of the greatest length for each number.
 fn long_name(number: Int) -> Text {
@@ -50,11 +28,8 @@ fn declare(api: web.Client, junior: Int, senior: Int) -> Int {
 }
 
 fn main() {
-  url = settings.url("URL") else panic("URL isn't set")
-  var api = web.Client { site: web.site(url) }, server = start()
-  admin = Login { name: admin_name, password: admin_password }
-  token = api.post_json<Session>("/login", json.encode(admin)).token
-  api.auth = web.bearer_from_secret(copy token, url)
+  var server = start()
+  api = log_in_as_admin()
 
   specimen = "7".repeat(100)
   identification = json.object().put("specimen", specimen).put("name", long_name(0))
