@@ -1,0 +1,57 @@
+// Enters a large collection's earlier history from one account, with an Idempotency-Key on each
+// record, as README.md advises.
+import exec
+import json
+import tasks
+import web
+import ./built { log_in_as_admin, start }
+
+// Each has one record of each of the four kinds.
+const specimens = 30_000
+
+// A different name for each number.
+fn species(number: Int) -> Text {
+  var name = "Aus "
+  for digit in "{number}".bytes { name.push(digit - '0' + 'a') }
+  name
+}
+
+fn record(api: web.Client, path: Url, key: Str, fields: [(Text, Text)]) {
+  var body = Map.of_pairs(fields)
+  body["date"] = "1900-01-01"
+  encoded = json.encode(body)
+  request = web.Request {
+    method: "POST",
+    headers: [("idempotency-key", key)],
+    body: :bytes("application/json", encoded.bytes),
+  }
+
+  _ = api.request(path, request)  // This fails if the record is refused.
+}
+
+fn enter(api: web.Client, number: Int) {
+  (specimen, name) = ("ENT-{number}", species(number))
+  record(api, "/identifications", "identify-{number}", [("specimen", specimen), ("name", name)])
+  record(api, "/holotypes", "typify-{number}", [("specimen", specimen), ("name", name)])
+  record(api, "/synonyms", "declare-{number}", [("name", name), ("synonym_of", "Bus bus")])
+  record(api, "/reversals", "reverse-{number}", [("name", name)])
+}
+
+fn main() {
+  server = start()
+  api = log_in_as_admin()
+  _ = tasks.map_index(specimens, max_tasks: 64, number => enter(api, number))
+
+  // The oldest keys and the newest still keep a retry from being recorded again.
+  for number in [0, specimens - 1] {
+    enter(api, number)
+    specimen = json.parse(api.get("/specimens/ENT-{number}").body)
+    name = json.parse(api.get("/names/{species(number)}").body)
+    if specimen.at("identifications").items().count() != 1
+        or name.at("rulings").items().count() != 2 {
+      panic("a retry was recorded again")
+    }
+  }
+
+  if exec.stop(server, :term, 10s) is not :exited(0) { panic("the server didn't stop cleanly") }
+}
