@@ -347,6 +347,27 @@ test "a ruling that's retried on a later day gets its first reply, and isn't mad
   })
 }
 
+// There's no limit on a caller's keys, so this keeps a stranger from filling memory with them.
+test "no request that a stranger or a reader may make stores its idempotency key" {
+  with_server(() => {
+    _ = identify(sign_up("cy", :curator), "B1", "Aus bus")
+    move_clock(day * 2)
+    stranger = anonymous().with_header("idempotency-key", "same")
+
+    // A key that had been stored would get 409 for the next request, since no two are the same.
+    for (name, date) in [("ann", "2027-03-01"), ("bo", "2027-03-02")] {
+      credentials = "name={name}&password={name}+password"
+      expect stranger.post("/join", credentials, :form).status() == 200
+      expect stranger.post("/login", credentials, :form).status() == 200
+
+      reader = log_in("ann").with_header("idempotency-key", "same")
+      expect identify(reader, "B1", "Aus cus").status() == 403
+      expect cite(reader, "specimen", "B1", date).status() == 200
+      expect reader.post("/logout?from={name}", "").status() == 204
+    }
+  })
+}
+
 test "a cited name resolves through the rulings of its date, whatever came later" {
   with_server(() => {
     (cy, rae) = (sign_up("cy", :curator), sign_up("rae", :reader))
