@@ -46,7 +46,7 @@ The roles are reader, assistant, curator and admin, and each includes those befo
 | `PUT /members/:id/role` | admin | `role` | Sets a member's role |
 | `GET /healthz` | anyone | | Says whether the server is ready |
 
-The four routes that add a record also take a `date` and a `note`, and reply 201 with the record's date. To retry one safely, send an `Idempotency-Key` header. NOTES.md has the smaller rules.
+The four routes that add a record also take a `date` and a `note`, and reply 201 with the record's date. To retry one safely, send an `Idempotency-Key` header, and retry within 24 hours. After that it's recorded again, and could override a later correction. NOTES.md has the smaller rules.
 
 ## How we know that it works
 **Proved for every route,** including any that's added later:
