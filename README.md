@@ -49,22 +49,26 @@ The roles are reader, assistant, curator and admin, and each includes those befo
 The four routes that add a record also take a `date` and a `note`, and reply 201 with the record's date. To retry one safely, send an `Idempotency-Key` header, and retry within 24 hours. After that it's recorded again, and could override a later correction. NOTES.md has the smaller rules.
 
 ## How we know that it works
+A day is **closed** once it can take no more records. NOTES.md says when that happens.
+
 **Proved for every route,** including any that's added later:
 - Following synonyms ends at an accepted name, from any name and on any date.
 - No identification, ruling or holotype is edited or removed. A name's holotype is stored under that name, so it has at most one, and keeps it whatever is ruled.
 - Once the answer that's worked out for a citation is final, no run of later changes alters its `then`, makes it no longer final, or turns it into a 404. A live catalog stays live.
-- A name that an identification or a ruling mentions is on record from that record's date at the latest. So a chain never has a name from a later day.
+- The chain for a date never has a name that was first recorded on a later day.
 - A live catalog takes no record that's dated before the server's today, or before the day that it went live. No day is closed before it's over.
 
 **Proved of the functions that the routes call:**
 - A citation's answer can be worked out just when its subject is on record. It follows the last identification and rulings that are dated on or before its date, and is final just when that day is closed.
-- A record for a closed day is refused. For an open day, every identification is accepted, and so is every reversal of a synonym. A synonym is accepted unless the name already is one, or the link would make a loop. A holotype is accepted just when its name and specimen are on record and the name has none.
+- A record's date is refused if it's in the future, or if the catalog is live and it isn't today. Otherwise the record gets the date that was asked for. With none, it gets today's in a live catalog, and is refused in the earlier history.
+- A record for a closed day is refused. If its date passes those checks, every identification is accepted, and so is every reversal of a synonym. A synonym is accepted unless the name already is one, or the link would make a loop. A holotype is accepted just when its name and specimen are on record and the name has none.
 - An accepted record is saved as it was given. It puts its new names on record from its date, and closes the days before that. Every other specimen's identification, and every other name's rulings and holotype, stay as they were. A refusal changes nothing.
-- A record of the earlier history gets the date that was asked for, if that isn't in the future. A live catalog's records get today's.
 - No two stored names, or specimens' numbers, differ only in their case.
 
 **Where the proofs stop:**
 - They take the store's own code on trust, and start from an empty catalog. Data that was edited by other means isn't checked when it's loaded.
+- They take the server's clock on trust, so "today" and "over" are only as right as it is.
+- They know a name only by its spelling. "Apis mellifera Linnaeus" is another name than "Apis mellifera", and can have its own holotype.
 - They cover calls that return. It's proved that no history has a gap for a lookup to panic at, and that the stored synonyms end, but not that a request finishes within its limits on time and memory.
 - They don't see a request or a reply. That each route passes on the right fields, and sends what was worked out, is only tested.
 
@@ -77,4 +81,4 @@ The four routes that add a record also take a `date` and a `note`, and reply 201
 - Signing in and out, and changing roles. Passwords and tokens are left to the server library, and every member may read the whole catalog.
 - Callers who act at once, retries, crashes, a failing disk and a clock that's set back.
 
-src/model.tests generates histories, both before and after the catalog goes live, and compares each whole answer and history with a plain model's.
+src/model.tests generates histories, both before and after the catalog goes live, and compares each whole answer and history with a plain model's. The scripts in test/ give the built server a chain of 2,000 synonyms, and an earlier history of 120,000 records.
