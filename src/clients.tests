@@ -56,3 +56,27 @@ pub fn typify(client: TestClient, name: Str, specimen: Str) -> Reply {
 pub fn cite(client: TestClient, kind: Str, subject: Str, date: Str) -> Reply {
   client.post("/citations", json.object().put(kind, subject).put("date", date).finish())
 }
+
+// ## The same, with a date, as in the earlier history
+
+pub fn identify_on(client: TestClient, date: Str, specimen: Str, name: Str) -> Reply {
+  body = json.object().put("specimen", specimen).put("name", name)
+  client.post("/identifications", body.put("date", date).finish())
+}
+
+pub fn declare_on(client: TestClient, date: Str, name: Str, senior: Str) -> Reply {
+  body = json.object().put("name", name).put("synonym_of", senior)
+  client.post("/synonyms", body.put("date", date).finish())
+}
+
+pub fn reverse_on(client: TestClient, date: Str, name: Str) -> Reply {
+  client.post("/reversals", json.object().put("name", name).put("date", date).finish())
+}
+
+pub fn typify_on(client: TestClient, date: Str, name: Str, specimen: Str) -> Reply {
+  body = json.object().put("name", name).put("specimen", specimen)
+  client.post("/holotypes", body.put("date", date).finish())
+}
+
+// A reply's status and its error, as in "409 date_closed".
+pub fn refusal(reply: Reply) -> Text { "{reply.status()} {reply.text_at("error")}" }

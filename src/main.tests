@@ -1,6 +1,5 @@
 // These tests run the real server on a simulated network, disk and clock. Each begins on
 // 2027-03-01, just after 09:00 UTC.
-import json
 import tasks
 import time
 import server/access_test { Customer }
@@ -10,8 +9,8 @@ import server/scenarios {
   start, wait,
 }
 import ./clients {
-  cite, declare, identify, log_in, reverse_ruling, set_role, sign_up, typify, with_new_server,
-  with_server,
+  cite, declare, identify, identify_on, log_in, reverse_ruling, set_role, sign_up, typify,
+  with_new_server, with_server,
 }
 
 with scenarios
@@ -498,15 +497,10 @@ test "a record that's still being saved at midnight is part of that day's answer
   })
 }
 
-fn identify_on(client: TestClient, date: Str, name: Str) -> Reply {
-  body = json.object().put("specimen", "B1").put("name", name).put("date", date).finish()
-  client.post("/identifications", body)
-}
-
 test "earlier history is entered oldest first, and answers citations once the catalog is live" {
   with_new_server(() => {
     cy = sign_up("cy", :curator)
-    expect identify_on(cy, "1901-05-01", "Aus bus").text_at("date") == "1901-05-01"
+    expect identify_on(cy, "1901-05-01", "B1", "Aus bus").text_at("date") == "1901-05-01"
     for (path, body) in [
       ("/holotypes", `{"name":"Aus bus","specimen":"B1","date":"1901-05-01"}`),
       ("/synonyms", `{"name":"Aus bus","synonym_of":"Aus cus","date":"1930-01-01"}`),
@@ -515,11 +509,11 @@ test "earlier history is entered oldest first, and answers citations once the ca
       expect cy.post(path, body).status() == 201
     }
 
-    expect identify_on(cy, "1974-12-31", "Aus dus").text_at("error") == "date_closed"
-    expect identify_on(cy, "2027-03-02", "Aus dus").text_at("error") == "future_date"
+    expect identify_on(cy, "1974-12-31", "B1", "Aus dus").text_at("error") == "date_closed"
+    expect identify_on(cy, "2027-03-02", "B1", "Aus dus").text_at("error") == "future_date"
     expect identify(cy, "B1", "Aus dus").text_at("error") == "date_needed"
     expect cite(cy, "specimen", "B1", "2000-01-01").text_at("error") == "not_live"
-    expect identify_on(cy, "1980-01-01", "Aus dus").status() == 201
+    expect identify_on(cy, "1980-01-01", "B1", "Aus dus").status() == 201
 
     _ = log_in("root").post("/go-live", "")
     for (date, name) in [
@@ -537,11 +531,11 @@ test "earlier history is entered oldest first, and answers citations once the ca
 test "earlier history that arrives as the catalog goes live is in the first answer, or refused" {
   with_new_server(() => {
     (cy, rae, root) = (sign_up("cy", :curator), sign_up("rae", :reader), log_in("root"))
-    _ = identify_on(cy, "1901-05-01", "Aus bus")
+    _ = identify_on(cy, "1901-05-01", "B1", "Aus bus")
     (record, answer) = simulate(
       only: [],
       () => tasks.all(
-        () => identify_on(cy, "1930-01-01", "Aus cus"),
+        () => identify_on(cy, "1930-01-01", "B1", "Aus cus"),
         () => {
           _ = root.post("/go-live", "")
           cite(rae, "specimen", "B1", "1950-01-01")
@@ -563,15 +557,15 @@ test "earlier history that arrives as the catalog goes live is in the first answ
 test "once the catalog is live, a record can only be for today" {
   with_server(() => {
     ann = sign_up("ann", :assistant)
-    expect identify_on(ann, "2027-02-28", "Aus bus").text_at("error") == "date_closed"
-    expect identify_on(ann, "2027-03-02", "Aus bus").text_at("error") == "future_date"
-    expect identify_on(ann, "2027-03-01", "Aus bus").status() == 201
+    expect identify_on(ann, "2027-02-28", "B1", "Aus bus").text_at("error") == "date_closed"
+    expect identify_on(ann, "2027-03-02", "B1", "Aus bus").text_at("error") == "future_date"
+    expect identify_on(ann, "2027-03-01", "B1", "Aus bus").status() == 201
   })
 }
 
 test "a clock that's set back can't add to the earlier history once the catalog is live" {
   with_new_server(() => {
-    _ = identify_on(sign_up("cy", :curator), "1980-01-01", "Aus bus")
+    _ = identify_on(sign_up("cy", :curator), "1980-01-01", "B1", "Aus bus")
     _ = log_in("root").post("/go-live", "")
 
     // The machine starts again with its clock wrong, before anything else is recorded or cited.
