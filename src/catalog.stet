@@ -136,6 +136,9 @@ pub fn Catalog.effective_date(self, asked: Date?, today: Date) -> Date {
 pub fn Catalog.identify(edit self, specimen: SpecimenId, name: Name, stamp: Stamp) {
   spec added = Identification { name, stamp }
   claim succeeds == (old @first_open_day <= stamp.date)
+
+  // No record shuts out any of the earlier history's identifications.
+  claim if not old @is_live { succeeds }
   claim if succeeds {
     adds_identification(old @identifications, @identifications, specimen, added)
       and adds_names(old @names, @names, [name], stamp.date)

@@ -1,4 +1,4 @@
-// Compares the server with a model that keeps a whole snapshot after each record. The model is
+// Compares the server with a model that replays the records to get a snapshot of each day. It's
 // written from the spec and NOTES.md, and calls nothing of the server's.
 import json
 import time { Date }
@@ -29,7 +29,6 @@ data Snapshot {
   known: List<Species> = [],
   identified_as: Map<Pinned, Species> = Map(),
   gives_way_to: Map<Species, Species> = Map(),
-  holotypes: Map<Species, Pinned> = Map(),
 }
 
 // Returns none if the synonyms go round in a loop.
@@ -42,31 +41,21 @@ fn Snapshot.chain(self, species: Species) -> List<Species>? {
   none
 }
 
-// Returns none if the spec refuses the step.
-fn Snapshot.after(self, step: Step) -> Snapshot? {
-  var next = copy self
+fn Snapshot.has_a_loop(self) -> Bool { Species.all.any(species => @chain(species) is none) }
+
+fn Snapshot.apply(edit self, step: Step) {
   match step {
     :identify(specimen, species) => {
-      next.identified_as[specimen] = species
-      next.known.push(species)
+      @identified_as[specimen] = species
+      @known.push(species)
     }
     :declare(junior, senior) => {
-      if @gives_way_to.has(junior) { return none }
-      next.gives_way_to[junior] = senior
-      next.known.extend([junior, senior])
+      @gives_way_to[junior] = senior
+      @known.extend([junior, senior])
     }
-    :reverse_ruling(species) => _ = try next.gives_way_to.swap_remove(species)
-    :typify(species, specimen) => {
-      if @holotypes.has(species) or not @known.has(species) or not @identified_as.has(specimen) {
-        return none
-      }
-
-      next.holotypes[species] = specimen
-    }
-    :next_day | :previous_day | :cite_yesterday | :power_cut => {}
+    :reverse_ruling(species) => _ = @gives_way_to.swap_remove(species)
+    else => {}
   }
-
-  if Species.all.all(species => next.chain(species) is not none) { next } else { none }
 }
 
 // Days are counted from the one on which a test begins.
@@ -75,10 +64,10 @@ fn date_of(day_number: Int) -> Text {
   "{date}"
 }
 
-// A record that was accepted, and how it left the collection.
-data Entry { step: Step, day: Int, by: Text, note: Text, after: Snapshot }
+data Entry { step: Step, day: Int, by: Text, note: Text }
 
 data Model {
+  // The records that were accepted, oldest first. Those of one day are in the order that they came.
   entries: List<Entry> = [],
   is_live: Bool = false,
 
@@ -91,15 +80,69 @@ data Model {
 
 // The catalog goes live on day 0, which ends its earlier history.
 fn Model.is_closed(self, day_number: Int) -> Bool {
-  (@is_live and day_number < 0)
-    or @entries.any(entry => entry.day > day_number)
-    or @cited.any(it => it >= day_number)
+  @is_live
+    and (day_number < 0
+      or @entries.any(entry => entry.day > day_number)
+      or @cited.any(it => it >= day_number))
 }
 
-fn Model.now(self) -> Snapshot { @entries.last()?.after else Snapshot {} }
+fn Model.add(edit self, take entry: Entry) {
+  @entries.push(entry)
+  @entries.sort_by(it => it.day)
+}
 
 fn Model.evening_of(self, day_number: Int) -> Snapshot {
-  @entries.last_where(entry => entry.day <= day_number)?.after else Snapshot {}
+  var snapshot = Snapshot {}
+  for entry in @entries {
+    if entry.day <= day_number { snapshot.apply(entry.step) }
+  }
+
+  snapshot
+}
+
+fn Model.now(self) -> Snapshot { @evening_of(Int.max_value()) }
+
+fn rules_on(step: Step) -> Species? {
+  match step {
+    :declare(species, _) | :reverse_ruling(species) => species
+    else => none
+  }
+}
+
+// Returns the status and the error that a record gets, or none if it's accepted.
+fn Model.refusal(self, new: Entry) -> Text? {
+  if not @is_live and new.day > 0 { return "400 future_date" }
+  if @is_closed(new.day) { return "409 date_closed" }
+  if rules_on(new.step) is some(species)
+      and @entries.any(entry => rules_on(entry.step) == species and entry.day > new.day) {
+    return "409 date_closed"
+  }
+
+  evening = @evening_of(new.day)
+  match new.step {
+    :declare(junior, _) => {
+      if evening.gives_way_to.has(junior) { return "409 already_a_synonym" }
+      var tried = copy self
+      tried.add(new)
+      if tried.entries.any(entry => tried.evening_of(entry.day).has_a_loop()) {
+        return "409 synonym_loop"
+      }
+    }
+    :reverse_ruling(species) => {
+      if not @now().known.has(species) { return "404 unknown_name" }
+      if not evening.gives_way_to.has(species) { return "409 not_a_synonym" }
+    }
+    :typify(species, specimen) => {
+      if not evening.known.has(species) { return "404 unknown_name" }
+      if not evening.identified_as.has(specimen) { return "404 unknown_specimen" }
+      if @entries.any(entry => entry.step is :typify(defined, _) and defined == species) {
+        return "409 has_a_holotype"
+      }
+    }
+    else => {}
+  }
+
+  none
 }
 
 // ## The replies that the model expects
@@ -148,7 +191,7 @@ fn Model.specimen_history(self, specimen: Pinned) -> Text? {
 }
 
 fn Model.name_history(self, species: Species) -> Text? {
-  since = (try @entries.first_where(entry => entry.after.known.has(species))).day
+  since = (try @entries.first_where(entry => @evening_of(entry.day).known.has(species))).day
   var holotype = "null", rulings = List<Text>()
   for entry in @entries {
     match entry.step {
@@ -223,15 +266,12 @@ fn Model.record(edit self, curator: TestClient, step: Step, note: Str) {
   body["note"] = note
   if not @is_live { body["date"] = date_of(@day) }
   reply = curator.post(path, json.encode(body))
-  if not @is_live and @day > 0 {
-    expect reply.status() == 400 and reply.text_at("error") == "future_date"
-  } else if @is_closed(@day) {
-    expect reply.status() == 409 and reply.text_at("error") == "date_closed"
-  } else if @now().after(step) is some(after) {
-    expect reply.status() == 201 and reply.text_at("date") == date_of(@day)
-    @entries.push(Entry { step, day: @day, by: curator.name, note, after })
+  entry = Entry { step, day: @day, by: curator.name, note }
+  if @refusal(entry) is some(expected) {
+    expect clients.refusal(reply) == expected
   } else {
-    expect reply.status() is 404 | 409
+    expect reply.status() == 201 and reply.text_at("date") == date_of(@day)
+    @add(entry)
   }
 }
 
@@ -295,6 +335,41 @@ test "the server agrees with them after its earlier history is entered" (
 ) {
   set_time_limit(120s)
   compare(earlier, steps)
+}
+
+// Each of these steps is for a day of its own, as when the history is entered drawer by drawer.
+type PastDay = Int where -5 <= it <= 0
+type Shuffled<T> = List<(PastDay, T)> where 16 <= it.size <= 32
+
+fn on_their_days(dated: [(PastDay, Step)]) -> List<Step> {
+  var steps = List<Step>(), day = first_day
+  for (wanted, step) in dated {
+    if step is :next_day | :previous_day { continue }
+    steps.grow_by((wanted - day).abs(), if day < wanted { :next_day } else { :previous_day })
+    steps.push(step)
+    day = wanted
+  }
+
+  steps
+}
+
+test "the server agrees with them whatever order its earlier history comes in" (
+  earlier: Shuffled<Step>,
+) {
+  set_time_limit(120s)
+  compare(on_their_days(earlier), [])
+}
+
+// A loop that begins on a later day takes several rulings, which a mix of steps seldom has.
+test "the server agrees with them whatever order its earlier rulings come in" (
+  rulings: Shuffled<(Species, Species?)>,
+) {
+  set_time_limit(120s)
+  earlier = rulings.map(((day, (name, senior))) => {
+    (day, if senior is some(other) { Step.declare(name, other) } else { Step.reverse_ruling(name) })
+  })
+
+  compare(on_their_days(earlier), [])
 }
 
 test "two names can swap places over time, or within a day" {
