@@ -1,32 +1,31 @@
 # Notes
 
 ## Open questions about the spec
-- **May a record be backdated?** A backdated record would change past answers, yet most citations are older than this service. So the collection's earlier history is entered first, oldest first, and an admin then makes the catalog live for good. From then on, a record takes effect on the day that it's entered, and history that was left out can't be added.
-- **Who may enter the earlier history?** Any assistant may, and one record closes every day before its date. So an assistant who records today's work during the import ends it, and the only way back is an empty data folder. The alternatives are to let only an admin enter it, or to take it in any order until the catalog is live.
 - **How is an admin removed?** No admin can be, and no password can be changed, so one that leaks works for good. The alternative is an owner's role, above admin.
 
 ## Rules that must always hold
-1. Following synonyms always ends at an accepted name, on any date.
+1. Following synonyms always ends at an accepted name, on any date, in whatever order the history was entered.
 2. A name never has two holotypes, even when curators act at once, and it keeps its own after becoming a synonym.
 3. A citation is resolved through only the records that were in force on its date.
-4. Once I've been told what a past citation meant, nothing changes that answer.
+4. Once I've been told what a past citation meant, nothing changes that answer, not even a new version of the program.
 5. No record that was acknowledged is ever edited or lost.
 6. Only assistants and curators identify specimens, and only curators rule on names.
 
 ## Other rules
-- When identifications disagree, the latest stands, whoever made it. The others stay in the specimen's history, and a mistake is corrected by another identification.
-- A name is on record from the first identification or synonym ruling that mentions it, and a specimen from its first identification. Citing one that has never been mentioned gets 404.
+- Only the earlier history can be backdated. What was left out of it can't be added once the catalog is live.
+- When identifications disagree, the one with the latest date stands, whoever made it. The others stay in the specimen's history, and a mistake is corrected by another identification.
+- A name is on record from the earliest date of any record that mentions it, which is its `since`, and a specimen from its earliest identification. Citing one that has never been mentioned gets 404.
 - A name is two or three words of unaccented letters and hyphens, in up to 200 characters. A specimen's number is up to 100 printable ASCII characters, with a letter or a digit among them. Case and extra spaces are ignored in both. A note has up to 1,000 characters.
 - A name has no author or year, so two homonyms count as one name.
 - A name may give way to one that is itself a synonym. A name that's already a synonym needs its ruling reversed before it takes another.
-- A holotype needs a name and a specimen that are on record. The specimen needn't be identified as that name, may define several names, and is cited by its identification like any other.
+- A holotype needs a name and a specimen that are on record by its date. The specimen needn't be identified as that name, may define several names, and is cited by its identification like any other.
 - A holotype is permanent, even one that was entered by mistake. There are no lectotypes or neotypes.
 - A cited name's `now` starts again from that name, and not from what it meant then.
 - A date means the end of that day in UTC, and records of one day apply in the order that they were entered. A date after today is refused, in a record or a citation. But a closed day can still be cited if the clock is set back to before it, so that its answers stand.
-- A day is closed once there's a record for a later day, once the catalog has gone live on a later day, or once it or a later day has been cited after it ended. A record for a closed day gets 409 `date_closed`. So if the clock is set back into one, records are refused until it catches up. Only restoring a backup opens a day again.
+- No day is closed until the catalog is live. Then a day is closed once there's a record for a later day, once the catalog has gone live on a later day, or once it or a later day has been cited after it ended. A record for a closed day gets 409 `date_closed`. So if the clock is set back into one, records are refused until it catches up. Only restoring a backup opens a day again.
 - The clock is trusted. While it's ahead, a record, going live or any reader's citation can close days that haven't come. While it's behind, a record gets the wrong date if that day is still open.
 - The first citation of a past day that's still open has to save that it's closed, so it gets 507 if the disk is full.
-- A mistaken date in the earlier history can't be taken back. Start again with an empty data folder.
+- A mistaken date in the earlier history can't be taken back, and a ruling that's dated too late shuts out that name's older ones. Restore a backup, or start again with an empty data folder.
 - There's no quota on records, and a history is sent whole. So a runaway script can fill the server's memory, or make a specimen's history too large to read: 70,000 identifications with the longest notes get 507, though citations still work.
 - Anyone may join and read the whole catalog, including notes and the names of those who made the records. Nothing checks whose a member's name is, and two may look alike, so give a role by the `id` that the person got on joining.
 - A token lasts 30 days, and a member's 21st login ends the one that was used least recently. Logging out ends only the token that was sent.

@@ -8,7 +8,13 @@ An HTTP service where curators track the changing names of insect specimens, and
 
 Those two settings make the first admin. It listens on `HOST` and `PORT` (127.0.0.1:8080), and keeps its data in `DATA` (data/). Once it's deployed, set `HOSTS` to the names that it's called by.
 
-A new catalog first takes the collection's **earlier history**. Each record then needs a `date`, and they have to come oldest first, across the whole collection. An admin then makes the catalog **live**, which can't be undone. From then on it answers citations, and a record takes effect on the day that it's entered. If there's no earlier history, go live at once.
+A new catalog first takes the collection's **earlier history**. Each record then needs a `date`, and you can work drawer by drawer:
+- Identifications come in any order. The one with the latest date stands, and within a day the last one entered. A specimen's history is listed in that order, oldest first.
+- Each name's own rulings come oldest first. A synonym or a reversal that's dated before that name's last ruling gets `date_closed`.
+- A synonym gets `synonym_loop` if it would make a loop on its own date or any later one, given the rulings entered so far. So **enter related names' rulings oldest first,** or a sound one may be refused for want of a reversal that you haven't entered yet.
+- A holotype comes in any order, but its name and specimen have to be on record by its date.
+
+An admin then makes the catalog **live**, which can't be undone. From then on it answers citations, and a record takes effect on the day that it's entered. If there's no earlier history, go live at once.
 
     url=127.0.0.1:8080
     token=$(curl -s $url/login --json '{"name":"root","password":"a long password"}' | sed 's/.*"token":"\([^"]*\)".*/\1/')

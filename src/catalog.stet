@@ -21,16 +21,17 @@ pub type Identifications = store.Table<(SpecimenId, Int), Identification>
 pub type Rulings = store.Table<(Name, Int), Ruling>
 
 pub type Catalog {
-  // The date of the first record that mentions each name.
+  // The earliest date of any record that mentions each name.
   pub readonly names: store.Table<Name, Date> = store.Table(),
 
-  // A specimen's identifications and a name's rulings are numbered from 0, oldest first. Each is a
-  // row of its own, so that saving one doesn't write the earlier ones again.
+  // A specimen's identifications and a name's rulings are numbered from 0, as they're entered. The
+  // rulings are also oldest first, but the identifications needn't be. Each is a row of its own, so
+  // that saving one doesn't write the earlier ones again.
   pub readonly identifications: Identifications = store.Table(),
   pub readonly rulings: Rulings = store.Table(),
   pub readonly holotypes: store.Table<Name, Holotype> = store.Table(),
 
-  // No record can be added for an earlier day, and none has been added for a later one.
+  // No record is for a later day. Once the catalog is live, none can be added for an earlier one.
   pub readonly first_open_day: Date = Date { year: 0, month: 1, day: 1 },
 
   // Until the catalog is live, its earlier history is being entered, and it answers no citations.
@@ -43,6 +44,7 @@ pub fn Catalog.new() -> Catalog { Catalog {} }
 
 pub type Refusal =
   | date_closed
+  | ruled_later
   | date_needed
   | future_date
   | not_live
@@ -75,17 +77,19 @@ pub fn Catalog.name_on(self, subject: Subject, date: Date) -> Name? {
 fn Catalog.identification_on(self, specimen: SpecimenId, date: Date) -> Name? {
   claim result == identified_as(@identifications, specimen, date)
 
-  for number in reverse 0..@identifications.count_under(specimen) {
-    invariant identified_as(@identifications, specimen, date)
-      == last_identified(@identifications, specimen, date, number)
+  var standing: Identification? = none
+  for number in 0..@identifications.count_under(specimen) {
+    invariant standing == latest_identification(@identifications, specimen, date, number)
 
     // `State.rules` proves that no change leaves a gap, so the next line doesn't panic.
     prove if @has_no_gaps() { @identifications.row((specimen, number)) is not none }
     identification = @identifications.get((specimen, number)) else panic("numbers have no gaps")
-    if identification.stamp.date <= date { return identification.name }
+    if identification.stamp.date > date { continue }
+    if standing is some(other) and other.stamp.date > identification.stamp.date { continue }
+    standing = identification
   }
 
-  none
+  standing?.name
 }
 
 // Returns the name that this one gave way to, or none if it wasn't a synonym.
@@ -95,13 +99,21 @@ pub fn Catalog.senior_on(self, name: Name, date: Date) -> Name? {
   for number in reverse 0..@rulings.count_under(name) {
     invariant senior_of(@rulings, name, date) == last_ruled(@rulings, name, date, number)
 
-    // `State.rules` proves that no change leaves a gap, so the next line doesn't panic.
-    prove if @has_no_gaps() { @rulings.row((name, number)) is not none }
-    ruling = @rulings.get((name, number)) else panic("numbers have no gaps")
+    ruling = @ruling(name, number)
     if ruling.stamp.date <= date { return ruling.senior }
   }
 
   none
+}
+
+fn Catalog.ruling(self, name: Name, number: Int) -> Ruling {
+  require 0 <= number < @rulings.count_under(name)
+
+  claim @rulings.row((name, number)) == result
+
+  // `State.rules` proves that no change leaves a gap, so the next line doesn't panic.
+  prove if @has_no_gaps() { @rulings.row((name, number)) is not none }
+  @rulings.get((name, number)) else panic("numbers have no gaps")
 }
 
 // Follows synonyms from `name`, which comes first in the result. The accepted name comes last.
@@ -114,6 +126,40 @@ pub fn Catalog.chain_on(self, name: Name, date: Date) -> List<Name> {
   chain
 }
 
+// ## Following synonyms over many days at once
+
+// A name, on the days from `from` up to but not including `until`. With none, they never end.
+data Span { name: Name, from: Date, until: Date? }
+
+// Says whether following synonyms from `name` meets `target` on `from` or on any later day. It
+// follows each link for all of its days together, so a long chain isn't walked again for each date.
+fn Catalog.ever_leads_to(self, name: Name, target: Name, from: Date) -> Bool {
+  claim result == leads_to_from(@rulings, name, target, from)
+
+  var pending: List<Span> = [Span { name, from, until: none }]
+  while pending.pop() is some(span) {
+    if span.name == target { return true }
+    pending.append(@seniors_during(span))
+  }
+
+  false
+}
+
+// Returns each name that the span's own gives way to, with the span's days on which it does.
+fn Catalog.seniors_during(self, span: Span) -> List<Span> {
+  var seniors = List<Span>(), until = span.until
+  for number in reverse 0..@rulings.count_under(span.name) {
+    ruling = @ruling(span.name, number)
+    from = max(ruling.stamp.date, span.from)
+    if until is some(end) and end <= from { continue }
+    if ruling.senior is some(name) { seniors.push(Span { name, from, until }) }
+    until = from
+    if from == span.from { break }
+  }
+
+  seniors
+}
+
 // ## Adding records
 
 // Returns the day on which a new record takes effect, given the one that its author asked for.
@@ -124,8 +170,8 @@ pub fn Catalog.effective_date(self, asked: Date?, today: Date) -> Date {
     result <= today and if @is_live { result == today } else { asked == result }
   }
 
-  // A forgotten date mustn't mean today while history is being entered, since that would close
-  // every earlier day.
+  // A forgotten date mustn't mean today while history is being entered, since the record would then
+  // override every later opinion, for good.
   if asked is none and not @is_live { fail Refusal.date_needed }
   date = asked else today
   if date > today { fail Refusal.future_date }
@@ -135,7 +181,7 @@ pub fn Catalog.effective_date(self, asked: Date?, today: Date) -> Date {
 
 pub fn Catalog.identify(edit self, specimen: SpecimenId, name: Name, stamp: Stamp) {
   spec added = Identification { name, stamp }
-  claim succeeds == (old @first_open_day <= stamp.date)
+  claim succeeds == (old self).is_open(stamp.date)
 
   // No record shuts out any of the earlier history's identifications.
   claim if not old @is_live { succeeds }
@@ -146,7 +192,7 @@ pub fn Catalog.identify(edit self, specimen: SpecimenId, name: Name, stamp: Stam
         ..old self,
         names: @names,
         identifications: @identifications,
-        first_open_day: stamp.date,
+        first_open_day: max(old @first_open_day, stamp.date),
       })
   } else {
     identical(self, old self)
@@ -159,14 +205,14 @@ pub fn Catalog.identify(edit self, specimen: SpecimenId, name: Name, stamp: Stam
   @check_open(stamp.date)
   @mention(name, stamp.date)
   add_identification(edit @identifications, specimen, Identification { name, stamp })
-  @first_open_day = stamp.date
+  @first_open_day = max(@first_open_day, stamp.date)
 }
 
 pub fn Catalog.declare_synonym(edit self, junior: Name, senior: Name, stamp: Stamp) {
   claim succeeds
-    == (old @first_open_day <= stamp.date
+    == ((old self).may_rule(junior, stamp.date)
       and senior_of(old @rulings, junior, stamp.date) is none
-      and not (old self).chain_on(senior, stamp.date).has(junior))
+      and not leads_to_from(old @rulings, senior, junior, stamp.date))
   claim if succeeds {
     adds_ruling(old @rulings, @rulings, junior, Ruling { senior, stamp })
       and adds_names(old @names, @names, [junior, senior], stamp.date)
@@ -174,7 +220,7 @@ pub fn Catalog.declare_synonym(edit self, junior: Name, senior: Name, stamp: Sta
         ..old self,
         names: @names,
         rulings: @rulings,
-        first_open_day: stamp.date,
+        first_open_day: max(old @first_open_day, stamp.date),
       })
   } else {
     identical(self, old self)
@@ -185,25 +231,27 @@ pub fn Catalog.declare_synonym(edit self, junior: Name, senior: Name, stamp: Sta
   claim if (old self).has_no_gaps() { @has_no_gaps() }
   claim @keeps_past_of(old self)
 
-  @check_open(stamp.date)
+  @check_may_rule(junior, stamp.date)
   if @senior_on(junior, stamp.date) is not none { fail Refusal.already_a_synonym }
-  chain = @chain_on(senior, stamp.date)
-  if chain.has(junior) { fail Refusal.synonym_loop }
+
+  // This will be the name's last ruling, so it stands on every later day too.
+  if @ever_leads_to(senior, junior, stamp.date) { fail Refusal.synonym_loop }
   @mention(junior, stamp.date)
   @mention(senior, stamp.date)
   add_ruling(edit @rulings, junior, Ruling { senior, stamp })
-  proof no_new_loop(old self, @rulings, junior, Ruling { senior, stamp }, chain)
-  @first_open_day = stamp.date
+  proof no_new_loop(old self, @rulings, junior, Ruling { senior, stamp })
+  @first_open_day = max(@first_open_day, stamp.date)
 }
 
 pub fn Catalog.reverse_synonym(edit self, name: Name, stamp: Stamp) {
   claim succeeds
-    == (old @first_open_day <= stamp.date
+    == ((old self).may_rule(name, stamp.date)
       and (old @names).row(name) is not none
       and senior_of(old @rulings, name, stamp.date) is not none)
 
   // No curator is stuck with a mistaken synonym.
   claim if (old self).knows_its_names()
+      and (old self).has_nothing_later()
       and old @first_open_day <= stamp.date
       and senior_of(old @rulings, name, stamp.date) is not none {
     succeeds
@@ -211,7 +259,11 @@ pub fn Catalog.reverse_synonym(edit self, name: Name, stamp: Stamp) {
 
   claim if succeeds {
     adds_ruling(old @rulings, @rulings, name, Ruling { senior: none, stamp })
-      and identical(self, Catalog { ..old self, rulings: @rulings, first_open_day: stamp.date })
+      and identical(self, Catalog {
+        ..old self,
+        rulings: @rulings,
+        first_open_day: max(old @first_open_day, stamp.date),
+      })
   } else {
     identical(self, old self)
   }
@@ -221,36 +273,40 @@ pub fn Catalog.reverse_synonym(edit self, name: Name, stamp: Stamp) {
   claim if (old self).has_no_gaps() { @has_no_gaps() }
   claim @keeps_past_of(old self)
 
-  @check_open(stamp.date)
+  @check_may_rule(name, stamp.date)
   if not @names.has(name) { fail Refusal.unknown_name }
   if @senior_on(name, stamp.date) is none { fail Refusal.not_a_synonym }
   add_ruling(edit @rulings, name, Ruling { senior: none, stamp })
-  proof no_new_loop(old self, @rulings, name, Ruling { senior: none, stamp }, [])
-  @first_open_day = stamp.date
+  proof no_new_loop(old self, @rulings, name, Ruling { senior: none, stamp })
+  @first_open_day = max(@first_open_day, stamp.date)
 }
 
-// This can't be undone, so the name and the specimen have to be on record, which catches most
-// typing mistakes.
+// This can't be undone, so the name and the specimen have to be on record by its date, which
+// catches most typing mistakes.
 pub fn Catalog.record_holotype(edit self, name: Name, specimen: SpecimenId, stamp: Stamp) {
   claim succeeds
-    == (old @first_open_day <= stamp.date
-      and (old @names).row(name) is not none
-      and (old @identifications).count_in(:under(specimen)) > 0
+    == ((old self).is_open(stamp.date)
+      and (old self).is_on_record(:name(name), stamp.date)
+      and (old self).is_on_record(:specimen(specimen), stamp.date)
       and (old @holotypes).row(name) is none)
   claim if succeeds {
     @holotypes.row(name) == Holotype { specimen, stamp }
       and @holotypes.differs_only_at(old @holotypes, name)
-      and identical(self, Catalog { ..old self, holotypes: @holotypes, first_open_day: stamp.date })
+      and identical(self, Catalog {
+        ..old self,
+        holotypes: @holotypes,
+        first_open_day: max(old @first_open_day, stamp.date),
+      })
   } else {
     identical(self, old self)
   }
 
   @check_open(stamp.date)
-  if not @names.has(name) { fail Refusal.unknown_name }
-  if @identifications.count_under(specimen) == 0 { fail Refusal.unknown_specimen }
+  if @name_on(:name(name), stamp.date) is none { fail Refusal.unknown_name }
+  if @name_on(:specimen(specimen), stamp.date) is none { fail Refusal.unknown_specimen }
   if @holotypes.has(name) { fail Refusal.has_a_holotype }
   @holotypes.insert(name, Holotype { specimen, stamp })
-  @first_open_day = stamp.date
+  @first_open_day = max(@first_open_day, stamp.date)
 }
 
 fn add_identification(edit rows: Identifications, specimen: SpecimenId, added: Identification) {
@@ -262,8 +318,8 @@ fn add_identification(edit rows: Identifications, specimen: SpecimenId, added: I
 
   // The earlier rows say what they did before.
   prove every other: SpecimenId, date: Date {
-    last_identified(rows, other, date, (old rows).count_in(:under(other)))
-      == identified_as(old rows, other, date)
+    latest_identification(rows, other, date, (old rows).count_in(:under(other)))
+      == standing_on(old rows, other, date)
   }
 }
 
@@ -282,7 +338,7 @@ fn add_ruling(edit rows: Rulings, name: Name, added: Ruling) {
 }
 
 fn Catalog.mention(edit self, name: Name, date: Date) {
-  if not @names.has(name) { @names.insert(name, date) }
+  if @name_on(:name(name), date) is none { @names.put(name, date) }
 }
 
 // ## Closing days
@@ -294,10 +350,10 @@ pub fn Catalog.go_live(edit self, today: Date) {
   claim identical(self, Catalog { ..old self, is_live: true, first_open_day: @first_open_day })
 
   @is_live = true
-  if not @is_closed(today) { @first_open_day = today }
+  @first_open_day = max(@first_open_day, today)
 }
 
-pub fn Catalog.is_closed(self, date: Date) -> Bool { date < @first_open_day }
+pub fn Catalog.is_closed(self, date: Date) -> Bool { @is_live and date < @first_open_day }
 
 pub fn Catalog.close_through(edit self, date: Date) {
   require date < latest
@@ -310,10 +366,19 @@ pub fn Catalog.close_through(edit self, date: Date) {
 
   claim identical(self, Catalog { ..old self, first_open_day: @first_open_day })
 
-  if @is_closed(date) { return }
+  if date < @first_open_day { return }
   @first_open_day = date.plus_days(1) else panic("only the latest date has no day after it")
 }
 
 fn Catalog.check_open(self, date: Date) {
   if @is_closed(date) { fail Refusal.date_closed }
+}
+
+// A name's own rulings come oldest first, even in the earlier history.
+fn Catalog.check_may_rule(self, name: Name, date: Date) {
+  claim succeeds == @may_rule(name, date)
+
+  @check_open(date)
+  count = @rulings.count_under(name)
+  if count > 0 and date < @ruling(name, count - 1).stamp.date { fail Refusal.ruled_later }
 }

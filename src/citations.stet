@@ -54,7 +54,7 @@ fn answer(catalog: Catalog, subject: Subject, date: Date) -> Answer {
   claim if succeeds {
     result.then == meaning_on(catalog, subject, date)
       and some(result.now) == meaning_on(catalog, subject, latest)
-      and result.is_final == (date < catalog.first_open_day)
+      and result.is_final == not catalog.is_open(date)
   }
 
   Answer {

@@ -30,12 +30,15 @@ fn find_specimen(_: SignedIn<Text>, request: Request, wanted: WantedSpecimen) ->
 
 fn specimen_history(request: Request, specimen: SpecimenId) -> SpecimenView {
   database.read(request, state => {
-    identifications = state.catalog.identifications.all().under(specimen).values().map(it => {
+    var identifications = state.catalog.identifications.all().under(specimen).values().map(it => {
       Stamp { date, recorded_by, note } = it.stamp
       IdentificationView { name: it.name, date, recorded_by, note }
     })
 
     if identifications.is_empty() { fail error.not_found() }
+
+    // The sort is stable, so a day's identifications stay in the order that they were entered.
+    identifications.sort_by(it => it.date)
     SpecimenView { specimen, identifications }
   })
 }

@@ -9,8 +9,8 @@ import server/scenarios {
   start, wait,
 }
 import ./clients {
-  cite, declare, identify, identify_on, log_in, reverse_ruling, set_role, sign_up, typify,
-  with_new_server, with_server,
+  cite, declare, declare_on, identify, identify_on, log_in, reverse_ruling, set_role, sign_up,
+  typify, with_new_server, with_server,
 }
 
 with scenarios
@@ -497,7 +497,7 @@ test "a record that's still being saved at midnight is part of that day's answer
   })
 }
 
-test "earlier history is entered oldest first, and answers citations once the catalog is live" {
+test "earlier history needs its dates, and answers citations once the catalog is live" {
   with_new_server(() => {
     cy = sign_up("cy", :curator)
     expect identify_on(cy, "1901-05-01", "B1", "Aus bus").text_at("date") == "1901-05-01"
@@ -509,7 +509,7 @@ test "earlier history is entered oldest first, and answers citations once the ca
       expect cy.post(path, body).status() == 201
     }
 
-    expect identify_on(cy, "1974-12-31", "B1", "Aus dus").text_at("error") == "date_closed"
+    expect declare_on(cy, "1974-12-31", "Aus bus", "Aus dus").text_at("error") == "date_closed"
     expect identify_on(cy, "2027-03-02", "B1", "Aus dus").text_at("error") == "future_date"
     expect identify(cy, "B1", "Aus dus").text_at("error") == "date_needed"
     expect cite(cy, "specimen", "B1", "2000-01-01").text_at("error") == "not_live"

@@ -1,5 +1,5 @@
 // The stored data, and the rules that every change to it has to pass, whichever route made it.
-import time
+import time { Date }
 import server/saved_state { Tx }
 import server/store
 import ./catalog { Catalog }
@@ -20,9 +20,6 @@ pub State is saved_state.Stored {
     was = before.catalog
     today = time.date(tx.now)
 
-    // The earliest date that a new record may have.
-    earliest = if was.is_live and today > was.first_open_day { today } else { was.first_open_day }
-
     may_go_live = is_live == was.is_live or (is_live and tx.role >= Role.admin.rank)
     tx.guard_rule("only an admin makes the catalog live, and it stays so", may_go_live)
 
@@ -41,16 +38,17 @@ pub State is saved_state.Stored {
     proved require kept_ends_history
 
     keeps_names = names.all_changes(was.names, (_, earlier, later) => {
-      earlier is none and later is some(since) and earliest <= since
+      later is some(since) and since <= (earlier else since) and may_add(was, since, today)
     })
 
-    kept_names = tx.keeps_rule("names are only added, and only for open days", keeps_names)
+    kept_names =
+      tx.keeps_rule("names are only added or dated earlier, and only for open days", keeps_names)
     proved require kept_names
 
     keeps_identifications = identifications.all_changes(
       was.identifications,
       (_, earlier, later) => {
-        earlier is none and later is some(added) and earliest <= added.stamp.date
+        earlier is none and later is some(added) and may_add(was, added.stamp.date, today)
       },
     )
 
@@ -59,14 +57,25 @@ pub State is saved_state.Stored {
     proved require kept_identifications
 
     keeps_rulings = rulings.all_changes(was.rulings, (_, earlier, later) => {
-      earlier is none and later is some(added) and earliest <= added.stamp.date
+      earlier is none and later is some(added) and may_add(was, added.stamp.date, today)
     })
 
     kept_rulings = tx.keeps_rule("rulings are only added, and only for open days", keeps_rulings)
     proved require kept_rulings
 
+    rulings_in_order = rulings.all_changes(was.rulings, ((name, number), _, later) => {
+      if number > 0 and rulings.get((name, number - 1)) is some(previous) and later is some(added) {
+        previous.stamp.date <= added.stamp.date
+      } else {
+        true
+      }
+    })
+
+    kept_rulings_in_order = tx.keeps_rule("a name's rulings come oldest first", rulings_in_order)
+    proved require kept_rulings_in_order
+
     keeps_holotypes = holotypes.all_changes(was.holotypes, (_, earlier, later) => {
-      earlier is none and later is some(added) and earliest <= added.stamp.date
+      earlier is none and later is some(added) and may_add(was, added.stamp.date, today)
     })
 
     kept_holotypes =
@@ -79,6 +88,7 @@ pub State is saved_state.Stored {
       proved require if was.is_sound() { catalog.is_sound() }
       proved require if was.knows_its_names() { catalog.knows_its_names() }
       proved require if was.has_no_gaps() { catalog.has_no_gaps() }
+      proved require if was.has_nothing_later() { catalog.has_nothing_later() }
     }
 
     is_assistant = tx.role >= Role.assistant.rank
@@ -92,4 +102,9 @@ pub State is saved_state.Stored {
     may_typify = holotypes.all_changes(was.holotypes, (_, _, _) => is_curator)
     tx.guard_rule("only a curator can record a holotype", may_typify)
   }
+}
+
+// The earlier history takes a record for any day, and a live catalog takes no backdated one.
+fn may_add(was: Catalog, date: Date, today: Date) -> Bool {
+  not was.is_live or (was.first_open_day <= date and today <= date)
 }

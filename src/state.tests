@@ -44,6 +44,12 @@ const wasp = Entry.identified(6, "W1", "Aus cus")
 const sunk = Entry.synonym(6, "Aus bus", "Aus cus")
 const typified = Entry.holotype(6, "Aus bus", "B1")
 
+// Returns the rule that's broken by adding `entry` to the history after its day has been closed.
+// The catalog went live while the clock was ahead, so that's so of today too.
+fn broken_once_closed(history: List<Entry>, entry: Entry) -> Text {
+  broken_by(history + [:live(21)], history + [entry, :live(21)])
+}
+
 test "a closed day never opens again" {
   expect broken_by([bee, wasp], [bee]) == "a closed day never opens again"
 }
@@ -59,7 +65,8 @@ test "no identification is edited, removed or added for a closed day" {
   expect broken_by([bee], [:identified(5, "B2", "Aus bus")]) == rule
   expect broken_by([bee, wasp], [bee, :identified(6, "W1", "Aus bus"), wasp]) == rule
   expect broken_by([bee, bee], [bee]) == rule
-  expect broken_by([bee, wasp], [bee, bee, wasp]) == rule
+  expect broken_by([bee, wasp], [bee, wasp, bee]) == ""
+  expect broken_once_closed([bee], :identified(each(5, 20), "B1", "Aus bus")) == rule
 }
 
 test "no ruling is edited, removed or added for a closed day" {
@@ -68,14 +75,16 @@ test "no ruling is edited, removed or added for a closed day" {
   expect broken_by([bee, wasp, sunk], [bee, wasp, :synonym(6, "Aus bus", "Aus dus")]) == rule
   expect broken_by([bee, wasp, sunk], [bee, wasp]) == rule
   ant = Entry.identified(5, "A1", "Aus dus")
-  expect broken_by([bee, ant, wasp], [bee, ant, :synonym(5, "Aus bus", "Aus dus"), wasp]) == rule
+  expect broken_by([bee, ant, wasp], [bee, ant, wasp, :synonym(5, "Aus bus", "Aus dus")]) == ""
+  expect broken_once_closed([bee, ant], :synonym(each(5, 20), "Aus bus", "Aus dus")) == rule
 }
 
-test "a name keeps the date of its first mention" {
-  rule = "names are only added, and only for open days"
+test "a name keeps the date of its earliest mention" {
+  rule = "names are only added or dated earlier, and only for open days"
   expect broken_by([bee], [:identified(6, "B1", "Aus bus")]) == rule
   expect broken_by([bee, wasp], [wasp]) == rule
-  expect broken_by([wasp], [bee, wasp]) == rule
+  expect broken_by([wasp], [wasp, bee, :identified(5, "W1", "Aus cus")]) == ""
+  expect broken_once_closed([wasp], each(bee, :identified(5, "W1", "Aus cus"))) == rule
 }
 
 test "a name keeps its holotype" {
@@ -84,7 +93,8 @@ test "a name keeps its holotype" {
   expect broken_by(before, [bee, wasp, typified, sunk]) == ""
   expect broken_by(before, [bee, wasp, :holotype(6, "Aus bus", "W1")]) == rule
   expect broken_by(before, [bee, wasp]) == rule
-  expect broken_by([bee, wasp], [bee, :holotype(5, "Aus bus", "B1"), wasp]) == rule
+  expect broken_by([bee, wasp], [bee, wasp, :holotype(5, "Aus bus", "B1")]) == ""
+  expect broken_once_closed([bee], :holotype(each(5, 20), "Aus bus", "B1")) == rule
 }
 
 test "a reader can't identify a specimen" {

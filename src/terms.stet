@@ -15,23 +15,35 @@ pub spec fn senior_of(rows: Rulings, name: Name, date: Date) -> Name? {
   last_ruled(rows, name, date, rows.count_in(:under(name)))
 }
 
-// The same for a specimen's identifications.
-pub spec fn last_identified(
+// The latest of a specimen's first `count` identifications, leaving out those after `date`. Within
+// a day, that's the last one entered.
+pub spec fn latest_identification(
   rows: Identifications,
   id: SpecimenId,
   date: Date,
   count: Int,
-) -> Name? {
+) -> Identification? {
   if not (0 < count <= Int.max_value()) { return none }
-  if rows.row((id, count - 1)) is some(identification) and identification.stamp.date <= date {
-    identification.name
+  others = latest_identification(rows, id, date, count - 1)
+  if rows.row((id, count - 1)) is some(last)
+      and last.stamp.date <= date
+      and replaces(last, others) {
+    last
   } else {
-    last_identified(rows, id, date, count - 1)
+    others
   }
 }
 
+pub spec fn replaces(added: Identification, standing: Identification?) -> Bool {
+  if standing is some(other) { other.stamp.date <= added.stamp.date } else { true }
+}
+
+pub spec fn standing_on(rows: Identifications, id: SpecimenId, date: Date) -> Identification? {
+  latest_identification(rows, id, date, rows.count_in(:under(id)))
+}
+
 pub spec fn identified_as(rows: Identifications, id: SpecimenId, date: Date) -> Name? {
-  last_identified(rows, id, date, rows.count_in(:under(id)))
+  standing_on(rows, id, date)?.name
 }
 
 // The name that a citation starts from.
@@ -46,6 +58,17 @@ pub spec fn Catalog.is_on_record(self, subject: Subject, date: Date) -> Bool {
   @named(subject, date) is not none
 }
 
+pub spec fn Catalog.is_open(self, date: Date) -> Bool { not @is_live or @first_open_day <= date }
+
+// The day is open, and isn't before the name's last ruling.
+pub spec fn Catalog.may_rule(self, name: Name, date: Date) -> Bool {
+  count = @rulings.count_in(:under(name))
+  @is_open(date)
+    and if 0 < count <= Int.max_value() and @rulings.row((name, count - 1)) is some(last) {
+      last.stamp.date <= date
+    }
+}
+
 // Each name in `chain` gives way to the next, from `name` to one that's accepted.
 pub spec fn is_chain(rows: Rulings, name: Name, date: Date, chain: [Name]) -> Bool {
   chain.size > 0
@@ -54,8 +77,8 @@ pub spec fn is_chain(rows: Rulings, name: Name, date: Date, chain: [Name]) -> Bo
     and senior_of(rows, chain[chain.size - 1], date) is none
 }
 
-// `added` is saved as the specimen's last identification, and stands from its own date on. Its
-// earlier days and all other specimens are left as they were.
+// `added` is saved as the specimen's last identification, and stands from its own date until that
+// of a later one. Its other days and all other specimens are left as they were.
 pub spec fn adds_identification(
   was: Identifications,
   now: Identifications,
@@ -67,16 +90,17 @@ pub spec fn adds_identification(
     and now.row((id, number)) == added
     and now.differs_only_at(was, (id, number))
     and every other: SpecimenId, date: Date {
-      identified_as(now, other, date)
-        == if other == id and added.stamp.date <= date {
-          some(added.name)
+      standing = standing_on(was, other, date)
+      standing_on(now, other, date)
+        == if other == id and added.stamp.date <= date and replaces(added, standing) {
+          some(added)
         } else {
-          identified_as(was, other, date)
+          standing
         }
     }
 }
 
-// The same for a name's ruling.
+// The same for a name's ruling, which stands from its own date on.
 pub spec fn adds_ruling(was: Rulings, now: Rulings, name: Name, added: Ruling) -> Bool {
   number = was.count_in(:under(name))
   0 <= number <= Int.max_value()
@@ -92,7 +116,8 @@ pub spec fn adds_ruling(was: Rulings, now: Rulings, name: Name, added: Ruling) -
     }
 }
 
-// The names in `mentioned` that are new are on record from `date`, and all others are as they were.
+// The names in `mentioned` are on record from `date`, unless they were earlier. All others are as
+// they were.
 pub spec fn adds_names(
   was: store.Table<Name, Date>,
   now: store.Table<Name, Date>,
@@ -101,7 +126,7 @@ pub spec fn adds_names(
 ) -> Bool {
   every name: Name {
     now.row(name)
-      == if mentioned.has(name) and was.row(name) is none { some(date) } else { was.row(name) }
+      == if mentioned.has(name) { some(min(date, was.row(name) else date)) } else { was.row(name) }
   }
 }
 
@@ -114,10 +139,10 @@ pub spec fn Catalog.keeps_past_of(self, was: Catalog) -> Bool {
       if was.is_on_record(subject, latest) { @is_on_record(subject, latest) }
     })
     and (every subject: Subject, date: Date {
-      if date < was.first_open_day { @named(subject, date) == was.named(subject, date) }
+      if not was.is_open(date) { @named(subject, date) == was.named(subject, date) }
     })
     and (every name: Name, date: Date {
-      if date < was.first_open_day {
+      if not was.is_open(date) {
         senior_of(@rulings, name, date) == senior_of(was.rulings, name, date)
       }
     })
@@ -136,19 +161,42 @@ pub spec fn ends(rows: Rulings, name: Name, date: Date) -> Bool {
   any links: Links { ends_within(rows, name, date, links.count) }
 }
 
-// Following synonyms always ends, from any name and on any date. To keep that true, a new ruling
-// relies on there being none for a later day.
+// Following synonyms from `name` meets `target` within this many links.
+pub spec fn leads_within(rows: Rulings, name: Name, target: Name, date: Date, links: Int) -> Bool {
+  if name == target { return true }
+  senior = senior_of(rows, name, date) else return false
+  links > 0 and leads_within(rows, senior, target, date, links - 1)
+}
+
+pub spec fn leads_to(rows: Rulings, name: Name, target: Name, date: Date) -> Bool {
+  any links: Links { leads_within(rows, name, target, date, links.count) }
+}
+
+// It does so on `from`, or on some later day.
+pub spec fn leads_to_from(rows: Rulings, name: Name, target: Name, from: Date) -> Bool {
+  any date: Date { from <= date and leads_to(rows, name, target, date) }
+}
+
+// Following synonyms always ends, from any name and on any date.
 pub spec fn Catalog.is_sound(self) -> Bool {
-  (every name: Name, date: Date { ends(@rulings, name, date) })
-    and (every name: Name, date: Date {
-      if @first_open_day <= date {
-        senior_of(@rulings, name, date) == senior_of(@rulings, name, @first_open_day)
-      }
+  every name: Name, date: Date { ends(@rulings, name, date) }
+}
+
+// No record is dated after the first open day. So nothing later stands in the way of a live
+// catalog's next record.
+pub spec fn Catalog.has_nothing_later(self) -> Bool {
+  (every name: Name {
+    if @names.row(name) is some(since) { since <= @first_open_day }
+  })
+    and (every id: SpecimenId, number: Int {
+      if @identifications.row((id, number)) is some(row) { row.stamp.date <= @first_open_day }
+    })
+    and (every name: Name, number: Int {
+      if @rulings.row((name, number)) is some(row) { row.stamp.date <= @first_open_day }
     })
 }
 
-// A name is on record on every date on which a specimen or a synonym leads to it or from it. To
-// keep that true, a new record relies on no name being from a later day.
+// A name is on record on every date on which a specimen or a synonym leads to it or from it.
 pub spec fn Catalog.knows_its_names(self) -> Bool {
   (every id: SpecimenId, date: Date {
     if identified_as(@identifications, id, date) is some(name) { @is_on_record(:name(name), date) }
@@ -157,9 +205,6 @@ pub spec fn Catalog.knows_its_names(self) -> Bool {
       if senior_of(@rulings, junior, date) is some(senior) {
         @is_on_record(:name(junior), date) and @is_on_record(:name(senior), date)
       }
-    })
-    and (every name: Name {
-      if @names.row(name) is some(since) { since <= @first_open_day }
     })
 }
 

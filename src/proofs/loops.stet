@@ -6,6 +6,7 @@ pub proof fn new_catalog_is_sound() {
   claim Catalog().is_sound()
   claim Catalog().knows_its_names()
   claim Catalog().has_no_gaps()
+  claim Catalog().has_nothing_later()
 
   prove every name: Name, date: Date { ends(Catalog().rulings, name, date) }
 }
@@ -47,23 +48,11 @@ proof fn still_ends(was: Rulings, now: Rulings, name: Name, date: Date, count: I
   }
 }
 
-proof fn chain_ends(rows: Rulings, name: Name, date: Date, chain: [Name]) {
-  require is_chain(rows, name, date, chain)
-
-  claim ends(rows, name, date)
-
-  if senior_of(rows, name, date) is some(senior) {
-    chain_ends(rows, senior, date, chain[1..])
-    ends_through(rows, name, senior, date)
-  }
-}
-
 // A ruling leaves no loop if it reverses a link, or links `junior` to a chain that it isn't in.
-proof fn no_new_loop(was: Catalog, now: Rulings, junior: Name, ruling: Ruling, chain: [Name]) {
-  require was.first_open_day <= ruling.stamp.date
+proof fn no_new_loop(was: Catalog, now: Rulings, junior: Name, ruling: Ruling) {
   require adds_ruling(was.rulings, now, junior, ruling)
   require if ruling.senior is some(senior) {
-    is_chain(was.rulings, senior, ruling.stamp.date, chain) and not chain.has(junior)
+    not leads_to_from(was.rulings, senior, junior, ruling.stamp.date)
   }
 
   claim if was.is_sound() {
@@ -74,10 +63,7 @@ proof fn no_new_loop(was: Catalog, now: Rulings, junior: Name, ruling: Ruling, c
     prove every date: Date {
       if ruling.stamp.date <= date { ends(now, junior, date) }
     } by {
-      if ruling.senior is some(senior) {
-        chain_ends(now, senior, date, chain)
-        ends_through(now, junior, senior, date)
-      }
+      if ruling.senior is some(senior) { ends_through(now, junior, senior, date) }
     }
 
     prove every name: Name, date: Date, links: Links {
