@@ -1,5 +1,5 @@
-// Enters a large collection's earlier history from one account, with an Idempotency-Key on each
-// record, as README.md advises.
+// Enters a large collection's earlier history from one account, with its years in no order, and
+// with an Idempotency-Key on each record, as README.md advises.
 import exec
 import json
 import tasks
@@ -16,13 +16,13 @@ fn species(number: Int) -> Text {
   name
 }
 
-fn record(api: web.Client, path: Url, key: Str, fields: [(Text, Text)]) {
+fn record(api: web.Client, path: Url, kind: Str, number: Int, fields: [(Text, Text)]) {
   var body = Map.of_pairs(fields)
-  body["date"] = "1900-01-01"
+  body["date"] = "{1800 + number * 73 % 200}-01-01"
   encoded = json.encode(body)
   request = web.Request {
     method: "POST",
-    headers: [("idempotency-key", key)],
+    headers: [("idempotency-key", "{kind}-{number}")],
     body: :bytes("application/json", encoded.bytes),
   }
 
@@ -31,10 +31,10 @@ fn record(api: web.Client, path: Url, key: Str, fields: [(Text, Text)]) {
 
 fn enter(api: web.Client, number: Int) {
   (specimen, name) = ("ENT-{number}", species(number))
-  record(api, "/identifications", "identify-{number}", [("specimen", specimen), ("name", name)])
-  record(api, "/holotypes", "typify-{number}", [("specimen", specimen), ("name", name)])
-  record(api, "/synonyms", "declare-{number}", [("name", name), ("synonym_of", "Bus bus")])
-  record(api, "/reversals", "reverse-{number}", [("name", name)])
+  record(api, "/identifications", "identify", number, [("specimen", specimen), ("name", name)])
+  record(api, "/holotypes", "typify", number, [("specimen", specimen), ("name", name)])
+  record(api, "/synonyms", "declare", number, [("name", name), ("synonym_of", "Bus bus")])
+  record(api, "/reversals", "reverse", number, [("name", name)])
 }
 
 fn main() {

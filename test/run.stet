@@ -2,6 +2,7 @@
 // synonyms.
 import exec
 import json { Json }
+import time { Date }
 import web
 import ./built { log_in_as_admin, start }
 
@@ -18,10 +19,11 @@ fn long_name(number: Int) -> Text {
   name
 }
 
-// Returns the status of the reply.
-fn declare(api: web.Client, junior: Int, senior: Int) -> Int {
+// Returns the status of the reply. `day` is counted from the start of 1950.
+fn declare(api: web.Client, junior: Int, senior: Int, day: Int) -> Int {
+  date = Date { year: 1950, month: 1, day: 1 }.plus_days(day) else panic("a nearby day")
   ruling = json.object().put("name", long_name(junior)).put("synonym_of", long_name(senior))
-  body = ruling.put("date", "1950-01-01").finish()
+  body = ruling.put("date", "{date}").finish()
   request = web.Request { method: "POST", body: :bytes("application/json", body.bytes) }
   :response(reply) = api.send("/synonyms", request) else panic("the server didn't reply")
   reply.status
@@ -35,11 +37,13 @@ fn main() {
   identification = json.object().put("specimen", specimen).put("name", long_name(0))
   noted = identification.put("date", "1900-01-01").put("note", "🐝".repeat(1_000))
   _ = api.post_json<Recorded>("/identifications", noted.finish())
-  for number in 0..links {
-    if declare(api, number, number + 1) != 201 { panic("a ruling was refused") }
+
+  // Newest first, so each ruling is tried against a chain that grows on each later day.
+  for number in reverse 0..links {
+    if declare(api, number, number + 1, day: number) != 201 { panic("a ruling was refused") }
   }
 
-  if declare(api, links, 0) != 409 { panic("a loop wasn't refused") }
+  if declare(api, links, 0, day: 0) != 409 { panic("a loop wasn't refused") }
   _ = api.request("/go-live", web.Request { method: "POST" })
   _ = api.post_json<Recorded>("/reversals", json.object().put("name", long_name(1)).finish())
 
