@@ -74,19 +74,25 @@ pub fn Catalog.name_on(self, subject: Subject, date: Date) -> Name? {
   }
 }
 
+// An identification without its note, which is slow to copy.
+data Opinion { name: Name, date: Date }
+
+fn Identification.opinion(self) -> Opinion { Opinion { name: @name, date: @stamp.date } }
+
 fn Catalog.identification_on(self, specimen: SpecimenId, date: Date) -> Name? {
   claim result == identified_as(@identifications, specimen, date)
 
-  var standing: Identification? = none
+  var standing: Opinion? = none
   for number in 0..@identifications.count_under(specimen) {
-    invariant standing == latest_identification(@identifications, specimen, date, number)
+    invariant standing == latest_identification(@identifications, specimen, date, number)?.opinion()
 
     // `State.rules` proves that no change leaves a gap, so the next line doesn't panic.
     prove if @has_no_gaps() { @identifications.row((specimen, number)) is not none }
-    identification = @identifications.get((specimen, number)) else panic("numbers have no gaps")
-    if identification.stamp.date > date { continue }
-    if standing is some(other) and other.stamp.date > identification.stamp.date { continue }
-    standing = identification
+    opinion = @identifications.read((specimen, number), it => it.opinion())
+      else panic("numbers have no gaps")
+    if opinion.date > date { continue }
+    if standing is some(other) and other.date > opinion.date { continue }
+    standing = opinion
   }
 
   standing?.name
