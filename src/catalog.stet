@@ -144,6 +144,16 @@ fn Catalog.ever_leads_to(self, name: Name, target: Name, from: Date) -> Bool {
 
   var pending: List<Span> = [Span { name, from, until: none }]
   while pending.pop() is some(span) {
+    invariant every left in pending { left.covers(left.from) }
+    invariant every date: Date {
+      any_leads_to(@rulings, pending, target, date)
+        == (from <= date and leads_to(@rulings, name, target, date))
+    }
+
+    prove every date: Date { leads_by_its_senior(@rulings, span.name, target, date) } by {
+      one_link_on(@rulings, span.name, target, date)
+    }
+
     if span.name == target { return true }
     pending.append(@seniors_during(span))
   }
@@ -153,8 +163,30 @@ fn Catalog.ever_leads_to(self, name: Name, target: Name, from: Date) -> Bool {
 
 // Returns each name that the span's own gives way to, with the span's days on which it does.
 fn Catalog.seniors_during(self, span: Span) -> List<Span> {
+  claim every senior in result { senior.covers(senior.from) }
+  claim every name: Name, date: Date {
+    holds(result, name, date)
+      == (span.covers(date) and senior_of(@rulings, span.name, date) == name)
+  }
+
   var seniors = List<Span>(), until = span.until
   for number in reverse 0..@rulings.count_under(span.name) {
+    // The span's days from `until` on are done, and the rulings that are left decide the others.
+    invariant every senior in seniors { senior.covers(senior.from) }
+    invariant every name: Name, date: Date {
+      holds(seniors, name, date)
+        == (span.covers(date)
+          and not is_before(date, until)
+          and senior_of(@rulings, span.name, date) == name)
+    }
+
+    invariant every date: Date {
+      if span.from <= date and is_before(date, until) {
+        span.covers(date)
+          and senior_of(@rulings, span.name, date) == last_ruled(@rulings, span.name, date, number)
+      }
+    }
+
     ruling = @ruling(span.name, number)
     from = max(ruling.stamp.date, span.from)
     if until is some(end) and end <= from { continue }

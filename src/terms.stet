@@ -23,6 +23,15 @@ pub spec fn latest_identification(
   date: Date,
   count: Int,
 ) -> Identification? {
+  claim if result is some(found) { found.stamp.date <= date }
+  claim every number: Int {
+    if 0 <= number < count <= Int.max_value()
+        and rows.row((id, number)) is some(other)
+        and other.stamp.date <= date {
+      result is some(found) and other.stamp.date <= found.stamp.date
+    }
+  }
+
   if not (0 < count <= Int.max_value()) { return none }
   others = latest_identification(rows, id, date, count - 1)
   if rows.row((id, count - 1)) is some(last)
@@ -175,6 +184,28 @@ pub spec fn leads_to(rows: Rulings, name: Name, target: Name, date: Date) -> Boo
 // It does so on `from`, or on some later day.
 pub spec fn leads_to_from(rows: Rulings, name: Name, target: Name, from: Date) -> Bool {
   any date: Date { from <= date and leads_to(rows, name, target, date) }
+}
+
+spec fn is_before(date: Date, until: Date?) -> Bool {
+  if until is some(end) { date < end } else { true }
+}
+
+spec fn Span.covers(self, date: Date) -> Bool { @from <= date and is_before(date, @until) }
+
+spec fn holds(spans: [Span], name: Name, date: Date) -> Bool {
+  any span in spans { span.name == name and span.covers(date) }
+}
+
+spec fn any_leads_to(rows: Rulings, spans: [Span], target: Name, date: Date) -> Bool {
+  any span in spans {
+    span.covers(date) and leads_to(rows, span.name, target, date)
+  }
+}
+
+spec fn leads_by_its_senior(rows: Rulings, name: Name, target: Name, date: Date) -> Bool {
+  leads_to(rows, name, target, date)
+    == (name == target
+      or (senior_of(rows, name, date) is some(senior) and leads_to(rows, senior, target, date)))
 }
 
 // Following synonyms always ends, from any name and on any date.

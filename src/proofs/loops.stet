@@ -48,7 +48,56 @@ proof fn still_ends(was: Rulings, now: Rulings, name: Name, date: Date, count: I
   }
 }
 
-// A ruling leaves no loop if it reverses a link, or links `junior` to a chain that it isn't in.
+proof fn leads_after(rows: Rulings, name: Name, target: Name, date: Date, count: Int) {
+  require leads_within(rows, name, target, date, count)
+
+  claim leads_to(rows, name, target, date)
+}
+
+// A name leads to itself, and to whatever its senior does.
+proof fn one_link_on(rows: Rulings, name: Name, target: Name, date: Date) {
+  claim leads_by_its_senior(rows, name, target, date)
+
+  if name == target {
+    leads_after(rows, name, target, date, 0)
+  } else if senior_of(rows, name, date) is some(senior) {
+    prove every links: Links {
+      if leads_within(rows, senior, target, date, links.count) {
+        leads_to(rows, name, target, date)
+      }
+    } by {
+      leads_after(rows, name, target, date, max(links.count, 0) + 1)
+    }
+
+    prove every links: Links {
+      if leads_within(rows, name, target, date, links.count) {
+        leads_to(rows, senior, target, date)
+      }
+    } by {
+      leads_after(rows, senior, target, date, links.count - 1)
+    }
+  }
+}
+
+// A name that ended without meeting `junior` still ends, if only that one's link has changed.
+proof fn ends_apart(was: Rulings, now: Rulings, name: Name, junior: Name, date: Date, count: Int) {
+  require every other: Name {
+    other == junior or senior_of(now, other, date) == senior_of(was, other, date)
+  }
+
+  require ends_within(was, name, date, count), not leads_to(was, name, junior, date)
+
+  claim ends(now, name, date)
+
+  one_link_on(was, name, junior, date)
+  if senior_of(was, name, date) is some(senior) {
+    ends_apart(was, now, senior, junior, date, count - 1)
+    ends_through(now, name, senior, date)
+  }
+}
+
+// A ruling leaves no loop if it reverses a link, or links `junior` to a name that doesn't lead back
+// to it on that day or any later one.
 proof fn no_new_loop(was: Catalog, now: Rulings, junior: Name, ruling: Ruling) {
   require adds_ruling(was.rulings, now, junior, ruling)
   require if ruling.senior is some(senior) {
@@ -63,7 +112,15 @@ proof fn no_new_loop(was: Catalog, now: Rulings, junior: Name, ruling: Ruling) {
     prove every date: Date {
       if ruling.stamp.date <= date { ends(now, junior, date) }
     } by {
-      if ruling.senior is some(senior) { ends_through(now, junior, senior, date) }
+      if ruling.senior is some(senior) {
+        prove every links: Links {
+          if ends_within(was.rulings, senior, date, links.count) { ends(now, senior, date) }
+        } by {
+          ends_apart(was.rulings, now, senior, junior, date, links.count)
+        }
+
+        ends_through(now, junior, senior, date)
+      }
     }
 
     prove every name: Name, date: Date, links: Links {

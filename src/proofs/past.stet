@@ -26,3 +26,13 @@ pub proof fn one_chain(
     one_chain(a, b, senior, date, first[1..], second[1..])
   }
 }
+
+// The earlier history's checks on dates never refuse a record for a live catalog's open day.
+pub proof fn nothing_is_after_an_open_day(catalog: Catalog, date: Date) {
+  require catalog.has_nothing_later(), catalog.first_open_day <= date
+
+  claim every name: Name { catalog.may_rule(name, date) }
+  claim every subject: Subject {
+    catalog.named(subject, date) == catalog.named(subject, latest)
+  }
+}
