@@ -35,3 +35,46 @@ test "a subspecies may be in a name that's all capitals, and is read in any case
     expect cy.get("/names/Apis%20mellifera%20Carnica").text_at("name") == "Apis mellifera carnica"
   })
 }
+
+// How a word is typed.
+type Case = lower | initial | inner | upper
+
+fn typed(word: Str, case: Case) -> Text {
+  match case {
+    :lower => word
+    :initial => word[..1].upper_ascii() + word[1..]
+    :inner => word[..1] + word[1..].upper_ascii()
+    :upper => word.upper_ascii()
+  }
+}
+
+test "every name in every kind of record is saved just if its third word can't be an author" {
+  // Each is accepted in this order, with the name in place of the %.
+  records = [
+    ("/identifications", "name", `"specimen":"B1","name":"%"`),
+    ("/holotypes", "name", `"specimen":"B1","name":"%"`),
+    ("/synonyms", "name", `"name":"%","synonym_of":"Xus yus"`),
+    ("/reversals", "name", `"name":"%"`),
+    ("/synonyms", "synonym_of", `"name":"Xus yus","synonym_of":"%"`),
+  ]
+
+  (genus, species, third) = (each(Case.all), each(Case.all), each(Case.all))
+  words = [typed("aus", genus), typed("bus", species), typed("cus", third)]
+  is_subspecies = third == :lower or [genus, species, third].all(case => case == :upper)
+  with_new_server(() => {
+    root = log_in("root")
+    for (path, field, fields) in records {
+      body = "\{{fields},\"date\":\"{date}\"}"
+      reply = root.post(path, body.replace("%", " {words.join("  ")}"))
+      if is_subspecies {
+        expect reply.status() == 201
+      } else {
+        expect reply.status() == 400 and reply.text_at("field") == field
+        expect reply.contains("leave out the author")
+        expect root.post(path, body.replace("%", "Aus bus cus")).status() == 201
+      }
+    }
+
+    expect root.get("/names/Aus%20bus%20cus").int_at("rulings.size") == 2
+  })
+}
