@@ -15,7 +15,7 @@
 - Only the earlier history can be backdated. What was left out of it can't be added once the catalog is live.
 - When identifications disagree, the one with the latest date stands, whoever made it. The others stay in the specimen's history, and a mistake is corrected by another identification.
 - A name is on record from the earliest date of any record that mentions it, which is its `since`, and a specimen from its earliest identification. Citing one that has never been mentioned gets 404.
-- A name is two or three words of unaccented letters and hyphens, in up to 200 characters. A specimen's number is up to 100 printable ASCII characters, with a letter or a digit among them. Case and extra spaces are ignored in both. A note has up to 1,000 characters.
+- A name is two or three words of unaccented letters and hyphens, in up to 200 characters. A specimen's number is up to 100 printable ASCII characters, with a letter or a digit among them. Case and extra spaces are ignored in both, except that a record's name is checked for an author first. A note has up to 1,000 characters.
 - A name has no author or year, so two homonyms count as one name.
 - A name may give way to one that is itself a synonym. A name that's already a synonym needs its ruling reversed before it takes another.
 - A holotype needs a name and a specimen that are on record by its date. The specimen needn't be identified as that name, may define several names, and is cited by its identification like any other.

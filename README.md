@@ -54,6 +54,12 @@ The roles are reader, assistant, curator and admin, and each includes those befo
 
 The four routes that add a record also take a `date` and a `note`, and reply 201 with the record's date. To retry one safely, send an `Idempotency-Key` header, and retry within 24 hours. After that it's recorded again, and could override a later correction. NOTES.md has the smaller rules.
 
+**Leave a name's author out.** A record gets 400 if a name's third word has a capital, as in "Apis mellifica Linnaeus", unless the name has no lower-case letter at all. So write a subspecies in lower case. Citations and histories ignore case. These authors aren't caught, and make another name, with rulings and a holotype of its own:
+- One in lower case, as in "Apis mellifica linnaeus".
+- One in a name that's all capitals, as in "APIS MELLIFICA LINNAEUS".
+- One that isn't the third word, as in "Apis Linnaeus" or "Apis mellifica-Linnaeus".
+- One that was saved before this check was added.
+
 ## How we know that it works
 A day is **closed** once it can take no more records. NOTES.md says when that happens.
 
@@ -74,14 +80,14 @@ A day is **closed** once it can take no more records. NOTES.md says when that ha
 **Where the proofs stop:**
 - They take the store's own code on trust, and start from an empty catalog. Data that was edited by other means isn't checked when it's loaded.
 - They take the server's clock on trust, so "today" and "over" are only as right as it is.
-- They know a name only by its spelling. "Apis mellifera Linnaeus" is another name than "Apis mellifera", and can have its own holotype.
+- They know a name only by its spelling. "Apis mellifera linnaeus" is another name than "Apis mellifera", and can have its own holotype.
 - They cover calls that return. It's proved that no history has a gap for a lookup to panic at, and that the stored synonyms end, but not that a request finishes within its limits on time and memory.
 - They don't see a request or a reply. That each route passes on the right fields, and sends what was worked out, is only tested.
 
 **Checked on every change, and tested:** only assistants and above identify, only curators and above rule on names and record holotypes, and only an admin goes live.
 
 **Only tested:**
-- Reading requests and writing replies, which error a refusal gets, the limits on lengths, and reducing what's typed to one spelling.
+- Reading requests and writing replies, which error a refusal gets, the limits on lengths, refusing an author, and reducing what's typed to one spelling.
 - That a citation is refused until the catalog is live or if it's for the future, and closes a past day before it's answered.
 - Who a record is credited to, and the histories of names and specimens.
 - Signing in and out, and changing roles. Passwords and tokens are left to the server library, and every member may read the whole catalog.

@@ -13,6 +13,21 @@ pub Name is FromText {
   fn read(text: Str) -> Name? { Name.of(capitalized(single_spaced(text))) }
 }
 
+// A name as it's typed in a new record. Its case still counts here, since that's all that tells an
+// author from a subspecies.
+pub type TypedName = distinct Text
+  where not has_an_author(it), "must leave out the author, or write the subspecies in lower case",
+    Name.read(it) is not none,
+    "must be a genus, a species and perhaps a subspecies, in up to 200 unaccented letters"
+
+pub fn TypedName.stored(self) -> Name { Name.read(Text(self)) else panic("its type has read it") }
+
+// A name that's all in capitals gives no sign of one.
+fn has_an_author(typed: Str) -> Bool {
+  third = typed.words().get(2) else return false
+  third != third.lower_ascii() and typed != typed.upper_ascii()
+}
+
 // A specimen's number in the collection, as in "ENT 1921/44".
 pub type SpecimenId = distinct Text where is_specimen_id(it)
 

@@ -6,7 +6,7 @@ import server/http { Created, Request, Response }
 import server/saved_state { Tx }
 import server/verbs { Verbs }
 import ./catalog { Catalog, Note, Stamp }
-import ./labels { Name, SpecimenId }
+import ./labels { SpecimenId, TypedName }
 import ./refusals { refused }
 import ./roles { Admin, Assistant, Curator }
 import ./state { database }
@@ -19,42 +19,53 @@ pub fn add_routes(edit router: http.Router<Text>) {
   router.write("POST /go-live", go_live)
 }
 
-data NewIdentification is Json { specimen: SpecimenId, name: Name, date: Date?, note: Note = "" }
+data NewIdentification is Json {
+  specimen: SpecimenId,
+  name: TypedName,
+  date: Date?,
+  note: Note = "",
+}
 
 fn identify(by: Assistant, request: Request, new: NewIdentification) -> Response {
   database.write(request, by.caller, (state, tx) => {
     stamp = stamp_for(state.catalog, tx, new.date, new.note)
-    state.catalog.identify(new.specimen, new.name, stamp) catch e { fail refused(e) }
+    state.catalog.identify(new.specimen, new.name.stored(), stamp) catch e { fail refused(e) }
     recorded(stamp)
   })
 }
 
-data NewSynonym is Json { name: Name, synonym_of: Name, date: Date?, note: Note = "" }
+data NewSynonym is Json { name: TypedName, synonym_of: TypedName, date: Date?, note: Note = "" }
 
 fn declare_synonym(by: Curator, request: Request, new: NewSynonym) -> Response {
   database.write(request, by.caller, (state, tx) => {
     stamp = stamp_for(state.catalog, tx, new.date, new.note)
-    state.catalog.declare_synonym(new.name, new.synonym_of, stamp) catch e { fail refused(e) }
+    state.catalog.declare_synonym(new.name.stored(), new.synonym_of.stored(), stamp) catch e {
+      fail refused(e)
+    }
+
     recorded(stamp)
   })
 }
 
-data NewReversal is Json { name: Name, date: Date?, note: Note = "" }
+data NewReversal is Json { name: TypedName, date: Date?, note: Note = "" }
 
 fn reverse_synonym(by: Curator, request: Request, new: NewReversal) -> Response {
   database.write(request, by.caller, (state, tx) => {
     stamp = stamp_for(state.catalog, tx, new.date, new.note)
-    state.catalog.reverse_synonym(new.name, stamp) catch e { fail refused(e) }
+    state.catalog.reverse_synonym(new.name.stored(), stamp) catch e { fail refused(e) }
     recorded(stamp)
   })
 }
 
-data NewHolotype is Json { name: Name, specimen: SpecimenId, date: Date?, note: Note = "" }
+data NewHolotype is Json { name: TypedName, specimen: SpecimenId, date: Date?, note: Note = "" }
 
 fn record_holotype(by: Curator, request: Request, new: NewHolotype) -> Response {
   database.write(request, by.caller, (state, tx) => {
     stamp = stamp_for(state.catalog, tx, new.date, new.note)
-    state.catalog.record_holotype(new.name, new.specimen, stamp) catch e { fail refused(e) }
+    state.catalog.record_holotype(new.name.stored(), new.specimen, stamp) catch e {
+      fail refused(e)
+    }
+
     recorded(stamp)
   })
 }
