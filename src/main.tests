@@ -31,6 +31,16 @@ test "an identification needs a token, a specimen and a species name" {
   })
 }
 
+test "a misspelled field doesn't look like an unknown species" {
+  with_server(() => {
+    body = `{"specimen":"ENT 3","name":"Apis mellifera","notes":"wings"}`
+    reply = sign_up("ann", :assistant).post("/identifications", body)
+    expect reply.status() == 400 and reply.text_at("error") == "unknown_field"
+    expect reply.text_at("field") == "notes"
+    expect reply.text_at("message") == "notes: isn't a known field"
+  })
+}
+
 test "logging out ends that token for good, and no other" {
   with_server(() => {
     (ann, elsewhere) = (sign_up("ann", :assistant), log_in("ann"))
