@@ -595,6 +595,23 @@ test "a clock that's set back can't add to the earlier history once the catalog 
 
 // ## Every route, including any that's added later
 
+// These read no body, or ignore what else is in it.
+const ignore_other_fields: List<Text> = ["/join", "/login", "/logout", "/go-live"]
+
+test "every route that refuses an unknown field calls it one" {
+  with_server(() => {
+    root = log_in("root")
+    for (method, pattern) in scenarios.served_routes() {
+      if method == "GET" or ignore_other_fields.has(pattern) { continue }
+      for path in scenarios.fill_in_path(pattern, ["nobody"]) {
+        reply = root.call(method, path, `{"colour":"red"}`)
+        expect reply.status() == 400 and reply.text_at("error") == "unknown_field"
+        expect reply.text_at("field") == "colour"
+      }
+    }
+  })
+}
+
 fn set_up_members(name: Str) -> Customer {
   root = log_in("root")
   curator = sign_up(name, :curator)
