@@ -30,5 +30,5 @@
 - Anyone may join and read the whole catalog, including notes and the names of those who made the records. Nothing checks whose a member's name is, and two may look alike, so give a role by the `id` that the person got on joining.
 - A token lasts 30 days, and a member's 21st login ends the one that was used least recently. Logging out ends only the token that was sent.
 - A record whose author's role is lowered while its body is still arriving isn't saved. It gets 403, or 503 if the body took some seconds.
-- The error `unknown_name` with 404 means a species name that isn't on record. With 400, it means a field that the route doesn't take.
+- A field that a route doesn't take gets 400 `unknown_field`, except in joining and logging in, which ignore it. `unknown_name` always means a species name that isn't on record.
 - An admin can make another admin, but can't change an admin's role. Accounts aren't deleted or renamed, and passwords aren't changed.

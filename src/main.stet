@@ -12,6 +12,7 @@ import ./accounts
 import ./citations
 import ./histories
 import ./records
+import ./refusals
 import ./roles { Role }
 import ./state { database }
 
@@ -47,7 +48,7 @@ fn main() {
         port,
         http_config,
         sign_in,
-        http.coded_errors,
+        refusals.error_reply,
         add_routes,
         store: database.upkeep(),
       )

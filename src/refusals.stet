@@ -1,6 +1,17 @@
-// What a caller is told when the catalog refuses a request.
+// What a caller is told when a request is refused.
 import error
+import server/http { Request, Response }
 import ./catalog { Refusal }
+
+// The server library calls an unknown field `unknown_name`, which here is a species and gets 404.
+pub fn error_reply(request: Request, failure: error.Error) -> Response {
+  if failure.status != 400 or failure.client_code() != "unknown_name" {
+    return http.coded_errors(request, failure)
+  }
+
+  renamed = error.bad_request("isn't a known field", code: "unknown_field")
+  http.coded_errors(request, error.with_field(renamed, error.field_of(failure)))
+}
 
 pub fn refused(refusal: Refusal) -> error.Error {
   code = if refusal == :ruled_later { Refusal.date_closed } else { refusal }
