@@ -1,0 +1,96 @@
+// Shutting out someone who has a member's password.
+import json
+import tasks
+import server/scenarios { Reply, TestClient, anonymous, as_user, power_loss, start }
+import ./clients { declare, log_in, sign_up, with_server }
+import ./roles { Role }
+
+with scenarios
+
+fn change_password(client: TestClient, from: Str, to: Str) -> Reply {
+  client.post("/password", json.object().put("old_password", from).put("new_password", to).finish())
+}
+
+fn try_log_in(name: Str, password: Str) -> Reply {
+  anonymous().post("/login", json.object().put("name", name).put("password", password).finish())
+}
+
+fn is_signed_in(client: TestClient) -> Bool {
+  status = client.get("/specimens/none").status()
+  expect status is 401 | 404
+  status == 404
+}
+
+test "a new password ends all of the member's tokens, and the old password, for good" {
+  with_server(() => {
+    (cy, elsewhere, root) = (sign_up("cy", :curator), log_in("cy"), log_in("root"))
+    expect change_password(cy, "not the password", "a new password").status() == 403
+    expect is_signed_in(cy) and is_signed_in(elsewhere)
+
+    reply = change_password(cy, "cy password", "a new password")
+    expect reply.status() == 200
+    renewed = as_user("cy").with_header("authorization", "Bearer {reply.text_at("token")}")
+    expect declare(renewed, "Aus bus", "Aus cus").status() == 201
+    if each(false, true) {
+      power_loss()
+      start([])
+    }
+
+    expect not is_signed_in(cy) and not is_signed_in(elsewhere)
+    expect is_signed_in(renewed) and is_signed_in(root)
+    expect try_log_in("cy", "cy password").status() == 401
+    expect try_log_in("cy", "a new password").status() == 200
+  })
+}
+
+test "any member may change their password, but a stranger may not" {
+  with_server(() => {
+    ann = sign_up("ann", each(Role.all))
+    expect change_password(anonymous(), "ann password", "a new password").status() == 401
+    expect change_password(ann, "ann password", "a new password").status() == 200
+  })
+}
+
+test "a new password that joining would refuse changes nothing" {
+  with_server(() => {
+    name = "annabelle-lee"
+    refused: Text = each("", "short", "password", name, "long ".repeat(820))
+    body = json.object().put("name", name).put("password", refused).finish()
+    expect anonymous().post("/join", body).status() == 400
+
+    ann = sign_up(name, :reader)
+    expect change_password(ann, "{name} password", refused).status() == 400
+    expect is_signed_in(ann) and try_log_in(name, "{name} password").status() == 200
+  })
+}
+
+test "a thief who logs in as the password is changed is left with no token" {
+  with_server(() => {
+    cy = sign_up("cy", :curator)
+    (change, login) = simulate(
+      only: [],
+      () => tasks.all(
+        () => change_password(cy, "cy password", "a new password"),
+        () => try_log_in("cy", "cy password"),
+      ),
+    )
+
+    expect change.status() == 200
+    if login.status() == 200 { expect not is_signed_in(as_user("thief").with_login(login)) }
+  })
+}
+
+test "when a password is changed twice at once, just one change stands" {
+  with_server(() => {
+    clients = [sign_up("cy", :curator), log_in("cy")]
+    replies = simulate(only: [], () => {
+      tasks.map_index(2, i => change_password(clients[i], "cy password", "new password {i}"))
+    })
+
+    expect replies.count(reply => reply.status() == 200) == 1
+    for i, reply in replies {
+      expect (try_log_in("cy", "new password {i}").status() == 200) == (reply.status() == 200)
+      expect not is_signed_in(clients[i])
+    }
+  })
+}
