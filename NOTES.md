@@ -1,7 +1,7 @@
 # Notes
 
 ## Open questions about the spec
-- **How is an admin removed?** No admin can be, and no password can be changed, so one that leaks works for good. The alternative is an owner's role, above admin.
+- **How is an admin removed?** No admin can be. The alternative is an owner's role, above admin.
 
 ## Rules that must always hold
 1. Following synonyms always ends at an accepted name, on any date, in whatever order the history was entered.
@@ -31,4 +31,5 @@
 - A token lasts 30 days, and a member's 21st login ends the one that was used least recently. Logging out ends only the token that was sent.
 - A record whose author's role is lowered while its body is still arriving isn't saved. It gets 403, or 503 if the body took some seconds.
 - A field that a route doesn't take gets 400 `unknown_field`, except in joining and logging in, which ignore it. `unknown_name` always means a species name that isn't on record.
-- An admin can make another admin, but can't change an admin's role. Accounts aren't deleted or renamed, and passwords aren't changed.
+- An admin can make another admin, but can't change an admin's role. Accounts aren't deleted or renamed.
+- Changing a password gets 403 `bad_password` if the old one is wrong, and 400 if joining would refuse the new one. Nobody can set another member's password, so one that's forgotten means a new account.

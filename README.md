@@ -39,6 +39,7 @@ The roles are reader, assistant, curator and admin, and each includes those befo
 |-|-|-|-|
 | `POST /join`, `POST /login` | anyone | `name`, `password` | Returns a bearer `token`. Everyone joins as a reader |
 | `POST /logout` | reader | | Ends the token |
+| `POST /password` | reader | `old_password`, `new_password` | Ends all of the member's tokens, and returns a new `token` |
 | `POST /citations` | reader | `date`, and `name` or `specimen` | Returns the accepted name then and now |
 | `GET /names/:name` | reader | | Returns a name's holotype and rulings |
 | `GET /specimens/:number` | reader | | Returns a specimen's identifications. Send a slash as %2F |
@@ -90,7 +91,7 @@ A day is **closed** once it can take no more records. NOTES.md says when that ha
 - Reading requests and writing replies, which error a refusal gets, the limits on lengths, refusing an author, and reducing what's typed to one spelling.
 - That a citation is refused until the catalog is live or if it's for the future, and closes a past day before it's answered.
 - Who a record is credited to, and the histories of names and specimens.
-- Signing in and out, and changing roles. Passwords and tokens are left to the server library, and every member may read the whole catalog.
+- Signing in and out, and changing passwords and roles. Passwords and tokens are left to the server library, and every member may read the whole catalog.
 - Callers who act at once, retries, crashes, a failing disk and a clock that's set back.
 
 src/model.tests generates histories, both before and after the catalog goes live, and compares each whole answer and history with a plain model's. The scripts in test/ give the built server a chain of 2,000 synonyms, and an earlier history of 120,000 records.

@@ -1,5 +1,8 @@
-// Signing up, logging in and out, and giving members their roles.
+// Signing up, logging in and out, changing a password, and giving members their roles.
+import error
 import json { Json }
+import unicode
+import server/account { Password }
 import server/http { Anyone, NoLimit, Request, Response, SignedIn }
 import server/members
 import server/verbs { Verbs }
@@ -15,6 +18,7 @@ pub fn add_routes(edit router: http.Router<Text>) {
   router.with(members.slow, group => {
     group.write("POST /join", join)
     group.write("POST /login", log_in)
+    group.write("POST /password", change_password)
   })
 }
 
@@ -29,6 +33,23 @@ fn log_in(_: Anyone<NoLimit>, request: Request) -> Response {
 
 fn log_out(caller: SignedIn<Text>, request: Request) -> Response {
   members.log_out(request, caller, database)
+}
+
+// The new one is a Text, since a Password can't be compared with a name.
+data NewPassword is Json { old_password: Password, new_password: Text }
+
+// This ends all of the member's tokens, and the library adds a new one to the reply.
+fn change_password(caller: SignedIn<Text>, request: Request, new: NewPassword) -> Response {
+  // The library applies the other rules for a password, but this one only as a member joins.
+  name = database.members().get(caller.id)?.name else panic("no route removes a member")
+  if unicode.name_key(new.new_password) == unicode.name_key(name) {
+    fail error.bad_request("the password can't be the name that you sign in with", "bad_password")
+  }
+
+  wanted = Password(new.new_password)
+  members.new_password(request, caller, new.old_password, wanted, database, (_, member) => {
+    member.to_response()
+  })
 }
 
 data MemberView { id: Text, name: Text, role: Role }

@@ -373,6 +373,10 @@ test "no request that a stranger or a reader may make stores its idempotency key
       expect identify(reader, "B1", "Aus cus").status() == 403
       expect cite(reader, "specimen", "B1", date).status() == 200
       expect reader.post("/logout?from={name}", "").status() == 204
+
+      unchanged = `{"old_password":"ann password","new_password":"ann password"}`
+      again = log_in("ann").with_header("idempotency-key", "same")
+      expect again.post("/password?from={name}", unchanged).status() == 200
     }
   })
 }
@@ -634,9 +638,9 @@ fn set_up_members(name: Str) -> Customer {
     refused: [
       (
         assistant,
-        "POST PUT PATCH DELETE /* except /identifications /citations /join /login /logout",
+        "POST PUT PATCH DELETE /* except /identifications /citations /join /login /logout /password",
       ),
-      (reader, "POST PUT PATCH DELETE /* except /citations /join /login /logout"),
+      (reader, "POST PUT PATCH DELETE /* except /citations /join /login /logout /password"),
     ],
   }
 }
@@ -646,8 +650,9 @@ test "no route does more than its caller's role allows" {
   access_test.run(with_server, set_up_members, [:shared("/*")])
 }
 
-// These save nothing when they're repeated, which is all that the search can do with them.
-const only_save_once = ["POST /go-live", "POST /citations"]
+// These save nothing when they're repeated, which is all that the search can do with them. A change
+// of password ends the token that it was sent with.
+const only_save_once = ["POST /go-live", "POST /citations", "POST /password"]
 
 test "no sequence of requests breaks a rule" (seed: request_search.Seed) {
   request_search.run(with_server, seed, set_up_members, except: only_save_once)

@@ -53,14 +53,26 @@ test "any member may change their password, but a stranger may not" {
 
 test "a new password that joining would refuse changes nothing" {
   with_server(() => {
-    name = "annabelle-lee"
-    refused: Text = each("", "short", "password", name, "long ".repeat(820))
+    name = "Annabelle-Lée"
+    as_name: List<Text> = [name, "ANNABELLE-LÉE", " annabelle-le\u{301}e "]
+    refused = each(as_name + ["", "short", "password", "long ".repeat(820)])
     body = json.object().put("name", name).put("password", refused).finish()
     expect anonymous().post("/join", body).status() == 400
 
     ann = sign_up(name, :reader)
     expect change_password(ann, "{name} password", refused).status() == 400
     expect is_signed_in(ann) and try_log_in(name, "{name} password").status() == 200
+  })
+}
+
+test "a new password may hold whatever joining allows" {
+  with_server(() => {
+    allowed: Text = each("ann ann ann", "nul \u{0} and 🐝", "long".repeat(1_024))
+    body = json.object().put("name", "bo").put("password", allowed).finish()
+    expect anonymous().post("/join", body).status() == 200
+
+    expect change_password(sign_up("ann", :reader), "ann password", allowed).status() == 200
+    expect try_log_in("ann", allowed).status() == 200
   })
 }
 
