@@ -1,0 +1,67 @@
+// Taking away an admin's role.
+import tasks
+import server/scenarios { TestClient, anonymous, as_user, power_loss, start }
+import ./clients { identify, log_in, refusal, set_role, with_server }
+import ./roles { Role }
+
+with scenarios
+
+data Person { client: TestClient, id: Text }
+
+// `path` is "/join" or "/login".
+fn signed_in(path: Str, name: Str) -> Person {
+  reply = anonymous().post(path, "name={name}&password={name}+password", :form)
+  Person { client: as_user(name).with_login(reply), id: reply.text_at("id") }
+}
+
+fn join_as(name: Str, role: Role) -> Person {
+  person = signed_in("/join", name)
+  expect set_role(log_in("root"), person.id, role).status() == 204
+  person
+}
+
+fn Person.is_admin(self) -> Bool {
+  status = @client.get("/members").status()
+  expect status is 200 | 403
+  status == 200
+}
+
+test "an admin may lower another for good, whose records still bear their name" {
+  with_server(() => {
+    (root, ann) = (signed_in("/login", "root"), join_as("ann", :admin))
+    expect identify(root.client, "B1", "Aus bus").status() == 201
+    expect refusal(set_role(ann.client, ann.id, :reader)) == "403 outranked"
+    expect set_role(ann.client, root.id, :reader).status() == 204
+    expect not root.is_admin()
+
+    power_loss()
+    start([])
+    expect not root.is_admin() and not signed_in("/login", "root").is_admin()
+    expect ann.client.get("/specimens/B1").text_at("identifications.0.recorded_by") == "root"
+    expect set_role(ann.client, root.id, :admin).status() == 204 and root.is_admin()
+  })
+}
+
+test "when two admins lower each other at once, just one does, and is still an admin" {
+  with_server(() => {
+    admins = [signed_in("/login", "root"), join_as("ann", :admin)]
+    statuses = simulate(only: [], () => {
+      tasks.map_index(2, i => set_role(admins[i].client, admins[1 - i].id, :reader).status())
+    })
+
+    expect statuses.count(status => status == 204) == 1
+    for i, admin in admins { expect admin.is_admin() == (statuses[i] == 204) }
+  })
+}
+
+test "whoever runs the server can take control back from a stolen admin's account" {
+  with_server(() => {
+    (root, thief) = (signed_in("/login", "root"), join_as("ann", :admin))
+    expect set_role(thief.client, root.id, :reader).status() == 204
+
+    start(["ADMIN_NAME=rescue", "ADMIN_PASSWORD=rescue password"])
+    rescue = signed_in("/login", "rescue")
+    expect set_role(rescue.client, thief.id, :reader).status() == 204
+    expect not thief.is_admin() and identify(thief.client, "B1", "Aus bus").status() == 403
+  })
+}
