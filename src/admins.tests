@@ -65,3 +65,46 @@ test "whoever runs the server can take control back from a stolen admin's accoun
     expect not thief.is_admin() and identify(thief.client, "B1", "Aus bus").status() == 403
   })
 }
+
+// ## Any changes of role
+
+type Who = Int where 0 <= it < 3
+type Changes = List<(Who, Who, Role)> where 4 <= it.size <= 12
+
+fn three_admins() -> List<Person> {
+  [signed_in("/login", "root"), join_as("ann", :admin), join_as("bo", :admin)]
+}
+
+test "a role is changed just when an admin changes someone else's" (changes: Changes) {
+  with_server(() => {
+    people = three_admins()
+    var roles = List.filled(3, Role.admin)
+    for (by, of, role) in changes {
+      is_allowed = roles[by] == :admin and by != of
+      reply = set_role(people[by].client, people[of].id, role)
+      expect reply.status() == if is_allowed { 204 } else { 403 }
+      if is_allowed { roles[of] = role }
+      for i, person in people { expect person.is_admin() == (roles[i] == :admin) }
+    }
+  })
+}
+
+test "whatever changes of role are sent at once, an admin is left" (changes: Changes) {
+  with_server(() => {
+    people = three_admins()
+    _ = tasks.map(changes, ((by, of, role)) => set_role(people[by].client, people[of].id, role))
+    expect people.any(person => person.is_admin())
+  })
+}
+
+test "whatever fails as two admins lower each other, just one is lowered" {
+  with_server(() => {
+    admins = [signed_in("/login", "root"), join_as("ann", :admin)]
+    _ = simulate(() => {
+      tasks.map_index(2, i => set_role(admins[i].client, admins[1 - i].id, :reader))
+    })
+
+    for i in 0..2 { _ = set_role(admins[i].client, admins[1 - i].id, :reader) }
+    expect admins.count(admin => admin.is_admin()) == 1
+  })
+}

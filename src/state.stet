@@ -91,6 +91,11 @@ pub State is saved_state.Stored {
       proved require if was.has_nothing_later() { catalog.has_nothing_later() }
     }
 
+    // No route removes or disables a member, so this means that there's always an admin.
+    lowers_nobody = tx.members.new_roles().all(new => new.role == Role.admin.rank)
+    leaves_an_admin = lowers_nobody or tx.members.get(tx.user_id)?.role == Role.admin.rank
+    tx.guard_rule("whoever lowers a role is still an admin afterwards", leaves_an_admin)
+
     is_assistant = tx.role >= Role.assistant.rank
     may_identify = identifications.all_changes(was.identifications, (_, _, _) => is_assistant)
     tx.guard_rule("a reader can't identify a specimen", may_identify)

@@ -1,6 +1,7 @@
 // These tests break each rule in `State.rules` on purpose. The routes never do, so nothing else
 // would notice if a rule were weakened or removed.
 import time { Date }
+import server/members
 import ./catalog { Stamp }
 import ./labels { Name, SpecimenId }
 
@@ -127,4 +128,15 @@ test "a live catalog takes no backdated record" {
   before: List<Entry> = [bee, wasp, :live(6)]
   expect broken_by(before, before + [:identified(20, "B1", "Aus cus")]) == ""
   expect broken_by(before, before + [each(wasp, sunk, typified)]) != ""
+}
+
+test "whoever lowers a role is still an admin afterwards" {
+  var tx = saved_state.fake_tx("ann", on(20).date.start_of_day(), Role.admin.rank)
+  bo = members.add_account(edit tx, "bo", members.no_password(), database)
+  role = each(Role.all)
+  members.set_role(edit tx, bo.id, role.rank, members.allowed_by_app(), database)
+
+  // No member has the id "ann".
+  saved_state.run_rules(State {}, State {}, edit tx)
+  expect (tx.broken_rule is none) == (role == :admin)
 }
