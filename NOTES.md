@@ -1,7 +1,7 @@
 # Notes
 
 ## Open questions about the spec
-- **How is an admin removed?** No admin can be. The alternative is an owner's role, above admin.
+None.
 
 ## Rules that must always hold
 1. Following synonyms always ends at an accepted name, on any date, in whatever order the history was entered.
@@ -10,6 +10,7 @@
 4. Once I've been told what a past citation meant, nothing changes that answer, not even a new version of the program.
 5. No record that was acknowledged is ever edited or lost.
 6. Only assistants and curators identify specimens, and only curators rule on names.
+7. There's always an admin, even when two lower each other at once.
 
 ## Other rules
 - Only the earlier history can be backdated. What was left out of it can't be added once the catalog is live.
@@ -31,5 +32,5 @@
 - A token lasts 30 days, and a member's 21st login ends the one that was used least recently. Logging out ends only the token that was sent.
 - A record whose author's role is lowered while its body is still arriving isn't saved. It gets 403, or 503 if the body took some seconds.
 - A field that a route doesn't take gets 400 `unknown_field`, except in joining and logging in, which ignore it. `unknown_name` always means a species name that isn't on record.
-- An admin can make another admin, but can't change an admin's role. Accounts aren't deleted or renamed.
+- An admin who tries to change their own role gets 403 `outranked`. Accounts aren't deleted or renamed, and a member who is lowered keeps their tokens, and their name on the records that they made.
 - Changing a password gets 403 `bad_password` if the old one is wrong, and 400 if joining would refuse the new one. Nobody can set another member's password, so one that's forgotten means a new account.

@@ -50,7 +50,7 @@ The roles are reader, assistant, curator and admin, and each includes those befo
 | `POST /holotypes` | curator | `name`, `specimen` | Records a name's holotype, for good |
 | `POST /go-live` | admin | | Ends the entry of earlier history |
 | `GET /members?after=` | admin | | Lists members. Pass a page's `next` as `after` |
-| `PUT /members/:id/role` | admin | `role` | Sets a member's role |
+| `PUT /members/:id/role` | admin | `role` | Sets any other member's role, even an admin's |
 | `GET /healthz` | anyone | | Says whether the server is ready |
 
 The four routes that add a record also take a `date` and a `note`, and reply 201 with the record's date. To retry one safely, send an `Idempotency-Key` header, and retry within 24 hours. After that it's recorded again, and could override a later correction. NOTES.md has the smaller rules.
@@ -85,7 +85,7 @@ A day is **closed** once it can take no more records. NOTES.md says when that ha
 - They cover calls that return. It's proved that no history has a gap for a lookup to panic at, and that the stored synonyms end, but not that a request finishes within its limits on time and memory.
 - They don't see a request or a reply. That each route passes on the right fields, and sends what was worked out, is only tested.
 
-**Checked on every change, and tested:** only assistants and above identify, only curators and above rule on names and record holotypes, and only an admin goes live.
+**Checked on every change, and tested:** only assistants and above identify, only curators and above rule on names and record holotypes, and only an admin goes live. Whoever lowers a role is still an admin afterwards, so there's always one.
 
 **Only tested:**
 - Reading requests and writing replies, which error a refusal gets, the limits on lengths, refusing an author, and reducing what's typed to one spelling.

@@ -68,7 +68,14 @@ data NewRole is Json { role: Role }
 
 fn set_role(admin: Admin, request: Request, id: Str, new: NewRole) -> Response {
   database.write(request, admin, (_, tx) => {
-    members.set_role(edit tx, id, new.role.rank, members.as_staff(admin), database)
+    // Another admin may have lowered this one since the request arrived.
+    if tx.members.get(tx.user_id)?.role != Role.admin.rank { fail error.forbidden() }
+    if id == tx.user_id {
+      fail error.forbidden("An admin can't change their own role.", "outranked")
+    }
+
+    // `members.as_staff` wouldn't cover another admin.
+    members.set_role(edit tx, id, new.role.rank, members.allowed_by_app(), database)
     http.empty(204)
   })
 }

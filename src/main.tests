@@ -142,12 +142,12 @@ test "a curator who is made a reader while sending a ruling can't finish it" {
   })
 }
 
-test "an admin can make another admin, but can't change an admin's role" {
+test "an admin can make another admin, who can't change their own role" {
   with_server(() => {
     root = log_in("root")
     id = anonymous().post("/join", "name=ann&password=ann+password", :form).text_at("id")
     expect set_role(root, id, :admin).status() == 204
-    expect set_role(root, id, :reader).status() == 403
+    expect set_role(log_in("ann"), id, :reader).status() == 403
     expect log_in("ann").get("/members").status() == 200
   })
 }
