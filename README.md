@@ -61,6 +61,32 @@ The four routes that add a record also take a `date` and a `note`, and reply 201
 - One that isn't the third word, as in "Apis Linnaeus" or "Apis mellifica-Linnaeus".
 - One that was saved before this check was added.
 
+## Shutting someone out
+If a member's password has leaked, they change it with `POST /password`, which ends all of their tokens. If the thief has changed it first, an admin makes that account a reader, and the member joins again under another name. Any admin can do that to another admin.
+
+If a thief is the only admin left, whoever runs the server takes control back:
+1. Stop the server. Start it where the thief can't reach it, or they could lower the new admin too, and give it **a name that no member has**:
+
+       HOST=127.0.0.1 PORT=8081 ADMIN_NAME=rescue ADMIN_PASSWORD='another long password' tmp/main
+
+   That adds an admin. With a name that's taken, it adds nobody and resets no password.
+2. Log in as that admin, and go through every page of `GET /members`. With `PUT /members/:id/role`, make the stolen account a reader, and so too any that the thief gave a role. Give back the roles that they took away.
+3. Stop the server, and start it as usual.
+
+What the thief recorded stays, under the stolen name. Correct it with later records, or restore a backup, which is the only way to undo a holotype or going live.
+
+## Backing up
+Stop the server, with Ctrl-C or SIGTERM, and wait until it has exited. Then copy its folder, and start it again:
+
+    cp -a data backup-2027-01-06
+
+Keep the copy on another machine, and keep it private, since it has the passwords' hashes. To restore it, stop the server, put a copy in place of the folder, and start it again:
+
+    mv data data.replaced
+    cp -a backup-2027-01-06 data
+
+Everything is then as it was at the backup. Later records are lost, so a citation of a later day may get another answer than it did. Old passwords, tokens and roles come back too, so shut out again anyone who was shut out since, before they can reach the server.
+
 ## How we know that it works
 A day is **closed** once it can take no more records. NOTES.md says when that happens.
 
