@@ -91,17 +91,19 @@ Everything is then as it was at the backup. Later records are lost, so a citatio
 A day is **closed** once it can take no more records. NOTES.md says when that happens.
 
 **Proved for every route,** including any that's added later:
-- Following synonyms ends at an accepted name, from any name and on any date.
+- Following synonyms ends at an accepted name, from any name and on any date, in whatever order the history was entered.
+- A ruling is never dated before the same name's previous one.
 - No identification, ruling or holotype is edited or removed. A name's holotype is stored under that name, so it has at most one, and keeps it whatever is ruled.
 - Once the answer that's worked out for a citation is final, no run of later changes alters its `then`, makes it no longer final, or turns it into a 404. A live catalog stays live.
-- The chain for a date never has a name that was first recorded on a later day.
+- The chain for a date never has a name whose `since` is a later day.
 - A live catalog takes no record that's dated before the server's today, or before the day that it went live. No day is closed before it's over.
 
 **Proved of the functions that the routes call:**
-- A citation's answer can be worked out just when its subject is on record. It follows the last identification and rulings that are dated on or before its date, and is final just when that day is closed.
+- A citation's answer can be worked out just when its subject is on record. Of the records that are dated on or before its date, it follows the latest identification and each name's latest ruling, and within a day the last one entered. It's final just when that day is closed.
 - A record's date is refused if it's in the future, or if the catalog is live and it isn't today. Otherwise the record gets the date that was asked for. With none, it gets today's in a live catalog, and is refused in the earlier history.
-- A record for a closed day is refused. If its date passes those checks, every identification is accepted, and so is every reversal of a synonym. A synonym is accepted unless the name already is one, or the link would make a loop. A holotype is accepted just when its name and specimen are on record and the name has none.
-- An accepted record is saved as it was given. It puts its new names on record from its date, and closes the days before that. Every other specimen's identification, and every other name's rulings and holotype, stay as they were. A refusal changes nothing.
+- A record for a closed day is refused, and so is a ruling that's dated before its name's last one. If its date passes those checks, every identification is accepted, and so is every reversal of a synonym. A synonym is accepted unless the name already is one, or the link would make a loop on its date or a later one. A holotype is accepted just when its name and specimen are on record by its date and the name has none.
+- No day is closed until the catalog is live. After that, no ruling or identification is later than an open day, so none stands in the way of that day's record.
+- An accepted record is saved as it was given. Its names are on record from its date, unless they were earlier, and in a live catalog it closes the days before that. Every other specimen's identification, and every other name's rulings and holotype, stay as they were. A refusal changes nothing.
 - No two stored names, or specimens' numbers, differ only in their case.
 
 **Where the proofs stop:**
@@ -116,8 +118,8 @@ A day is **closed** once it can take no more records. NOTES.md says when that ha
 **Only tested:**
 - Reading requests and writing replies, which error a refusal gets, the limits on lengths, refusing an author, and reducing what's typed to one spelling.
 - That a citation is refused until the catalog is live or if it's for the future, and closes a past day before it's answered.
-- Who a record is credited to, and the histories of names and specimens.
+- Who a record is credited to, and the histories of names and specimens, with their order.
 - Signing in and out, and changing passwords and roles. Passwords and tokens are left to the server library, and every member may read the whole catalog.
 - Callers who act at once, retries, crashes, a failing disk and a clock that's set back.
 
-src/model.tests generates histories, both before and after the catalog goes live, and compares each whole answer and history with a plain model's. The scripts in test/ give the built server a chain of 2,000 synonyms, and an earlier history of 120,000 records.
+src/model.tests generates histories, in any order before the catalog goes live and day by day after it, and compares each whole answer and history with a plain model's. The scripts in test/ give the built server a chain of 2,000 synonyms, and an earlier history of 120,000 records, both out of order.
