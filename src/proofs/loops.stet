@@ -58,23 +58,13 @@ proof fn leads_after(rows: Rulings, name: Name, target: Name, date: Date, count:
 proof fn one_link_on(rows: Rulings, name: Name, target: Name, date: Date) {
   claim leads_by_its_senior(rows, name, target, date)
 
-  if name == target {
-    leads_after(rows, name, target, date, 0)
-  } else if senior_of(rows, name, date) is some(senior) {
+  if name != target and senior_of(rows, name, date) is some(senior) {
     prove every links: Links {
       if leads_within(rows, senior, target, date, links.count) {
         leads_to(rows, name, target, date)
       }
     } by {
       leads_after(rows, name, target, date, max(links.count, 0) + 1)
-    }
-
-    prove every links: Links {
-      if leads_within(rows, name, target, date, links.count) {
-        leads_to(rows, senior, target, date)
-      }
-    } by {
-      leads_after(rows, senior, target, date, links.count - 1)
     }
   }
 }
