@@ -19,7 +19,7 @@ None.
 - A name is two or three words of unaccented letters and hyphens, in up to 200 characters. A specimen's number is up to 100 printable ASCII characters, with a letter or a digit among them. Case and extra spaces are ignored in both, except that a record's name is checked for an author first. A note has up to 1,000 characters.
 - A name has no author or year, so two homonyms count as one name.
 - A name may give way to one that is itself a synonym. A name that's already a synonym needs its ruling reversed before it takes another.
-- In the earlier history, a synonym is tried against each later form of its senior's chain. If those have about a million links in all, it gets 422 and isn't saved.
+- In the earlier history, a synonym is tried against each later form of its senior's chain. If that takes over a second, which needs hundreds of thousands of links in all, it gets 422 and isn't saved.
 - A holotype needs a name and a specimen that are on record by its date. The specimen needn't be identified as that name, may define several names, and is cited by its identification like any other.
 - A holotype is permanent, even one that was entered by mistake. There are no lectotypes or neotypes.
 - A cited name's `now` starts again from that name, and not from what it meant then.
@@ -32,6 +32,6 @@ None.
 - Anyone may join and read the whole catalog, including notes and the names of those who made the records. Nothing checks whose a member's name is, and two may look alike, so give a role by the `id` that the person got on joining.
 - A token lasts 30 days, and a member's 21st login ends the one that was used least recently. Logging out ends only the token that was sent.
 - A record whose author's role is lowered while its body is still arriving isn't saved. It gets 403, or 503 if the body took some seconds.
-- A field that a route doesn't take gets 400 `unknown_field`, except in joining and logging in, which ignore it. `unknown_name` always means a species name that isn't on record.
+- A body's field that its route doesn't take gets 400 `unknown_field`. Joining, logging in and out, and going live ignore one. `unknown_name` always means a species name that isn't on record.
 - An admin who tries to change their own role gets 403 `outranked`. Accounts aren't deleted or renamed, and a member who is lowered keeps their tokens, and their name on the records that they made.
 - Changing a password gets 403 `bad_password` if the old one is wrong, and 400 if joining would refuse the new one. Nobody can set another member's password, so one that's forgotten means a new account.

@@ -87,6 +87,8 @@ Keep the copy on another machine, and keep it private, since it has the password
 
 Everything is then as it was at the backup. Later records are lost, so a citation of a later day may get another answer than it did. Old passwords, tokens and roles come back too, so shut out again anyone who was shut out since, before they can reach the server.
 
+Don't run a build that took the earlier history only oldest first on data that was entered out of order. It would start, and give wrong answers.
+
 ## How we know that it works
 A day is **closed** once it can take no more records. NOTES.md says when that happens.
 
