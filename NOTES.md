@@ -11,23 +11,26 @@ None.
 5. No record that was acknowledged is ever edited or lost.
 6. Only assistants and curators identify specimens, and only curators rule on names.
 7. There's always an admin, even when two lower each other at once.
+8. A batch never changes a citation's answer, then or now, for a name or specimen that was already on record.
+9. A batch is saved whole or not at all, even in a crash or a race, and nobody ever sees part of one.
 
 ## Other rules
-- Only the earlier history can be backdated. What was left out of it can't be added once the catalog is live.
+- Once the catalog is live, only a batch can be backdated. It may identify only specimens, and rule only on names, that weren't on record before it. So a citation that got 404 may get an answer later.
 - When identifications disagree, the one with the latest date stands, whoever made it. The others stay in the specimen's history, and a mistake is corrected by another identification.
-- A name is on record from the earliest date of any record that mentions it, which is its `since`, and a specimen from its earliest identification. Citing one that has never been mentioned gets 404.
+- A name is on record from the earliest date of any record that mentions it, which is its `since`, and a specimen from its earliest identification. But a batch never moves the `since` of a name that was on record before it. Citing one that has never been mentioned gets 404.
 - A name is two or three words of unaccented letters and hyphens, in up to 200 characters. A specimen's number is up to 100 printable ASCII characters, with a letter or a digit among them. Case and extra spaces are ignored in both, except that a record's name is checked for an author first. A note has up to 1,000 characters.
 - A name has no author or year, so two homonyms count as one name.
 - A name may give way to one that is itself a synonym. A name that's already a synonym needs its ruling reversed before it takes another.
 - In the earlier history, a synonym is tried against each later form of its senior's chain. If that takes over a second, which needs hundreds of thousands of links in all, it gets 422 and isn't saved.
-- A holotype needs a name and a specimen that are on record by its date. The specimen needn't be identified as that name, may define several names, and is cited by its identification like any other.
+- A holotype needs a name and a specimen that are on record by its date, or in a batch, that an earlier record of the same batch mentions by then. The specimen needn't be identified as that name, may define several names, and is cited by its identification like any other.
 - A holotype is permanent, even one that was entered by mistake. There are no lectotypes or neotypes.
 - A cited name's `now` starts again from that name, and not from what it meant then.
 - A date means the end of that day in UTC, and records of one day apply in the order that they were entered. A date after today is refused, in a record or a citation. But a closed day can still be cited if the clock is set back to before it, so that its answers stand.
-- No day is closed until the catalog is live. Then a day is closed once there's a record for a later day, once the catalog has gone live on a later day, or once it or a later day has been cited after it ended. A record for a closed day gets 409 `date_closed`. So if the clock is set back into one, records are refused until it catches up. Only restoring a backup opens a day again.
+- No day is closed until the catalog is live. Then a day is closed once there's a record for a later day, once the catalog has gone live on a later day, or once it or a later day has been cited after it ended. Outside a batch, a record for a closed day gets 409 `date_closed`. So if the clock is set back into one, those records are refused until it catches up. Only restoring a backup opens a day again.
 - The clock is trusted. While it's ahead, a record, going live or any reader's citation can close days that haven't come. While it's behind, a record gets the wrong date if that day is still open.
 - The first citation of a past day that's still open has to save that it's closed, so it gets 507 if the disk is full.
-- A mistaken date in the earlier history can't be taken back, and a ruling that's dated too late shuts out that name's older ones. Restore a backup, or start again with an empty data folder.
+- A batch is judged in this order: a malformed body or record (400), its sender's role (403), `not_live`, and then each record in turn. So a malformed record is reported even if an earlier one would be refused. Within a record, `date_needed` comes first, then `already_on_record`, and then `future_date`.
+- A mistaken date in the earlier history or a batch can't be taken back, and a ruling that's dated too late shuts out that name's older ones. Restore a backup, or start again with an empty data folder.
 - There's no quota on records, and a history is sent whole. So a runaway script can fill the server's memory, or make a specimen's history too large to read: 70,000 identifications with the longest notes get 507, though citations still work.
 - Anyone may join and read the whole catalog, including notes and the names of those who made the records. Nothing checks whose a member's name is, and two may look alike, so give a role by the `id` that the person got on joining.
 - A token lasts 30 days, and a member's 21st login ends the one that was used least recently. Logging out ends only the token that was sent.
