@@ -8,7 +8,12 @@ import ./labels { Name, SpecimenId }
 pub type Note = Text where it.char_count() <= 1_000
 
 // When a record took effect, who entered it, and why.
-pub data Stamp { date: Date, recorded_by: Text, note: Note }
+pub data Stamp {
+  date: Date,
+  recorded_by: Text,
+  note: Note,
+  entered: Date? = none,  // The day on which its batch was saved, if it came in one.
+}
 
 pub data Identification { name: Name, stamp: Stamp }
 
@@ -31,7 +36,8 @@ pub type Catalog {
   pub readonly rulings: Rulings = store.Table(),
   pub readonly holotypes: store.Table<Name, Holotype> = store.Table(),
 
-  // No record is for a later day. Once the catalog is live, none can be added for an earlier one.
+  // No record is for a later day. Once the catalog is live, only a batch can add one for an earlier
+  // day.
   pub readonly first_open_day: Date = Date { year: 0, month: 1, day: 1 },
 
   // Until the catalog is live, its earlier history is being entered, and it answers no citations.
@@ -46,8 +52,10 @@ pub type Refusal =
   | date_closed
   | ruled_later
   | date_needed
+  | undated_in_batch
   | future_date
   | not_live
+  | already_on_record
   | unknown_name
   | unknown_specimen
   | already_a_synonym
@@ -71,6 +79,14 @@ pub fn Catalog.name_on(self, subject: Subject, date: Date) -> Name? {
   match subject {
     :name(name) => if (try @names.get(name)) <= date { name } else { none }
     :specimen(id) => @identification_on(id, date)
+  }
+}
+
+// Says whether the subject is on record, from any date.
+pub fn Catalog.has(self, subject: Subject) -> Bool {
+  match subject {
+    :name(name) => @names.has(name)
+    :specimen(id) => @identifications.count_under(id) > 0
   }
 }
 
@@ -377,6 +393,61 @@ fn add_ruling(edit rows: Rulings, name: Name, added: Ruling) {
 
 fn Catalog.mention(edit self, name: Name, date: Date) {
   if @name_on(:name(name), date) is none { @names.put(name, date) }
+}
+
+// ## Adding a batch
+
+// What one of a batch's records says.
+pub type Record = | identification(SpecimenId, Name)
+
+pub fn Record.names(self) -> List<Name> {
+  match self {
+    :identification(_, name) => [name]
+  }
+}
+
+pub data BatchEntry { record: Record, date: Date?, note: Note }
+pub data RefusedEntry { position: Int, refusal: Refusal }
+
+// Adds the history of specimens and names that weren't on record. Nothing that was on record leads
+// to those, so no citation's answer changes, even for a closed day. After a failure, the earlier
+// entries are still in the catalog, so the caller has to let its whole change fail.
+pub fn Catalog.add_batch(edit self, entries: [BatchEntry], recorded_by: Str, today: Date) {
+  if not @is_live { fail Refusal.not_live }
+  was = copy self
+  for position, entry in entries {
+    date = entry.date else fail RefusedEntry { position, refusal: :undated_in_batch }
+    stamp = Stamp { date, recorded_by, note: entry.note, entered: today }
+    @add_from_batch(was, entry.record, stamp, today) catch refusal {
+      fail RefusedEntry { position, refusal }
+    }
+  }
+}
+
+// `was` is the catalog before the batch.
+fn Catalog.add_from_batch(edit self, was: Catalog, record: Record, stamp: Stamp, today: Date) {
+  if not was.is_new_history(record) { fail Refusal.already_on_record }
+  if stamp.date > today { fail Refusal.future_date }
+
+  match record {
+    :identification(specimen, name) => {
+      @mention_if_new(was, name, stamp.date)
+      add_identification(edit @identifications, specimen, Identification { name, stamp })
+    }
+  }
+
+  @first_open_day = max(@first_open_day, stamp.date)
+}
+
+fn Catalog.is_new_history(self, record: Record) -> Bool {
+  match record {
+    :identification(specimen, _) => not @has(:specimen(specimen))
+  }
+}
+
+// An earlier `since` would turn a final `then: null` into an answer.
+fn Catalog.mention_if_new(edit self, was: Catalog, name: Name, date: Date) {
+  if not was.has(:name(name)) { @mention(name, date) }
 }
 
 // ## Closing days

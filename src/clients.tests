@@ -78,5 +78,16 @@ pub fn typify_on(client: TestClient, date: Str, name: Str, specimen: Str) -> Rep
   client.post("/holotypes", body.put("date", date).finish())
 }
 
+// ## Batches, whose records are JSON
+
+pub fn identification(date: Str, specimen: Str, name: Str) -> Text {
+  record = json.object().put("kind", "identification").put("specimen", specimen).put("name", name)
+  record.put("date", date).finish()
+}
+
+pub fn send_batch(client: TestClient, records: [Text]) -> Reply {
+  client.post("/batches", "\{\"records\":[{records.join(",")}]}")
+}
+
 // A reply's status and its error, as in "409 date_closed".
 pub fn refusal(reply: Reply) -> Text { "{reply.status()} {reply.text_at("error")}" }

@@ -14,7 +14,7 @@ pub fn add_routes(edit router: http.Router<Text>) {
   router.read("GET /names/:name", show_name)
 }
 
-data IdentificationView { name: Name, date: Date, recorded_by: Text, note: Text }
+data IdentificationView { name: Name, date: Date, recorded_by: Text, note: Text, entered: Date? }
 data SpecimenView is Json { specimen: SpecimenId, identifications: List<IdentificationView> }
 
 fn show_specimen(_: SignedIn<Text>, request: Request, number: http.WithSlashes) -> SpecimenView {
@@ -31,8 +31,8 @@ fn find_specimen(_: SignedIn<Text>, request: Request, wanted: WantedSpecimen) ->
 fn specimen_history(request: Request, specimen: SpecimenId) -> SpecimenView {
   database.read(request, state => {
     var identifications = state.catalog.identifications.all().under(specimen).values().map(it => {
-      Stamp { date, recorded_by, note } = it.stamp
-      IdentificationView { name: it.name, date, recorded_by, note }
+      Stamp { date, recorded_by, note, entered } = it.stamp
+      IdentificationView { name: it.name, date, recorded_by, note, entered }
     })
 
     if identifications.is_empty() { fail error.not_found() }
@@ -54,12 +54,12 @@ fn show_name(_: SignedIn<Text>, request: Request, name: Name) -> NameView {
   database.read(request, state => {
     since = error.found(state.catalog.names.get(name))
     rulings = state.catalog.rulings.all().under(name).values().map(it => {
-      Stamp { date, recorded_by, note } = it.stamp
+      Stamp { date, recorded_by, note, .. } = it.stamp
       RulingView { synonym_of: it.senior, date, recorded_by, note }
     })
 
     holotype = state.catalog.holotypes.get(name).map(it => {
-      Stamp { date, recorded_by, note } = it.stamp
+      Stamp { date, recorded_by, note, .. } = it.stamp
       HolotypeView { specimen: it.specimen, date, recorded_by, note }
     })
 

@@ -9,6 +9,7 @@ import server/http
 import server/members
 import server/saved_state
 import ./accounts
+import ./batches
 import ./citations
 import ./histories
 import ./records
@@ -19,6 +20,7 @@ import ./state { database }
 fn add_routes(edit router: http.Router<Text>) {
   accounts.add_routes(edit router)
   records.add_routes(edit router)
+  batches.add_routes(edit router)
   histories.add_routes(edit router)
   citations.add_routes(edit router)
   router.health("/healthz", () => true)

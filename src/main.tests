@@ -9,8 +9,8 @@ import server/scenarios {
   start, wait,
 }
 import ./clients {
-  cite, declare, declare_on, identify, identify_on, log_in, reverse_ruling, set_role, sign_up,
-  typify, with_new_server, with_server,
+  cite, declare, declare_on, identification, send_batch, identify, identify_on, log_in,
+  reverse_ruling, set_role, sign_up, typify, with_new_server, with_server,
 }
 
 with scenarios
@@ -100,6 +100,8 @@ test "each role may do only its own work" {
   with_server(() => {
     ann = sign_up("ann", role)
     expect identify(ann, "B1", "Aus bus").status() == if role == :reader { 403 } else { 201 }
+    expect send_batch(ann, [identification("1900-01-01", "B2", "Aus bus")]).status()
+      == if role == :reader { 403 } else { 201 }
     as_curator = if role is :curator | :admin { 201 } else { 403 }
     expect declare(ann, "Aus bus", "Aus cus").status() == as_curator
     expect reverse_ruling(ann, "Aus bus").status() == as_curator
@@ -627,6 +629,7 @@ fn set_up_members(name: Str) -> Customer {
   _ = reverse_ruling(curator, junior)
   _ = declare(curator, junior, senior)
   _ = typify(curator, junior, specimen)
+  _ = send_batch(assistant, [identification("1900-01-01", "{specimen} 2", junior)])
   _ = cite(reader, "name", junior, "2027-02-28")
   _ = reader.get("/names/Aus%20{name}")
   _ = reader.get("/specimens/{specimen}")
@@ -638,7 +641,7 @@ fn set_up_members(name: Str) -> Customer {
     refused: [
       (
         assistant,
-        "POST PUT PATCH DELETE /* except /identifications /citations /join /login /logout /password",
+        "POST PUT PATCH DELETE /* except /identifications /batches /citations /join /login /logout /password",
       ),
       (reader, "POST PUT PATCH DELETE /* except /citations /join /login /logout /password"),
     ],

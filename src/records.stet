@@ -19,7 +19,7 @@ pub fn add_routes(edit router: http.Router<Text>) {
   router.write("POST /go-live", go_live)
 }
 
-data NewIdentification is Json {
+pub data NewIdentification is Json {
   specimen: SpecimenId,
   name: TypedName,
   date: Date?,
@@ -82,9 +82,13 @@ fn stamp_for(catalog: Catalog, tx: Tx, asked: Date?, note: Note) -> Stamp {
     result.date == catalog.effective_date(asked, time.date(tx.now)) and result.note == note
   }
 
-  member = tx.members.get(tx.user_id) else panic("no route removes a member")
   date = catalog.effective_date(asked, time.date(tx.now)) catch e { fail refused(e) }
-  Stamp { date, recorded_by: member.name, note }
+  Stamp { date, recorded_by: author(tx), note }
+}
+
+// The name that a change's records are credited to.
+pub fn author(tx: Tx) -> Text {
+  tx.members.get(tx.user_id)?.name else panic("no route removes a member")
 }
 
 // The day on which the record takes effect.

@@ -1,5 +1,6 @@
 // What a caller is told when a request is refused.
 import error
+import json
 import server/http { Request, Response }
 import ./catalog { Refusal }
 
@@ -13,13 +14,36 @@ pub fn error_reply(request: Request, failure: error.Error) -> Response {
   http.coded_errors(request, error.with_field(renamed, error.field_of(failure)))
 }
 
+// The same, with `record` if the failure is about one of a batch's records, or a field of one.
+pub fn batch_error_reply(request: Request, failure: error.Error) -> Response {
+  reply = error_reply(request, failure)
+  position = record_in(error.field_of(failure)) else return reply
+  text = reply.bytes()?.utf8() else panic("an error's body is text")
+  var body = json.Tree.read_json(text) else panic("an error's body is JSON")
+  _ = body.put("record", :number(json.Number.from_int(position)))
+  http.json(reply.status, body.json())
+}
+
+// Returns 3 for "records[3].name".
+fn record_in(field: Str) -> Int? { (try field.strip_prefix("records[")).cut(']').0.to_int() }
+
 pub fn refused(refusal: Refusal) -> error.Error {
-  code = if refusal == :ruled_later { Refusal.date_closed } else { refusal }
-  error.new(status(refusal), message(refusal), code: "{code}")
+  error.new(status(refusal), message(refusal), code: "{code(refusal)}")
+}
+
+pub fn refused_record(refusal: Refusal, position: Int) -> error.Error {
+  error.with_field(refused(refusal), "records[{position}]")
+}
+
+// Some refusals differ from another only in their message.
+table code(refusal: Refusal) -> Refusal {
+  :ruled_later      => :date_closed
+  :undated_in_batch => :date_needed
+  else              => refusal
 }
 
 table status(refusal: Refusal) -> u16 {
-  :date_needed or :future_date       => 400
+  :date_needed or :undated_in_batch or :future_date => 400
   :unknown_name or :unknown_specimen => 404
   else                               => 409
 }
@@ -28,8 +52,10 @@ table message(refusal: Refusal) -> error.Sentence {
   :date_closed       => "Records can no longer be added for that day."
   :ruled_later       => "That name has a later ruling, and its rulings have to come oldest first."
   :date_needed       => "Until the catalog is live, each record needs a date."
+  :undated_in_batch  => "Each record in a batch needs a date."
   :future_date       => "That date is in the future."
   :not_live          => "The catalog isn't live yet, since its earlier history is being entered."
+  :already_on_record => "A batch can only identify new specimens and rule on new names."
   :unknown_name      => "No record mentions that name by that date."
   :unknown_specimen  => "That specimen hasn't been identified by that date."
   :already_a_synonym => "That name is already a synonym. Reverse that ruling first."

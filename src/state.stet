@@ -2,7 +2,7 @@
 import time { Date }
 import server/saved_state { Tx }
 import server/store
-import ./catalog { Catalog }
+import ./catalog { Catalog, Stamp }
 import ./roles { Role }
 
 pub type State { pub catalog: Catalog = Catalog() }
@@ -38,26 +38,32 @@ pub State is saved_state.Stored {
     proved require kept_ends_history
 
     keeps_names = names.all_changes(was.names, (_, earlier, later) => {
-      later is some(since) and since <= (earlier else since) and may_add(was, since, today)
+      // A batch may put a new name on record from any day.
+      stored = earlier else return later is not none
+      later is some(since) and since <= stored and is_open(was, since, today)
     })
 
-    kept_names =
-      tx.keeps_rule("names are only added or dated earlier, and only for open days", keeps_names)
+    kept_names = tx.keeps_rule("names are only added, or dated earlier to an open day", keeps_names)
     proved require kept_names
 
     keeps_identifications = identifications.all_changes(
       was.identifications,
-      (_, earlier, later) => {
-        earlier is none and later is some(added) and may_add(was, added.stamp.date, today)
+      ((specimen, _), earlier, later) => {
+        earlier is none
+          and later is some(added)
+          and may_add(was, added.stamp, today)
+          and (added.stamp.entered is none or not was.has(:specimen(specimen)))
       },
     )
 
-    kept_identifications =
-      tx.keeps_rule("identifications are only added, and only for open days", keeps_identifications)
+    kept_identifications = tx.keeps_rule(
+      "identifications are only added, for open days or new specimens",
+      keeps_identifications,
+    )
     proved require kept_identifications
 
     keeps_rulings = rulings.all_changes(was.rulings, (_, earlier, later) => {
-      earlier is none and later is some(added) and may_add(was, added.stamp.date, today)
+      earlier is none and later is some(added) and is_open(was, added.stamp.date, today)
     })
 
     kept_rulings = tx.keeps_rule("rulings are only added, and only for open days", keeps_rulings)
@@ -75,7 +81,7 @@ pub State is saved_state.Stored {
     proved require kept_rulings_in_order
 
     keeps_holotypes = holotypes.all_changes(was.holotypes, (_, earlier, later) => {
-      earlier is none and later is some(added) and may_add(was, added.stamp.date, today)
+      earlier is none and later is some(added) and is_open(was, added.stamp.date, today)
     })
 
     kept_holotypes =
@@ -109,7 +115,13 @@ pub State is saved_state.Stored {
   }
 }
 
+// Only a batch can be backdated in a live catalog, and its records say when they were entered.
+fn may_add(was: Catalog, stamp: Stamp, today: Date) -> Bool {
+  entered = stamp.entered else return is_open(was, stamp.date, today)
+  was.is_live and entered == today and stamp.date <= today
+}
+
 // The earlier history takes a record for any day, and a live catalog takes no backdated one.
-fn may_add(was: Catalog, date: Date, today: Date) -> Bool {
+fn is_open(was: Catalog, date: Date, today: Date) -> Bool {
   not was.is_live or (was.first_open_day <= date and today <= date)
 }

@@ -2,7 +2,6 @@
 // would notice if a rule were weakened or removed.
 import time { Date }
 import server/members
-import ./catalog { Stamp }
 import ./labels { Name, SpecimenId }
 
 // A record or going live, with the day of the month that it's for. Today is the 20th.
@@ -11,26 +10,32 @@ type Entry =
   | synonym(Int, Text, Text)
   | holotype(Int, Text, Text)
   | live(Int)
+  // Marks the record as a batch's, which was entered on this day. It skips the checks on a batch,
+  // so it has to come before `live`.
+  | batched(Int, Entry)
 
-fn on(day: Int) -> Stamp {
-  Stamp { date: Date { year: 2027, month: 3, day }, recorded_by: "ann", note: "" }
+fn on(day: Int, entered: Date? = none) -> Stamp {
+  Stamp { date: Date { year: 2027, month: 3, day }, recorded_by: "ann", note: "", entered }
 }
 
 fn state_of(entries: [Entry]) -> State {
   var state = State {}
-  edit catalog = state.catalog
-  for entry in entries {
-    match entry {
-      :identified(day, specimen, name) =>
-        catalog.identify(SpecimenId(specimen), Name(name), on(day))
-      :synonym(day, junior, senior) => catalog.declare_synonym(Name(junior), Name(senior), on(day))
-      :holotype(day, name, specimen) =>
-        catalog.record_holotype(Name(name), SpecimenId(specimen), on(day))
-      :live(day) => catalog.go_live(on(day).date)
-    }
-  }
+  for entry in entries { enter(edit state.catalog, entry) }
 
   state
+}
+
+fn enter(edit catalog: Catalog, entry: Entry, entered: Date? = none) {
+  match entry {
+    :identified(day, specimen, name) =>
+      catalog.identify(SpecimenId(specimen), Name(name), on(day, entered))
+    :synonym(day, junior, senior) =>
+      catalog.declare_synonym(Name(junior), Name(senior), on(day, entered))
+    :holotype(day, name, specimen) =>
+      catalog.record_holotype(Name(name), SpecimenId(specimen), on(day, entered))
+    :live(day) => catalog.go_live(on(day).date)
+    :batched(day, record) => enter(edit catalog, record, on(day).date)
+  }
 }
 
 // Returns the rule that's broken by a change from one history to the other, or "" if none is.
@@ -61,13 +66,22 @@ test "a day isn't closed until it's over" {
 }
 
 test "no identification is edited, removed or added for a closed day" {
-  rule = "identifications are only added, and only for open days"
+  rule = "identifications are only added, for open days or new specimens"
   expect broken_by([bee], [bee, :identified(5, "B1", "Aus cus")]) == ""
   expect broken_by([bee], [:identified(5, "B2", "Aus bus")]) == rule
   expect broken_by([bee, wasp], [bee, :identified(6, "W1", "Aus bus"), wasp]) == rule
   expect broken_by([bee, bee], [bee]) == rule
   expect broken_by([bee, wasp], [bee, wasp, bee]) == ""
   expect broken_once_closed([bee], :identified(each(5, 20), "B1", "Aus bus")) == rule
+}
+
+test "a batch identifies only new specimens, in a live catalog, and says when it was entered" {
+  rule = "identifications are only added, for open days or new specimens"
+  expect broken_once_closed([bee], :batched(20, wasp)) == ""
+  expect broken_once_closed([bee], :batched(20, :identified(each(5, 20), "B1", "Aus bus"))) == rule
+  expect broken_once_closed([bee], :batched(each(19, 21), wasp)) == rule
+  expect broken_once_closed([bee], :batched(20, :identified(21, "W1", "Aus bus"))) == rule
+  expect broken_by([bee], [bee, :batched(20, wasp)]) == rule
 }
 
 test "no ruling is edited, removed or added for a closed day" {
@@ -81,11 +95,15 @@ test "no ruling is edited, removed or added for a closed day" {
 }
 
 test "a name keeps the date of its earliest mention" {
-  rule = "names are only added or dated earlier, and only for open days"
+  rule = "names are only added, or dated earlier to an open day"
   expect broken_by([bee], [:identified(6, "B1", "Aus bus")]) == rule
   expect broken_by([bee, wasp], [wasp]) == rule
   expect broken_by([wasp], [wasp, bee, :identified(5, "W1", "Aus cus")]) == ""
-  expect broken_once_closed([wasp], each(bee, :identified(5, "W1", "Aus cus"))) == rule
+  expect broken_once_closed([wasp], :identified(5, "W1", "Aus cus")) == rule
+
+  // A new name may be backdated, but only a batch's record can bring it.
+  expect broken_once_closed([wasp], bee)
+    == "identifications are only added, for open days or new specimens"
 }
 
 test "a name keeps its holotype" {

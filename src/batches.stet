@@ -1,0 +1,68 @@
+// The route that brings in a drawer's old labels once the catalog is live.
+import json { Json }
+import time
+import server/http { Request, Response }
+import server/verbs { Verbs }
+import ./catalog { BatchEntry, Catalog, Refusal, RefusedEntry }
+import ./records { NewIdentification, author }
+import ./refusals { batch_error_reply, refused, refused_record }
+import ./roles { Assistant }
+import ./state { database }
+
+pub fn add_routes(edit router: http.Router<Text>) {
+  router.with(http.Options { max_body: 1 << 20 }, large => {
+    large.with_errors(batch_error_reply, group => group.write("POST /batches", add_batch))
+  })
+}
+
+type NewRecord = | identification(NewIdentification)
+NewRecord is Json { tag = :member("kind") }
+
+type NewRecords = List<NewRecord> where 1 <= it.size <= 2_000, "must have 1 to 2,000 records"
+
+data NewBatch is Json { records: NewRecords }
+
+fn add_batch(by: Assistant, request: Request, batch: NewBatch) -> Response {
+  entries = batch.records.map(record => record.entry())
+  database.write(request, by.caller, (state, tx) => {
+    summary = summarize(state.catalog, entries)
+    state.catalog.add_batch(entries, author(tx), time.date(tx.now)) catch e {
+      match e {
+        Refusal(refusal) => fail refused(refusal)
+        RefusedEntry(entry) => fail refused_record(entry.refusal, entry.position)
+      }
+    }
+
+    http.json_of(201, summary)
+  })
+}
+
+fn NewRecord.entry(self) -> BatchEntry {
+  match self {
+    :identification(new) => BatchEntry {
+      record: :identification(new.specimen, new.name.stored()),
+      date: new.date,
+      note: new.note,
+    }
+  }
+}
+
+data Summary is Json { records: Int, new_names: List<Text>, new_specimens: List<Text> }
+
+// `catalog` doesn't have the batch yet.
+fn summarize(catalog: Catalog, entries: [BatchEntry]) -> Summary {
+  var names = Set<Text>(), specimens = Set<Text>()
+  for entry in entries {
+    for name in entry.record.names() {
+      if not catalog.has(:name(name)) { names.add(Text(name)) }
+    }
+
+    if entry.record is :identification(specimen, _) { specimens.add(Text(specimen)) }
+  }
+
+  Summary {
+    records: entries.size,
+    new_names: names.keys().sorted(),
+    new_specimens: specimens.keys().sorted(),
+  }
+}
