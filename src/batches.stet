@@ -1,12 +1,13 @@
 // The route that brings in a drawer's old labels once the catalog is live.
+import error
 import json { Json }
 import time
 import server/http { Request, Response }
 import server/verbs { Verbs }
 import ./catalog { BatchEntry, Catalog, Refusal, RefusedEntry }
-import ./records { NewIdentification, author }
+import ./records { NewHolotype, NewIdentification, NewReversal, NewSynonym, author }
 import ./refusals { batch_error_reply, refused, refused_record }
-import ./roles { Assistant }
+import ./roles { Assistant, Role }
 import ./state { database }
 
 pub fn add_routes(edit router: http.Router<Text>) {
@@ -15,7 +16,12 @@ pub fn add_routes(edit router: http.Router<Text>) {
   })
 }
 
-type NewRecord = | identification(NewIdentification)
+type NewRecord =
+  | identification(NewIdentification)
+  | synonym(NewSynonym)
+  | reversal(NewReversal)
+  | holotype(NewHolotype)
+
 NewRecord is Json { tag = :member("kind") }
 
 type NewRecords = List<NewRecord> where 1 <= it.size <= 2_000, "must have 1 to 2,000 records"
@@ -23,6 +29,11 @@ type NewRecords = List<NewRecord> where 1 <= it.size <= 2_000, "must have 1 to 2
 data NewBatch is Json { records: NewRecords }
 
 fn add_batch(by: Assistant, request: Request, batch: NewBatch) -> Response {
+  if by.caller.role < Role.curator.rank
+      and batch.records.any(record => record is not :identification(_)) {
+    fail error.forbidden("Only a curator can send a batch that has a ruling or a holotype.")
+  }
+
   entries = batch.records.map(record => record.entry())
   database.write(request, by.caller, (state, tx) => {
     summary = summarize(state.catalog, entries)
@@ -41,6 +52,21 @@ fn NewRecord.entry(self) -> BatchEntry {
   match self {
     :identification(new) => BatchEntry {
       record: :identification(new.specimen, new.name.stored()),
+      date: new.date,
+      note: new.note,
+    }
+    :synonym(new) => BatchEntry {
+      record: :synonym(new.name.stored(), new.synonym_of.stored()),
+      date: new.date,
+      note: new.note,
+    }
+    :reversal(new) => BatchEntry {
+      record: :reversal(new.name.stored()),
+      date: new.date,
+      note: new.note,
+    }
+    :holotype(new) => BatchEntry {
+      record: :holotype(new.name.stored(), new.specimen),
       date: new.date,
       note: new.note,
     }

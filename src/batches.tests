@@ -1,10 +1,12 @@
 // A drawer's old labels come in one batch, after the catalog has gone live.
+import json
 import tasks
 import server/scenarios { Reply, TestClient, day, move_clock, power_loss, start }
 import ./clients {
-  cite, declare_on, identification, identify, identify_on, log_in, refusal, send_batch, sign_up,
-  with_new_server,
+  holotype, reversal, synonym, cite, declare_on, identification, identify, identify_on, log_in,
+  refusal, send_batch, sign_up, with_new_server,
 }
+import ./roles { Role }
 
 with scenarios
 
@@ -13,6 +15,7 @@ const mellifera = "Apis mellifera"
 const mellifica = "Apis mellifica"
 const cerifera = "Apis cerifera"
 const indica = "Apis indica"
+const cerana = "Apis cerana"
 
 fn in_year(year: Int) -> Text { "{year}-01-01" }
 
@@ -121,5 +124,139 @@ test "a batch has 1 to 2,000 records, in up to 1 MiB" {
     expect cy.post("/batches", body + " ".repeat((1 << 20) + 1 - body.size)).status() == 413
     expect is_unknown(cy, "specimen", "ENT 3")
     expect cy.post("/batches", body + " ".repeat((1 << 20) - body.size)).status() == 201
+  })
+}
+
+// ## Rulings and holotypes
+
+fn drawer() -> List<Text> {
+  [
+    identification(in_year(1920), "ENT 2", cerifera),
+    identification(in_year(1895), "ENT 2", mellifica),
+    synonym(in_year(1930), cerifera, mellifica),
+    identification(in_year(1888), "ent 10", cerifera),
+    holotype(in_year(1895), mellifica, "ENT 2"),
+    reversal(in_year(1970), cerifera),
+  ]
+}
+
+const drawer_reply =
+  `{"records":6,"new_names":["Apis cerifera"],"new_specimens":["ENT 10","ENT 2"]}`
+
+fn expect_drawers_past(client: TestClient, now: Str) {
+  expect cite(client, "specimen", "ENT 2", "1894-12-31").json_at("then") == "null"
+  for (year, chain) in [
+    (1896, json.encode([mellifica])),
+    (1920, json.encode([cerifera])),
+    (1940, json.encode([cerifera, mellifica])),
+    (1960, json.encode([cerifera, mellifica, mellifera])),
+  ] {
+    answer = cite(client, "specimen", "ENT 2", in_year(year))
+    expect answer.json_at("then.chain") == chain and answer.json_at("is_final") == "true"
+    expect answer.json_at("now.chain") == json.encode([now])
+  }
+}
+
+test "citations follow a drawer's records by their dates, together with all the others" {
+  with_catalog(cy => {
+    before = cite(cy, "name", mellifica, in_year(1896))
+    reply = send_batch(cy, drawer())
+    expect reply.status() == 201 and reply.body == drawer_reply
+    expect_drawers_past(cy, now: cerifera)
+    expect cite(cy, "name", mellifica, in_year(1896)).body == before.body
+
+    specimen = cy.get("/specimens/ENT%202")
+    (old_name, new_name) = (cy.get("/names/Apis%20mellifica"), cy.get("/names/Apis%20cerifera"))
+    expect old_name.text_at("since") == "1901-05-01" and new_name.text_at("since") == "1888-01-01"
+    expect specimen.text_at("identifications.0.name") == mellifica
+    expect specimen.text_at("identifications.1.name") == cerifera
+    for (history, at) in [
+      (specimen, "identifications.0"),
+      (specimen, "identifications.1"),
+      (new_name, "rulings.0"),
+      (new_name, "rulings.1"),
+      (old_name, "holotype"),
+    ] {
+      expect history.text_at("{at}.recorded_by") == "cy"
+        and history.text_at("{at}.entered") == today
+    }
+
+    expect not old_name.json_at("rulings").contains("entered")
+  })
+}
+
+test "only a curator's batch may have more than identifications" {
+  role = each(Role.all)
+  record = each(drawer()[2], drawer()[4], drawer()[5])
+  with_catalog(cy => {
+    ann = sign_up("ann", role)
+    if role is :curator | :admin {
+      expect send_batch(ann, drawer()).status() == 201
+    } else {
+      expect refusal(send_batch(ann, drawer())) == "403 forbidden"
+      expect refusal(send_batch(ann, [drawer()[1], record])) == "403 forbidden"
+      expect is_unknown(cy, "specimen", "ENT 2")
+    }
+  })
+}
+
+test "a batch can't rule on a name that's on record, or be sent again" {
+  with_catalog(cy => {
+    expect send_batch(cy, drawer()).status() == 201
+    for record in [
+      synonym(in_year(1900), mellifera, indica),
+      reversal(today, mellifica),
+      synonym(in_year(1980), cerifera, indica),
+    ] {
+      expect refusal_at(send_batch(cy, [record])) == "409 already_on_record at 0"
+    }
+
+    expect refusal_at(send_batch(cy, drawer())) == "409 already_on_record at 0"
+  })
+}
+
+test "the earlier history's rules apply in the list's order, and a refusal saves nothing" {
+  with_catalog(cy => {
+    expect send_batch(cy, drawer()).status() == 201
+    sunk = synonym(in_year(1950), indica, cerana)
+    labeled = identification(in_year(1900), "ENT 3", indica)
+    undated = `{"kind":"identification","specimen":"ENT 4","name":"Apis indica"}`
+    for (first, second, expected) in [
+      (sunk, synonym(in_year(1940), cerana, indica), "409 synonym_loop"),
+      (sunk, reversal(in_year(1940), indica), "409 date_closed"),
+      (labeled, holotype(in_year(1950), mellifica, "ENT 3"), "409 has_a_holotype"),
+      (labeled, holotype(in_year(1949), mellifera, "ENT 3"), "404 unknown_name"),
+      (labeled, undated, "400 date_needed"),
+      (labeled, identification("2027-03-02", "ENT 4", indica), "400 future_date"),
+    ] {
+      expect refusal_at(send_batch(cy, [first, second])) == "{expected} at 1"
+    }
+
+    expect is_unknown(cy, "specimen", "ENT 3")
+    expect is_unknown(cy, "name", indica) and is_unknown(cy, "name", cerana)
+  })
+}
+
+test "a holotype counts only the mentions that come before it in its own batch" {
+  with_catalog(cy => {
+    (labeled, typified) = (drawer()[1], drawer()[4])
+    expect refusal_at(send_batch(cy, [typified, labeled])) == "404 unknown_name at 0"
+    too_early = holotype("1894-12-31", mellifica, "ENT 2")
+    expect refusal_at(send_batch(cy, [labeled, too_early])) == "404 unknown_name at 1"
+    expect send_batch(cy, [labeled]).status() == 201
+    expect refusal_at(send_batch(cy, [typified])) == "404 unknown_name at 0"
+
+    reply = send_batch(cy, [holotype("1901-05-01", mellifica, "ENT 1")])
+    expect reply.body == `{"records":1,"new_names":[],"new_specimens":[]}`
+  })
+}
+
+test "the other routes take only today's records for what came in a batch" {
+  with_catalog(cy => {
+    expect send_batch(cy, drawer()).status() == 201
+    expect refusal(identify_on(cy, in_year(1960), "ENT 2", mellifera)) == "409 date_closed"
+    expect refusal(declare_on(cy, in_year(1980), cerifera, mellifera)) == "409 date_closed"
+    expect identify(cy, "ENT 2", mellifera).status() == 201
+    expect_drawers_past(cy, now: mellifera)
   })
 }

@@ -398,16 +398,25 @@ fn Catalog.mention(edit self, name: Name, date: Date) {
 // ## Adding a batch
 
 // What one of a batch's records says.
-pub type Record = | identification(SpecimenId, Name)
+pub type Record =
+  | identification(SpecimenId, Name)
+  | synonym(Name, Name)  // The first gives way to the second.
+  | reversal(Name)
+  | holotype(Name, SpecimenId)
 
 pub fn Record.names(self) -> List<Name> {
   match self {
-    :identification(_, name) => [name]
+    :identification(_, name) | :reversal(name) | :holotype(name, _) => [name]
+    :synonym(junior, senior) => [junior, senior]
   }
 }
 
 pub data BatchEntry { record: Record, date: Date?, note: Note }
 pub data RefusedEntry { position: Int, refusal: Refusal }
+
+fn BatchEntry.mentions_by(self, name: Name, date: Date) -> Bool {
+  @date is some(own) and own <= date and @record.names().has(name)
+}
 
 // Adds the history of specimens and names that weren't on record. Nothing that was on record leads
 // to those, so no citation's answer changes, even for a closed day. After a failure, the earlier
@@ -418,14 +427,21 @@ pub fn Catalog.add_batch(edit self, entries: [BatchEntry], recorded_by: Str, tod
   for position, entry in entries {
     date = entry.date else fail RefusedEntry { position, refusal: :undated_in_batch }
     stamp = Stamp { date, recorded_by, note: entry.note, entered: today }
-    @add_from_batch(was, entry.record, stamp, today) catch refusal {
+    @add_from_batch(was, entries[..position], entry.record, stamp, today) catch refusal {
       fail RefusedEntry { position, refusal }
     }
   }
 }
 
-// `was` is the catalog before the batch.
-fn Catalog.add_from_batch(edit self, was: Catalog, record: Record, stamp: Stamp, today: Date) {
+// `was` is the catalog before the batch, and `earlier` has the entries that were added since.
+fn Catalog.add_from_batch(
+  edit self,
+  was: Catalog,
+  earlier: [BatchEntry],
+  record: Record,
+  stamp: Stamp,
+  today: Date,
+) {
   if not was.is_new_history(record) { fail Refusal.already_on_record }
   if stamp.date > today { fail Refusal.future_date }
 
@@ -433,6 +449,31 @@ fn Catalog.add_from_batch(edit self, was: Catalog, record: Record, stamp: Stamp,
     :identification(specimen, name) => {
       @mention_if_new(was, name, stamp.date)
       add_identification(edit @identifications, specimen, Identification { name, stamp })
+    }
+    :synonym(junior, senior) => {
+      @check_in_order(junior, stamp.date)
+      if @senior_on(junior, stamp.date) is not none { fail Refusal.already_a_synonym }
+      if @ever_leads_to(senior, junior, stamp.date) { fail Refusal.synonym_loop }
+      @mention(junior, stamp.date)
+      @mention_if_new(was, senior, stamp.date)
+      add_ruling(edit @rulings, junior, Ruling { senior, stamp })
+    }
+    :reversal(name) => {
+      @check_in_order(name, stamp.date)
+      if not @names.has(name) { fail Refusal.unknown_name }
+      if @senior_on(name, stamp.date) is none { fail Refusal.not_a_synonym }
+      add_ruling(edit @rulings, name, Ruling { senior: none, stamp })
+    }
+    :holotype(name, specimen) => {
+      // An old name keeps its `since`, so that doesn't show the batch's mentions of it.
+      if @name_on(:name(name), stamp.date) is none
+          and not earlier.any(entry => entry.mentions_by(name, stamp.date)) {
+        fail Refusal.unknown_name
+      }
+
+      if @name_on(:specimen(specimen), stamp.date) is none { fail Refusal.unknown_specimen }
+      if @holotypes.has(name) { fail Refusal.has_a_holotype }
+      @holotypes.insert(name, Holotype { specimen, stamp })
     }
   }
 
@@ -442,6 +483,8 @@ fn Catalog.add_from_batch(edit self, was: Catalog, record: Record, stamp: Stamp,
 fn Catalog.is_new_history(self, record: Record) -> Bool {
   match record {
     :identification(specimen, _) => not @has(:specimen(specimen))
+    :synonym(name, _) | :reversal(name) => not @has(:name(name))
+    :holotype(_, _) => true  // No citation goes by one.
   }
 }
 
@@ -483,11 +526,15 @@ fn Catalog.check_open(self, date: Date) {
   if @is_closed(date) { fail Refusal.date_closed }
 }
 
-// A name's own rulings come oldest first, even in the earlier history.
 fn Catalog.check_may_rule(self, name: Name, date: Date) {
   claim succeeds == @may_rule(name, date)
 
   @check_open(date)
+  @check_in_order(name, date)
+}
+
+// A name's own rulings come oldest first, even in the earlier history or a batch.
+fn Catalog.check_in_order(self, name: Name, date: Date) {
   count = @rulings.count_under(name)
   if count > 0 and date < @ruling(name, count - 1).stamp.date { fail Refusal.ruled_later }
 }

@@ -85,6 +85,20 @@ pub fn identification(date: Str, specimen: Str, name: Str) -> Text {
   record.put("date", date).finish()
 }
 
+pub fn synonym(date: Str, name: Str, senior: Str) -> Text {
+  record = json.object().put("kind", "synonym").put("name", name).put("synonym_of", senior)
+  record.put("date", date).finish()
+}
+
+pub fn reversal(date: Str, name: Str) -> Text {
+  json.object().put("kind", "reversal").put("name", name).put("date", date).finish()
+}
+
+pub fn holotype(date: Str, name: Str, specimen: Str) -> Text {
+  record = json.object().put("kind", "holotype").put("name", name).put("specimen", specimen)
+  record.put("date", date).finish()
+}
+
 pub fn send_batch(client: TestClient, records: [Text]) -> Reply {
   client.post("/batches", "\{\"records\":[{records.join(",")}]}")
 }

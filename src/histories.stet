@@ -43,10 +43,18 @@ fn specimen_history(request: Request, specimen: SpecimenId) -> SpecimenView {
   })
 }
 
-data RulingView { synonym_of: Name?, date: Date, recorded_by: Text, note: Text }
+// `entered` is left out unless it has a date, and is never null.
+data RulingView { synonym_of: Name?, date: Date, recorded_by: Text, note: Text, entered: Date?? }
 RulingView is Json { writes_null = true }
 
-data HolotypeView { specimen: SpecimenId, date: Date, recorded_by: Text, note: Text }
+data HolotypeView {
+  specimen: SpecimenId,
+  date: Date,
+  recorded_by: Text,
+  note: Text,
+  entered: Date?,
+}
+
 data NameView { name: Name, since: Date, holotype: HolotypeView?, rulings: List<RulingView> }
 NameView is Json { writes_null = true }
 
@@ -54,13 +62,19 @@ fn show_name(_: SignedIn<Text>, request: Request, name: Name) -> NameView {
   database.read(request, state => {
     since = error.found(state.catalog.names.get(name))
     rulings = state.catalog.rulings.all().under(name).values().map(it => {
-      Stamp { date, recorded_by, note, .. } = it.stamp
-      RulingView { synonym_of: it.senior, date, recorded_by, note }
+      Stamp { date, recorded_by, note, entered } = it.stamp
+      RulingView {
+        synonym_of: it.senior,
+        date,
+        recorded_by,
+        note,
+        entered: entered.map(day => some(day)),
+      }
     })
 
     holotype = state.catalog.holotypes.get(name).map(it => {
-      Stamp { date, recorded_by, note, .. } = it.stamp
-      HolotypeView { specimen: it.specimen, date, recorded_by, note }
+      Stamp { date, recorded_by, note, entered } = it.stamp
+      HolotypeView { specimen: it.specimen, date, recorded_by, note, entered }
     })
 
     NameView { name, since, holotype, rulings }

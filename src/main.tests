@@ -9,8 +9,8 @@ import server/scenarios {
   start, wait,
 }
 import ./clients {
-  cite, declare, declare_on, identification, send_batch, identify, identify_on, log_in,
-  reverse_ruling, set_role, sign_up, typify, with_new_server, with_server,
+  holotype, reversal, synonym, cite, declare, declare_on, identification, send_batch, identify,
+  identify_on, log_in, reverse_ruling, set_role, sign_up, typify, with_new_server, with_server,
 }
 
 with scenarios
@@ -630,6 +630,13 @@ fn set_up_members(name: Str) -> Customer {
   _ = declare(curator, junior, senior)
   _ = typify(curator, junior, specimen)
   _ = send_batch(assistant, [identification("1900-01-01", "{specimen} 2", junior)])
+  drawer = [
+    synonym("1900-01-01", "Cus {name}", junior),
+    reversal("1910-01-01", "Cus {name}"),
+    holotype("1910-01-01", "Cus {name}", "{specimen} 2"),
+  ]
+
+  _ = send_batch(curator, drawer)
   _ = cite(reader, "name", junior, "2027-02-28")
   _ = reader.get("/names/Aus%20{name}")
   _ = reader.get("/specimens/{specimen}")

@@ -34,7 +34,7 @@ fn identify(by: Assistant, request: Request, new: NewIdentification) -> Response
   })
 }
 
-data NewSynonym is Json { name: TypedName, synonym_of: TypedName, date: Date?, note: Note = "" }
+pub data NewSynonym is Json { name: TypedName, synonym_of: TypedName, date: Date?, note: Note = "" }
 
 fn declare_synonym(by: Curator, request: Request, new: NewSynonym) -> Response {
   database.write(request, by.caller, (state, tx) => {
@@ -47,7 +47,7 @@ fn declare_synonym(by: Curator, request: Request, new: NewSynonym) -> Response {
   })
 }
 
-data NewReversal is Json { name: TypedName, date: Date?, note: Note = "" }
+pub data NewReversal is Json { name: TypedName, date: Date?, note: Note = "" }
 
 fn reverse_synonym(by: Curator, request: Request, new: NewReversal) -> Response {
   database.write(request, by.caller, (state, tx) => {
@@ -57,7 +57,7 @@ fn reverse_synonym(by: Curator, request: Request, new: NewReversal) -> Response 
   })
 }
 
-data NewHolotype is Json { name: TypedName, specimen: SpecimenId, date: Date?, note: Note = "" }
+pub data NewHolotype is Json { name: TypedName, specimen: SpecimenId, date: Date?, note: Note = "" }
 
 fn record_holotype(by: Curator, request: Request, new: NewHolotype) -> Response {
   database.write(request, by.caller, (state, tx) => {

@@ -62,11 +62,15 @@ pub State is saved_state.Stored {
     )
     proved require kept_identifications
 
-    keeps_rulings = rulings.all_changes(was.rulings, (_, earlier, later) => {
-      earlier is none and later is some(added) and is_open(was, added.stamp.date, today)
+    keeps_rulings = rulings.all_changes(was.rulings, ((name, _), earlier, later) => {
+      earlier is none
+        and later is some(added)
+        and may_add(was, added.stamp, today)
+        and (added.stamp.entered is none or not was.has(:name(name)))
     })
 
-    kept_rulings = tx.keeps_rule("rulings are only added, and only for open days", keeps_rulings)
+    kept_rulings =
+      tx.keeps_rule("rulings are only added, for open days or new names", keeps_rulings)
     proved require kept_rulings
 
     rulings_in_order = rulings.all_changes(was.rulings, ((name, number), _, later) => {
@@ -81,11 +85,11 @@ pub State is saved_state.Stored {
     proved require kept_rulings_in_order
 
     keeps_holotypes = holotypes.all_changes(was.holotypes, (_, earlier, later) => {
-      earlier is none and later is some(added) and is_open(was, added.stamp.date, today)
+      earlier is none and later is some(added) and may_add(was, added.stamp, today)
     })
 
     kept_holotypes =
-      tx.keeps_rule("holotypes are only added, and only for open days", keeps_holotypes)
+      tx.keeps_rule("holotypes are only added, for open days or in a batch", keeps_holotypes)
     proved require kept_holotypes
 
     // These are too slow to test as the server runs, so they're only proved, for every route.

@@ -85,13 +85,21 @@ test "a batch identifies only new specimens, in a live catalog, and says when it
 }
 
 test "no ruling is edited, removed or added for a closed day" {
-  rule = "rulings are only added, and only for open days"
+  rule = "rulings are only added, for open days or new names"
   expect broken_by([bee, wasp], [bee, wasp, sunk]) == ""
   expect broken_by([bee, wasp, sunk], [bee, wasp, :synonym(6, "Aus bus", "Aus dus")]) == rule
   expect broken_by([bee, wasp, sunk], [bee, wasp]) == rule
   ant = Entry.identified(5, "A1", "Aus dus")
   expect broken_by([bee, ant, wasp], [bee, ant, wasp, :synonym(5, "Aus bus", "Aus dus")]) == ""
   expect broken_once_closed([bee, ant], :synonym(each(5, 20), "Aus bus", "Aus dus")) == rule
+}
+
+test "a batch rules only on new names" {
+  rule = "rulings are only added, for open days or new names"
+  expect broken_once_closed([wasp], :batched(20, sunk)) == ""
+  expect broken_once_closed([wasp], :batched(19, sunk)) == rule
+  expect broken_once_closed([bee], :batched(20, :synonym(each(6, 20), "Aus bus", "Aus cus")))
+    == rule
 }
 
 test "a name keeps the date of its earliest mention" {
@@ -108,12 +116,14 @@ test "a name keeps the date of its earliest mention" {
 
 test "a name keeps its holotype" {
   before = [bee, wasp, typified]
-  rule = "holotypes are only added, and only for open days"
+  rule = "holotypes are only added, for open days or in a batch"
   expect broken_by(before, [bee, wasp, typified, sunk]) == ""
   expect broken_by(before, [bee, wasp, :holotype(6, "Aus bus", "W1")]) == rule
   expect broken_by(before, [bee, wasp]) == rule
   expect broken_by([bee, wasp], [bee, wasp, :holotype(5, "Aus bus", "B1")]) == ""
   expect broken_once_closed([bee], :holotype(each(5, 20), "Aus bus", "B1")) == rule
+  expect broken_once_closed([bee], :batched(20, typified)) == ""
+  expect broken_once_closed([bee], :batched(19, typified)) == rule
 }
 
 test "a reader can't identify a specimen" {
