@@ -26,7 +26,7 @@ NewRecord is Json { tag = :member("kind") }
 
 type NewRecords = List<NewRecord> where 1 <= it.size <= 2_000, "must have 1 to 2,000 records"
 
-data NewBatch is Json { records: NewRecords }
+data NewBatch is Json { records: NewRecords, dry_run: Bool = false }
 
 fn add_batch(by: Assistant, request: Request, batch: NewBatch) -> Response {
   if by.caller.role < Role.curator.rank
@@ -44,7 +44,9 @@ fn add_batch(by: Assistant, request: Request, batch: NewBatch) -> Response {
       }
     }
 
-    http.json_of(201, summary)
+    if not batch.dry_run { return http.json_of(201, summary) }
+    tx.dry_run()
+    http.json_of(200, summary)
   })
 }
 

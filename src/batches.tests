@@ -3,8 +3,8 @@ import json
 import tasks
 import server/scenarios { Reply, TestClient, day, move_clock, power_loss, start }
 import ./clients {
-  holotype, reversal, synonym, cite, declare_on, identification, identify, identify_on, log_in,
-  refusal, send_batch, sign_up, with_new_server,
+  try_batch, holotype, reversal, synonym, cite, declare_on, identification, identify, identify_on,
+  log_in, refusal, send_batch, sign_up, with_new_server,
 }
 import ./roles { Role }
 
@@ -48,6 +48,7 @@ test "a batch needs a live catalog" {
     enter_earlier_history(root)
     reply = send_batch(cy, [identification(in_year(1920), "ENT 2", cerifera)])
     expect refusal(reply) == "409 not_live" and not reply.contains(`"record"`)
+    expect refusal(try_batch(cy, drawer())) == "409 not_live"
 
     expect root.post("/go-live", "").status() == 204
     answer = cite(cy, "name", mellifica, in_year(1896))
@@ -194,6 +195,7 @@ test "only a curator's batch may have more than identifications" {
       expect send_batch(ann, drawer()).status() == 201
     } else {
       expect refusal(send_batch(ann, drawer())) == "403 forbidden"
+      expect refusal(try_batch(ann, drawer())) == "403 forbidden"
       expect refusal(send_batch(ann, [drawer()[1], record])) == "403 forbidden"
       expect is_unknown(cy, "specimen", "ENT 2")
     }
@@ -229,7 +231,10 @@ test "the earlier history's rules apply in the list's order, and a refusal saves
       (labeled, undated, "400 date_needed"),
       (labeled, identification("2027-03-02", "ENT 4", indica), "400 future_date"),
     ] {
-      expect refusal_at(send_batch(cy, [first, second])) == "{expected} at 1"
+      reply = send_batch(cy, [first, second])
+      expect refusal_at(reply) == "{expected} at 1"
+      tried = try_batch(cy, [first, second])
+      expect tried.status() == reply.status() and tried.body == reply.body
     }
 
     expect is_unknown(cy, "specimen", "ENT 3")
@@ -258,5 +263,50 @@ test "the other routes take only today's records for what came in a batch" {
     expect refusal(declare_on(cy, in_year(1980), cerifera, mellifera)) == "409 date_closed"
     expect identify(cy, "ENT 2", mellifera).status() == 201
     expect_drawers_past(cy, now: mellifera)
+  })
+}
+
+// ## Dry runs
+
+test "a dry run gets the batch's reply, and saves nothing, not even its idempotency key" {
+  with_catalog(cy => {
+    keyed = cy.with_header("idempotency-key", "drawer 7")
+    for client in [cy, keyed, keyed] {
+      tried = try_batch(client, drawer())
+      expect tried.status() == 200 and tried.body == drawer_reply
+    }
+
+    if each(false, true) {
+      power_loss()
+      start([])
+    }
+
+    expect is_unknown(cy, "specimen", "ENT 2") and is_unknown(cy, "name", cerifera)
+    expect cy.get("/names/Apis%20mellifica").json_at("holotype") == "null"
+    reply = send_batch(keyed, drawer())
+    expect reply.status() == 201 and reply.body == drawer_reply
+    expect refusal(try_batch(keyed, drawer())) == "409 key_reused"
+  })
+}
+
+test "a batch closes the days before its latest record, and a dry run closes none" {
+  is_dry_run = each(false, true)
+  with_catalog(cy => {
+    move_clock(day)
+    records = [identification("2027-03-02", "ENT 2", cerifera)]
+    _ = if is_dry_run { try_batch(cy, records) } else { send_batch(cy, records) }
+    move_clock(-day)
+    expect identify(cy, "ENT 2", mellifera).status() == if is_dry_run { 201 } else { 409 }
+  })
+}
+
+// A null may be a script's unset variable, and a batch can't be taken back.
+test "a batch whose `dry_run` is misspelled, or isn't true or false, is refused" {
+  with_catalog(cy => {
+    for field in [`"dryrun":true`, `"dry_run":"true"`, `"dry_run":1`, `"dry_run":null`] {
+      expect cy.post("/batches", "\{{field},\"records\":[{drawer()[0]}]}").status() == 400
+    }
+
+    expect is_unknown(cy, "specimen", "ENT 2")
   })
 }

@@ -103,5 +103,9 @@ pub fn send_batch(client: TestClient, records: [Text]) -> Reply {
   client.post("/batches", "\{\"records\":[{records.join(",")}]}")
 }
 
+pub fn try_batch(client: TestClient, records: [Text]) -> Reply {
+  client.post("/batches", "\{\"dry_run\":true,\"records\":[{records.join(",")}]}")
+}
+
 // A reply's status and its error, as in "409 date_closed".
 pub fn refusal(reply: Reply) -> Text { "{reply.status()} {reply.text_at("error")}" }
