@@ -34,7 +34,7 @@ None.
 - There's no quota on records, and a history is sent whole. So a runaway script can fill the server's memory, or make a specimen's history too large to read: 70,000 identifications with the longest notes get 507, though citations still work.
 - Anyone may join and read the whole catalog, including notes and the names of those who made the records. Nothing checks whose a member's name is, and two may look alike, so give a role by the `id` that the person got on joining.
 - A token lasts 30 days, and a member's 21st login ends the one that was used least recently. Logging out ends only the token that was sent.
-- A record whose author's role is lowered while its body is still arriving isn't saved. It gets 403, or 503 if the body took some seconds.
+- A record whose author's role is lowered while its body is still arriving isn't saved. It gets 403. If the body took some seconds, it gets 503 instead, or 401 for a batch.
 - A body's field that its route doesn't take gets 400 `unknown_field`. Joining, logging in and out, and going live ignore one. `unknown_name` always means a species name that isn't on record.
 - An admin who tries to change their own role gets 403 `outranked`. Accounts aren't deleted or renamed, and a member who is lowered keeps their tokens, and their name on the records that they made.
 - Changing a password gets 403 `bad_password` if the old one is wrong, and 400 if joining would refuse the new one. Nobody can set another member's password, so one that's forgotten means a new account.

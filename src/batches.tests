@@ -1,10 +1,12 @@
 // A drawer's old labels come in one batch, after the catalog has gone live.
 import json
 import tasks
-import server/scenarios { Reply, TestClient, day, move_clock, power_loss, start }
+import server/scenarios {
+  Reply, TestClient, anonymous, as_user, wait, day, move_clock, power_loss, start,
+}
 import ./clients {
-  try_batch, holotype, reversal, synonym, cite, declare_on, identification, identify, identify_on,
-  log_in, refusal, send_batch, sign_up, with_new_server,
+  set_role, try_batch, holotype, reversal, synonym, cite, declare_on, identification, identify,
+  identify_on, log_in, refusal, send_batch, sign_up, with_new_server,
 }
 import ./roles { Role }
 
@@ -307,6 +309,133 @@ test "a batch whose `dry_run` is misspelled, or isn't true or false, is refused"
       expect cy.post("/batches", "\{{field},\"records\":[{drawer()[0]}]}").status() == 400
     }
 
+    expect is_unknown(cy, "specimen", "ENT 2")
+  })
+}
+
+// ## Races, crashes and retries
+
+test "of two batches that bring the same specimen at once, just one is saved" {
+  with_catalog(cy => {
+    assistants = ["ann", "bo"].map(name => sign_up(name, :assistant))
+    (specimens, names) = (["ENT 4", "ENT 6"], ["Apis florea", "Apis dorsata"])
+    replies = simulate(only: [], () => {
+      tasks.map_index(2, i => {
+        records = [specimens[i], "ENT 5"].map(it => identification(in_year(1900), it, names[i]))
+        send_batch(assistants[i], records)
+      })
+    })
+
+    (winner, loser) = if replies[0].status() == 201 { (0, 1) } else { (1, 0) }
+    expect replies[winner].status() == 201
+    expect refusal_at(replies[loser]) == "409 already_on_record at 1"
+    expect is_unknown(cy, "name", names[loser]) and is_unknown(cy, "specimen", specimens[loser])
+    expect cite(cy, "specimen", "ENT 5", in_year(1940)).text_at("then.accepted_name")
+      == names[winner]
+  })
+}
+
+test "a name that's first used as its drawer arrives keeps the first answer that it gave" {
+  with_catalog(cy => {
+    ann = sign_up("ann", :assistant)
+    (batch, answer) = simulate(
+      only: [],
+      () => tasks.all(
+        () => send_batch(cy, drawer()),
+        () => {
+          expect identify(ann, "ENT 7", cerifera).status() == 201
+          cite(ann, "name", cerifera, in_year(1940))
+        },
+      ),
+    )
+
+    if batch.status() == 201 {
+      expect answer.text_at("then.accepted_name") == mellifica
+    } else {
+      expect refusal_at(batch) == "409 already_on_record at 2" and answer.json_at("then") == "null"
+    }
+
+    expect cite(ann, "name", cerifera, in_year(1940)).body == answer.body
+  })
+}
+
+fn drawers_histories(client: TestClient) -> List<Text> {
+  paths = [
+    "/specimens/ENT%202", "/specimens/ENT%2010", "/names/Apis%20cerifera",
+    "/names/Apis%20mellifica",
+  ]
+  paths.map(path => client.get(path).body)
+}
+
+test "whatever fails, a batch is seen and saved whole or not at all, and a retry doesn't repeat it" {
+  with_catalog(cy => {
+    (keyed, rae) = (cy.with_header("idempotency-key", "drawer 7"), sign_up("rae", :reader))
+    without = drawers_histories(rae)
+    (first, seen) = simulate(
+      () => tasks.all(
+        () => send_batch(keyed, drawer()),
+        () => cite(rae, "specimen", "ENT 2", in_year(1940)),
+      )
+    )
+
+    power_loss()
+    start([])
+    recovered = drawers_histories(rae)
+    retry = send_batch(keyed, drawer())
+    expect retry.status() == 201 and retry.body == drawer_reply
+    expect rae.get("/specimens/ENT%202").int_at("identifications.size") == 2
+    expect_drawers_past(rae, now: cerifera)
+
+    was_told = first.end is :status(201) or seen.end is :status(200)
+    expect recovered == drawers_histories(rae) or (recovered == without and not was_told)
+    if seen.end is :status(200) {
+      expect seen.body == cite(rae, "specimen", "ENT 2", in_year(1940)).body
+    }
+  })
+}
+
+test "a batch of 2,000 gets the same reply after a restart, and isn't saved again" {
+  with_catalog(cy => {
+    ann = sign_up("ann", :assistant).with_header("idempotency-key", "cabinet 1")
+    records = List.filled_by(2_000, number => {
+      record = json.object().put("kind", "identification").put("specimen", "BULK {number}")
+      record.put("name", mellifera).put("date", in_year(1960)).put("note", "a".repeat(200)).finish()
+    })
+
+    first = send_batch(ann, records)
+    expect first.status() == 201 and first.json_at("new_names") == "[]"
+    expect first.int_at("records") == 2_000 and first.int_at("new_specimens.size") == 2_000
+
+    power_loss()
+    start([])
+    again = send_batch(ann, records)
+    expect again.status() == 201 and again.body == first.body
+    for number in [0, 1_999] {
+      history = cy.get("/specimens/BULK%20{number}")
+      expect history.int_at("identifications.size") == 1
+      expect history.text_at("identifications.0.note") == "a".repeat(200)
+    }
+  })
+}
+
+test "a curator who is made an assistant while sending a drawer can't finish it" {
+  // This route's caller is signed in before its large body is read. The server library does that
+  // again after a slow body, and ends the request if their role is lower.
+  (sending, status) = each((2s, 403), (4s, 401))
+  with_catalog(cy => {
+    joined = anonymous().post("/join", "name=di&password=di+password", :form)
+    (di, id, root) = (as_user("di").with_login(joined), joined.text_at("id"), log_in("root"))
+    _ = set_role(root, id, :curator)
+    (batch, demotion) = tasks.all(
+      () => send_batch(di.with_slow_body(sending), drawer()),
+      () => {
+        wait(1s)
+        set_role(root, id, :assistant)
+      },
+    )
+
+    expect demotion.status() == 204 and batch.status() == status
+    expect send_batch(di, drawer()).status() == 403
     expect is_unknown(cy, "specimen", "ENT 2")
   })
 }
