@@ -25,6 +25,29 @@ type Step =
 
 type Steps = List<Step> where it.size <= 24
 
+// The steps that a batch can hold.
+type Record =
+  | identify(Pinned, Species)
+  | declare(Species, Species)
+  | reverse_ruling(Species)
+  | typify(Species, Pinned)
+
+fn Record.step(self) -> Step {
+  match self {
+    :identify(specimen, species) => :identify(specimen, species)
+    :declare(junior, senior) => :declare(junior, senior)
+    :reverse_ruling(species) => :reverse_ruling(species)
+    :typify(species, specimen) => :typify(species, specimen)
+  }
+}
+
+// This is counted from the day on which the batch is sent.
+type DrawerDay = Int where -5 <= it <= 1
+type Drawer = List<(DrawerDay, Record)> where 8 <= it.size <= 20
+
+// These leave some names and specimens for a batch to bring.
+type FewSteps = List<Step> where it.size <= 3
+
 data Snapshot {
   known: List<Species> = [],
   identified_as: Map<Pinned, Species> = Map(),
@@ -45,16 +68,18 @@ fn Snapshot.has_a_loop(self) -> Bool { Species.all.any(species => @chain(species
 
 fn Snapshot.apply(edit self, step: Step) {
   match step {
-    :identify(specimen, species) => {
-      @identified_as[specimen] = species
-      @known.push(species)
-    }
-    :declare(junior, senior) => {
-      @gives_way_to[junior] = senior
-      @known.extend([junior, senior])
-    }
+    :identify(specimen, species) => @identified_as[specimen] = species
+    :declare(junior, senior) => @gives_way_to[junior] = senior
     :reverse_ruling(species) => _ = @gives_way_to.swap_remove(species)
     else => {}
+  }
+}
+
+fn mentioned(step: Step) -> List<Species> {
+  match step {
+    :identify(_, species) => [species]
+    :declare(junior, senior) => [junior, senior]
+    else => []
   }
 }
 
@@ -64,7 +89,16 @@ fn date_of(day_number: Int) -> Text {
   "{date}"
 }
 
-data Entry { step: Step, day: Int, by: Text, note: Text }
+data Entry {
+  step: Step,
+  day: Int,
+  by: Text,
+  note: Text,
+  entered: Int? = none,  // The day on which its batch was saved.
+
+  // The names that were on record before its batch. It doesn't put those on record any earlier.
+  old_names: List<Species> = [],
+}
 
 data Model {
   // The records that were accepted, oldest first. Those of one day are in the order that they came.
@@ -94,7 +128,9 @@ fn Model.add(edit self, take entry: Entry) {
 fn Model.evening_of(self, day_number: Int) -> Snapshot {
   var snapshot = Snapshot {}
   for entry in @entries {
-    if entry.day <= day_number { snapshot.apply(entry.step) }
+    if entry.day > day_number { continue }
+    snapshot.apply(entry.step)
+    snapshot.known.extend(mentioned(entry.step).filter(it => not entry.old_names.has(it)))
   }
 
   snapshot
@@ -110,8 +146,8 @@ fn rules_on(step: Step) -> Species? {
 }
 
 // Returns the status and the error that a record gets, or none if it's accepted.
-fn Model.refusal(self, new: Entry) -> Text? {
-  if not @is_live and new.day > 0 { return "400 future_date" }
+fn Model.refusal(self, new: Entry, today: Int) -> Text? {
+  if new.day > today { return "400 future_date" }
   if @is_closed(new.day) { return "409 date_closed" }
   if rules_on(new.step) is some(species)
       and @entries.any(entry => rules_on(entry.step) == species and entry.day > new.day) {
@@ -140,6 +176,30 @@ fn Model.refusal(self, new: Entry) -> Text? {
       }
     }
     else => {}
+  }
+
+  none
+}
+
+// Adds a batch, or returns its refusal, as in "409 date_closed at 3", and adds nothing.
+fn Model.add_batch(edit self, batch: [Entry]) -> Text? {
+  before = @now()
+
+  // The earlier history's rules apply, under which any mention puts a name on record.
+  var tried = Model { ..self, is_live: false }
+  for position, entry in batch {
+    is_old = match entry.step {
+      :identify(specimen, _) => before.identified_as.has(specimen)
+      else => rules_on(entry.step) is some(species) and before.known.has(species)
+    }
+
+    if is_old { return "409 already_on_record at {position}" }
+    if tried.refusal(entry, @day) is some(refusal) { return "{refusal} at {position}" }
+    tried.add(entry)
+  }
+
+  for entry in batch {
+    @add(Entry { ..entry, entered: @day, old_names: before.known })
   }
 
   none
@@ -175,7 +235,9 @@ fn Model.answer(self, subject: Subject, day_number: Int) -> Text? {
 
 // `value` is JSON.
 fn Entry.shown(self, field: Str, value: Str) -> Text {
-  "\{\"{field}\":{value},\"date\":\"{date_of(@day)}\",\"recorded_by\":\"{@by}\",\"note\":\"{@note}\"}"
+  stamp = "\"date\":\"{date_of(@day)}\",\"recorded_by\":\"{@by}\",\"note\":\"{@note}\""
+  entered = @entered.map(day => ",\"entered\":\"{date_of(day)}\"") else ""
+  "\{\"{field}\":{value},{stamp}{entered}}"
 }
 
 fn Model.specimen_history(self, specimen: Pinned) -> Text? {
@@ -207,6 +269,17 @@ fn Model.name_history(self, species: Species) -> Text? {
 
   heading = "\"name\":\"{spelled(species)}\",\"since\":\"{date_of(since)}\""
   "\{{heading},\"holotype\":{holotype},\"rulings\":[{rulings.join(",")}]}"
+}
+
+// The reply to a batch of `count` records that led from `before` to this snapshot.
+fn Snapshot.summary(self, before: Snapshot, count: Int) -> Text {
+  names = Species.all.filter(it => @known.has(it) and not before.known.has(it))
+  specimens = Pinned.all.filter(it => @identified_as.has(it) and not before.identified_as.has(it))
+  json.object()
+    .put("records", count)
+    .put("new_names", names.map(it => spelled(it)).sorted())
+    .put("new_specimens", specimens.map(it => numbered(it)).sorted())
+    .finish()
 }
 
 // ## Comparing them with the server's
@@ -267,12 +340,56 @@ fn Model.record(edit self, curator: TestClient, step: Step, note: Str) {
   if not @is_live { body["date"] = date_of(@day) }
   reply = curator.post(path, json.encode(body))
   entry = Entry { step, day: @day, by: curator.name, note }
-  if @refusal(entry) is some(expected) {
+  if @refusal(entry, today: if @is_live { @day } else { 0 }) is some(expected) {
     expect clients.refusal(reply) == expected
   } else {
     expect reply.status() == 201 and reply.text_at("date") == date_of(@day)
     @add(entry)
   }
+}
+
+fn Entry.in_a_batch(self) -> Text {
+  (path, fields) = request_for(@step)
+  var body = Map.of_pairs(fields)
+  body["kind"] = path.trim_prefix("/").trim_suffix("s")
+  body["date"] = date_of(@day)
+  body["note"] = @note
+  json.encode(body)
+}
+
+// Sends a batch as a dry run and then for real, and says whether it was saved.
+fn Model.send_batch(edit self, curator: TestClient, batch: [Entry]) -> Bool {
+  before = @now()
+  refusal = @add_batch(batch)
+  records = batch.map(entry => entry.in_a_batch())
+  (tried, reply) = (clients.try_batch(curator, records), clients.send_batch(curator, records))
+  expect tried.body == reply.body
+  if refusal is some(expected) {
+    expect "{clients.refusal(reply)} at {reply.int_at("record")}" == expected
+    expect tried.status() == reply.status()
+  } else {
+    expect tried.status() == 200 and reply.status() == 201
+    expect reply.body == @now().summary(before, batch.size)
+  }
+
+  refusal is none
+}
+
+// Few generated batches are accepted as they come. So like a curator, this drops each record that's
+// refused, and sends the rest again.
+fn Model.bring_in(edit self, curator: TestClient, drawer: [(DrawerDay, Record)]) {
+  var batch = List<Entry>()
+  for index, (day, record) in drawer {
+    entry = Entry { step: record.step(), day: @day + day, by: curator.name, note: "label {index}" }
+    var tried = copy self
+    if tried.add_batch(batch + [entry]) is none {
+      batch.push(entry)
+    } else {
+      expect not @send_batch(curator, batch + [entry])
+    }
+  }
+
+  if not batch.is_empty() { expect @send_batch(curator, batch) }
 }
 
 fn Model.move_by(edit self, days: Int) {
@@ -303,7 +420,8 @@ fn Model.take_steps(edit self, curators: [TestClient], steps: [Step]) {
 // The earlier history begins so recently that it may run up to today, or past it.
 const first_day = -3
 
-fn compare(earlier: [Step], steps: [Step]) {
+// Each drawer is brought in once the catalog is live, and then its own steps are taken.
+fn compare(earlier: [Step], steps: [Step], drawers: [(Drawer, FewSteps)] = []) {
   clients.with_new_server(() => {
     curators = ["cy", "di"].map(name => clients.sign_up(name, :curator))
     reader = clients.sign_up("rae", :reader)
@@ -315,6 +433,10 @@ fn compare(earlier: [Step], steps: [Step]) {
     model.is_live = true
     model.day = 0
     model.take_steps(curators, steps)
+    for (drawer, later) in drawers {
+      model.bring_in(curators[0], drawer)
+      model.take_steps(curators, later)
+    }
 
     // From the day before the first record to the day after the last, and around today.
     days = model.entries.map(entry => entry.day) + [model.day]
@@ -370,6 +492,16 @@ test "the server agrees with them whatever order its earlier rulings come in" (
   })
 
   compare(on_their_days(earlier), [])
+}
+
+test "the server agrees with them when drawers are brought in after it's live" (
+  earlier: FewSteps,
+  steps: FewSteps,
+  first: (Drawer, FewSteps),
+  second: (Drawer, FewSteps),
+) {
+  set_time_limit(120s)
+  compare(earlier, steps, [first, second])
 }
 
 test "two names can swap places over time, or within a day" {
