@@ -21,7 +21,7 @@ None.
 - A name is two or three words of unaccented letters and hyphens, in up to 200 characters. A specimen's number is up to 100 printable ASCII characters, with a letter or a digit among them. Case and extra spaces are ignored in both, except that a record's name is checked for an author first. A note has up to 1,000 characters.
 - A name has no author or year, so two homonyms count as one name.
 - A name may give way to one that is itself a synonym. A name that's already a synonym needs its ruling reversed before it takes another.
-- In the earlier history, a synonym is tried against each later form of its senior's chain. If that takes over a second, which needs hundreds of thousands of links in all, it gets 422 and isn't saved.
+- In the earlier history, a synonym is tried against each later form of its senior's chain. If that takes over a second, which needs hundreds of thousands of links in all, it gets 422 and isn't saved. A batch follows only its own links, and has 20 seconds for all of them, while other writers wait.
 - A holotype needs a name and a specimen that are on record by its date, or in a batch, that an earlier record of the same batch mentions by then. The specimen needn't be identified as that name, may define several names, and is cited by its identification like any other.
 - A holotype is permanent, even one that was entered by mistake. There are no lectotypes or neotypes.
 - A cited name's `now` starts again from that name, and not from what it meant then.

@@ -11,7 +11,9 @@ import ./roles { Assistant, Role }
 import ./state { database }
 
 pub fn add_routes(edit router: http.Router<Text>) {
-  router.with(http.Options { max_body: 1 << 20 }, large => {
+  // A batch that builds a chain of 2,000 synonyms can take seconds to check for loops. Other
+  // writers wait meanwhile, so this is less than the 30 s that they have.
+  router.with(http.Options { max_body: 1 << 20, cpu: 20s }, large => {
     large.with_errors(batch_error_reply, group => group.write("POST /batches", add_batch))
   })
 }

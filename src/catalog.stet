@@ -155,15 +155,25 @@ data Span { name: Name, from: Date, until: Date? }
 
 // Says whether following synonyms from `name` meets `target` on `from` or on any later day. It
 // follows each link for all of its days together, so a long chain isn't walked again for each date.
-fn Catalog.ever_leads_to(self, name: Name, target: Name, from: Date) -> Bool {
-  claim result == leads_to_from(@rulings, name, target, from)
+// It stops at any name in `dead_ends`, which the caller knows not to lead there.
+fn Catalog.ever_leads_to(
+  self,
+  name: Name,
+  target: Name,
+  from: Date,
+  dead_ends: store.Table<Name, Date>,
+) -> Bool {
+  spec may_stop = none_leads_to(@rulings, dead_ends, target)
+  claim if may_stop { result == leads_to_from(@rulings, name, target, from) }
 
   var pending: List<Span> = [Span { name, from, until: none }]
   while pending.pop() is some(span) {
     invariant every left in pending { left.covers(left.from) }
     invariant every date: Date {
-      any_leads_to(@rulings, pending, target, date)
-        == (from <= date and leads_to(@rulings, name, target, date))
+      if may_stop {
+        any_leads_to(@rulings, pending, target, date)
+          == (from <= date and leads_to(@rulings, name, target, date))
+      }
     }
 
     prove every date: Date { leads_by_its_senior(@rulings, span.name, target, date) } by {
@@ -171,7 +181,7 @@ fn Catalog.ever_leads_to(self, name: Name, target: Name, from: Date) -> Bool {
     }
 
     if span.name == target { return true }
-    pending.append(@seniors_during(span))
+    if not dead_ends.has(span.name) { pending.append(@seniors_during(span)) }
   }
 
   false
@@ -289,7 +299,10 @@ pub fn Catalog.declare_synonym(edit self, junior: Name, senior: Name, stamp: Sta
   if @senior_on(junior, stamp.date) is not none { fail Refusal.already_a_synonym }
 
   // This will be the name's last ruling, so it stands on every later day too.
-  if @ever_leads_to(senior, junior, stamp.date) { fail Refusal.synonym_loop }
+  if @ever_leads_to(senior, junior, stamp.date, dead_ends: store.Table()) {
+    fail Refusal.synonym_loop
+  }
+
   @mention(junior, stamp.date)
   @mention(senior, stamp.date)
   add_ruling(edit @rulings, junior, Ruling { senior, stamp })
@@ -453,7 +466,7 @@ fn Catalog.add_from_batch(
     :synonym(junior, senior) => {
       @check_in_order(junior, stamp.date)
       if @senior_on(junior, stamp.date) is not none { fail Refusal.already_a_synonym }
-      if @ever_leads_to(senior, junior, stamp.date) { fail Refusal.synonym_loop }
+      if @would_loop(was, junior, senior, stamp.date) { fail Refusal.synonym_loop }
       @mention(junior, stamp.date)
       @mention_if_new(was, senior, stamp.date)
       add_ruling(edit @rulings, junior, Ruling { senior, stamp })
@@ -486,6 +499,13 @@ fn Catalog.is_new_history(self, record: Record) -> Bool {
     :synonym(name, _) | :reversal(name) => not @has(:name(name))
     :holotype(_, _) => true  // No citation goes by one.
   }
+}
+
+// A whole batch is one change, so this avoids following a long chain again for each record. Nothing
+// leads to a name that hasn't been mentioned, and no old name leads to a new one.
+fn Catalog.would_loop(self, was: Catalog, junior: Name, senior: Name, date: Date) -> Bool {
+  if not @names.has(junior) { return senior == junior }
+  @ever_leads_to(senior, junior, date, dead_ends: was.names)
 }
 
 // An earlier `since` would turn a final `then: null` into an answer.

@@ -186,6 +186,12 @@ pub spec fn leads_to_from(rows: Rulings, name: Name, target: Name, from: Date) -
   any date: Date { from <= date and leads_to(rows, name, target, date) }
 }
 
+spec fn none_leads_to(rows: Rulings, names: store.Table<Name, Date>, target: Name) -> Bool {
+  every name: Name, date: Date {
+    if names.row(name) is not none { not leads_to(rows, name, target, date) }
+  }
+}
+
 spec fn is_before(date: Date, until: Date?) -> Bool {
   if until is some(end) { date < end } else { true }
 }

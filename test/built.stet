@@ -36,3 +36,10 @@ pub fn log_in_as_admin() -> web.Client {
   api.auth = web.bearer_from_secret(copy token, url)
   api
 }
+
+// A different name of the greatest length for each number.
+pub fn long_name(number: Int) -> Text {
+  var name = "Aus "
+  for digit in number.zero_pad(196).bytes { name.push(digit - '0' + 'a') }
+  name
+}

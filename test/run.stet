@@ -4,20 +4,13 @@ import exec
 import json { Json }
 import time { Date }
 import web
-import ./built { log_in_as_admin, start }
+import ./built { log_in_as_admin, long_name, start }
 
 data Recorded is Json { date: Text }
 data Meaning { accepted_name: Text, chain: List<Text> }
 data Answer is Json { then: Meaning, now: Meaning, is_final: Bool }
 
 const links = 2_000
-
-// A different name of the greatest length for each number.
-fn long_name(number: Int) -> Text {
-  var name = "Aus "
-  for digit in number.zero_pad(196).bytes { name.push(digit - '0' + 'a') }
-  name
-}
 
 // Returns the status of the reply. `day` is counted from the start of 1950.
 fn declare(api: web.Client, junior: Int, senior: Int, day: Int) -> Int {

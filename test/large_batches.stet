@@ -1,0 +1,77 @@
+// Sends the built server the largest batches, and those whose checks take the longest.
+import exec
+import json { Json }
+import web
+import ./built { log_in_as_admin, long_name, start }
+
+data Summary is Json { records: Int, new_names: List<Text>, new_specimens: List<Text> }
+data Meaning { chain: List<Text> }
+data Answer is Json { then: Meaning }
+
+const most = 2_000
+
+// Each batch has names of its own.
+fn name(batch: Int, number: Int) -> Text { long_name(batch * 10_000 + number) }
+
+fn record(kind: Str, name: Str, field: Str, value: Str) -> Text {
+  json.object()
+    .put("kind", kind)
+    .put("name", name)
+    .put(field, value)
+    .put("date", "1900-01-01")
+    .finish()
+}
+
+fn synonym(junior: Str, senior: Str) -> Text { record("synonym", junior, "synonym_of", senior) }
+
+// This fails if the batch is refused.
+fn send(api: web.Client, key: Str, records: [Text]) -> Summary {
+  body = "\{\"records\":[{records.join(",")}]}"
+  request = web.Request {
+    method: "POST",
+    headers: [("idempotency-key", key)],
+    body: :bytes("application/json", body.bytes),
+  }
+
+  json.decode<Summary>(api.request("/batches", request).body)
+}
+
+fn main() {
+  var server = start()
+  api = log_in_as_admin()
+  _ = api.request("/go-live", web.Request { method: "POST" })
+
+  // This has the largest reply, which has to be kept for a retry.
+  pairs = List.filled_by(most, i => synonym(name(0, i), name(0, most + i)))
+  first = send(api, "pairs", pairs)
+  if first.new_names != List.filled_by(2 * most, i => name(0, i)) { panic("a name isn't listed") }
+
+  // Each link is put ahead of all the others, so a plain search for a loop would follow them all.
+  _ = send(api, "chain", List.filled_by(most, i => synonym(name(1, i + 1), name(1, i))))
+
+  // Here something already leads to each junior, and the chain goes on into the one above.
+  var links: List<Text> = []
+  for pair in reverse 0..most / 2 {
+    i = pair * 2
+    senior = if i + 2 == most { name(1, most) } else { name(2, i + 2) }
+    links.extend([synonym(name(2, i), name(2, i + 1)), synonym(name(2, i + 1), senior)])
+  }
+
+  _ = send(api, "links", links)
+
+  // Each holotype's name is on record only from a later day, so it's looked for in the batch.
+  specimen = "7".repeat(100)
+  labels = List.filled_by(most / 2, i => record("identification", name(0, i), "specimen", specimen))
+  types = List.filled_by(most / 2, i => record("holotype", name(0, i), "specimen", specimen))
+  _ = send(api, "types", (labels + types).map(it => it.replace("1900", "1850")))
+
+  _ = exec.stop(server, :kill, 0s)
+  server = start()
+  if send(api, "pairs", pairs) != first { panic("a retry got another reply") }
+  citation = json.object().put("name", name(2, 0)).put("date", "1900-01-01").finish()
+  if api.post_json<Answer>("/citations", citation).then.chain.size != 2 * most + 1 {
+    panic("the answer is wrong after a restart")
+  }
+
+  if exec.stop(server, :term, 10s) is not :exited(0) { panic("the server didn't stop cleanly") }
+}
