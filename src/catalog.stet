@@ -1,5 +1,5 @@
 // The collection's records. They're only ever added, so a correction is a later record.
-part terms, proofs/past, proofs/loops
+part terms, proofs/past, proofs/loops, proofs/batches
 
 import time { Date }
 import server/store
@@ -119,7 +119,7 @@ pub fn Catalog.senior_on(self, name: Name, date: Date) -> Name? {
   claim result == senior_of(@rulings, name, date)
 
   for number in reverse 0..@rulings.count_under(name) {
-    invariant senior_of(@rulings, name, date) == last_ruled(@rulings, name, date, number)
+    invariant senior_of(@rulings, name, date) == last_ruling(@rulings, name, date, number)?.senior
 
     ruling = @ruling(name, number)
     if ruling.stamp.date <= date { return ruling.senior }
@@ -209,7 +209,8 @@ fn Catalog.seniors_during(self, span: Span) -> List<Span> {
     invariant every date: Date {
       if span.from <= date and is_before(date, until) {
         span.covers(date)
-          and senior_of(@rulings, span.name, date) == last_ruled(@rulings, span.name, date, number)
+          and senior_of(@rulings, span.name, date)
+            == last_ruling(@rulings, span.name, date, number)?.senior
       }
     }
 
@@ -393,14 +394,18 @@ fn add_identification(edit rows: Identifications, specimen: SpecimenId, added: I
 fn add_ruling(edit rows: Rulings, name: Name, added: Ruling) {
   claim adds_ruling(old rows, rows, name, added)
   claim if numbers_rulings(old rows) { numbers_rulings(rows) }
+  claim every other: Name {
+    rows.count_in(:under(other))
+      == (old rows).count_in(:under(other)) + if other == name { 1 } else { 0 }
+  }
 
   number = rows.count_under(name)
   rows.insert((name, number), added)
 
   // The earlier rows say what they did before.
   prove every other: Name, date: Date {
-    last_ruled(rows, other, date, (old rows).count_in(:under(other)))
-      == senior_of(old rows, other, date)
+    last_ruling(rows, other, date, (old rows).count_in(:under(other)))
+      == ruling_on(old rows, other, date)
   }
 }
 
@@ -435,9 +440,24 @@ fn BatchEntry.mentions_by(self, name: Name, date: Date) -> Bool {
 // to those, so no citation's answer changes, even for a closed day. After a failure, the earlier
 // entries are still in the catalog, so the caller has to let its whole change fail.
 pub fn Catalog.add_batch(edit self, entries: [BatchEntry], recorded_by: Str, today: Date) {
+  claim if succeeds {
+    old @is_live and @adds_batch_to(old self, today) and @keeps_answers_of(old self)
+  }
+
+  claim if succeeds and (old self).knows_its_names() { @knows_its_names() }
+  claim if succeeds and (old self).knows_its_names() and (old self).is_sound() { @is_sound() }
+  claim if succeeds and (old self).has_no_gaps() { @has_no_gaps() }
+  claim if succeeds and (old self).has_nothing_later() { @has_nothing_later() }
+
   if not @is_live { fail Refusal.not_live }
   was = copy self
   for position, entry in entries {
+    invariant @adds_batch_to(was, today), @keeps_answers_of(was)
+    invariant if was.knows_its_names() { @knows_its_names() }
+    invariant if was.knows_its_names() and was.is_sound() { @is_sound() }
+    invariant if was.has_no_gaps() { @has_no_gaps() }
+    invariant if was.has_nothing_later() { @has_nothing_later() }
+
     date = entry.date else fail RefusedEntry { position, refusal: :undated_in_batch }
     stamp = Stamp { date, recorded_by, note: entry.note, entered: today }
     @add_from_batch(was, entries[..position], entry.record, stamp, today) catch refusal {
@@ -455,6 +475,16 @@ fn Catalog.add_from_batch(
   stamp: Stamp,
   today: Date,
 ) {
+  claim if (old self).adds_batch_to(was, today) and stamp.entered == today {
+    @adds_batch_to(was, today)
+  }
+
+  claim if (old self).keeps_answers_of(was) { @keeps_answers_of(was) }
+  claim if (old self).is_partway_from(was) and stamp.entered == today { @knows_its_names() }
+  claim if (old self).is_partway_from(was) and (old self).is_sound() { @is_sound() }
+  claim if (old self).has_no_gaps() { @has_no_gaps() }
+  claim if (old self).has_nothing_later() { @has_nothing_later() }
+
   if not was.is_new_history(record) { fail Refusal.already_on_record }
   if stamp.date > today { fail Refusal.future_date }
 
@@ -470,12 +500,16 @@ fn Catalog.add_from_batch(
       @mention(junior, stamp.date)
       @mention_if_new(was, senior, stamp.date)
       add_ruling(edit @rulings, junior, Ruling { senior, stamp })
+      prove if (old self).is_partway_from(was) and (old self).is_sound() { @is_sound() } by {
+        no_new_loop(old self, @rulings, junior, Ruling { senior, stamp })
+      }
     }
     :reversal(name) => {
       @check_in_order(name, stamp.date)
       if not @names.has(name) { fail Refusal.unknown_name }
       if @senior_on(name, stamp.date) is none { fail Refusal.not_a_synonym }
       add_ruling(edit @rulings, name, Ruling { senior: none, stamp })
+      proof no_new_loop(old self, @rulings, name, Ruling { senior: none, stamp })
     }
     :holotype(name, specimen) => {
       // An old name keeps its `since`, so that doesn't show the batch's mentions of it.
@@ -504,7 +538,23 @@ fn Catalog.is_new_history(self, record: Record) -> Bool {
 // A whole batch is one change, so this avoids following a long chain again for each record. Nothing
 // leads to a name that hasn't been mentioned, and no old name leads to a new one.
 fn Catalog.would_loop(self, was: Catalog, junior: Name, senior: Name, date: Date) -> Bool {
-  if not @names.has(junior) { return senior == junior }
+  spec applies = @is_partway_from(was) and was.names.row(junior) is none
+  claim if applies { result == leads_to_from(@rulings, senior, junior, date) }
+
+  if not @names.has(junior) {
+    prove if applies {
+      leads_to_from(@rulings, senior, junior, date) == (senior == junior)
+    } by {
+      nothing_leads_to_an_unknown_name(self, senior, junior, date)
+    }
+
+    return senior == junior
+  }
+
+  prove if applies { none_leads_to(@rulings, was.names, junior) } by {
+    none_leads_outside(@rulings, was.names, junior)
+  }
+
   @ever_leads_to(senior, junior, date, dead_ends: was.names)
 }
 

@@ -5,7 +5,7 @@ import time { Date }
 import server/http { Request, SignedIn }
 import server/rules
 import server/verbs { Verbs }
-import ./catalog { Catalog, Subject, is_chain, latest, one_chain }
+import ./catalog { Catalog, Stamp, Subject, is_chain, latest, one_chain, ruling_on, standing_on }
 import ./labels { Name, SpecimenId }
 import ./refusals { refused }
 import ./state { database }
@@ -73,19 +73,40 @@ fn meaning_on(catalog: Catalog, subject: Subject, date: Date) -> Meaning? {
     result is none
   }
 
-  // A reader is never told of a name that nobody had used by that date.
+  // A reader is never told of a name that nobody had used by that date. It's on record by then,
+  // unless the record that leads to it came in a batch.
   claim if catalog.knows_its_names() and result is some(meaning) {
-    every name in meaning.chain { catalog.is_on_record(:name(name), date) }
+    every at, name in meaning.chain {
+      catalog.is_on_record(:name(name), latest)
+        and (catalog.is_on_record(:name(name), date)
+          or stamp_before(catalog, subject, date, meaning.chain, at)?.entered is not none)
+    }
   }
 
   chain = catalog.chain_on(try catalog.name_on(subject, date), date)
   Meaning { accepted_name: chain[chain.size - 1], chain }
 }
 
+// The stamp of the record that leads to `chain[at]`. A cited name itself has none.
+spec fn stamp_before(
+  catalog: Catalog,
+  subject: Subject,
+  date: Date,
+  chain: [Name],
+  at: Int,
+) -> Stamp? {
+  if 0 < at < chain.size {
+    return ruling_on(catalog.rulings, chain[at - 1], date)?.stamp
+  }
+
+  :specimen(id) = subject else return none
+  standing_on(catalog.identifications, id, date)?.stamp
+}
+
 // Every change keeps the past (see `State.rules`), so a final answer is given again after it, and
 // doesn't turn into a refusal.
 pub proof fn final_answer_stands(earlier: Catalog, later: Catalog, subject: Subject, date: Date) {
-  require later.keeps_past_of(earlier)
+  require later.keeps_past_of(earlier), earlier.knows_its_names()
 
   // Only a subject that had no answer before can be refused.
   claim if answer(later, subject, date) fails { not (answer(earlier, subject, date) returns _) }

@@ -1,18 +1,22 @@
 // The terms that claims about the catalog use. None of this is built into the program.
 part of catalog
 
-// What the last of a name's first `count` rulings says, leaving out those after `date`.
-pub spec fn last_ruled(rows: Rulings, name: Name, date: Date, count: Int) -> Name? {
+// The last of a name's first `count` rulings, leaving out those after `date`.
+pub spec fn last_ruling(rows: Rulings, name: Name, date: Date, count: Int) -> Ruling? {
   if not (0 < count <= Int.max_value()) { return none }
   if rows.row((name, count - 1)) is some(ruling) and ruling.stamp.date <= date {
-    ruling.senior
+    ruling
   } else {
-    last_ruled(rows, name, date, count - 1)
+    last_ruling(rows, name, date, count - 1)
   }
 }
 
+pub spec fn ruling_on(rows: Rulings, name: Name, date: Date) -> Ruling? {
+  last_ruling(rows, name, date, rows.count_in(:under(name)))
+}
+
 pub spec fn senior_of(rows: Rulings, name: Name, date: Date) -> Name? {
-  last_ruled(rows, name, date, rows.count_in(:under(name)))
+  ruling_on(rows, name, date)?.senior
 }
 
 // The latest of a specimen's first `count` identifications, leaving out those after `date`. Within
@@ -69,13 +73,16 @@ pub spec fn Catalog.is_on_record(self, subject: Subject, date: Date) -> Bool {
 
 pub spec fn Catalog.is_open(self, date: Date) -> Bool { not @is_live or @first_open_day <= date }
 
-// The day is open, and isn't before the name's last ruling.
 pub spec fn Catalog.may_rule(self, name: Name, date: Date) -> Bool {
-  count = @rulings.count_in(:under(name))
-  @is_open(date)
-    and if 0 < count <= Int.max_value() and @rulings.row((name, count - 1)) is some(last) {
-      last.stamp.date <= date
-    }
+  @is_open(date) and is_in_order(@rulings, name, date)
+}
+
+// The day isn't before the name's last ruling.
+pub spec fn is_in_order(rows: Rulings, name: Name, date: Date) -> Bool {
+  count = rows.count_in(:under(name))
+  if 0 < count <= Int.max_value() and rows.row((name, count - 1)) is some(last) {
+    last.stamp.date <= date
+  }
 }
 
 // Each name in `chain` gives way to the next, from `name` to one that's accepted.
@@ -96,6 +103,7 @@ pub spec fn adds_identification(
 ) -> Bool {
   number = was.count_in(:under(id))
   0 <= number <= Int.max_value()
+    and was.row((id, number)) is none
     and now.row((id, number)) == added
     and now.differs_only_at(was, (id, number))
     and every other: SpecimenId, date: Date {
@@ -113,14 +121,15 @@ pub spec fn adds_identification(
 pub spec fn adds_ruling(was: Rulings, now: Rulings, name: Name, added: Ruling) -> Bool {
   number = was.count_in(:under(name))
   0 <= number <= Int.max_value()
+    and was.row((name, number)) is none
     and now.row((name, number)) == added
     and now.differs_only_at(was, (name, number))
     and every other: Name, date: Date {
-      senior_of(now, other, date)
+      ruling_on(now, other, date)
         == if other == name and added.stamp.date <= date {
-          added.senior
+          some(added)
         } else {
-          senior_of(was, other, date)
+          ruling_on(was, other, date)
         }
     }
 }
@@ -139,8 +148,8 @@ pub spec fn adds_names(
   }
 }
 
-// The days that were closed still are, and the same records are in force on them. Whatever could be
-// cited still can.
+// The days that were closed still are. Whatever could be cited still can, and has the same records
+// in force on those days.
 pub spec fn Catalog.keeps_past_of(self, was: Catalog) -> Bool {
   was.first_open_day <= @first_open_day
     and (@is_live or not was.is_live)
@@ -148,13 +157,74 @@ pub spec fn Catalog.keeps_past_of(self, was: Catalog) -> Bool {
       if was.is_on_record(subject, latest) { @is_on_record(subject, latest) }
     })
     and (every subject: Subject, date: Date {
-      if not was.is_open(date) { @named(subject, date) == was.named(subject, date) }
+      if not was.is_open(date) and was.is_on_record(subject, latest) {
+        @named(subject, date) == was.named(subject, date)
+      }
     })
     and (every name: Name, date: Date {
-      if not was.is_open(date) {
+      if not was.is_open(date) and was.is_on_record(:name(name), latest) {
         senior_of(@rulings, name, date) == senior_of(was.rulings, name, date)
       }
     })
+}
+
+// Whatever could be cited has the same records in force on every day, even an open one.
+pub spec fn Catalog.keeps_answers_of(self, was: Catalog) -> Bool {
+  (every subject: Subject, date: Date {
+    if was.is_on_record(subject, latest) { @named(subject, date) == was.named(subject, date) }
+  })
+    and (every name: Name, date: Date {
+      if was.is_on_record(:name(name), latest) {
+        senior_of(@rulings, name, date) == senior_of(was.rulings, name, date)
+      }
+    })
+}
+
+// The only changes are those that a batch may make on `today`.
+pub spec fn Catalog.adds_batch_to(self, was: Catalog, today: Date) -> Bool {
+  @is_live == was.is_live
+    and was.first_open_day <= @first_open_day <= max(was.first_open_day, today)
+    and keeps_each_since(was.names, @names)
+    and identifies_only_new(was.identifications, @identifications, today)
+    and rules_only_on_new(was, @rulings, today)
+    and every name: Name {
+      @holotypes.row(name) == was.holotypes.row(name)
+        or (was.holotypes.row(name) is none
+          and @holotypes.row(name) is some(added)
+          and added.stamp.is_entered_on(today))
+    }
+}
+
+pub spec fn Stamp.is_entered_on(self, today: Date) -> Bool { @entered == today and @date <= today }
+
+pub spec fn keeps_each_since(was: store.Table<Name, Date>, now: store.Table<Name, Date>) -> Bool {
+  every name: Name {
+    if was.row(name) is some(since) { now.row(name) == since }
+  }
+}
+
+pub spec fn identifies_only_new(was: Identifications, now: Identifications, today: Date) -> Bool {
+  every id: SpecimenId, number: Int {
+    now.row((id, number)) == was.row((id, number))
+      or (was.row((id, number)) is none
+        and was.count_in(:under(id)) == 0
+        and now.row((id, number)) is some(added)
+        and added.stamp.is_entered_on(today))
+  }
+}
+
+pub spec fn rules_only_on_new(was: Catalog, now: Rulings, today: Date) -> Bool {
+  every name: Name, number: Int {
+    now.row((name, number)) == was.rulings.row((name, number))
+      or (was.rulings.row((name, number)) is none
+        and was.names.row(name) is none
+        and now.row((name, number)) is some(added)
+        and added.stamp.is_entered_on(today)
+        and number < now.count_in(:under(name))
+        and if number > 0 and now.row((name, number - 1)) is some(previous) {
+          previous.stamp.date <= added.stamp.date
+        })
+  }
 }
 
 // Following synonyms from `name` reaches an accepted name within this many links.
@@ -233,16 +303,31 @@ pub spec fn Catalog.has_nothing_later(self) -> Bool {
     })
 }
 
-// A name is on record on every date on which a specimen or a synonym leads to it or from it.
+// A name is on record on every date on which a specimen or a synonym leads to it or from it. But a
+// batch's record may lead to one that's only on record from a later date.
 pub spec fn Catalog.knows_its_names(self) -> Bool {
   (every id: SpecimenId, date: Date {
-    if identified_as(@identifications, id, date) is some(name) { @is_on_record(:name(name), date) }
+    if standing_on(@identifications, id, date) is some(found) {
+      @knows(found.name, found.stamp, date)
+    }
   })
     and (every junior: Name, date: Date {
-      if senior_of(@rulings, junior, date) is some(senior) {
-        @is_on_record(:name(junior), date) and @is_on_record(:name(senior), date)
+      if ruling_on(@rulings, junior, date) is some(ruling) and ruling.senior is some(senior) {
+        @is_on_record(:name(junior), date) and @knows(senior, ruling.stamp, date)
       }
     })
+}
+
+pub spec fn Catalog.knows(self, name: Name, stamp: Stamp, date: Date) -> Bool {
+  @names.row(name) is some(since) and (since <= date or stamp.entered is not none)
+}
+
+// What a batch's search for a loop relies on, where `was` is the catalog before the batch.
+pub spec fn Catalog.is_partway_from(self, was: Catalog) -> Bool {
+  was.knows_its_names()
+    and @knows_its_names()
+    and keeps_each_since(was.names, @names)
+    and @keeps_answers_of(was)
 }
 
 // Each history's rows are numbered 0, 1, 2 and so on. A gap would make a citation panic, and a

@@ -8,7 +8,7 @@ pub proof fn past_is_kept_for_good(first: Catalog, second: Catalog, third: Catal
   claim third.keeps_past_of(first)
 }
 
-// The same links make the same chain.
+// A chain stays the same if its own links do.
 pub proof fn one_chain(
   a: Rulings,
   b: Rulings,
@@ -17,7 +17,7 @@ pub proof fn one_chain(
   first: [Name],
   second: [Name],
 ) {
-  require every other: Name { senior_of(a, other, date) == senior_of(b, other, date) }
+  require every other in first { senior_of(a, other, date) == senior_of(b, other, date) }
   require is_chain(a, name, date, first), is_chain(b, name, date, second)
 
   claim first == second
