@@ -84,6 +84,14 @@ pub fn Catalog.name_on(self, subject: Subject, date: Date) -> Name? {
 
 // Says whether the subject is on record, from any date.
 pub fn Catalog.has(self, subject: Subject) -> Bool {
+  claim if @has_no_gaps() { result == @is_on_record(subject, latest) }
+
+  prove if @has_no_gaps()
+      and subject is :specimen(id)
+      and @identifications.count_in(:under(id)) > 0 {
+    @identifications.row((id, 0)) is not none
+  }
+
   match subject {
     :name(name) => @names.has(name)
     :specimen(id) => @identifications.count_under(id) > 0
@@ -475,6 +483,17 @@ fn Catalog.add_from_batch(
   stamp: Stamp,
   today: Date,
 ) {
+  claim if (old self).is_partway_from(was) and was.has_no_gaps() {
+    succeeds
+      == (stamp.date <= today and (old self).takes_from_batch(was, earlier, record, stamp.date))
+  }
+
+  claim if succeeds {
+    @adds_record(old self, was, record, stamp)
+  } else {
+    identical(self, old self)
+  }
+
   claim if (old self).adds_batch_to(was, today) and stamp.entered == today {
     @adds_batch_to(was, today)
   }

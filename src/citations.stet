@@ -125,3 +125,45 @@ pub proof fn final_answer_stands(earlier: Catalog, later: Catalog, subject: Subj
     )
   }
 }
+
+// `Catalog.add_batch` keeps the answers, so a subject that had one gets the same again, then and
+// now, for any date.
+pub proof fn batch_changes_no_answer(
+  earlier: Catalog,
+  later: Catalog,
+  subject: Subject,
+  date: Date,
+) {
+  require later.keeps_answers_of(earlier), earlier.knows_its_names()
+
+  claim if answer(later, subject, date) fails { not (answer(earlier, subject, date) returns _) }
+  claim if answer(earlier, subject, date) returns first {
+    if answer(later, subject, date) returns second {
+      second.then == first.then and second.now == first.now
+    }
+  }
+
+  same_meaning(earlier, later, subject, date)
+  same_meaning(earlier, later, subject, latest)
+}
+
+// An old subject's chain has only old names, whose links a batch leaves alone.
+proof fn same_meaning(earlier: Catalog, later: Catalog, subject: Subject, date: Date) {
+  require later.keeps_answers_of(earlier), earlier.knows_its_names()
+
+  claim if earlier.is_on_record(subject, latest)
+      and meaning_on(earlier, subject, date) returns first {
+    if meaning_on(later, subject, date) returns second { second == first }
+  }
+
+  if earlier.is_on_record(subject, latest) and earlier.named(subject, date) is some(name) {
+    one_chain(
+      earlier.rulings,
+      later.rulings,
+      name,
+      date,
+      earlier.chain_on(name, date),
+      later.chain_on(name, date),
+    )
+  }
+}

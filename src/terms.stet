@@ -180,6 +180,76 @@ pub spec fn Catalog.keeps_answers_of(self, was: Catalog) -> Bool {
     })
 }
 
+// What a batch may hold next, where `was` is the catalog before the batch.
+pub spec fn Catalog.takes_from_batch(
+  self,
+  was: Catalog,
+  earlier: [BatchEntry],
+  record: Record,
+  date: Date,
+) -> Bool {
+  match record {
+    :identification(id, _) => not was.is_on_record(:specimen(id), latest)
+    :synonym(junior, senior) => not was.is_on_record(:name(junior), latest)
+      and is_in_order(@rulings, junior, date)
+      and senior_of(@rulings, junior, date) is none
+      and not leads_to_from(@rulings, senior, junior, date)
+    :reversal(name) => not was.is_on_record(:name(name), latest)
+      and is_in_order(@rulings, name, date)
+      and senior_of(@rulings, name, date) is not none
+    :holotype(name, id) => @holotypes.row(name) is none
+      and @is_on_record(:specimen(id), date)
+      and (@is_on_record(:name(name), date) or any entry in earlier {
+        entry.date is some(day) and day <= date and mentions(entry.record, name)
+      })
+  }
+}
+
+spec fn mentions(record: Record, name: Name) -> Bool {
+  match record {
+    :identification(_, own) | :reversal(own) | :holotype(own, _) => own == name
+    :synonym(junior, senior) => junior == name or senior == name
+  }
+}
+
+// A batch's record is saved as it was given, and all other records stay as they were `before` it.
+// Its names are on record from its date, unless they were earlier, or before the batch.
+pub spec fn Catalog.adds_record(
+  self,
+  before: Catalog,
+  was: Catalog,
+  record: Record,
+  stamp: Stamp,
+) -> Bool {
+  @first_open_day == max(before.first_open_day, stamp.date)
+    and (every name: Name {
+      @names.row(name)
+        == if record is :identification(_, _) | :synonym(_, _)
+            and mentions(record, name)
+            and was.names.row(name) is none {
+              some(min(stamp.date, before.names.row(name) else stamp.date))
+            } else {
+              before.names.row(name)
+            }
+    })
+    and (record is :identification(_, _) or identical(@identifications, before.identifications))
+    and (record is :synonym(_, _) | :reversal(_) or identical(@rulings, before.rulings))
+    and (record is :holotype(_, _) or identical(@holotypes, before.holotypes))
+    and match record {
+      :identification(id, name) => adds_identification(
+        before.identifications,
+        @identifications,
+        id,
+        Identification { name, stamp },
+      )
+      :synonym(junior, senior) =>
+        adds_ruling(before.rulings, @rulings, junior, Ruling { senior, stamp })
+      :reversal(name) => adds_ruling(before.rulings, @rulings, name, Ruling { senior: none, stamp })
+      :holotype(name, specimen) => @holotypes.row(name) == Holotype { specimen, stamp }
+        and @holotypes.differs_only_at(before.holotypes, name)
+    }
+}
+
 // The only changes are those that a batch may make on `today`.
 pub spec fn Catalog.adds_batch_to(self, was: Catalog, today: Date) -> Bool {
   @is_live == was.is_live
