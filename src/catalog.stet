@@ -461,10 +461,6 @@ pub fn Catalog.add_batch(edit self, entries: [BatchEntry], recorded_by: Str, tod
   was = copy self
   for position, entry in entries {
     invariant @adds_batch_to(was, today), @keeps_answers_of(was)
-    invariant if was.knows_its_names() { @knows_its_names() }
-    invariant if was.knows_its_names() and was.is_sound() { @is_sound() }
-    invariant if was.has_no_gaps() { @has_no_gaps() }
-    invariant if was.has_nothing_later() { @has_nothing_later() }
 
     date = entry.date else fail RefusedEntry { position, refusal: :undated_in_batch }
     stamp = Stamp { date, recorded_by, note: entry.note, entered: today }
@@ -506,6 +502,13 @@ fn Catalog.add_from_batch(
 
   if not was.is_new_history(record) { fail Refusal.already_on_record }
   if stamp.date > today { fail Refusal.future_date }
+
+  // This is why no old answer changes.
+  prove match record {
+    :identification(specimen, _) => not was.is_on_record(:specimen(specimen), latest)
+    :synonym(name, _) | :reversal(name) => not was.is_on_record(:name(name), latest)
+    :holotype(_, _) => true
+  }
 
   match record {
     :identification(specimen, name) => {

@@ -143,8 +143,8 @@ pub proof fn batch_changes_no_answer(
     }
   }
 
-  same_meaning(earlier, later, subject, date)
-  same_meaning(earlier, later, subject, latest)
+  same_meaning(earlier, later, subject, date)    // then
+  same_meaning(earlier, later, subject, latest)  // now
 }
 
 // An old subject's chain has only old names, whose links a batch leaves alone.

@@ -48,6 +48,4 @@ proof fn nothing_leads_to_an_unknown_name(catalog: Catalog, name: Name, target: 
   prove every date: Date { leads_by_its_senior(catalog.rulings, name, target, date) } by {
     one_link_on(catalog.rulings, name, target, date)
   }
-
-  one_link_on(catalog.rulings, name, target, from)
 }
