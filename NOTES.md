@@ -30,6 +30,8 @@ None.
 - The clock is trusted. While it's ahead, a record, going live or any reader's citation can close days that haven't come. While it's behind, a record gets the wrong date if that day is still open.
 - The first citation of a past day that's still open has to save that it's closed, so it gets 507 if the disk is full.
 - A batch is judged in this order: a malformed body or record (400), its sender's role (403), `not_live`, and then each record in turn. So a malformed record is reported even if an earlier one would be refused. Within a record, `date_needed` comes first, then `already_on_record`, and then `future_date`.
+- A dry run leaves its `Idempotency-Key` unused, so the real batch can have the same one. With a key that's already been used, it gets 409 `key_reused`.
+- If the server's memory is half full, a batch's reply of over 2,000 bytes isn't kept, so a retry gets 409 `already_done` instead.
 - A mistaken date in the earlier history or a batch can't be taken back, and a ruling that's dated too late shuts out that name's older ones. Restore a backup, or start again with an empty data folder.
 - There's no quota on records, and a history is sent whole. So a runaway script can fill the server's memory, or make a specimen's history too large to read: 70,000 identifications with the longest notes get 507, though citations still work.
 - Anyone may join and read the whole catalog, including notes and the names of those who made the records. Nothing checks whose a member's name is, and two may look alike, so give a role by the `id` that the person got on joining.

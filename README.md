@@ -14,7 +14,7 @@ A new catalog first takes the collection's **earlier history**. Each record then
 - A synonym gets `synonym_loop` if it would make a loop on its own date or any later one, given the rulings entered so far. So **enter related names' rulings oldest first,** or a sound one may be refused for want of a reversal that you haven't entered yet.
 - A holotype comes in any order, but its name and specimen have to be on record by its date.
 
-An admin then makes the catalog **live**, which can't be undone. From then on it answers citations, and a record takes effect on the day that it's entered. If there's no earlier history, go live at once.
+An admin then makes the catalog **live**, which can't be undone. From then on it answers citations, and a record takes effect on the day that it's entered, unless it comes in a batch (below). If there's no earlier history, go live at once.
 
     url=127.0.0.1:8080
     token=$(curl -s $url/login --json '{"name":"root","password":"a long password"}' | sed 's/.*"token":"\([^"]*\)".*/\1/')
@@ -32,6 +32,39 @@ The last one prints:
 
 `chain` runs from the cited name, or the specimen's identification, to the accepted name. `then` is null if the subject wasn't yet on record. `is_final` is true for any day that's over, in UTC.
 
+## Bringing in a drawer's old labels
+Once the catalog is live, a **batch** adds the history of specimens and names that it has never heard of. Its records may be for any day up to today, even a closed one, and it's saved whole or not at all.
+
+**A specimen's old labels, and a name's old rulings, can come only in the batch that first mentions it.** After that it's on record, and takes only today's records. That's so even of a name that's only used on a label, or that another gives way to. So have a curator look over a dry run's `new_names` first, for misspellings and for names whose rulings are missing. A batch can't be taken back.
+
+This goes on from the example above:
+
+    records='[
+      {"kind":"identification","specimen":"ENT 2","name":"Apis cerifera","date":"1920-01-01"},
+      {"kind":"identification","specimen":"ENT 2","name":"Apis mellifica","date":"1895-01-01"},
+      {"kind":"synonym","name":"Apis cerifera","synonym_of":"Apis mellifica","date":"1930-01-01"},
+      {"kind":"holotype","name":"Apis cerifera","specimen":"ENT 2","date":"1920-01-01"},
+      {"kind":"reversal","name":"Apis cerifera","date":"1970-01-01","note":"Distinct after all."}
+    ]'
+    post /batches '{"dry_run":true,"records":'"$records"'}'
+    post /batches '{"records":'"$records"'}'
+    post /citations '{"specimen":"ENT 2","date":"1940-01-01"}'
+
+The dry run saves nothing, and gets the reply that the batch would, with 200 for 201. Those print:
+
+    {"records":5,"new_names":["Apis cerifera"],"new_specimens":["ENT 2"]}
+    {"records":5,"new_names":["Apis cerifera"],"new_specimens":["ENT 2"]}
+    {"then":{"accepted_name":"Apis mellifica","chain":["Apis cerifera","Apis mellifica"]},"now":{"accepted_name":"Apis cerifera","chain":["Apis cerifera"]},"is_final":true}
+
+A batch has 1 to 2,000 records, in up to 1 MiB. Each has a `kind`, a `date` and the fields of that kind's own route. An assistant may send identifications, and any other kind needs a curator. **New** means not on record before this batch.
+- An identification has to be of a new specimen, and a synonym or a reversal has to rule on a new name. Any other gets 409 `already_on_record`. The name that a specimen gets, or that a name gives way to, may be old or new.
+- A holotype may be for any name that has none, and be any specimen. Both have to be on record by its date, or be mentioned by then earlier in the list.
+- Otherwise the earlier history's rules apply, as if the records were entered in the list's order.
+
+A refused batch gets its first refused record's status and error, with `record`, which is that one's position from 0.
+
+A name that was already on record keeps its `since`, even if the batch mentions it earlier. So citing Apis mellifica for 1896 still gives `then: null`, though it's now in ENT 2's chain for that year. In the histories, a batch's records are credited to its sender, and have `entered`, the day on which it was saved.
+
 ## Routes
 The roles are reader, assistant, curator and admin, and each includes those before it. Bodies are JSON, and errors look like `{"error":"synonym_loop","message":"…"}`.
 
@@ -48,12 +81,13 @@ The roles are reader, assistant, curator and admin, and each includes those befo
 | `POST /synonyms` | curator | `name`, `synonym_of` | Makes a name give way to another |
 | `POST /reversals` | curator | `name` | Makes a synonym an accepted name again |
 | `POST /holotypes` | curator | `name`, `specimen` | Records a name's holotype, for good |
+| `POST /batches` | assistant or curator | `records`, and perhaps `dry_run` | Adds the history of new specimens and names |
 | `POST /go-live` | admin | | Ends the entry of earlier history |
 | `GET /members?after=` | admin | | Lists members. Pass a page's `next` as `after` |
 | `PUT /members/:id/role` | admin | `role` | Sets any other member's role, even an admin's |
 | `GET /healthz` | anyone | | Says whether the server is ready |
 
-The four routes that add a record also take a `date` and a `note`, and reply 201 with the record's date. To retry one safely, send an `Idempotency-Key` header, and retry within 24 hours. After that it's recorded again, and could override a later correction. NOTES.md has the smaller rules.
+The four routes that add a record also take a `date` and a `note`, and reply 201 with the record's date. To retry one or a batch safely, send an `Idempotency-Key` header, and retry within 24 hours. After that it's recorded again, and could override a later correction. NOTES.md has the smaller rules.
 
 **Leave a name's author out.** A record gets 400 if a name's third word has a capital, as in "Apis mellifica Linnaeus", unless the name has no lower-case letter at all. So write a subspecies in lower case. Citations and histories ignore case. These authors aren't caught, and make another name, with rulings and a holotype of its own:
 - One in lower case, as in "Apis mellifica linnaeus".
@@ -87,25 +121,28 @@ Keep the copy on another machine, and keep it private, since it has the password
 
 Everything is then as it was at the backup. Later records are lost, so a citation of a later day may get another answer than it did. Old passwords, tokens and roles come back too, so shut out again anyone who was shut out since, before they can reach the server.
 
-Don't run a build that took the earlier history only oldest first on data that was entered out of order. It would start, and give wrong answers.
+Don't run a build that took the earlier history only oldest first on data that was entered out of order. It would start, and give wrong answers. A build from before batches won't start once one has been saved.
 
 ## How we know that it works
-A day is **closed** once it can take no more records. NOTES.md says when that happens.
+A day is **closed** once it can take no more records, except in a batch. NOTES.md says when that happens.
 
 **Proved for every route,** including any that's added later:
 - Following synonyms ends at an accepted name, from any name and on any date, in whatever order the history was entered.
 - A ruling is never dated before the same name's previous one.
 - No identification, ruling or holotype is edited or removed. A name's holotype is stored under that name, so it has at most one, and keeps it whatever is ruled.
 - Once the answer that's worked out for a citation is final, no run of later changes alters its `then`, makes it no longer final, or turns it into a 404. A live catalog stays live.
-- The chain for a date never has a name whose `since` is a later day.
-- A live catalog takes no record that's dated before the server's today, or before the day that it went live. No day is closed before it's over.
+- The chain for a date never has a name whose `since` is a later day, unless the record that leads to it came in a batch.
+- A live catalog takes no record that's dated before the server's today, or before the day that it went live, unless it's marked as a batch's. No day is closed before it's over.
+- A record that's marked as a batch's is added only to a live catalog, has the server's today as `entered`, and isn't dated after that. It never identifies a specimen, or rules on a name, that was on record before that change.
 
 **Proved of the functions that the routes call:**
 - A citation's answer can be worked out just when its subject is on record. Of the records that are dated on or before its date, it follows the latest identification and each name's latest ruling, and within a day the last one entered. It's final just when that day is closed.
-- A record's date is refused if it's in the future, or if the catalog is live and it isn't today. Otherwise the record gets the date that was asked for. With none, it gets today's in a live catalog, and is refused in the earlier history.
-- A record for a closed day is refused, and so is a ruling that's dated before its name's last one. If its date passes those checks, every identification is accepted, and so is every reversal of a synonym. A synonym is accepted unless the name already is one, or the link would make a loop on its date or a later one. A holotype is accepted just when its name and specimen are on record by its date and the name has none.
+- Outside a batch, a record's date is refused if it's in the future, or if the catalog is live and it isn't today. Otherwise the record gets the date that was asked for. With none, it gets today's in a live catalog, and is refused in the earlier history.
+- Outside a batch, a record for a closed day is refused, and so is a ruling that's dated before its name's last one. If its date passes those checks, every identification is accepted, and so is every reversal of a synonym. A synonym is accepted unless the name already is one, or the link would make a loop on its date or a later one. A holotype is accepted just when its name and specimen are on record by its date and the name has none.
 - No day is closed until the catalog is live. After that, no ruling or identification is later than an open day, so none stands in the way of that day's record.
-- An accepted record is saved as it was given. Its names are on record from its date, unless they were earlier, and in a live catalog it closes the days before that. Every other specimen's identification, and every other name's rulings and holotype, stay as they were. A refusal changes nothing.
+- A batch never changes the `then` or `now` that's worked out for a name or specimen that was already on record, for any date, nor such a name's `since`.
+- A dated record in a batch is accepted just when it isn't for the future and meets the conditions listed above for a batch, given the records before it.
+- An accepted record is saved as it was given. Its names are on record from its date, unless they were earlier or were on record before its batch, and in a live catalog it closes the days before that. Every other specimen's identification, and every other name's rulings and holotype, stay as they were. A refused record changes nothing itself.
 - No two stored names, or specimens' numbers, differ only in their case.
 
 **Where the proofs stop:**
@@ -120,8 +157,9 @@ A day is **closed** once it can take no more records. NOTES.md says when that ha
 **Only tested:**
 - Reading requests and writing replies, which error a refusal gets, the limits on lengths, refusing an author, and reducing what's typed to one spelling.
 - That a citation is refused until the catalog is live or if it's for the future, and closes a past day before it's answered.
+- That each of a batch's records is tried in turn, that a refused batch or a dry run saves none of them, and which names and specimens its reply lists.
 - Who a record is credited to, and the histories of names and specimens, with their order.
 - Signing in and out, and changing passwords and roles. Passwords and tokens are left to the server library, and every member may read the whole catalog.
 - Callers who act at once, retries, crashes, a failing disk and a clock that's set back.
 
-src/model.tests generates histories, in any order before the catalog goes live and day by day after it, and compares each whole answer and history with a plain model's. The scripts in test/ give the built server a chain of 2,000 synonyms, and an earlier history of 120,000 records, both out of order.
+src/model.tests generates histories, in any order before the catalog goes live, and day by day and in batches after it, and compares each whole answer and history with a plain model's. The scripts in test/ give the built server a chain of 2,000 synonyms, and an earlier history of 120,000 records, both out of order. Another sends it batches of 2,000 records with the longest names.
