@@ -43,7 +43,7 @@ fn Record.step(self) -> Step {
 
 // This is counted from the day on which the batch is sent.
 type DrawerDay = Int where -5 <= it <= 1
-type Drawer = List<(DrawerDay, Record)> where 8 <= it.size <= 20
+type Drawer = List<(DrawerDay, Record)> where 5 <= it.size <= 20
 
 // These leave some names and specimens for a batch to bring.
 type FewSteps = List<Step> where it.size <= 3
@@ -502,6 +502,22 @@ test "the server agrees with them when drawers are brought in after it's live" (
 ) {
   set_time_limit(120s)
   compare(earlier, steps, [first, second])
+}
+
+test "the server agrees with them on each ruling that a drawer could end with" {
+  set_time_limit(120s)
+  rulings: List<(DrawerDay, Record)> = [
+    (-4, :declare(:alba, :nigra)),
+    (-3, :declare(:nigra, :rubra)),
+    (-2, :reverse_ruling(:alba)),
+    (-3, :declare(:rubra, :flava)),
+  ]
+
+  // The chain ends at a new name, or goes on to an old one.
+  earlier: List<Step> = if each(false, true) { [:identify(:first, :flava)] } else { [] }
+  (name, day) = (each(Species.all), each(-5..0))
+  last = Species.all.map(it => Record.declare(name, it)) + [Record.reverse_ruling(name)]
+  compare(earlier, [], [(rulings + [(day, each(last))], [])])
 }
 
 test "two names can swap places over time, or within a day" {
