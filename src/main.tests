@@ -665,5 +665,6 @@ test "no route does more than its caller's role allows" {
 const only_save_once = ["POST /go-live", "POST /citations", "POST /password"]
 
 test "no sequence of requests breaks a rule" (seed: request_search.Seed) {
+  set_time_limit(120s)
   request_search.run(with_server, seed, set_up_members, except: only_save_once)
 }

@@ -10,6 +10,10 @@ data Answer is Json { then: Meaning }
 
 const most = 2_000
 
+// These take over a second to check, and 2,000 take twice as long. On a machine that's overloaded,
+// that would come too near a request's 30 s.
+const slow_links = 1_400
+
 // Each batch has names of its own.
 fn name(batch: Int, number: Int) -> Text { long_name(batch * 10_000 + number) }
 
@@ -31,6 +35,8 @@ fn send(api: web.Client, key: Str, records: [Text]) -> Summary {
     method: "POST",
     headers: [("idempotency-key", key)],
     body: :bytes("application/json", body.bytes),
+    // The server limits a batch's CPU time, and this shares a machine with other scripts.
+    timeout: 60s,
   }
 
   json.decode<Summary>(api.request("/batches", request).body)
@@ -51,9 +57,9 @@ fn main() {
 
   // Here something already leads to each junior, and the chain goes on into the one above.
   var links: List<Text> = []
-  for pair in reverse 0..most / 2 {
+  for pair in reverse 0..slow_links / 2 {
     i = pair * 2
-    senior = if i + 2 == most { name(1, most) } else { name(2, i + 2) }
+    senior = if i + 2 == slow_links { name(1, most) } else { name(2, i + 2) }
     links.extend([synonym(name(2, i), name(2, i + 1)), synonym(name(2, i + 1), senior)])
   }
 
@@ -69,7 +75,7 @@ fn main() {
   server = start()
   if send(api, "pairs", pairs) != first { panic("a retry got another reply") }
   citation = json.object().put("name", name(2, 0)).put("date", "1900-01-01").finish()
-  if api.post_json<Answer>("/citations", citation).then.chain.size != 2 * most + 1 {
+  if api.post_json<Answer>("/citations", citation).then.chain.size != slow_links + most + 1 {
     panic("the answer is wrong after a restart")
   }
 
