@@ -156,6 +156,14 @@ pub fn Catalog.chain_on(self, name: Name, date: Date) -> List<Name> {
   chain
 }
 
+// Returns each name's own holotype, or none if it didn't yet have one.
+pub fn Catalog.holotypes_on(self, chain: [Name], date: Date) -> List<SpecimenId?> {
+  chain.map(name => {
+    holotype = try @holotypes.get(name)
+    if holotype.stamp.date <= date { some(holotype.specimen) } else { none }
+  })
+}
+
 // ## Following synonyms over many days at once
 
 // A name, on the days from `from` up to but not including `until`. With none, they never end.

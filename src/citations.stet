@@ -12,10 +12,16 @@ import ./state { database }
 
 pub fn add_routes(edit router: http.Router<Text>) { router.write("POST /citations", resolve) }
 
-data Citation is Json { name: Name?, specimen: SpecimenId?, date: Date }
+data Citation is Json {
+  name: Name?,
+  specimen: SpecimenId?,
+  date: Date,
+  with_holotypes: Bool = false,
+}
 
 // `chain` goes from the cited name, or the specimen's identification, to the accepted name.
-data Meaning { accepted_name: Name, chain: List<Name> }
+// `holotypes` has an entry for each of those names, and is left out unless it's asked for.
+data Meaning { accepted_name: Name, chain: List<Name>, holotypes: List<SpecimenId?>? }
 
 // `then` is none if the subject wasn't yet on record. It can't change once `is_final` is true.
 data Answer { then: Meaning?, now: Meaning, is_final: Bool }
@@ -30,7 +36,10 @@ fn resolve(caller: SignedIn<Text>, request: Request, citation: Citation) -> Answ
 
   if not database.state().catalog.is_live { fail refused(:not_live) }
   close_if_past(caller, citation.date)
-  database.read(request, state => answer(state.catalog, subject, citation.date))
+  database.read(
+    request,
+    state => answer(state.catalog, subject, citation.date, citation.with_holotypes),
+  )
 }
 
 // The clock alone can't make an answer final. A record from just before midnight may still be on
@@ -49,22 +58,22 @@ fn close_if_past(caller: SignedIn<Text>, date: Date) {
   })
 }
 
-fn answer(catalog: Catalog, subject: Subject, date: Date) -> Answer {
+fn answer(catalog: Catalog, subject: Subject, date: Date, with_holotypes: Bool) -> Answer {
   claim succeeds == catalog.is_on_record(subject, latest)
   claim if succeeds {
-    result.then == meaning_on(catalog, subject, date)
-      and some(result.now) == meaning_on(catalog, subject, latest)
+    result.then == meaning_on(catalog, subject, date, with_holotypes)
+      and some(result.now) == meaning_on(catalog, subject, latest, with_holotypes)
       and result.is_final == not catalog.is_open(date)
   }
 
   Answer {
-    then: meaning_on(catalog, subject, date),
-    now: error.found(meaning_on(catalog, subject, latest)),
+    then: meaning_on(catalog, subject, date, with_holotypes),
+    now: error.found(meaning_on(catalog, subject, latest, with_holotypes)),
     is_final: catalog.is_closed(date),
   }
 }
 
-fn meaning_on(catalog: Catalog, subject: Subject, date: Date) -> Meaning? {
+fn meaning_on(catalog: Catalog, subject: Subject, date: Date, with_holotypes: Bool) -> Meaning? {
   claim if catalog.named(subject, date) is some(name) {
     result is some(meaning)
       and is_chain(catalog.rulings, name, date, meaning.chain)
@@ -84,7 +93,8 @@ fn meaning_on(catalog: Catalog, subject: Subject, date: Date) -> Meaning? {
   }
 
   chain = catalog.chain_on(try catalog.name_on(subject, date), date)
-  Meaning { accepted_name: chain[chain.size - 1], chain }
+  holotypes = if with_holotypes { some(catalog.holotypes_on(chain, date)) } else { none }
+  Meaning { accepted_name: chain[chain.size - 1], chain, holotypes }
 }
 
 // The stamp of the record that leads to `chain[at]`. A cited name itself has none.
@@ -105,13 +115,24 @@ spec fn stamp_before(
 
 // Every change keeps the past (see `State.rules`), so a final answer is given again after it, and
 // doesn't turn into a refusal.
-pub proof fn final_answer_stands(earlier: Catalog, later: Catalog, subject: Subject, date: Date) {
+pub proof fn final_answer_stands(
+  earlier: Catalog,
+  later: Catalog,
+  subject: Subject,
+  date: Date,
+  with_holotypes: Bool,
+) {
   require later.keeps_past_of(earlier), earlier.knows_its_names()
 
   // Only a subject that had no answer before can be refused.
-  claim if answer(later, subject, date) fails { not (answer(earlier, subject, date) returns _) }
-  claim if answer(earlier, subject, date) returns first and first.is_final {
-    if answer(later, subject, date) returns second { second.is_final and second.then == first.then }
+  claim if answer(later, subject, date, with_holotypes) fails {
+    not (answer(earlier, subject, date, with_holotypes) returns _)
+  }
+
+  claim if answer(earlier, subject, date, with_holotypes) returns first and first.is_final {
+    if answer(later, subject, date, with_holotypes) returns second {
+      second.is_final and second.then == first.then
+    }
   }
 
   if earlier.is_closed(date) and earlier.named(subject, date) is some(name) {
@@ -133,27 +154,37 @@ pub proof fn batch_changes_no_answer(
   later: Catalog,
   subject: Subject,
   date: Date,
+  with_holotypes: Bool,
 ) {
   require later.keeps_answers_of(earlier), earlier.knows_its_names()
 
-  claim if answer(later, subject, date) fails { not (answer(earlier, subject, date) returns _) }
-  claim if answer(earlier, subject, date) returns first {
-    if answer(later, subject, date) returns second {
+  claim if answer(later, subject, date, with_holotypes) fails {
+    not (answer(earlier, subject, date, with_holotypes) returns _)
+  }
+
+  claim if answer(earlier, subject, date, with_holotypes) returns first {
+    if answer(later, subject, date, with_holotypes) returns second {
       second.then == first.then and second.now == first.now
     }
   }
 
-  same_meaning(earlier, later, subject, date)    // then
-  same_meaning(earlier, later, subject, latest)  // now
+  same_meaning(earlier, later, subject, date, with_holotypes)    // then
+  same_meaning(earlier, later, subject, latest, with_holotypes)  // now
 }
 
 // An old subject's chain has only old names, whose links a batch leaves alone.
-proof fn same_meaning(earlier: Catalog, later: Catalog, subject: Subject, date: Date) {
+proof fn same_meaning(
+  earlier: Catalog,
+  later: Catalog,
+  subject: Subject,
+  date: Date,
+  with_holotypes: Bool,
+) {
   require later.keeps_answers_of(earlier), earlier.knows_its_names()
 
   claim if earlier.is_on_record(subject, latest)
-      and meaning_on(earlier, subject, date) returns first {
-    if meaning_on(later, subject, date) returns second { second == first }
+      and meaning_on(earlier, subject, date, with_holotypes) returns first {
+    if meaning_on(later, subject, date, with_holotypes) returns second { second == first }
   }
 
   if earlier.is_on_record(subject, latest) and earlier.named(subject, date) is some(name) {

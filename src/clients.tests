@@ -57,6 +57,11 @@ pub fn cite(client: TestClient, kind: Str, subject: Str, date: Str) -> Reply {
   client.post("/citations", json.object().put(kind, subject).put("date", date).finish())
 }
 
+pub fn cite_with_holotypes(client: TestClient, kind: Str, subject: Str, date: Str) -> Reply {
+  body = json.object().put(kind, subject).put("date", date)
+  client.post("/citations", body.put("with_holotypes", true).finish())
+}
+
 // ## The same, with a date, as in the earlier history
 
 pub fn identify_on(client: TestClient, date: Str, specimen: Str, name: Str) -> Reply {

@@ -9,8 +9,9 @@ import server/scenarios {
   start, wait,
 }
 import ./clients {
-  holotype, reversal, synonym, cite, declare, declare_on, identification, send_batch, identify,
-  identify_on, log_in, reverse_ruling, set_role, sign_up, typify, with_new_server, with_server,
+  holotype, reversal, synonym, cite, cite_with_holotypes, declare, declare_on, identification,
+  send_batch, identify, identify_on, log_in, reverse_ruling, set_role, sign_up, typify,
+  with_new_server, with_server,
 }
 
 with scenarios
@@ -638,6 +639,7 @@ fn set_up_members(name: Str) -> Customer {
 
   _ = send_batch(curator, drawer)
   _ = cite(reader, "name", junior, "2027-02-28")
+  _ = cite_with_holotypes(reader, "specimen", specimen, "2027-02-28")
   _ = reader.get("/names/Aus%20{name}")
   _ = reader.get("/specimens/{specimen}")
   _ = reader.get("/specimens?number={specimen}")

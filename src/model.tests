@@ -52,6 +52,7 @@ data Snapshot {
   known: List<Species> = [],
   identified_as: Map<Pinned, Species> = Map(),
   gives_way_to: Map<Species, Species> = Map(),
+  defined_by: Map<Species, Pinned> = Map(),
 }
 
 // Returns none if the synonyms go round in a loop.
@@ -71,6 +72,7 @@ fn Snapshot.apply(edit self, step: Step) {
     :identify(specimen, species) => @identified_as[specimen] = species
     :declare(junior, senior) => @gives_way_to[junior] = senior
     :reverse_ruling(species) => _ = @gives_way_to.swap_remove(species)
+    :typify(species, specimen) => @defined_by[species] = specimen
     else => {}
   }
 }
@@ -217,19 +219,23 @@ fn spelled(species: Species) -> Text { "Apis {species.name}" }
 fn numbered(specimen: Pinned) -> Text { specimen.name.upper_ascii() }
 
 // Returns none if the subject isn't on record.
-fn Snapshot.meaning(self, subject: Subject) -> Text? {
+fn Snapshot.meaning(self, subject: Subject, with_holotypes: Bool) -> Text? {
   species = match subject {
     :name(cited) => try @known.first_where(it => it == cited)
     :specimen(cited) => try @identified_as.get(cited)
   }
 
-  chain = (@chain(species) else panic("no snapshot has a loop")).map(it => spelled(it))
-  json.object().put("accepted_name", chain[chain.size - 1]).put("chain", chain).finish()
+  chain = @chain(species) else panic("no snapshot has a loop")
+  names = chain.map(it => spelled(it))
+  meaning = json.object().put("accepted_name", names[names.size - 1]).put("chain", names)
+  if not with_holotypes { return meaning.finish() }
+  meaning.put("holotypes", chain.map(name => @defined_by.get(name).map(it => numbered(it))))
+    .finish()
 }
 
-fn Model.answer(self, subject: Subject, day_number: Int) -> Text? {
-  now = try @now().meaning(subject)
-  then = @evening_of(day_number).meaning(subject) else "null"
+fn Model.answer(self, subject: Subject, day_number: Int, with_holotypes: Bool) -> Text? {
+  now = try @now().meaning(subject, with_holotypes)
+  then = @evening_of(day_number).meaning(subject, with_holotypes) else "null"
   "\{\"then\":{then},\"now\":{now},\"is_final\":{@is_closed(day_number)}}"
 }
 
@@ -293,17 +299,22 @@ fn found(reply: Reply) -> Text? {
 fn Model.compare_citations(edit self, client: TestClient, day_number: Int) {
   if @is_live and day_number < @day { @cited.push(day_number) }
   for subject in subjects {
-    reply = match subject {
-      :name(species) => clients.cite(client, "name", spelled(species), date_of(day_number))
-      :specimen(specimen) => clients.cite(client, "specimen", specimen.name, date_of(day_number))
+    (kind, cited) = match subject {
+      :name(species) => ("name", spelled(species))
+      :specimen(specimen) => ("specimen", "{specimen.name}")
     }
 
-    if not @is_live {
-      expect reply.text_at("error") == "not_live"
-    } else if day_number > @day and not @is_closed(day_number) {
-      expect reply.text_at("error") == "future_date"
-    } else {
-      expect found(reply) == @answer(subject, day_number)
+    for (with_holotypes, reply) in [
+      (false, clients.cite(client, kind, cited, date_of(day_number))),
+      (true, clients.cite_with_holotypes(client, kind, cited, date_of(day_number))),
+    ] {
+      if not @is_live {
+        expect reply.text_at("error") == "not_live"
+      } else if day_number > @day and not @is_closed(day_number) {
+        expect reply.text_at("error") == "future_date"
+      } else {
+        expect found(reply) == @answer(subject, day_number, with_holotypes)
+      }
     }
   }
 }

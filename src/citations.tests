@@ -1,0 +1,149 @@
+// A citation gives the holotypes of its chains' names when it's asked to.
+import server/scenarios { TestClient, anonymous, power_loss, start }
+import ./clients {
+  cite, cite_with_holotypes, declare_on, holotype, identification, identify, identify_on, log_in,
+  refusal, reverse_ruling, send_batch, sign_up, synonym, typify, typify_on, with_new_server,
+}
+
+with scenarios
+
+const today = "2027-03-01"
+const mellifera = "Apis mellifera"
+const mellifica = "Apis mellifica"
+const cerifera = "Apis cerifera"
+const cerana = "Apis cerana"
+
+fn in_year(year: Int) -> Text { "{year}-01-01" }
+
+// Gives the scene a curator and a reader, in a live catalog with some earlier history.
+fn with_catalog(scene: fn(TestClient, TestClient)) {
+  with_new_server(() => {
+    cy = sign_up("cy", :curator)
+    for reply in [
+      identify_on(cy, in_year(1901), "ENT 1", mellifica),
+      identify_on(cy, in_year(1920), "ENT 2", mellifera),
+      identify_on(cy, in_year(1930), "ENT 3", mellifica),
+      typify_on(cy, "1905-03-10", mellifica, "ENT 1"),
+      typify_on(cy, in_year(1960), mellifera, "ENT 2"),
+      declare_on(cy, in_year(1950), mellifica, mellifera),
+    ] {
+      expect reply.status() == 201
+    }
+
+    expect log_in("root").post("/go-live", "").status() == 204
+    scene(cy, sign_up("rae", :reader))
+  })
+}
+
+// Mellifica's meaning in 1955, and now.
+const sunk_in_1955 = `{"accepted_name":"Apis mellifera","chain":["Apis mellifica","Apis mellifera"],"holotypes":["ENT 1",null]}`
+const sunk_now = `{"accepted_name":"Apis mellifera","chain":["Apis mellifica","Apis mellifera"],"holotypes":["ENT 1","ENT 2"]}`
+
+test "each name in a chain has its own holotype, or null" {
+  with_catalog((_, rae) => {
+    expect cite_with_holotypes(rae, "name", mellifica, in_year(1955)).body
+      == "\{\"then\":{sunk_in_1955},\"now\":{sunk_now},\"is_final\":true}"
+  })
+}
+
+test "a holotype counts from its date in `then`, and always in `now`" {
+  with_catalog((_, rae) => {
+    for (date, path, expected) in [
+      ("1905-03-09", "then.holotypes", `[null]`),
+      ("1905-03-10", "then.holotypes", `["ENT 1"]`),
+      ("1960-01-01", "then.holotypes", `["ENT 1","ENT 2"]`),
+      ("1900-01-01", "then", `null`),
+    ] {
+      answer = cite_with_holotypes(rae, "name", mellifica, date)
+      expect answer.json_at(path) == expected and answer.json_at("now") == sunk_now
+    }
+  })
+}
+
+test "a cited specimen gets the holotypes of its names, and needn't be one" {
+  with_catalog((_, rae) => {
+    answer = cite_with_holotypes(rae, "specimen", "ENT 3", in_year(1940))
+    expect answer.json_at("then.chain") == `["Apis mellifica"]`
+    expect answer.json_at("then.holotypes") == `["ENT 1"]` and answer.json_at("now") == sunk_now
+  })
+}
+
+test "holotypes are left out unless `with_holotypes` is true, and it can only be true or false" {
+  with_catalog((_, rae) => {
+    sunk = `{"accepted_name":"Apis mellifera","chain":["Apis mellifica","Apis mellifera"]}`
+    plain = "\{\"then\":{sunk},\"now\":{sunk},\"is_final\":true}"
+    body = `{"name":"Apis mellifica","date":"1955-01-01","with_holotypes":%}`
+    expect cite(rae, "name", mellifica, in_year(1955)).body == plain
+    expect rae.post("/citations", body.replace("%", "false")).body == plain
+    for value in [`"yes"`, `"true"`, "1", "0", "null", "[]"] {
+      reply = rae.post("/citations", body.replace("%", value))
+      expect reply.status() == 400 and reply.text_at("field") == "with_holotypes"
+    }
+  })
+}
+
+test "a citation is refused in the same way with holotypes as without" {
+  with_catalog((_, rae) => {
+    for (client, name, date, status) in [
+      (rae, "Apis florea", "1955-01-01", 404),
+      (rae, mellifica, "2027-03-02", 400),
+      (anonymous(), mellifica, "1955-01-01", 401),
+    ] {
+      reply = cite_with_holotypes(client, "name", name, date)
+      expect reply.status() == status
+        and refusal(reply) == refusal(cite(client, "name", name, date))
+    }
+  })
+}
+
+test "a holotype that's recorded today shows in today's answer, in its stored spelling" {
+  with_catalog((cy, rae) => {
+    expect identify(sign_up("ann", :assistant), "ENT 4", cerana).status() == 201
+    before = cite_with_holotypes(rae, "name", cerana, today)
+    expect before.json_at("then.holotypes") == "[null]"
+      and before.json_at("now.holotypes") == "[null]"
+    expect before.json_at("is_final") == "false"
+
+    expect typify(cy, cerana, "ent 4").status() == 201
+    after = cite_with_holotypes(rae, "name", cerana, today)
+    expect after.json_at("then.holotypes") == `["ENT 4"]`
+    expect after.json_at("now.holotypes") == `["ENT 4"]`
+  })
+}
+
+fn drawer() -> List<Text> {
+  [
+    identification(in_year(1920), "ENT 5", cerifera),
+    holotype(in_year(1925), cerifera, "ENT 5"),
+    synonym(in_year(1930), cerifera, mellifica),
+  ]
+}
+
+test "a batch's holotype for a new name counts from its date" {
+  with_catalog((cy, rae) => {
+    expect send_batch(cy, drawer()).status() == 201
+    for (year, expected) in [
+      (1922, `[null]`),
+      (1925, `["ENT 5"]`),
+      (1955, `["ENT 5","ENT 1",null]`),
+    ] {
+      answer = cite_with_holotypes(rae, "specimen", "ENT 5", in_year(year))
+      expect answer.json_at("then.holotypes") == expected
+      expect answer.json_at("now.holotypes") == `["ENT 5","ENT 1","ENT 2"]`
+    }
+  })
+}
+
+test "a reversal and a restart leave a past citation's holotypes alone" {
+  with_catalog((cy, rae) => {
+    expect send_batch(cy, drawer()).status() == 201
+    expect reverse_ruling(cy, mellifica).status() == 201
+    power_loss()
+    start([])
+
+    answer = cite_with_holotypes(rae, "name", mellifica, in_year(1955))
+    expect answer.json_at("then") == sunk_in_1955
+    expect answer.json_at("now.chain") == `["Apis mellifica"]`
+    expect answer.json_at("now.holotypes") == `["ENT 1"]`
+  })
+}
