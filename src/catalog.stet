@@ -13,6 +13,10 @@ pub data Stamp {
   recorded_by: Text,
   note: Note,
   entered: Date? = none,  // The day on which its batch was saved, if it came in one.
+
+  // The catalog's `last_batch` as it was entered. So it's n or more just if the record came in
+  // batch n or after it.
+  last_batch: Int = 0,
 }
 
 pub data Identification { name: Name, stamp: Stamp }
@@ -20,7 +24,8 @@ pub data Identification { name: Name, stamp: Stamp }
 // Makes a name a synonym of `senior`. With none, it reverses the ruling before it.
 pub data Ruling { senior: Name?, stamp: Stamp }
 
-pub data Holotype { specimen: SpecimenId, stamp: Stamp }
+// It's late if a batch gave it to a name that was already on record.
+pub data Holotype { specimen: SpecimenId, stamp: Stamp, is_late: Bool = false }
 
 pub type Identifications = store.Table<(SpecimenId, Int), Identification>
 pub type Rulings = store.Table<(Name, Int), Ruling>
@@ -42,6 +47,10 @@ pub type Catalog {
 
   // Until the catalog is live, its earlier history is being entered, and it answers no citations.
   pub readonly is_live: Bool = false,
+
+  // Batches are numbered from 1, since dates can't order those of one day. Any that were saved
+  // before there were numbers count as 0.
+  pub readonly last_batch: Int = 0,
 }
 
 pub Catalog is store.Tables
@@ -78,7 +87,7 @@ pub fn Catalog.name_on(self, subject: Subject, date: Date) -> Name? {
 
   match subject {
     :name(name) => if (try @names.get(name)) <= date { name } else { none }
-    :specimen(id) => @identification_on(id, date)
+    :specimen(id) => @identification_on(id, date)?.name
   }
 }
 
@@ -99,12 +108,14 @@ pub fn Catalog.has(self, subject: Subject) -> Bool {
 }
 
 // An identification without its note, which is slow to copy.
-data Opinion { name: Name, date: Date }
+data Opinion { name: Name, date: Date, last_batch: Int }
 
-fn Identification.opinion(self) -> Opinion { Opinion { name: @name, date: @stamp.date } }
+fn Identification.opinion(self) -> Opinion {
+  Opinion { name: @name, date: @stamp.date, last_batch: @stamp.last_batch }
+}
 
-fn Catalog.identification_on(self, specimen: SpecimenId, date: Date) -> Name? {
-  claim result == identified_as(@identifications, specimen, date)
+fn Catalog.identification_on(self, specimen: SpecimenId, date: Date) -> Opinion? {
+  claim result == standing_on(@identifications, specimen, date)?.opinion()
 
   var standing: Opinion? = none
   for number in 0..@identifications.count_under(specimen) {
@@ -119,18 +130,24 @@ fn Catalog.identification_on(self, specimen: SpecimenId, date: Date) -> Name? {
     standing = opinion
   }
 
-  standing?.name
+  standing
 }
 
 // Returns the name that this one gave way to, or none if it wasn't a synonym.
 pub fn Catalog.senior_on(self, name: Name, date: Date) -> Name? {
   claim result == senior_of(@rulings, name, date)
 
+  @ruling_in_force(name, date)?.senior
+}
+
+fn Catalog.ruling_in_force(self, name: Name, date: Date) -> Ruling? {
+  claim result == ruling_on(@rulings, name, date)
+
   for number in reverse 0..@rulings.count_under(name) {
-    invariant senior_of(@rulings, name, date) == last_ruling(@rulings, name, date, number)?.senior
+    invariant ruling_on(@rulings, name, date) == last_ruling(@rulings, name, date, number)
 
     ruling = @ruling(name, number)
-    if ruling.stamp.date <= date { return ruling.senior }
+    if ruling.stamp.date <= date { return ruling }
   }
 
   none
@@ -156,12 +173,37 @@ pub fn Catalog.chain_on(self, name: Name, date: Date) -> List<Name> {
   chain
 }
 
-// Returns each name's own holotype, or none if it didn't yet have one.
-pub fn Catalog.holotypes_on(self, chain: [Name], date: Date) -> List<SpecimenId?> {
+// Returns the holotype of each name in the subject's chain, or none if it didn't yet have one.
+pub fn Catalog.holotypes_on(
+  self,
+  subject: Subject,
+  chain: [Name],
+  date: Date,
+) -> List<SpecimenId?> {
+  followed = @last_batch_followed(subject, chain, date)
   chain.map(name => {
     holotype = try @holotypes.get(name)
-    if holotype.stamp.date <= date { some(holotype.specimen) } else { none }
+    if holotype.stamp.date > date { return none }
+
+    // If all of the chain's records are from before a batch, it may have been cited already, and
+    // the batch mustn't change that answer.
+    if holotype.is_late and followed < holotype.stamp.last_batch { return none }
+    holotype.specimen
   })
+}
+
+// Returns the highest `last_batch` among the records that make this the subject's chain.
+fn Catalog.last_batch_followed(self, subject: Subject, chain: [Name], date: Date) -> Int {
+  var last = 0
+  if subject is :specimen(id) and @identification_on(id, date) is some(opinion) {
+    last = max(last, opinion.last_batch)
+  }
+
+  for name in chain {
+    if @ruling_in_force(name, date) is some(ruling) { last = max(last, ruling.stamp.last_batch) }
+  }
+
+  last
 }
 
 // ## Following synonyms over many days at once
@@ -453,8 +495,9 @@ fn BatchEntry.mentions_by(self, name: Name, date: Date) -> Bool {
 }
 
 // Adds the history of specimens and names that weren't on record. Nothing that was on record leads
-// to those, so no citation's answer changes, even for a closed day. After a failure, the earlier
-// entries are still in the catalog, so the caller has to let its whole change fail.
+// to those, and an old name's holotype is marked as late, so no citation's answer changes, even for
+// a closed day. After a failure, the earlier entries are still in the catalog, so the caller has to
+// let its whole change fail.
 pub fn Catalog.add_batch(edit self, entries: [BatchEntry], recorded_by: Str, today: Date) {
   claim if succeeds {
     old @is_live and @adds_batch_to(old self, today) and @keeps_answers_of(old self)
@@ -467,11 +510,12 @@ pub fn Catalog.add_batch(edit self, entries: [BatchEntry], recorded_by: Str, tod
 
   if not @is_live { fail Refusal.not_live }
   was = copy self
+  @last_batch += 1
   for position, entry in entries {
     invariant @adds_batch_to(was, today), @keeps_answers_of(was)
 
     date = entry.date else fail RefusedEntry { position, refusal: :undated_in_batch }
-    stamp = Stamp { date, recorded_by, note: entry.note, entered: today }
+    stamp = Stamp { date, recorded_by, note: entry.note, entered: today, last_batch: @last_batch }
     @add_from_batch(was, entries[..position], entry.record, stamp, today) catch refusal {
       fail RefusedEntry { position, refusal }
     }
@@ -550,7 +594,7 @@ fn Catalog.add_from_batch(
 
       if @name_on(:specimen(specimen), stamp.date) is none { fail Refusal.unknown_specimen }
       if @holotypes.has(name) { fail Refusal.has_a_holotype }
-      @holotypes.insert(name, Holotype { specimen, stamp })
+      @holotypes.insert(name, Holotype { specimen, stamp, is_late: was.has(:name(name)) })
     }
   }
 
@@ -561,7 +605,7 @@ fn Catalog.is_new_history(self, record: Record) -> Bool {
   match record {
     :identification(specimen, _) => not @has(:specimen(specimen))
     :synonym(name, _) | :reversal(name) => not @has(:name(name))
-    :holotype(_, _) => true  // No citation goes by one.
+    :holotype(_, _) => true  // One for an old name is marked as late.
   }
 }
 

@@ -93,7 +93,7 @@ fn meaning_on(catalog: Catalog, subject: Subject, date: Date, with_holotypes: Bo
   }
 
   chain = catalog.chain_on(try catalog.name_on(subject, date), date)
-  holotypes = if with_holotypes { some(catalog.holotypes_on(chain, date)) } else { none }
+  holotypes = if with_holotypes { some(catalog.holotypes_on(subject, chain, date)) } else { none }
   Meaning { accepted_name: chain[chain.size - 1], chain, holotypes }
 }
 

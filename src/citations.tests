@@ -1,5 +1,6 @@
 // A citation gives the holotypes of its chains' names when it's asked to.
-import server/scenarios { TestClient, anonymous, power_loss, start }
+import tasks
+import server/scenarios { TestClient, anonymous, day, move_clock, power_loss, start }
 import ./clients {
   cite, cite_with_holotypes, declare_on, holotype, identification, identify, identify_on, log_in,
   refusal, reverse_ruling, send_batch, sign_up, synonym, typify, typify_on, with_new_server,
@@ -145,5 +146,117 @@ test "a reversal and a restart leave a past citation's holotypes alone" {
     expect answer.json_at("then") == sunk_in_1955
     expect answer.json_at("now.chain") == `["Apis mellifica"]`
     expect answer.json_at("now.holotypes") == `["ENT 1"]`
+  })
+}
+
+// ## A batch's holotype for a name that was already on record
+
+const florea = "Apis florea"
+const dorsata = "Apis dorsata"
+
+// ENT 6 is florea, which has no holotype, and dorsata is a synonym of that.
+fn with_florea(scene: fn(TestClient, TestClient)) {
+  with_catalog((cy, rae) => {
+    records = [
+      identification(in_year(1900), "ENT 6", florea),
+      synonym(in_year(1900), dorsata, florea),
+    ]
+
+    expect send_batch(cy, records).status() == 201
+    scene(cy, rae)
+  })
+}
+
+fn old_answers(client: TestClient) -> List<Text> {
+  var answers = List<Text>()
+  for (kind, subject) in [("name", florea), ("name", dorsata), ("specimen", "ENT 6")] {
+    for date in ["1905-01-01", "1940-01-01", today] {
+      reply = cite_with_holotypes(client, kind, subject, date)
+      expect reply.status() == 200
+      answers.push(reply.body)
+    }
+  }
+
+  answers
+}
+
+test "a late holotype changes no answer for a subject that was on record" {
+  date = each("1910-01-01", today)
+  with_florea((cy, rae) => {
+    before = old_answers(rae)
+    expect send_batch(cy, [holotype(date, florea, "ENT 6")]).status() == 201
+    if each(false, true) {
+      power_loss()
+      start([])
+    }
+
+    expect old_answers(rae) == before
+    expect rae.get("/names/Apis%20florea").text_at("holotype.specimen") == "ENT 6"
+  })
+}
+
+test "a late holotype counts from its date for a subject that came in its batch, or a later one" {
+  with_florea((cy, rae) => {
+    records = [
+      identification(in_year(1900), "ENT 7", florea),
+      holotype(in_year(1910), florea, "ENT 7"),
+    ]
+
+    expect send_batch(cy, records).status() == 201
+    expect send_batch(cy, [synonym(in_year(1900), cerana, florea)]).status() == 201
+    for (kind, subject, date, then, now) in [
+      ("specimen", "ENT 7", "1909-12-31", `[null]`, `["ENT 7"]`),
+      ("specimen", "ENT 7", "1910-01-01", `["ENT 7"]`, `["ENT 7"]`),
+      ("name", cerana, "1940-01-01", `[null,"ENT 7"]`, `[null,"ENT 7"]`),
+    ] {
+      answer = cite_with_holotypes(rae, kind, subject, date)
+      expect answer.json_at("then.holotypes") == then and answer.json_at("now.holotypes") == now
+    }
+  })
+}
+
+test "a later record that leads to a late holotype shows it, and leaves the past alone" {
+  with_florea((cy, rae) => {
+    expect send_batch(cy, [holotype(in_year(1910), florea, "ENT 6")]).status() == 201
+    for specimen in ["ENT 1", "ENT 6", "ENT 8"] {
+      expect identify(cy, specimen, florea).status() == 201
+      answer = cite_with_holotypes(rae, "specimen", specimen, today)
+      expect answer.json_at("then.holotypes") == `["ENT 6"]`
+      expect answer.json_at("now.holotypes") == `["ENT 6"]`
+    }
+
+    past = cite_with_holotypes(rae, "specimen", "ENT 6", in_year(1940))
+    expect past.json_at("then.holotypes") == "[null]"
+  })
+}
+
+test "a new name's holotype shows for an old specimen that's then identified as it" {
+  with_catalog((cy, rae) => {
+    expect send_batch(cy, drawer()).status() == 201
+    expect identify(cy, "ENT 3", cerifera).status() == 201
+    expect cite_with_holotypes(rae, "specimen", "ENT 3", today).json_at("now.holotypes")
+      == `["ENT 5","ENT 1","ENT 2"]`
+  })
+}
+
+test "a final answer stands when holotypes arrive as it's given, even if the clock is set back" {
+  with_florea((cy, rae) => {
+    di = sign_up("di", :curator)
+    move_clock(day)
+    (batch, answer) = simulate(
+      only: [],
+      () => tasks.all(
+        () => send_batch(cy, [holotype(today, florea, "ENT 6")]),
+        () => cite_with_holotypes(rae, "name", dorsata, today),
+      ),
+    )
+
+    expect batch.status() == 201 and answer.json_at("is_final") == "true"
+    expect answer.json_at("then.holotypes") == "[null,null]"
+
+    move_clock(-day)
+    expect refusal(typify(di, dorsata, "ENT 6")) == "409 date_closed"
+    expect send_batch(di, [holotype(today, dorsata, "ENT 6")]).status() == 201
+    expect cite_with_holotypes(rae, "name", dorsata, today).body == answer.body
   })
 }

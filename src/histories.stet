@@ -31,7 +31,7 @@ fn find_specimen(_: SignedIn<Text>, request: Request, wanted: WantedSpecimen) ->
 fn specimen_history(request: Request, specimen: SpecimenId) -> SpecimenView {
   database.read(request, state => {
     var identifications = state.catalog.identifications.all().under(specimen).values().map(it => {
-      Stamp { date, recorded_by, note, entered } = it.stamp
+      Stamp { date, recorded_by, note, entered, .. } = it.stamp
       IdentificationView { name: it.name, date, recorded_by, note, entered }
     })
 
@@ -62,7 +62,7 @@ fn show_name(_: SignedIn<Text>, request: Request, name: Name) -> NameView {
   database.read(request, state => {
     since = error.found(state.catalog.names.get(name))
     rulings = state.catalog.rulings.all().under(name).values().map(it => {
-      Stamp { date, recorded_by, note, entered } = it.stamp
+      Stamp { date, recorded_by, note, entered, .. } = it.stamp
       RulingView {
         synonym_of: it.senior,
         date,
@@ -73,7 +73,7 @@ fn show_name(_: SignedIn<Text>, request: Request, name: Name) -> NameView {
     })
 
     holotype = state.catalog.holotypes.get(name).map(it => {
-      Stamp { date, recorded_by, note, entered } = it.stamp
+      Stamp { date, recorded_by, note, entered, .. } = it.stamp
       HolotypeView { specimen: it.specimen, date, recorded_by, note, entered }
     })
 

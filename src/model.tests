@@ -43,7 +43,8 @@ fn Record.step(self) -> Step {
 
 // This is counted from the day on which the batch is sent.
 type DrawerDay = Int where -5 <= it <= 1
-type Drawer = List<(DrawerDay, Record)> where 5 <= it.size <= 20
+type Labels = List<(DrawerDay, Record)>
+type Drawer = Labels where 5 <= it.size <= 20
 
 // These leave some names and specimens for a batch to bring.
 type FewSteps = List<Step> where it.size <= 3
@@ -53,6 +54,10 @@ data Snapshot {
   identified_as: Map<Pinned, Species> = Map(),
   gives_way_to: Map<Species, Species> = Map(),
   defined_by: Map<Species, Pinned> = Map(),
+
+  // The change that saved each subject's identification or ruling in force, and each late holotype.
+  decided_in: Map<Subject, Int> = Map(),
+  late_in: Map<Species, Int> = Map(),
 }
 
 // Returns none if the synonyms go round in a loop.
@@ -67,12 +72,19 @@ fn Snapshot.chain(self, species: Species) -> List<Species>? {
 
 fn Snapshot.has_a_loop(self) -> Bool { Species.all.any(species => @chain(species) is none) }
 
-fn Snapshot.apply(edit self, step: Step) {
-  match step {
-    :identify(specimen, species) => @identified_as[specimen] = species
+fn Snapshot.apply(edit self, entry: Entry) {
+  if rules_on(entry.step) is some(species) { @decided_in[:name(species)] = entry.change }
+  match entry.step {
+    :identify(specimen, species) => {
+      @identified_as[specimen] = species
+      @decided_in[:specimen(specimen)] = entry.change
+    }
     :declare(junior, senior) => @gives_way_to[junior] = senior
     :reverse_ruling(species) => _ = @gives_way_to.swap_remove(species)
-    :typify(species, specimen) => @defined_by[species] = specimen
+    :typify(species, specimen) => {
+      @defined_by[species] = specimen
+      if entry.old_names.has(species) { @late_in[species] = entry.change }
+    }
     else => {}
   }
 }
@@ -100,6 +112,9 @@ data Entry {
 
   // The names that were on record before its batch. It doesn't put those on record any earlier.
   old_names: List<Species> = [],
+
+  // How many records had been saved before it, or before its batch.
+  change: Int = 0,
 }
 
 data Model {
@@ -131,7 +146,7 @@ fn Model.evening_of(self, day_number: Int) -> Snapshot {
   var snapshot = Snapshot {}
   for entry in @entries {
     if entry.day > day_number { continue }
-    snapshot.apply(entry.step)
+    snapshot.apply(entry)
     snapshot.known.extend(mentioned(entry.step).filter(it => not entry.old_names.has(it)))
   }
 
@@ -200,8 +215,9 @@ fn Model.add_batch(edit self, batch: [Entry]) -> Text? {
     tried.add(entry)
   }
 
+  change = @entries.size
   for entry in batch {
-    @add(Entry { ..entry, entered: @day, old_names: before.known })
+    @add(Entry { ..entry, entered: @day, old_names: before.known, change })
   }
 
   none
@@ -229,8 +245,14 @@ fn Snapshot.meaning(self, subject: Subject, with_holotypes: Bool) -> Text? {
   names = chain.map(it => spelled(it))
   meaning = json.object().put("accepted_name", names[names.size - 1]).put("chain", names)
   if not with_holotypes { return meaning.finish() }
-  meaning.put("holotypes", chain.map(name => @defined_by.get(name).map(it => numbered(it))))
-    .finish()
+
+  followed = ([subject] + chain.map(it => Subject.name(it))).filter_map(it => @decided_in.get(it))
+  holotypes = chain.map(name => {
+    if @late_in.get(name) is some(batch) and followed.all(change => change < batch) { return none }
+    @defined_by.get(name).map(it => numbered(it))
+  })
+
+  meaning.put("holotypes", holotypes).finish()
 }
 
 fn Model.answer(self, subject: Subject, day_number: Int, with_holotypes: Bool) -> Text? {
@@ -350,7 +372,7 @@ fn Model.record(edit self, curator: TestClient, step: Step, note: Str) {
   body["note"] = note
   if not @is_live { body["date"] = date_of(@day) }
   reply = curator.post(path, json.encode(body))
-  entry = Entry { step, day: @day, by: curator.name, note }
+  entry = Entry { step, day: @day, by: curator.name, note, change: @entries.size }
   if @refusal(entry, today: if @is_live { @day } else { 0 }) is some(expected) {
     expect clients.refusal(reply) == expected
   } else {
@@ -368,10 +390,22 @@ fn Entry.in_a_batch(self) -> Text {
   json.encode(body)
 }
 
+// Whatever the model takes to be late, a batch has to leave every old answer alone.
+fn Model.expect_answers_of(self, earlier: Model) {
+  for subject in subjects {
+    for day_number in [Int.max_value()] + @entries.map(entry => entry.day) {
+      if earlier.now().meaning(subject, with_holotypes: false) is none { continue }
+      expect @evening_of(day_number).meaning(subject, with_holotypes: true)
+        == earlier.evening_of(day_number).meaning(subject, with_holotypes: true)
+    }
+  }
+}
+
 // Sends a batch as a dry run and then for real, and says whether it was saved.
 fn Model.send_batch(edit self, curator: TestClient, batch: [Entry]) -> Bool {
-  before = @now()
+  earlier = copy self
   refusal = @add_batch(batch)
+  @expect_answers_of(earlier)
   records = batch.map(entry => entry.in_a_batch())
   (tried, reply) = (clients.try_batch(curator, records), clients.send_batch(curator, records))
   expect tried.body == reply.body
@@ -380,7 +414,7 @@ fn Model.send_batch(edit self, curator: TestClient, batch: [Entry]) -> Bool {
     expect tried.status() == reply.status()
   } else {
     expect tried.status() == 200 and reply.status() == 201
-    expect reply.body == @now().summary(before, batch.size)
+    expect reply.body == @now().summary(earlier.now(), batch.size)
   }
 
   refusal is none
@@ -432,7 +466,7 @@ fn Model.take_steps(edit self, curators: [TestClient], steps: [Step]) {
 const first_day = -3
 
 // Each drawer is brought in once the catalog is live, and then its own steps are taken.
-fn compare(earlier: [Step], steps: [Step], drawers: [(Drawer, FewSteps)] = []) {
+fn compare(earlier: [Step], steps: [Step], drawers: [(Labels, FewSteps)] = []) {
   clients.with_new_server(() => {
     curators = ["cy", "di"].map(name => clients.sign_up(name, :curator))
     reader = clients.sign_up("rae", :reader)
@@ -529,6 +563,24 @@ test "the server agrees with them on each ruling that a drawer could end with" {
   (name, day) = (each(Species.all), each(-5..0))
   last = Species.all.map(it => Record.declare(name, it)) + [Record.reverse_ruling(name)]
   compare(earlier, [], [(rulings + [(day, each(last))], [])])
+}
+
+test "the server agrees with them on a late holotype, whatever comes before and after it" {
+  set_time_limit(120s)
+  earlier: List<Step> = [:identify(:first, :alba), :declare(:alba, :nigra)]
+  typified: Labels = [(-2, :typify(:nigra, :first))]
+  others: Labels = [(-4, :identify(:second, :rubra)), (-3, :declare(:rubra, :alba))]
+  between =
+    each(Step.identify(:first, :nigra), :declare(:nigra, :flava), :reverse_ruling(:alba), :next_day)
+
+  // The other records come in an earlier batch, the same one or a later one.
+  drawers: List<(Labels, FewSteps)> = match each(0..3) {
+    0 => [(others, [between]), (typified, [])]
+    1 => [(typified + others, [between])]
+    else => [(typified, [between]), (others, [])]
+  }
+
+  compare(earlier, [], drawers)
 }
 
 test "two names can swap places over time, or within a day" {

@@ -83,7 +83,7 @@ fn stamp_for(catalog: Catalog, tx: Tx, asked: Date?, note: Note) -> Stamp {
   }
 
   date = catalog.effective_date(asked, time.date(tx.now)) catch e { fail refused(e) }
-  Stamp { date, recorded_by: author(tx), note }
+  Stamp { date, recorded_by: author(tx), note, last_batch: catalog.last_batch }
 }
 
 // The name that a change's records are credited to.

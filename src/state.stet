@@ -16,7 +16,8 @@ pub State is saved_state.Stored {
   fn rules(before: State, after: State, edit tx: Tx) {
     // A new table won't compile until it's listed here.
     State { catalog } = after
-    Catalog { names, identifications, rulings, holotypes, first_open_day, is_live } = catalog
+    Catalog { names, identifications, rulings, holotypes, first_open_day, is_live, last_batch } =
+      catalog
     was = before.catalog
     today = time.date(tx.now)
 
@@ -36,6 +37,10 @@ pub State is saved_state.Stored {
     ends_history = is_live == was.is_live or today <= first_open_day
     kept_ends_history = tx.keeps_rule("going live closes every earlier day", ends_history)
     proved require kept_ends_history
+
+    kept_batches =
+      tx.keeps_rule("a batch's number is never used again", was.last_batch <= last_batch)
+    proved require kept_batches
 
     keeps_names = names.all_changes(was.names, (_, earlier, later) => {
       // A batch may put a new name on record from any day.

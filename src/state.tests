@@ -10,6 +10,7 @@ type Entry =
   | synonym(Int, Text, Text)
   | holotype(Int, Text, Text)
   | live(Int)
+  | empty_batch
   // Marks the record as a batch's, which was entered on this day. It skips the checks on a batch,
   // so it has to come before `live`.
   | batched(Int, Entry)
@@ -34,6 +35,7 @@ fn enter(edit catalog: Catalog, entry: Entry, entered: Date? = none) {
     :holotype(day, name, specimen) =>
       catalog.record_holotype(Name(name), SpecimenId(specimen), on(day, entered))
     :live(day) => catalog.go_live(on(day).date)
+    :empty_batch => catalog.add_batch([], "ann", on(20).date)
     :batched(day, record) => enter(edit catalog, record, on(day).date)
   }
 }
@@ -63,6 +65,11 @@ test "a closed day never opens again" {
 test "a day isn't closed until it's over" {
   expect broken_by([], [:identified(20, "B1", "Aus bus")]) == ""
   expect broken_by([], [:identified(21, "B1", "Aus bus")]) == "a day isn't closed until it's over"
+}
+
+test "a batch's number is never used again" {
+  expect broken_by([:live(20)], [:live(20), :empty_batch]) == ""
+  expect broken_by([:live(20), :empty_batch], [:live(20)]) == "a batch's number is never used again"
 }
 
 test "no identification is edited, removed or added for a closed day" {
