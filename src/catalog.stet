@@ -180,6 +180,9 @@ pub fn Catalog.holotypes_on(
   chain: [Name],
   date: Date,
 ) -> List<SpecimenId?> {
+  claim result.size == chain.size
+  claim every at, name in chain { result[at] == @shown_for(name, subject, chain, date) }
+
   followed = @last_batch_followed(subject, chain, date)
   chain.map(name => {
     holotype = try @holotypes.get(name)
@@ -194,12 +197,20 @@ pub fn Catalog.holotypes_on(
 
 // Returns the highest `last_batch` among the records that make this the subject's chain.
 fn Catalog.last_batch_followed(self, subject: Subject, chain: [Name], date: Date) -> Int {
+  claim every batch: Int {
+    (batch <= result) == @follows_since(subject, chain, date, batch)
+  }
+
   var last = 0
   if subject is :specimen(id) and @identification_on(id, date) is some(opinion) {
     last = max(last, opinion.last_batch)
   }
 
-  for name in chain {
+  for at, name in chain {
+    invariant every batch: Int {
+      (batch <= last) == @follows_since(subject, chain[..at], date, batch)
+    }
+
     if @ruling_in_force(name, date) is some(ruling) { last = max(last, ruling.stamp.last_batch) }
   }
 
@@ -322,6 +333,10 @@ pub fn Catalog.identify(edit self, specimen: SpecimenId, name: Name, stamp: Stam
   }
 
   claim if (old self).knows_its_names() { @knows_its_names() }
+  claim if (old self).knows_its_batches() and stamp.last_batch == @last_batch {
+    @knows_its_batches()
+  }
+
   claim if (old self).has_no_gaps() { @has_no_gaps() }
   claim @keeps_past_of(old self)
 
@@ -351,6 +366,10 @@ pub fn Catalog.declare_synonym(edit self, junior: Name, senior: Name, stamp: Sta
 
   claim if (old self).is_sound() { @is_sound() }
   claim if (old self).knows_its_names() { @knows_its_names() }
+  claim if (old self).knows_its_batches() and stamp.last_batch == @last_batch {
+    @knows_its_batches()
+  }
+
   claim if (old self).has_no_gaps() { @has_no_gaps() }
   claim @keeps_past_of(old self)
 
@@ -396,6 +415,10 @@ pub fn Catalog.reverse_synonym(edit self, name: Name, stamp: Stamp) {
 
   claim if (old self).is_sound() { @is_sound() }
   claim if (old self).knows_its_names() { @knows_its_names() }
+  claim if (old self).knows_its_batches() and stamp.last_batch == @last_batch {
+    @knows_its_batches()
+  }
+
   claim if (old self).has_no_gaps() { @has_no_gaps() }
   claim @keeps_past_of(old self)
 
@@ -505,6 +528,7 @@ pub fn Catalog.add_batch(edit self, entries: [BatchEntry], recorded_by: Str, tod
 
   claim if succeeds and (old self).knows_its_names() { @knows_its_names() }
   claim if succeeds and (old self).knows_its_names() and (old self).is_sound() { @is_sound() }
+  claim if succeeds and (old self).knows_its_batches() { @knows_its_batches() }
   claim if succeeds and (old self).has_no_gaps() { @has_no_gaps() }
   claim if succeeds and (old self).has_nothing_later() { @has_nothing_later() }
 
@@ -546,7 +570,14 @@ fn Catalog.add_from_batch(
     @adds_batch_to(was, today)
   }
 
-  claim if (old self).keeps_answers_of(was) { @keeps_answers_of(was) }
+  claim if (old self).keeps_answers_of(was) and was.last_batch < stamp.last_batch {
+    @keeps_answers_of(was)
+  }
+
+  claim if (old self).knows_its_batches() and stamp.last_batch == @last_batch {
+    @knows_its_batches()
+  }
+
   claim if (old self).is_partway_from(was) and stamp.entered == today { @knows_its_names() }
   claim if (old self).is_partway_from(was) and (old self).is_sound() { @is_sound() }
   claim if (old self).has_no_gaps() { @has_no_gaps() }

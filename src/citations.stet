@@ -5,7 +5,9 @@ import time { Date }
 import server/http { Request, SignedIn }
 import server/rules
 import server/verbs { Verbs }
-import ./catalog { Catalog, Stamp, Subject, is_chain, latest, one_chain, ruling_on, standing_on }
+import ./catalog {
+  Catalog, Stamp, Subject, is_chain, latest, one_chain, ruling_on, same_holotypes, standing_on,
+}
 import ./labels { Name, SpecimenId }
 import ./refusals { refused }
 import ./state { database }
@@ -92,6 +94,27 @@ fn meaning_on(catalog: Catalog, subject: Subject, date: Date, with_holotypes: Bo
     }
   }
 
+  claim if result is some(meaning) {
+    if meaning.holotypes is some(holotypes) {
+      with_holotypes and holotypes.size == meaning.chain.size and every at, name in meaning.chain {
+        holotypes[at] == catalog.shown_for(name, subject, meaning.chain, date)
+      }
+    } else {
+      not with_holotypes
+    }
+  }
+
+  // Nobody is sent for another name's specimen, or for one that didn't yet define the name.
+  claim if result is some(meaning) and meaning.holotypes is some(holotypes) {
+    every at, name in meaning.chain {
+      if holotypes.get(at) is some(some(specimen)) {
+        catalog.holotypes.row(name) is some(own)
+          and own.specimen == specimen
+          and own.stamp.date <= date
+      }
+    }
+  }
+
   chain = catalog.chain_on(try catalog.name_on(subject, date), date)
   holotypes = if with_holotypes { some(catalog.holotypes_on(subject, chain, date)) } else { none }
   Meaning { accepted_name: chain[chain.size - 1], chain, holotypes }
@@ -122,7 +145,7 @@ pub proof fn final_answer_stands(
   date: Date,
   with_holotypes: Bool,
 ) {
-  require later.keeps_past_of(earlier), earlier.knows_its_names()
+  require later.keeps_past_of(earlier), earlier.knows_its_names(), earlier.knows_its_batches()
 
   // Only a subject that had no answer before can be refused.
   claim if answer(later, subject, date, with_holotypes) fails {
@@ -136,6 +159,8 @@ pub proof fn final_answer_stands(
   }
 
   if earlier.is_closed(date) and earlier.named(subject, date) is some(name) {
+    prove earlier.is_on_record(subject, latest)
+    prove every other in earlier.chain_on(name, date) { earlier.is_on_record(:name(other), latest) }
     one_chain(
       earlier.rulings,
       later.rulings,
@@ -144,6 +169,8 @@ pub proof fn final_answer_stands(
       earlier.chain_on(name, date),
       later.chain_on(name, date),
     )
+
+    same_holotypes(earlier, later, subject, earlier.chain_on(name, date), date)
   }
 }
 
@@ -156,7 +183,7 @@ pub proof fn batch_changes_no_answer(
   date: Date,
   with_holotypes: Bool,
 ) {
-  require later.keeps_answers_of(earlier), earlier.knows_its_names()
+  require later.keeps_answers_of(earlier), earlier.knows_its_names(), earlier.knows_its_batches()
 
   claim if answer(later, subject, date, with_holotypes) fails {
     not (answer(earlier, subject, date, with_holotypes) returns _)
@@ -180,7 +207,7 @@ proof fn same_meaning(
   date: Date,
   with_holotypes: Bool,
 ) {
-  require later.keeps_answers_of(earlier), earlier.knows_its_names()
+  require later.keeps_answers_of(earlier), earlier.knows_its_names(), earlier.knows_its_batches()
 
   claim if earlier.is_on_record(subject, latest)
       and meaning_on(earlier, subject, date, with_holotypes) returns first {
@@ -196,5 +223,7 @@ proof fn same_meaning(
       earlier.chain_on(name, date),
       later.chain_on(name, date),
     )
+
+    same_holotypes(earlier, later, subject, earlier.chain_on(name, date), date)
   }
 }

@@ -79,7 +79,9 @@ fn go_live(admin: Admin, request: Request) -> Response {
 
 fn stamp_for(catalog: Catalog, tx: Tx, asked: Date?, note: Note) -> Stamp {
   claim if succeeds {
-    result.date == catalog.effective_date(asked, time.date(tx.now)) and result.note == note
+    result.date == catalog.effective_date(asked, time.date(tx.now))
+      and result.note == note
+      and result.last_batch == catalog.last_batch
   }
 
   date = catalog.effective_date(asked, time.date(tx.now)) catch e { fail refused(e) }

@@ -102,6 +102,7 @@ pub State is saved_state.Stored {
       proved require catalog.keeps_past_of(was)
       proved require if was.is_sound() and was.knows_its_names() { catalog.is_sound() }
       proved require if was.knows_its_names() { catalog.knows_its_names() }
+      proved require if was.knows_its_batches() { catalog.knows_its_batches() }
       proved require if was.has_no_gaps() { catalog.has_no_gaps() }
       proved require if was.has_nothing_later() { catalog.has_nothing_later() }
     }

@@ -71,6 +71,41 @@ pub spec fn Catalog.is_on_record(self, subject: Subject, date: Date) -> Bool {
   @named(subject, date) is not none
 }
 
+// A record that makes `chain` the subject's came in this batch or after it.
+pub spec fn Catalog.follows_since(
+  self,
+  subject: Subject,
+  chain: [Name],
+  date: Date,
+  batch: Int,
+) -> Bool {
+  batch <= 0
+    or (subject is :specimen(id)
+      and standing_on(@identifications, id, date) is some(found)
+      and batch <= found.stamp.last_batch)
+    or any name in chain {
+      ruling_on(@rulings, name, date) is some(ruling) and batch <= ruling.stamp.last_batch
+    }
+}
+
+// The holotype that the subject's chain shows for one of its names.
+pub spec fn Catalog.shown_for(
+  self,
+  name: Name,
+  subject: Subject,
+  chain: [Name],
+  date: Date,
+) -> SpecimenId? {
+  holotype = @holotypes.row(name) else return none
+  if holotype.stamp.date <= date
+      and (not holotype.is_late
+        or @follows_since(subject, chain, date, holotype.stamp.last_batch)) {
+    some(holotype.specimen)
+  } else {
+    none
+  }
+}
+
 pub spec fn Catalog.is_open(self, date: Date) -> Bool { not @is_live or @first_open_day <= date }
 
 pub spec fn Catalog.may_rule(self, name: Name, date: Date) -> Bool {
@@ -152,6 +187,7 @@ pub spec fn adds_names(
 // in force on those days.
 pub spec fn Catalog.keeps_past_of(self, was: Catalog) -> Bool {
   was.first_open_day <= @first_open_day
+    and was.last_batch <= @last_batch
     and (@is_live or not was.is_live)
     and (every subject: Subject {
       if was.is_on_record(subject, latest) { @is_on_record(subject, latest) }
@@ -163,7 +199,20 @@ pub spec fn Catalog.keeps_past_of(self, was: Catalog) -> Bool {
     })
     and (every name: Name, date: Date {
       if not was.is_open(date) and was.is_on_record(:name(name), latest) {
-        senior_of(@rulings, name, date) == senior_of(was.rulings, name, date)
+        ruling_on(@rulings, name, date) == ruling_on(was.rulings, name, date)
+      }
+    })
+    and (every id: SpecimenId, date: Date {
+      if not was.is_open(date) and was.is_on_record(:specimen(id), latest) {
+        standing_on(@identifications, id, date) == standing_on(was.identifications, id, date)
+      }
+    })
+    and (every name: Name {
+      if was.is_on_record(:name(name), latest) {
+        @holotypes.row(name) == was.holotypes.row(name)
+          or (was.holotypes.row(name) is none
+            and @holotypes.row(name) is some(added)
+            and (was.is_open(added.stamp.date) or added.is_late_for(was)))
       }
     })
 }
@@ -175,9 +224,27 @@ pub spec fn Catalog.keeps_answers_of(self, was: Catalog) -> Bool {
   })
     and (every name: Name, date: Date {
       if was.is_on_record(:name(name), latest) {
-        senior_of(@rulings, name, date) == senior_of(was.rulings, name, date)
+        ruling_on(@rulings, name, date) == ruling_on(was.rulings, name, date)
       }
     })
+    and (every id: SpecimenId, date: Date {
+      if was.is_on_record(:specimen(id), latest) {
+        standing_on(@identifications, id, date) == standing_on(was.identifications, id, date)
+      }
+    })
+    and (every name: Name {
+      if was.is_on_record(:name(name), latest) {
+        @holotypes.row(name) == was.holotypes.row(name)
+          or (was.holotypes.row(name) is none
+            and @holotypes.row(name) is some(added)
+            and added.is_late_for(was))
+      }
+    })
+}
+
+// It's marked as late, by a batch that came after all of `was`.
+pub spec fn Holotype.is_late_for(self, was: Catalog) -> Bool {
+  @is_late and was.last_batch < @stamp.last_batch
 }
 
 // What a batch may hold next, where `was` is the catalog before the batch.
@@ -222,6 +289,7 @@ pub spec fn Catalog.adds_record(
   stamp: Stamp,
 ) -> Bool {
   @first_open_day == max(before.first_open_day, stamp.date)
+    and @last_batch == before.last_batch
     and (every name: Name {
       @names.row(name)
         == if record is :identification(_, _) | :synonym(_, _)
@@ -245,7 +313,8 @@ pub spec fn Catalog.adds_record(
       :synonym(junior, senior) =>
         adds_ruling(before.rulings, @rulings, junior, Ruling { senior, stamp })
       :reversal(name) => adds_ruling(before.rulings, @rulings, name, Ruling { senior: none, stamp })
-      :holotype(name, specimen) => @holotypes.row(name) == Holotype { specimen, stamp }
+      :holotype(name, specimen) => @holotypes.row(name)
+          == Holotype { specimen, stamp, is_late: was.names.row(name) is not none }
         and @holotypes.differs_only_at(before.holotypes, name)
     }
 }
@@ -253,6 +322,7 @@ pub spec fn Catalog.adds_record(
 // The only changes are those that a batch may make on `today`.
 pub spec fn Catalog.adds_batch_to(self, was: Catalog, today: Date) -> Bool {
   @is_live == was.is_live
+    and @last_batch == was.last_batch + 1
     and was.first_open_day <= @first_open_day <= max(was.first_open_day, today)
     and keeps_each_since(was.names, @names)
     and identifies_only_new(was.identifications, @identifications, today)
@@ -370,6 +440,19 @@ pub spec fn Catalog.has_nothing_later(self) -> Bool {
     })
     and (every name: Name, number: Int {
       if @rulings.row((name, number)) is some(row) { row.stamp.date <= @first_open_day }
+    })
+}
+
+// No record claims to have come in or after a batch that's still to come.
+pub spec fn Catalog.knows_its_batches(self) -> Bool {
+  0 <= @last_batch
+    and (every id: SpecimenId, date: Date {
+      if standing_on(@identifications, id, date) is some(found) {
+        found.stamp.last_batch <= @last_batch
+      }
+    })
+    and (every name: Name, date: Date {
+      if ruling_on(@rulings, name, date) is some(ruling) { ruling.stamp.last_batch <= @last_batch }
     })
 }
 

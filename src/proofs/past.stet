@@ -27,6 +27,36 @@ pub proof fn one_chain(
   }
 }
 
+// A chain shows the same holotypes if its own records stay the same, and any holotype that its
+// names have gained is late or is for a later day.
+pub proof fn same_holotypes(
+  earlier: Catalog,
+  later: Catalog,
+  subject: Subject,
+  chain: [Name],
+  date: Date,
+) {
+  require earlier.knows_its_batches()
+  require if subject is :specimen(id) {
+    standing_on(later.identifications, id, date) == standing_on(earlier.identifications, id, date)
+  }
+
+  require every name in chain {
+    ruling_on(later.rulings, name, date) == ruling_on(earlier.rulings, name, date)
+  }
+
+  require every name in chain {
+    later.holotypes.row(name) == earlier.holotypes.row(name)
+      or (earlier.holotypes.row(name) is none
+        and later.holotypes.row(name) is some(added)
+        and (date < added.stamp.date or added.is_late_for(earlier)))
+  }
+
+  claim every name in chain {
+    later.shown_for(name, subject, chain, date) == earlier.shown_for(name, subject, chain, date)
+  }
+}
+
 // The earlier history's checks on dates never refuse a record for a live catalog's open day.
 pub proof fn nothing_is_after_an_open_day(catalog: Catalog, date: Date) {
   require catalog.has_nothing_later(), catalog.first_open_day <= date
