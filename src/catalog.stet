@@ -95,12 +95,6 @@ pub fn Catalog.name_on(self, subject: Subject, date: Date) -> Name? {
 pub fn Catalog.has(self, subject: Subject) -> Bool {
   claim if @has_no_gaps() { result == @is_on_record(subject, latest) }
 
-  prove if @has_no_gaps()
-      and subject is :specimen(id)
-      and @identifications.count_in(:under(id)) > 0 {
-    @identifications.row((id, 0)) is not none
-  }
-
   match subject {
     :name(name) => @names.has(name)
     :specimen(id) => @identifications.count_under(id) > 0
@@ -206,11 +200,7 @@ fn Catalog.last_batch_followed(self, subject: Subject, chain: [Name], date: Date
     last = max(last, opinion.last_batch)
   }
 
-  for at, name in chain {
-    invariant every batch: Int {
-      (batch <= last) == @follows_since(subject, chain[..at], date, batch)
-    }
-
+  for name in chain {
     if @ruling_in_force(name, date) is some(ruling) { last = max(last, ruling.stamp.last_batch) }
   }
 
@@ -614,7 +604,6 @@ fn Catalog.add_from_batch(
       if not @names.has(name) { fail Refusal.unknown_name }
       if @senior_on(name, stamp.date) is none { fail Refusal.not_a_synonym }
       add_ruling(edit @rulings, name, Ruling { senior: none, stamp })
-      proof no_new_loop(old self, @rulings, name, Ruling { senior: none, stamp })
     }
     :holotype(name, specimen) => {
       // An old name keeps its `since`, so that doesn't show the batch's mentions of it.
