@@ -1,11 +1,12 @@
-// Sends the built server the largest batches, and those whose checks take the longest.
+// Sends the built server the largest batches, and those whose checks take the longest. It then
+// cites the long chain that they made, with its holotypes.
 import exec
 import json { Json }
 import web
 import ./built { log_in_as_admin, long_name, start }
 
 data Summary is Json { records: Int, new_names: List<Text>, new_specimens: List<Text> }
-data Meaning { chain: List<Text> }
+data Meaning { chain: List<Text>, holotypes: List<Text?> = [] }
 data Answer is Json { then: Meaning }
 
 const most = 2_000
@@ -42,6 +43,11 @@ fn send(api: web.Client, key: Str, records: [Text]) -> Summary {
   json.decode<Summary>(api.request("/batches", request).body)
 }
 
+fn holotypes_in_1900(api: web.Client, kind: Str, subject: Str) -> List<Text?> {
+  citation = json.object().put(kind, subject).put("date", "1900-01-01").put("with_holotypes", true)
+  api.post_json<Answer>("/citations", citation.finish()).then.holotypes
+}
+
 fn main() {
   var server = start()
   api = log_in_as_admin()
@@ -71,12 +77,26 @@ fn main() {
   types = List.filled_by(most / 2, i => record("holotype", name(0, i), "specimen", specimen))
   _ = send(api, "types", (labels + types).map(it => it.replace("1900", "1850")))
 
+  // These are late, so only a chain that begins in a later batch shows them.
+  _ = send(
+    api,
+    "late",
+    List.filled_by(most, i => record("holotype", name(1, i), "specimen", specimen)),
+  )
+  _ = send(api, "label", [record("identification", name(2, 0), "specimen", "ENT 1")])
+
   _ = exec.stop(server, :kill, 0s)
   server = start()
   if send(api, "pairs", pairs) != first { panic("a retry got another reply") }
   citation = json.object().put("name", name(2, 0)).put("date", "1900-01-01").finish()
   if api.post_json<Answer>("/citations", citation).then.chain.size != slow_links + most + 1 {
     panic("the answer is wrong after a restart")
+  }
+
+  without: List<Text?> = List.filled(slow_links + 1, none)
+  if holotypes_in_1900(api, "specimen", "ENT 1") != without + List.filled(most, some(specimen))
+      or holotypes_in_1900(api, "name", name(2, 0)).any(it => it is not none) {
+    panic("the holotypes are wrong after a restart")
   }
 
   if exec.stop(server, :term, 10s) is not :exited(0) { panic("the server didn't stop cleanly") }
