@@ -32,6 +32,16 @@ The last one prints:
 
 `chain` runs from the cited name, or the specimen's identification, to the accepted name. `then` is null if the subject wasn't yet on record. `is_final` is true for any day that's over, in UTC.
 
+To get the specimens that define those names too, add `with_holotypes`:
+
+    post /citations '{"specimen":"ENT 44","date":"1950-06-30","with_holotypes":true}'
+
+That prints:
+
+    {"then":{"accepted_name":"Apis mellifica","chain":["Apis mellifica"],"holotypes":["ENT 44"]},"now":{"accepted_name":"Apis mellifera","chain":["Apis mellifica","Apis mellifera"],"holotypes":["ENT 44",null]},"is_final":true}
+
+`holotypes` has the number of each name's own holotype, in the order of `chain`, or null if it has none. In `then` a holotype counts from its record's date, and in `now` its date doesn't matter. The one exception is a late holotype (below).
+
 ## Bringing in a drawer's old labels
 Once the catalog is live, a **batch** adds the history of specimens and names that it has never heard of. Its records may be for any day up to today, even a closed one, and it's saved whole or not at all.
 
@@ -65,6 +75,8 @@ A refused batch gets its first refused record's status and error, with `record`,
 
 A name that was already on record keeps its `since`, even if the batch mentions it earlier. So citing Apis mellifica for 1896 still gives `then: null`, though it's now in ENT 2's chain for that year. In the histories, a batch's records are credited to its sender, and have `entered`, the day on which it was saved.
 
+**A holotype that a batch gives to a name that was already on record is late, and that name's citations have null for it,** even in `now`, since a batch never changes an answer that could already be given. It shows only in a `then` or a `now` that follows an identification or a ruling from that batch or after it, such as that of the drawer's own specimen. `GET /names/:name` always has it. If every citation should show it in `now`, leave it out of the batch, and record it for today with `POST /holotypes`.
+
 ## Routes
 The roles are reader, assistant, curator and admin, and each includes those before it. Bodies are JSON, and errors look like `{"error":"synonym_loop","message":"…"}`.
 
@@ -73,7 +85,7 @@ The roles are reader, assistant, curator and admin, and each includes those befo
 | `POST /join`, `POST /login` | anyone | `name`, `password` | Returns a bearer `token`. Everyone joins as a reader |
 | `POST /logout` | reader | | Ends the token |
 | `POST /password` | reader | `old_password`, `new_password` | Ends all of the member's tokens, and returns a new `token` |
-| `POST /citations` | reader | `date`, and `name` or `specimen` | Returns the accepted name then and now |
+| `POST /citations` | reader | `date`, `name` or `specimen`, and perhaps `with_holotypes` | Returns the accepted name then and now |
 | `GET /names/:name` | reader | | Returns a name's holotype and rulings |
 | `GET /specimens/:number` | reader | | Returns a specimen's identifications. Send a slash as %2F |
 | `GET /specimens?number=` | reader | | The same, even for a number that a path can't hold, such as `A/../B` |
@@ -121,7 +133,7 @@ Keep the copy on another machine, and keep it private, since it has the password
 
 Everything is then as it was at the backup. Later records are lost, so a citation of a later day may get another answer than it did. Old passwords, tokens and roles come back too, so shut out again anyone who was shut out since, before they can reach the server.
 
-Don't run a build that took the earlier history only oldest first on data that was entered out of order. It would start, and give wrong answers. A build from before batches won't start once one has been saved.
+Don't run a build that took the earlier history only oldest first on data that was entered out of order. It would start, and give wrong answers. A build from before batches won't start once one has been saved, and nor will one from before `with_holotypes` once a newer build has saved a batch.
 
 ## How we know that it works
 A day is **closed** once it can take no more records, except in a batch. NOTES.md says when that happens.
@@ -130,17 +142,18 @@ A day is **closed** once it can take no more records, except in a batch. NOTES.m
 - Following synonyms ends at an accepted name, from any name and on any date, in whatever order the history was entered.
 - A ruling is never dated before the same name's previous one.
 - No identification, ruling or holotype is edited or removed. A name's holotype is stored under that name, so it has at most one, and keeps it whatever is ruled.
-- Once the answer that's worked out for a citation is final, no run of later changes alters its `then`, makes it no longer final, or turns it into a 404. A live catalog stays live.
+- Once the answer that's worked out for a citation is final, no run of later changes alters its `then`, with or without holotypes, makes it no longer final, or turns it into a 404. A live catalog stays live.
 - The chain for a date never has a name whose `since` is a later day, unless the record that leads to it came in a batch.
 - A live catalog takes no record that's dated before the server's today, or before the day that it went live, unless it's marked as a batch's. No day is closed before it's over.
 - A record that's marked as a batch's is added only to a live catalog, has the server's today as `entered`, and isn't dated after that. It never identifies a specimen, or rules on a name, that was on record before that change.
 
 **Proved of the functions that the routes call:**
 - A citation's answer can be worked out just when its subject is on record. Of the records that are dated on or before its date, it follows the latest identification and each name's latest ruling, and within a day the last one entered. It's final just when that day is closed.
+- An answer has holotypes just when they're asked for, with one entry for each name in the chain. An entry is never another name's holotype, nor in `then` one that's dated after the cited day. It's null just if the name has none by then, or its holotype is late and the chain follows no record from that batch or after it.
 - Outside a batch, a record's date is refused if it's in the future, or if the catalog is live and it isn't today. Otherwise the record gets the date that was asked for. With none, it gets today's in a live catalog, and is refused in the earlier history.
 - Outside a batch, a record for a closed day is refused, and so is a ruling that's dated before its name's last one. If its date passes those checks, every identification is accepted, and so is every reversal of a synonym. A synonym is accepted unless the name already is one, or the link would make a loop on its date or a later one. A holotype is accepted just when its name and specimen are on record by its date and the name has none.
 - No day is closed until the catalog is live. After that, no ruling or identification is later than an open day, so none stands in the way of that day's record.
-- A batch never changes the `then` or `now` that's worked out for a name or specimen that was already on record, for any date, nor such a name's `since`.
+- A batch never changes the `then` or `now` that's worked out for a name or specimen that was already on record, for any date, with or without holotypes, nor such a name's `since`. A batch's holotype is marked as late just when its name was already on record.
 - A dated record in a batch is accepted just when it isn't for the future and meets the conditions listed above for a batch, given the records before it.
 - An accepted record is saved as it was given. Its names are on record from its date, unless they were earlier or were on record before its batch, and in a live catalog it closes the days before that. Every other specimen's identification, and every other name's rulings and holotype, stay as they were. A refused record changes nothing itself.
 - No two stored names, or specimens' numbers, differ only in their case.
@@ -162,4 +175,4 @@ A day is **closed** once it can take no more records, except in a batch. NOTES.m
 - Signing in and out, and changing passwords and roles. Passwords and tokens are left to the server library, and every member may read the whole catalog.
 - Callers who act at once, retries, crashes, a failing disk and a clock that's set back.
 
-src/model.tests generates histories, in any order before the catalog goes live, and day by day and in batches after it, and compares each whole answer and history with a plain model's. The scripts in test/ give the built server a chain of 2,000 synonyms, and an earlier history of 120,000 records, both out of order. Another sends it batches of 2,000 records with the longest names.
+src/model.tests generates histories, in any order before the catalog goes live, and day by day and in batches after it, and compares each whole answer and history with a plain model's. The scripts in test/ give the built server a chain of 2,000 synonyms, and an earlier history of 120,000 records, both out of order. Another sends it batches of 2,000 records with the longest names, and cites a chain of 3,401 with its holotypes.
