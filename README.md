@@ -141,28 +141,35 @@ A day is **closed** once it can take no more records, except in a batch. NOTES.m
 **Proved for every route,** including any that's added later:
 - Following synonyms ends at an accepted name, from any name and on any date, in whatever order the history was entered.
 - A ruling is never dated before the same name's previous one.
-- No identification, ruling or holotype is edited or removed. A name's holotype is stored under that name, so it has at most one, and keeps it whatever is ruled.
-- Once the answer that's worked out for a citation is final, no run of later changes alters its `then`, with or without holotypes, makes it no longer final, or turns it into a 404. A live catalog stays live.
-- The chain for a date never has a name whose `since` is a later day, unless the record that leads to it came in a batch.
+- No identification, ruling or holotype is edited or removed. A name has at most one holotype, and keeps it whatever is ruled.
+- Once a citation's answer is final, it stays final, never turns into a 404, and keeps the same `then`, with or without holotypes. A live catalog stays live.
+- The chain for a date has only names that were on record by then, unless the record that leads to one came in a batch.
 - A live catalog takes no record that's dated before the server's today, or before the day that it went live, unless it's marked as a batch's. No day is closed before it's over.
 - A record that's marked as a batch's is added only to a live catalog, has the server's today as `entered`, and isn't dated after that. It never identifies a specimen, or rules on a name, that was on record before that change.
 
-**Proved of the functions that the routes call:**
-- A citation's answer can be worked out just when its subject is on record. Of the records that are dated on or before its date, it follows the latest identification and each name's latest ruling, and within a day the last one entered. It's final just when that day is closed.
-- An answer has holotypes just when they're asked for, with one entry for each name in the chain. An entry is never another name's holotype, nor in `then` one that's dated after the cited day. It's null just if the name has none by then, or its holotype is late and the chain follows no record from that batch or after it.
-- Outside a batch, a record's date is refused if it's in the future, or if the catalog is live and it isn't today. Otherwise the record gets the date that was asked for. With none, it gets today's in a live catalog, and is refused in the earlier history.
-- Outside a batch, a record for a closed day is refused, and so is a ruling that's dated before its name's last one. If its date passes those checks, every identification is accepted, and so is every reversal of a synonym. A synonym is accepted unless the name already is one, or the link would make a loop on its date or a later one. A holotype is accepted just when its name and specimen are on record by its date and the name has none.
+**Proved of the code that answers a citation:**
+- There's an answer just when the cited name or specimen is on record. Of the records that are dated on or before the cited day, it follows the latest identification and each name's latest ruling, and within a day the last one entered. It's final just when that day is closed.
+- An answer has holotypes just when they're asked for, with one entry for each name in the chain. An entry is never another name's holotype, nor in `then` one that's dated after the cited day.
+- An entry is null in just two cases: the name has no holotype by then, or it has a late one and the chain follows no record from that batch or after it. So **null doesn't always mean that a name has no holotype.**
+
+**Proved of the code that adds records:**
+- In the earlier history, a record needs a date up to today, and gets that date. In a live catalog, a record outside a batch gets today's date, and is refused if it asks for another.
+- Outside a batch, a record for a closed day is refused, and so is a ruling that's dated before its name's last one. If its date passes those checks:
+  - Every identification is accepted, and so is every reversal of a synonym.
+  - A synonym is accepted unless the name already is one, or the link would make a loop on its date or a later one.
+  - A holotype is accepted just when its name and specimen are on record by its date and the name has none.
 - No day is closed until the catalog is live. After that, no ruling or identification is later than an open day, so none stands in the way of that day's record.
-- A batch never changes the `then` or `now` that's worked out for a name or specimen that was already on record, for any date, with or without holotypes, nor such a name's `since`. A batch's holotype is marked as late just when its name was already on record.
-- A dated record in a batch is accepted just when it isn't for the future and meets the conditions listed above for a batch, given the records before it.
-- An accepted record is saved as it was given. Its names are on record from its date, unless they were earlier or were on record before its batch, and in a live catalog it closes the days before that. Every other specimen's identification, and every other name's rulings and holotype, stay as they were. A refused record changes nothing itself.
+- A batch never changes the `then` or `now` of a name or specimen that was already on record, for any date, with or without holotypes, nor such a name's `since`. A batch's holotype is marked as late just when its name was already on record.
+- Taken one at a time, a batch's record is accepted just when it isn't for the future and meets the conditions listed above for a batch. Going through the list is only tested (below).
+- An accepted record is saved as it was given, and all other records stay as they were. A refused record changes nothing. For a batch, it's only tested that each record keeps the date and note that it had in the list.
+- An accepted record puts its names on record from its date, unless they have an earlier `since` or were on record before its batch. In a live catalog, it closes the days before its date.
 - No two stored names, or specimens' numbers, differ only in their case.
 
 **Where the proofs stop:**
-- They take the store's own code on trust, and start from an empty catalog. Data that was edited by other means isn't checked when it's loaded.
+- They take the store's own code on trust, and start from an empty catalog. Data that an older build saved, or that was edited by other means, isn't checked against these rules when it's loaded.
 - They take the server's clock on trust, so "today" and "over" are only as right as it is.
 - They know a name only by its spelling. "Apis mellifera linnaeus" is another name than "Apis mellifera", and can have its own holotype.
-- They cover calls that return. It's proved that no history has a gap for a lookup to panic at, and that the stored synonyms end, but not that a request finishes within its limits on time and memory.
+- They cover calls that return. It isn't proved that a request never panics, or that it finishes within its limits on time and memory.
 - They don't see a request or a reply. That each route passes on the right fields, and sends what was worked out, is only tested.
 
 **Checked on every change, and tested:** only assistants and above identify, only curators and above rule on names and record holotypes, and only an admin goes live. Whoever lowers a role is still an admin afterwards, so there's always one.
@@ -170,7 +177,8 @@ A day is **closed** once it can take no more records, except in a batch. NOTES.m
 **Only tested:**
 - Reading requests and writing replies, which error a refusal gets, the limits on lengths, refusing an author, and reducing what's typed to one spelling.
 - That a citation is refused until the catalog is live or if it's for the future, and closes a past day before it's answered.
-- That each of a batch's records is tried in turn, that a refused batch or a dry run saves none of them, and which names and specimens its reply lists.
+- That each of a batch's records is tried in turn, with its own date and note, and counts only the records before it in the list.
+- That a refused batch or a dry run saves nothing, and which names and specimens a batch's reply lists.
 - Who a record is credited to, and the histories of names and specimens, with their order.
 - Signing in and out, and changing passwords and roles. Passwords and tokens are left to the server library, and every member may read the whole catalog.
 - Callers who act at once, retries, crashes, a failing disk and a clock that's set back.
