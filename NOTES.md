@@ -15,6 +15,7 @@
 9. A batch is saved whole or not at all, even in a crash or a race, and nobody ever sees part of one.
 10. Each of a citation's holotypes belongs to the name in the same place in its chain. A synonym never shows its senior's, nor a senior its synonym's.
 11. A citation's `then` never shows a holotype that's dated after the cited day.
+12. If backing up and restoring both report success, I have exactly what I had at that backup. One that fails leaves the live data and every backup as they were. A backup never overwrites another, and a restore keeps the data that it replaces.
 
 ## Other rules
 - Once the catalog is live, only a batch can be backdated. It may identify only specimens, and rule only on names, that weren't on record before it. So a citation that got 404 may get an answer later.

@@ -122,16 +122,20 @@ If a thief is the only admin left, whoever runs the server takes control back:
 What the thief recorded stays, under the stolen name. Correct it with later records, or restore a backup, which is the only way to undo a holotype or going live.
 
 ## Backing up
-Stop the server, with Ctrl-C or SIGTERM, and wait until it has exited. Then copy its folder, and start it again:
+Stop the server, with Ctrl-C or SIGTERM, and wait until it has exited. Then make a backup, and start it again:
 
-    cp -a data backup-2027-01-06
+    ./backup.sh save backup-2027-01-06
 
-Keep the copy on another machine, and keep it private, since it has the passwords' hashes. To restore it, stop the server, put a copy in place of the folder, and start it again:
+That makes a folder, and refuses a name that's taken, so give a day's second backup another. Keep a copy on another machine, and keep it private, since it has the passwords' hashes. To restore it, stop the server, run this, and start it again:
 
-    mv data data.replaced
-    cp -a backup-2027-01-06 data
+    ./backup.sh restore backup-2027-01-06
 
-Everything is then as it was at the backup. Later records are lost, so a citation of a later day may get another answer than it did. Old passwords, tokens and roles come back too, so shut out again anyone who was shut out since, before they can reach the server.
+Each either does its whole job, or fails with a message and leaves the data and every backup as they were. Both need Linux, and the same user and `DATA` as the server, and both refuse while it's running.
+- A restore keeps the data that it replaces, as `data.replaced-1`, `data.replaced-2` and so on. Restore one of those to undo it. If the power fails during a restore, run it again before you start the server.
+- If `data` is a link, it stays one. The folder that it leads to is what's copied or replaced, and the replaced data is kept beside that. A restore has to rename that folder, so use one inside a disk, and not the disk's mount point.
+- A restore refuses a backup that no longer matches its checksums. A copy that was made by hand has none, and is restored as it is. If such a copy has a `data` inside it, that's a later backup, so move that out to restore it.
+
+After a restore, everything is as it was at the backup. Later records and batches are lost, so a citation of any day may get another answer than it did. Old passwords, tokens and roles come back too, so shut out again anyone who was shut out since, before they can reach the server.
 
 Don't run a build that took the earlier history only oldest first on data that was entered out of order. It would start, and give wrong answers. A build from before batches won't start once one has been saved, and nor will one from before `with_holotypes` once a newer build has saved a batch.
 
@@ -182,5 +186,6 @@ A day is **closed** once it can take no more records, except in a batch. NOTES.m
 - Who a record is credited to, and the histories of names and specimens, with their order.
 - Signing in and out, and changing passwords and roles. Passwords and tokens are left to the server library, and every member may read the whole catalog.
 - Callers who act at once, retries, crashes, a failing disk and a clock that's set back.
+- Backing up and restoring. The tests read the commands from this page, and make each part of them fail in turn.
 
 src/model.tests generates histories, in any order before the catalog goes live, and day by day and in batches after it, and compares each whole answer and history with a plain model's. The scripts in test/ give the built server a chain of 2,000 synonyms, and an earlier history of 120,000 records, both out of order. Another sends it batches of 2,000 records with the longest names, and cites a chain of 3,401 with its holotypes.

@@ -25,6 +25,7 @@ lay_out() {
   rm -rf site
   mkdir -p "site/other disk"
   cd site
+  cp "$project/backup.sh" .
   cp -a ../earlier first
   unset DATA
   real="other disk/catalog"
@@ -39,7 +40,7 @@ lay_out() {
 }
 
 expect_backed_up() {
-  expect "the backup" "$(contents "$1")" "$later"
+  expect "the backup" "$(contents "$1" | grep -v SHA256SUMS)" "$later"
   expect "the links in the backup" "$(find "./$1" -type l -o -type f -links +1)" ""
   expect "the live data" "$(contents "${DATA:-data}")" "$later"
   expect "the other backup" "$(contents first)" "$earlier"
@@ -66,7 +67,7 @@ changes_nothing() {
 # These stand in for the usual commands. The one that's run as number FAULT_AT fails, or else does
 # its work as the step is told to stop.
 mkdir faulty
-for command in cp mv ln mkdir mktemp realpath sha256sum sync tar; do
+for command in chmod cp mv ln mkdir mktemp realpath sha256sum sync tar; do
   cat > faulty/$command << END
 #!/bin/sh
 echo >> "$top/calls"
@@ -121,6 +122,15 @@ for layout in folder link two-links setting; do
   changes_nothing back_up second
   works restore first/
   expect_restored 0
+
+  trial="$layout, with a read-only backup, and undoing its restore"
+  lay_out $layout
+  chmod u-w first/*
+  works restore first
+  chmod u+w first/*
+  expect_restored
+  works restore "$real.replaced-1"
+  expect "the live data" "$(contents "$real")" "$later"
 
   trial="$layout, with a wrong name"
   lay_out $layout

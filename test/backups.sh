@@ -20,6 +20,7 @@ begin() {
   trial=$1
   mkdir "$top/$trial"
   cd "$top/$trial"
+  cp "$project/backup.sh" .
 }
 
 begin "two backups on one day"
