@@ -1,7 +1,8 @@
 // A request that may have been meant as a dry run is never saved.
-import server/scenarios { anonymous }
+import server/scenarios { TestClient, anonymous, stored_rows }
 import ./clients {
-  identification, identify_on, log_in, refusal, send_batch, try_batch, with_new_server, with_server,
+  declare_on, identification, identify_on, log_in, refusal, send_batch, try_batch, with_new_server,
+  with_server,
 }
 
 with scenarios
@@ -50,5 +51,90 @@ test "a change of role that has a query isn't made" {
     id = anonymous().post("/join", "name=ann&password=ann+password", :form).text_at("id")
     expect log_in("root").put("/members/{id}/role?dry_run=true", `{"role":"admin"}`).status() == 400
     expect log_in("ann").get("/members").status() == 403
+  })
+}
+
+// ## Every route, including any that's added later
+
+// These change no record and no role.
+const may_ignore_a_query: List<Text> = ["/join", "/login", "/logout", "/password", "/citations"]
+
+// A body that the route saves.
+fn sound_body(pattern: Str) -> Text {
+  match pattern {
+    "/identifications" | "/holotypes" => `{"name":"Aus bus","specimen":"B1","date":"2027-03-01"}`
+    "/synonyms" => `{"name":"Aus cus","synonym_of":"Aus dus","date":"2027-03-01"}`
+    "/reversals" => `{"name":"Aus bus","date":"2027-03-01"}`
+    "/batches" => "\{\"records\":[{identification("1920-01-01", "B2", "Aus bus")}]}"
+    "/go-live" => `{}`
+    "/members/:id/role" => `{"role":"curator"}`
+    else => panic("a new route needs a body here, or a place in `may_ignore_a_query`")
+  }
+}
+
+const queries: List<Text> = [
+  "dry_run=true", "dry_run=false", "dry_run=", "dry_run", "dry%5Frun=1", "dryRun=true", "=true",
+  "&dry_run=true", "?dry_run=true", "x=1&dry_run=true", "note=a", "id=a",
+]
+
+fn expect_only_the_plain_request_is_saved(client: TestClient, method: Str, path: Str, body: Str) {
+  before = stored_rows()
+  for query in queries {
+    expect client.call(method, "{path}?{query}", body).status() == 400
+  }
+
+  others = if body == `{}` { "}" } else { ",{body[1..]}" }
+  tried = client.call(method, path, "\{\"dry_run\":true{others}")
+  if path == "/batches" {
+    expect tried.status() == 200
+  } else {
+    expect refusal(tried) == "400 unknown_field"
+  }
+
+  for fields in [`"dry_run":true,"dry_run":false`, `"dry_run":"true"`, `"a":{"dry_run":true}`] {
+    expect client.call(method, path, "\{{fields}{others}").status() == 400
+  }
+
+  expect stored_rows() == before
+
+  // A lone question mark has no parameter.
+  expect client.call(method, "{path}?", body).status() is 201 | 204
+  expect stored_rows() != before
+}
+
+test "no route saves a request that has a query, or `dry_run` in its body" {
+  with_new_server(() => {
+    root = log_in("root")
+    id = anonymous().post("/join", "name=ann&password=ann+password", :form).text_at("id")
+    expect identify_on(root, "1900-01-01", "B1", "Aus bus").status() == 201
+    expect declare_on(root, "1900-01-01", "Aus bus", "Aus cus").status() == 201
+
+    // A batch comes last, since it needs a live catalog.
+    for (method, pattern) in scenarios.served_routes().sorted_by(it => it.1 == "/batches") {
+      if method == "GET" or may_ignore_a_query.has(pattern) { continue }
+
+      // A refusal mustn't use up the key either.
+      client = root.with_header("idempotency-key", pattern)
+      path = pattern.replace(":id", id)
+      expect_only_the_plain_request_is_saved(client, method, path, sound_body(pattern))
+    }
+  })
+}
+
+test "going live refuses any body but an empty one, whatever its type" {
+  with_new_server(() => {
+    root = log_in("root")
+    before = stored_rows()
+    for body_type in scenarios.BodyType.all {
+      for body in [`{"dry_run":true}`, `{"dry_run":null}`, `{"":1}`] {
+        expect refusal(root.post("/go-live", body, body_type)) == "400 unknown_field"
+      }
+
+      for body in ["dry_run=true", "null", "true", "[]", `""`, " ", `{`, `{}{"dry_run":true}`] {
+        expect root.post("/go-live", body, body_type).status() == 400
+      }
+    }
+
+    expect stored_rows() == before
   })
 }

@@ -603,7 +603,7 @@ test "a clock that's set back can't add to the earlier history once the catalog 
 // ## Every route, including any that's added later
 
 // These read no body, or ignore what else is in it.
-const ignore_other_fields: List<Text> = ["/join", "/login", "/logout", "/go-live"]
+const ignore_other_fields: List<Text> = ["/join", "/login", "/logout"]
 
 test "every route that refuses an unknown field calls it one" {
   with_server(() => {
