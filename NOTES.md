@@ -16,6 +16,7 @@
 10. Each of a citation's holotypes belongs to the name in the same place in its chain. A synonym never shows its senior's, nor a senior its synonym's.
 11. A citation's `then` never shows a holotype that's dated after the cited day.
 12. If backing up and restoring both report success, I have exactly what I had at that backup. One that fails leaves the live data and every backup as they were. A backup never overwrites another, and a restore keeps the data that it replaces.
+13. A request to change the catalog that has `dry_run` true, in its query or its body, never changes it.
 
 ## Other rules
 - Once the catalog is live, only a batch can be backdated. It may identify only specimens, and rule only on names, that weren't on record before it. So a citation that got 404 may get an answer later.
@@ -34,7 +35,7 @@
 - No day is closed until the catalog is live. Then a day is closed once there's a record for a later day, once the catalog has gone live on a later day, or once it or a later day has been cited after it ended. Outside a batch, a record for a closed day gets 409 `date_closed`. So if the clock is set back into one, those records are refused until it catches up. Only restoring a backup opens a day again.
 - The clock is trusted. While it's ahead, a record, going live or any reader's citation can close days that haven't come. While it's behind, a record gets the wrong date if that day is still open.
 - The first citation of a past day that's still open has to save that it's closed, so it gets 507 if the disk is full.
-- A batch is judged in this order: a malformed body or record (400), its sender's role (403), `not_live`, and then each record in turn. So a malformed record is reported even if an earlier one would be refused. Within a record, `date_needed` comes first, then `already_on_record`, and then `future_date`.
+- A batch is judged in this order: a query, or a malformed body or record (400), its sender's role (403), `not_live`, and then each record in turn. So a malformed record is reported even if an earlier one would be refused. Within a record, `date_needed` comes first, then `already_on_record`, and then `future_date`.
 - A dry run leaves its `Idempotency-Key` unused, so the real batch can have the same one. With a key that's already been used, it gets 409 `key_reused`.
 - If the server's memory is half full, a batch's reply of over 2,000 bytes isn't kept, so a retry gets 409 `already_done` instead.
 - A mistaken date in the earlier history or a batch can't be taken back, and a ruling that's dated too late shuts out that name's older ones. Restore a backup, or start again with an empty data folder.
@@ -42,6 +43,7 @@
 - Anyone may join and read the whole catalog, including notes and the names of those who made the records. Nothing checks whose a member's name is, and two may look alike, so give a role by the `id` that the person got on joining.
 - A token lasts 30 days, and a member's 21st login ends the one that was used least recently. Logging out ends only the token that was sent.
 - A record whose author's role is lowered while its body is still arriving isn't saved. It gets 403. If the body took some seconds, it gets 503 instead, or 401 for a batch.
-- A body's field that its route doesn't take gets 400 `unknown_field`. Joining, logging in and out, and going live ignore one. `unknown_name` always means a species name that isn't on record.
+- A body's field that its route doesn't take gets 400 `unknown_field`. Joining, and logging in and out, ignore one. `unknown_name` always means a species name that isn't on record.
+- A query on a route that refuses one gets 400 `bad_request`, whatever is in the body. A lone `?` isn't a query. Going live reads its body as JSON, whatever its content type.
 - An admin who tries to change their own role gets 403 `outranked`. Accounts aren't deleted or renamed, and a member who is lowered keeps their tokens, and their name on the records that they made.
 - Changing a password gets 403 `bad_password` if the old one is wrong, and 400 if joining would refuse the new one. Nobody can set another member's password, so one that's forgotten means a new account.

@@ -94,12 +94,14 @@ The roles are reader, assistant, curator and admin, and each includes those befo
 | `POST /reversals` | curator | `name` | Makes a synonym an accepted name again |
 | `POST /holotypes` | curator | `name`, `specimen` | Records a name's holotype, for good |
 | `POST /batches` | assistant or curator | `records`, and perhaps `dry_run` | Adds the history of new specimens and names |
-| `POST /go-live` | admin | | Ends the entry of earlier history |
+| `POST /go-live` | admin | none, or `{}` | Ends the entry of earlier history |
 | `GET /members?after=` | admin | | Lists members. Pass a page's `next` as `after` |
 | `PUT /members/:id/role` | admin | `role` | Sets any other member's role, even an admin's |
 | `GET /healthz` | anyone | | Says whether the server is ready |
 
 The four routes that add a record also take a `date` and a `note`, and reply 201 with the record's date. To retry one or a batch safely, send an `Idempotency-Key` header, and retry within 24 hours. After that it's recorded again, and could override a later correction. NOTES.md has the smaller rules.
+
+**Only a batch has a dry run, and it's asked for in the body.** The four routes that add a record, `POST /batches`, `POST /go-live` and changing a role get 400 for any query parameter, or any field that they don't take, and change nothing.
 
 **Leave a name's author out.** A record gets 400 if a name's third word has a capital, as in "Apis mellifica Linnaeus", unless the name has no lower-case letter at all. So write a subspecies in lower case. Citations and histories ignore case. These authors aren't caught, and make another name, with rulings and a holotype of its own:
 - One in lower case, as in "Apis mellifica linnaeus".
@@ -182,7 +184,7 @@ A day is **closed** once it can take no more records, except in a batch. NOTES.m
 - Reading requests and writing replies, which error a refusal gets, the limits on lengths, refusing an author, and reducing what's typed to one spelling.
 - That a citation is refused until the catalog is live or if it's for the future, and closes a past day before it's answered.
 - That each of a batch's records is tried in turn, with its own date and note, and counts only the records before it in the list.
-- That a refused batch or a dry run saves nothing, and which names and specimens a batch's reply lists.
+- That a refused batch, a dry run or a request with a stray query saves nothing, and which names and specimens a batch's reply lists.
 - Who a record is credited to, and the histories of names and specimens, with their order.
 - Signing in and out, and changing passwords and roles. Passwords and tokens are left to the server library, and every member may read the whole catalog.
 - Callers who act at once, retries, crashes, a failing disk and a clock that's set back.

@@ -6,6 +6,7 @@ import server/account { Password }
 import server/http { Anyone, NoLimit, Request, Response, SignedIn }
 import server/members
 import server/verbs { Verbs }
+import ./refusals { NoQuery }
 import ./roles { Admin, Role }
 import ./state { database }
 
@@ -66,7 +67,7 @@ fn list_members(_: Admin, wanted: WantedPage) -> MemberPage {
 
 data NewRole is Json { role: Role }
 
-fn set_role(admin: Admin, request: Request, id: Str, new: NewRole) -> Response {
+fn set_role(admin: Admin, request: Request, id: Str, _: NoQuery, new: NewRole) -> Response {
   database.write(request, admin, (_, tx) => {
     // Another admin may have lowered this one since the request arrived.
     if tx.members.get(tx.user_id)?.role != Role.admin.rank { fail error.forbidden() }

@@ -6,7 +6,7 @@ import server/http { Request, Response }
 import server/verbs { Verbs }
 import ./catalog { BatchEntry, Catalog, Refusal, RefusedEntry }
 import ./records { NewHolotype, NewIdentification, NewReversal, NewSynonym, author }
-import ./refusals { batch_error_reply, refused, refused_record }
+import ./refusals { NoQuery, batch_error_reply, refused, refused_record }
 import ./roles { Assistant, Role }
 import ./state { database }
 
@@ -30,7 +30,7 @@ type NewRecords = List<NewRecord> where 1 <= it.size <= 2_000, "must have 1 to 2
 
 data NewBatch is Json { records: NewRecords, dry_run: Bool = false }
 
-fn add_batch(by: Assistant, request: Request, batch: NewBatch) -> Response {
+fn add_batch(by: Assistant, request: Request, _: NoQuery, batch: NewBatch) -> Response {
   if by.caller.role < Role.curator.rank
       and batch.records.any(record => record is not :identification(_)) {
     fail error.forbidden("Only a curator can send a batch that has a ruling or a holotype.")

@@ -126,12 +126,13 @@ test "going live refuses any body but an empty one, whatever its type" {
     root = log_in("root")
     before = stored_rows()
     for body_type in scenarios.BodyType.all {
+      client = root.with_header("content-type", body_type.content_type)
       for body in [`{"dry_run":true}`, `{"dry_run":null}`, `{"":1}`] {
-        expect refusal(root.post("/go-live", body, body_type)) == "400 unknown_field"
+        expect refusal(client.post("/go-live", body)) == "400 unknown_field"
       }
 
       for body in ["dry_run=true", "null", "true", "[]", `""`, " ", `{`, `{}{"dry_run":true}`] {
-        expect root.post("/go-live", body, body_type).status() == 400
+        expect client.post("/go-live", body).status() == 400
       }
     }
 

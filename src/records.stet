@@ -1,5 +1,6 @@
 // The routes that add records to the catalog, and the one that ends the entry of its earlier
 // history.
+import error
 import json { Json }
 import time { Date }
 import server/http { Created, Request, Response }
@@ -7,7 +8,7 @@ import server/saved_state { Tx }
 import server/verbs { Verbs }
 import ./catalog { Catalog, Note, Stamp }
 import ./labels { SpecimenId, TypedName }
-import ./refusals { refused }
+import ./refusals { NoQuery, refused, unknown_field }
 import ./roles { Admin, Assistant, Curator }
 import ./state { database }
 
@@ -26,7 +27,7 @@ pub data NewIdentification is Json {
   note: Note = "",
 }
 
-fn identify(by: Assistant, request: Request, new: NewIdentification) -> Response {
+fn identify(by: Assistant, request: Request, _: NoQuery, new: NewIdentification) -> Response {
   database.write(request, by.caller, (state, tx) => {
     stamp = stamp_for(state.catalog, tx, new.date, new.note)
     state.catalog.identify(new.specimen, new.name.stored(), stamp) catch e { fail refused(e) }
@@ -36,7 +37,7 @@ fn identify(by: Assistant, request: Request, new: NewIdentification) -> Response
 
 pub data NewSynonym is Json { name: TypedName, synonym_of: TypedName, date: Date?, note: Note = "" }
 
-fn declare_synonym(by: Curator, request: Request, new: NewSynonym) -> Response {
+fn declare_synonym(by: Curator, request: Request, _: NoQuery, new: NewSynonym) -> Response {
   database.write(request, by.caller, (state, tx) => {
     stamp = stamp_for(state.catalog, tx, new.date, new.note)
     state.catalog.declare_synonym(new.name.stored(), new.synonym_of.stored(), stamp) catch e {
@@ -49,7 +50,7 @@ fn declare_synonym(by: Curator, request: Request, new: NewSynonym) -> Response {
 
 pub data NewReversal is Json { name: TypedName, date: Date?, note: Note = "" }
 
-fn reverse_synonym(by: Curator, request: Request, new: NewReversal) -> Response {
+fn reverse_synonym(by: Curator, request: Request, _: NoQuery, new: NewReversal) -> Response {
   database.write(request, by.caller, (state, tx) => {
     stamp = stamp_for(state.catalog, tx, new.date, new.note)
     state.catalog.reverse_synonym(new.name.stored(), stamp) catch e { fail refused(e) }
@@ -59,7 +60,7 @@ fn reverse_synonym(by: Curator, request: Request, new: NewReversal) -> Response 
 
 pub data NewHolotype is Json { name: TypedName, specimen: SpecimenId, date: Date?, note: Note = "" }
 
-fn record_holotype(by: Curator, request: Request, new: NewHolotype) -> Response {
+fn record_holotype(by: Curator, request: Request, _: NoQuery, new: NewHolotype) -> Response {
   database.write(request, by.caller, (state, tx) => {
     stamp = stamp_for(state.catalog, tx, new.date, new.note)
     state.catalog.record_holotype(new.name.stored(), new.specimen, stamp) catch e {
@@ -70,11 +71,20 @@ fn record_holotype(by: Curator, request: Request, new: NewHolotype) -> Response 
   })
 }
 
-fn go_live(admin: Admin, request: Request) -> Response {
+fn go_live(admin: Admin, request: Request, _: NoQuery, body: http.Body) -> Response {
+  check_empty(body.bytes)
   database.write(request, admin, (state, tx) => {
     state.catalog.go_live(time.date(tx.now))
     http.empty(204)
   })
+}
+
+// Accepts only nothing at all, or `{}`.
+fn check_empty(body: [u8]) {
+  if body.is_empty() { return }
+  fields = json.try_decode<Map<Text, json.RawJson>>(body.utf8_lossy())
+    else fail error.bad_request("Going live takes no body, or an empty JSON object.")
+  for name, _ in fields { fail unknown_field(name) }
 }
 
 fn stamp_for(catalog: Catalog, tx: Tx, asked: Date?, note: Note) -> Stamp {

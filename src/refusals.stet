@@ -10,8 +10,11 @@ pub fn error_reply(request: Request, failure: error.Error) -> Response {
     return http.coded_errors(request, failure)
   }
 
-  renamed = error.bad_request("isn't a known field", code: "unknown_field")
-  http.coded_errors(request, error.with_field(renamed, error.field_of(failure)))
+  http.coded_errors(request, unknown_field(error.field_of(failure)))
+}
+
+pub fn unknown_field(name: Str) -> error.Error {
+  error.with_field(error.bad_request("isn't a known field", code: "unknown_field"), name)
 }
 
 // The same, with `record` if the failure is about one of a batch's records, or a field of one.
@@ -26,6 +29,22 @@ pub fn batch_error_reply(request: Request, failure: error.Error) -> Response {
 
 // Returns 3 for "records[3].name".
 fn record_in(field: Str) -> Int? { (try field.strip_prefix("records[")).cut(']').0.to_int() }
+
+// The server library ignores a query that a route doesn't read, so `?dry_run=true` would be saved.
+// Each handler that changes a record or a role takes one of these.
+pub type NoQuery {}
+
+pub NoQuery is http.Input {
+  source = :request
+
+  fn read(request: Request, _name: Str) -> NoQuery {
+    if request.target().cut('?').1 is some(query) and not query.is_empty() {
+      fail error.bad_request("This route takes no query parameters.")
+    }
+
+    NoQuery {}
+  }
+}
 
 pub fn refused(refusal: Refusal) -> error.Error {
   error.new(status(refusal), message(refusal), code: "{code(refusal)}")
