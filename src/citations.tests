@@ -3,7 +3,8 @@ import tasks
 import server/scenarios { TestClient, anonymous, day, move_clock, power_loss, start }
 import ./clients {
   cite, cite_with_holotypes, declare_on, holotype, identification, identify, identify_on, log_in,
-  refusal, reverse_ruling, send_batch, sign_up, synonym, typify, typify_on, with_new_server,
+  refusal, reverse_ruling, send_batch, sign_up, synonym, try_batch, typify, typify_on,
+  with_new_server,
 }
 
 with scenarios
@@ -153,6 +154,46 @@ test "a reversal and a restart leave a past citation's holotypes alone" {
 
 const florea = "Apis florea"
 const dorsata = "Apis dorsata"
+
+test "a late holotype shows in `now`, whatever is cited" {
+  with_new_server(() => {
+    root = log_in("root")
+    expect identify_on(root, in_year(1901), "ENT 1", mellifica).status() == 201
+    expect declare_on(root, in_year(1930), cerifera, mellifica).status() == 201
+    expect root.post("/go-live", "").status() == 204
+
+    without = `{"accepted_name":"Apis mellifica","chain":["Apis mellifica"],"holotypes":[null]}`
+    before = "\{\"then\":{without},\"now\":{without},\"is_final\":true}"
+    expect cite_with_holotypes(root, "name", mellifica, in_year(1950)).body == before
+
+    records = [
+      identification(in_year(1895), "ENT 2", mellifica),
+      holotype(in_year(1905), mellifica, "ENT 2"),
+    ]
+
+    expect try_batch(root, records).status() == 200
+    expect cite_with_holotypes(root, "name", mellifica, in_year(1950)).body == before
+
+    expect send_batch(root, records).status() == 201
+    typified = without.replace("null", `"ENT 2"`)
+    after = "\{\"then\":{without},\"now\":{typified},\"is_final\":true}"
+    expect cite_with_holotypes(root, "name", mellifica, in_year(1950)).body == after
+    expect cite_with_holotypes(root, "specimen", "ENT 1", in_year(1950)).body == after
+
+    power_loss()
+    start([])
+    for (kind, subject, date, path, then, now) in [
+      ("name", cerifera, "1950-01-01", "then.holotypes", `[null,null]`, `[null,"ENT 2"]`),
+      ("name", mellifica, "1900-01-01", "then", `null`, `["ENT 2"]`),
+      ("name", mellifica, today, "then.holotypes", `[null]`, `["ENT 2"]`),
+      ("specimen", "ENT 2", "1900-01-01", "then.holotypes", `[null]`, `["ENT 2"]`),
+      ("specimen", "ENT 2", "1950-01-01", "then.holotypes", `["ENT 2"]`, `["ENT 2"]`),
+    ] {
+      answer = cite_with_holotypes(root, kind, subject, date)
+      expect answer.json_at(path) == then and answer.json_at("now.holotypes") == now
+    }
+  })
+}
 
 // ENT 6 is florea, which has no holotype, and dorsata is a synonym of that.
 fn with_florea(scene: fn(TestClient, TestClient)) {
