@@ -68,6 +68,15 @@ fn answer(catalog: Catalog, subject: Subject, date: Date, with_holotypes: Bool) 
       and result.is_final == not catalog.is_open(date)
   }
 
+  // `now` shows a name's holotype just when it has one.
+  claim if succeeds and with_holotypes {
+    result.now.holotypes is some(holotypes)
+      and holotypes.size == result.now.chain.size
+      and every at, name in result.now.chain {
+        holotypes[at] == catalog.holotypes.row(name)?.specimen
+      }
+  }
+
   Answer {
     then: meaning_on(catalog, subject, date, with_holotypes),
     now: error.found(meaning_on(catalog, subject, latest, with_holotypes)),

@@ -153,7 +153,8 @@ fn Model.evening_of(self, day_number: Int) -> Snapshot {
   snapshot
 }
 
-fn Model.now(self) -> Snapshot { @evening_of(Int.max_value()) }
+// Every holotype shows now, late or not.
+fn Model.now(self) -> Snapshot { Snapshot { ..@evening_of(Int.max_value()), late_in: Map() } }
 
 fn rules_on(step: Step) -> Species? {
   match step {
@@ -390,7 +391,7 @@ fn Entry.in_a_batch(self) -> Text {
   json.encode(body)
 }
 
-// Whatever the model takes to be late, a batch has to leave every old answer alone.
+// Whatever the model takes to be late, a batch has to leave every old `then` alone.
 fn Model.expect_answers_of(self, earlier: Model) {
   for subject in subjects {
     for day_number in [Int.max_value()] + @entries.map(entry => entry.day) {
