@@ -1,7 +1,7 @@
 # Notes
 
 ## Open questions about the spec
-**May a batch's holotype for a name that was already on record show in that name's citations?** The ticket for `with_holotypes` counts every holotype, from its date in `then` and always in `now`. But a batch may give an old name a holotype with any date, and showing that would break rules 4 and 8. The rules are kept, so those citations have null for a name that does have a holotype, even in `now` (see "late" below). Showing it in `now`, and in `then` from the day that it was entered, would keep rule 4, but rule 8 would have to leave holotypes out. The saved data is enough for either choice.
+There are none.
 
 ## Rules that must always hold
 1. Following synonyms always ends at an accepted name, on any date, in whatever order the history was entered.
@@ -11,12 +11,13 @@
 5. No record that was acknowledged is ever edited or lost.
 6. Only assistants and curators identify specimens, and only curators rule on names.
 7. There's always an admin, even when two lower each other at once.
-8. A batch never changes a citation's answer, then or now, for a name or specimen that was already on record.
+8. A batch never changes a citation's answer, then or now, for a name or specimen that was already on record, except to turn a null in `now`'s `holotypes` into the holotype that it records.
 9. A batch is saved whole or not at all, even in a crash or a race, and nobody ever sees part of one.
 10. Each of a citation's holotypes belongs to the name in the same place in its chain. A synonym never shows its senior's, nor a senior its synonym's.
 11. A citation's `then` never shows a holotype that's dated after the cited day.
 12. If backing up and restoring both report success, I have exactly what I had at that backup. One that fails leaves the live data and every backup as they were. A backup never overwrites another, and a restore keeps the data that it replaces.
 13. A request to change the catalog that has `dry_run` true, in its query or its body, never changes it.
+14. A citation's `now` shows a name's holotype just when it has one.
 
 ## Other rules
 - Once the catalog is live, only a batch can be backdated. It may identify only specimens, and rule only on names, that weren't on record before it. So a citation that got 404 may get an answer later.
@@ -28,7 +29,7 @@
 - In the earlier history, a synonym is tried against each later form of its senior's chain. If that takes over a second, which needs hundreds of thousands of links in all, it gets 422 and isn't saved. A batch follows only its own links, and has 20 seconds for all of them, while other writers wait.
 - A holotype needs a name and a specimen that are on record by its date, or in a batch, that an earlier record of the same batch mentions by then. The specimen needn't be identified as that name, may define several names, and is cited by its identification like any other.
 - A holotype is permanent, even one that was entered by mistake. There are no lectotypes or neotypes.
-- A holotype is **late** if a batch gave it to a name that was on record before that batch. A `then` or a `now` has null for it, whatever the cited date, unless it follows a record that came in that batch or after it. The records that it follows are the specimen's standing identification, and the ruling in force on each name in the chain, even a reversal. A holotype that was saved before citations could show them is never late.
+- A holotype is **late** if a batch gave it to a name that was on record before that batch. A `then` has null for it, whatever the cited date, unless it follows a record that came in that batch or after it. The records that it follows are the specimen's standing identification, and the ruling in force on each name in the chain, even a reversal. A holotype that was saved before citations could show them is never late.
 - A citation whose `with_holotypes` is null gets 400.
 - A cited name's `now` starts again from that name, and not from what it meant then.
 - A date means the end of that day in UTC, and records of one day apply in the order that they were entered. A date after today is refused, in a record or a citation. But a closed day can still be cited if the clock is set back to before it, so that its answers stand.

@@ -40,7 +40,7 @@ That prints:
 
     {"then":{"accepted_name":"Apis mellifica","chain":["Apis mellifica"],"holotypes":["ENT 44"]},"now":{"accepted_name":"Apis mellifera","chain":["Apis mellifica","Apis mellifera"],"holotypes":["ENT 44",null]},"is_final":true}
 
-`holotypes` has the number of each name's own holotype, in the order of `chain`, or null if it has none. In `then` a holotype counts from its record's date, and in `now` its date doesn't matter. The one exception is a late holotype (below).
+`holotypes` has the number of each name's own holotype, in the order of `chain`, or null if it has none. `now` always shows a name's holotype. In `then` it counts from its record's date, and **a null there can also mean a late holotype** (below).
 
 ## Bringing in a drawer's old labels
 Once the catalog is live, a **batch** adds the history of specimens and names that it has never heard of. Its records may be for any day up to today, even a closed one, and it's saved whole or not at all.
@@ -75,7 +75,7 @@ A refused batch gets its first refused record's status and error, with `record`,
 
 A name that was already on record keeps its `since`, even if the batch mentions it earlier. So citing Apis mellifica for 1896 still gives `then: null`, though it's now in ENT 2's chain for that year. In the histories, a batch's records are credited to its sender, and have `entered`, the day on which it was saved.
 
-**A holotype that a batch gives to a name that was already on record is late, and that name's citations have null for it,** even in `now`, since a batch never changes an answer that could already be given. It shows only in a `then` or a `now` that follows an identification or a ruling from that batch or after it, such as that of the drawer's own specimen. `GET /names/:name` always has it. If every citation should show it in `now`, leave it out of the batch, and record it for today with `POST /holotypes`.
+**A holotype that a batch gives to a name that was already on record is late, and that name's citations have null for it in `then`,** even for today, since a batch never changes a `then` that could already be given. A `then` shows it only if it follows an identification or a ruling from that batch or after it, such as that of the drawer's own specimen. `now` and `GET /names/:name` always have it.
 
 ## Routes
 The roles are reader, assistant, curator and admin, and each includes those before it. Bodies are JSON, and errors look like `{"error":"synonym_loop","message":"…"}`.
@@ -156,7 +156,8 @@ A day is **closed** once it can take no more records, except in a batch. NOTES.m
 **Proved of the code that answers a citation:**
 - There's an answer just when the cited name or specimen is on record. Of the records that are dated on or before the cited day, it follows the latest identification and each name's latest ruling, and within a day the last one entered. It's final just when that day is closed.
 - An answer has holotypes just when they're asked for, with one entry for each name in the chain. An entry is never another name's holotype, nor in `then` one that's dated after the cited day.
-- An entry is null in just two cases: the name has no holotype by then, or it has a late one and the chain follows no record from that batch or after it. So **null doesn't always mean that a name has no holotype.**
+- In `now`, an entry is null just when the name has no holotype.
+- In `then`, an entry is null in just two cases: the name has no holotype by that day, or it has a late one and the chain follows no record from that batch or after it.
 
 **Proved of the code that adds records:**
 - In the earlier history, a record needs a date up to today, and gets that date. In a live catalog, a record outside a batch gets today's date, and is refused if it asks for another.
@@ -165,7 +166,7 @@ A day is **closed** once it can take no more records, except in a batch. NOTES.m
   - A synonym is accepted unless the name already is one, or the link would make a loop on its date or a later one.
   - A holotype is accepted just when its name and specimen are on record by its date and the name has none.
 - No day is closed until the catalog is live. After that, no ruling or identification is later than an open day, so none stands in the way of that day's record.
-- A batch never changes the `then` or `now` of a name or specimen that was already on record, for any date, with or without holotypes, nor such a name's `since`. A batch's holotype is marked as late just when its name was already on record.
+- A batch never changes the `then` of a name or specimen that was already on record, for any date, with or without holotypes, nor such a name's `since`. In its `now`, it can only turn a null into that name's holotype. A batch's holotype is marked as late just when its name was already on record.
 - Taken one at a time, a batch's record is accepted just when it isn't for the future and meets the conditions listed above for a batch. Going through the list is only tested (below).
 - An accepted record is saved as it was given, and all other records stay as they were. A refused record changes nothing. For a batch, it's only tested that each record keeps the date and note that it had in the list.
 - An accepted record puts its names on record from its date, unless they have an earlier `since` or were on record before its batch. In a live catalog, it closes the days before its date.

@@ -167,7 +167,7 @@ pub fn Catalog.chain_on(self, name: Name, date: Date) -> List<Name> {
   chain
 }
 
-// Returns the holotype of each name in the subject's chain, or none if it didn't yet have one.
+// Returns the holotypes for a citation's `then`, with none for a name that didn't yet have one.
 pub fn Catalog.holotypes_on(
   self,
   subject: Subject,
@@ -508,7 +508,7 @@ fn BatchEntry.mentions_by(self, name: Name, date: Date) -> Bool {
 }
 
 // Adds the history of specimens and names that weren't on record. Nothing that was on record leads
-// to those, and an old name's holotype is marked as late, so no citation's answer changes, even for
+// to those, and an old name's holotype is marked as late, so no citation's `then` changes, even for
 // a closed day. After a failure, the earlier entries are still in the catalog, so the caller has to
 // let its whole change fail.
 pub fn Catalog.add_batch(edit self, entries: [BatchEntry], recorded_by: Str, today: Date) {

@@ -63,8 +63,8 @@ fn close_if_past(caller: SignedIn<Text>, date: Date) {
 fn answer(catalog: Catalog, subject: Subject, date: Date, with_holotypes: Bool) -> Answer {
   claim succeeds == catalog.is_on_record(subject, latest)
   claim if succeeds {
-    result.then == meaning_on(catalog, subject, date, with_holotypes)
-      and some(result.now) == meaning_on(catalog, subject, latest, with_holotypes)
+    result.then == meaning_on(catalog, subject, :then(date), with_holotypes)
+      and some(result.now) == meaning_on(catalog, subject, :now, with_holotypes)
       and result.is_final == not catalog.is_open(date)
   }
 
@@ -78,13 +78,21 @@ fn answer(catalog: Catalog, subject: Subject, date: Date, with_holotypes: Bool) 
   }
 
   Answer {
-    then: meaning_on(catalog, subject, date, with_holotypes),
-    now: error.found(meaning_on(catalog, subject, latest, with_holotypes)),
+    then: meaning_on(catalog, subject, :then(date), with_holotypes),
+    now: error.found(meaning_on(catalog, subject, :now, with_holotypes)),
     is_final: catalog.is_closed(date),
   }
 }
 
-fn meaning_on(catalog: Catalog, subject: Subject, date: Date, with_holotypes: Bool) -> Meaning? {
+// A `then` may be final, so unlike `now`, it can't show every holotype that arrives later.
+type When = then(Date) | now
+
+fn When.date(self) -> Date {
+  if self is :then(date) { date } else { latest }
+}
+
+fn meaning_on(catalog: Catalog, subject: Subject, when: When, with_holotypes: Bool) -> Meaning? {
+  spec date = when.date()
   claim if catalog.named(subject, date) is some(name) {
     result is some(meaning)
       and is_chain(catalog.rulings, name, date, meaning.chain)
@@ -106,7 +114,10 @@ fn meaning_on(catalog: Catalog, subject: Subject, date: Date, with_holotypes: Bo
   claim if result is some(meaning) {
     if meaning.holotypes is some(holotypes) {
       with_holotypes and holotypes.size == meaning.chain.size and every at, name in meaning.chain {
-        holotypes[at] == catalog.shown_for(name, subject, meaning.chain, date)
+        holotypes[at] == match when {
+          :then(_) => catalog.shown_for(name, subject, meaning.chain, date)
+          :now => catalog.holotypes.row(name)?.specimen
+        }
       }
     } else {
       not with_holotypes
@@ -124,8 +135,13 @@ fn meaning_on(catalog: Catalog, subject: Subject, date: Date, with_holotypes: Bo
     }
   }
 
-  chain = catalog.chain_on(try catalog.name_on(subject, date), date)
-  holotypes = if with_holotypes { some(catalog.holotypes_on(subject, chain, date)) } else { none }
+  chain = catalog.chain_on(try catalog.name_on(subject, when.date()), when.date())
+  holotypes: List<SpecimenId?>? = match when {
+    _ if not with_holotypes => none
+    :then(day) => catalog.holotypes_on(subject, chain, day)
+    :now => chain.map(name => catalog.holotypes.get(name)?.specimen)
+  }
+
   Meaning { accepted_name: chain[chain.size - 1], chain, holotypes }
 }
 
@@ -183,8 +199,23 @@ pub proof fn final_answer_stands(
   }
 }
 
-// `Catalog.add_batch` keeps the answers, so a subject that had one gets the same again, then and
-// now, for any date.
+// The only change is that a null may have become the holotype that its name has in `catalog`.
+spec fn only_gains_holotypes(first: Meaning, second: Meaning, catalog: Catalog) -> Bool {
+  second.accepted_name == first.accepted_name
+    and second.chain == first.chain
+    and if first.holotypes is some(had) {
+      second.holotypes is some(has) and has.size == had.size and every at, name in first.chain {
+        has.get(at) == had.get(at)
+          or (had.get(at) is some(none)
+            and has.get(at) == some(catalog.holotypes.row(name)?.specimen))
+      }
+    } else {
+      second.holotypes is none
+    }
+}
+
+// `Catalog.add_batch` keeps the answers, so a subject that had one gets the same again for any
+// date, except that `now` shows the batch's holotypes.
 pub proof fn batch_changes_no_answer(
   earlier: Catalog,
   later: Catalog,
@@ -200,12 +231,12 @@ pub proof fn batch_changes_no_answer(
 
   claim if answer(earlier, subject, date, with_holotypes) returns first {
     if answer(later, subject, date, with_holotypes) returns second {
-      second.then == first.then and second.now == first.now
+      second.then == first.then and only_gains_holotypes(first.now, second.now, later)
     }
   }
 
-  same_meaning(earlier, later, subject, date, with_holotypes)    // then
-  same_meaning(earlier, later, subject, latest, with_holotypes)  // now
+  same_meaning(earlier, later, subject, :then(date), with_holotypes)
+  same_meaning(earlier, later, subject, :now, with_holotypes)
 }
 
 // An old subject's chain has only old names, whose links a batch leaves alone.
@@ -213,16 +244,24 @@ proof fn same_meaning(
   earlier: Catalog,
   later: Catalog,
   subject: Subject,
-  date: Date,
+  when: When,
   with_holotypes: Bool,
 ) {
   require later.keeps_answers_of(earlier), earlier.knows_its_names(), earlier.knows_its_batches()
 
   claim if earlier.is_on_record(subject, latest)
-      and meaning_on(earlier, subject, date, with_holotypes) returns first {
-    if meaning_on(later, subject, date, with_holotypes) returns second { second == first }
+      and meaning_on(earlier, subject, when, with_holotypes) returns first {
+    if meaning_on(later, subject, when, with_holotypes) returns second {
+      match when {
+        :then(_) => second == first
+        :now => first is some(before)
+          and second is some(after)
+          and only_gains_holotypes(before, after, later)
+      }
+    }
   }
 
+  date = when.date()
   if earlier.is_on_record(subject, latest) and earlier.named(subject, date) is some(name) {
     one_chain(
       earlier.rulings,

@@ -221,7 +221,7 @@ fn old_answers(client: TestClient) -> List<Text> {
   answers
 }
 
-test "a late holotype changes no answer for a subject that was on record" {
+test "a late holotype changes only its own null in `now`, for a subject that was on record" {
   date = each("1910-01-01", today)
   with_florea((cy, rae) => {
     before = old_answers(rae)
@@ -231,7 +231,9 @@ test "a late holotype changes no answer for a subject that was on record" {
       start([])
     }
 
-    expect old_answers(rae) == before
+    // Florea ends each chain, and `now` comes just before `is_final`.
+    expect old_answers(rae)
+      == before.map(it => it.replace(`null]},"is_final"`, `"ENT 6"]},"is_final"`))
     expect rae.get("/names/Apis%20florea").text_at("holotype.specimen") == "ENT 6"
   })
 }
@@ -298,6 +300,11 @@ test "a final answer stands when holotypes arrive as it's given, even if the clo
     move_clock(-day)
     expect refusal(typify(di, dorsata, "ENT 6")) == "409 date_closed"
     expect send_batch(di, [holotype(today, dorsata, "ENT 6")]).status() == 201
-    expect cite_with_holotypes(rae, "name", dorsata, today).body == answer.body
+    again = cite_with_holotypes(rae, "name", dorsata, today)
+    for path in ["then", "is_final", "now.accepted_name", "now.chain"] {
+      expect again.json_at(path) == answer.json_at(path)
+    }
+
+    expect again.json_at("now.holotypes") == `["ENT 6","ENT 6"]`
   })
 }

@@ -88,7 +88,7 @@ pub spec fn Catalog.follows_since(
     }
 }
 
-// The holotype that the subject's chain shows for one of its names.
+// The holotype that a citation's `then` shows for one of its chain's names.
 pub spec fn Catalog.shown_for(
   self,
   name: Name,

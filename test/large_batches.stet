@@ -7,7 +7,7 @@ import ./built { log_in_as_admin, long_name, start }
 
 data Summary is Json { records: Int, new_names: List<Text>, new_specimens: List<Text> }
 data Meaning { chain: List<Text>, holotypes: List<Text?> = [] }
-data Answer is Json { then: Meaning }
+data Answer is Json { then: Meaning, now: Meaning }
 
 const most = 2_000
 
@@ -43,9 +43,9 @@ fn send(api: web.Client, key: Str, records: [Text]) -> Summary {
   json.decode<Summary>(api.request("/batches", request).body)
 }
 
-fn holotypes_in_1900(api: web.Client, kind: Str, subject: Str) -> List<Text?> {
+fn cite_in_1900(api: web.Client, kind: Str, subject: Str) -> Answer {
   citation = json.object().put(kind, subject).put("date", "1900-01-01").put("with_holotypes", true)
-  api.post_json<Answer>("/citations", citation.finish()).then.holotypes
+  api.post_json<Answer>("/citations", citation.finish())
 }
 
 fn main() {
@@ -77,7 +77,7 @@ fn main() {
   types = List.filled_by(most / 2, i => record("holotype", name(0, i), "specimen", specimen))
   _ = send(api, "types", (labels + types).map(it => it.replace("1900", "1850")))
 
-  // These are late, so only a chain that begins in a later batch shows them.
+  // These are late, so only a chain that begins in a later batch shows them in `then`.
   _ = send(
     api,
     "late",
@@ -94,8 +94,11 @@ fn main() {
   }
 
   without: List<Text?> = List.filled(slow_links + 1, none)
-  if holotypes_in_1900(api, "specimen", "ENT 1") != without + List.filled(most, some(specimen))
-      or holotypes_in_1900(api, "name", name(2, 0)).any(it => it is not none) {
+  typified = without + List.filled(most, some(specimen))
+  by_name = cite_in_1900(api, "name", name(2, 0))
+  if cite_in_1900(api, "specimen", "ENT 1").then.holotypes != typified
+      or by_name.then.holotypes.any(it => it is not none)
+      or by_name.now.holotypes != typified {
     panic("the holotypes are wrong after a restart")
   }
 
