@@ -18,6 +18,7 @@ There are none.
 12. If backing up and restoring both report success, I have exactly what I had at that backup. One that fails leaves the live data and every backup as they were. A backup never overwrites another, and a restore keeps the data that it replaces.
 13. A request to change the catalog that has `dry_run` true, in its query or its body, never changes it.
 14. A citation's `now` shows a name's holotype just when it has one.
+15. Data from every earlier build opens. Once this build has started on a folder, one from before `with_holotypes` refuses to, and leaves it usable.
 
 ## Other rules
 - Once the catalog is live, only a batch can be backdated. It may identify only specimens, and rule only on names, that weren't on record before it. So a citation that got 404 may get an answer later.
@@ -29,7 +30,7 @@ There are none.
 - In the earlier history, a synonym is tried against each later form of its senior's chain. If that takes over a second, which needs hundreds of thousands of links in all, it gets 422 and isn't saved. A batch follows only its own links, and has 20 seconds for all of them, while other writers wait.
 - A holotype needs a name and a specimen that are on record by its date, or in a batch, that an earlier record of the same batch mentions by then. The specimen needn't be identified as that name, may define several names, and is cited by its identification like any other.
 - A holotype is permanent, even one that was entered by mistake. There are no lectotypes or neotypes.
-- A holotype is **late** if a batch gave it to a name that was on record before that batch. A `then` has null for it, whatever the cited date, unless it follows a record that came in that batch or after it. The records that it follows are the specimen's standing identification, and the ruling in force on each name in the chain, even a reversal. A holotype that was saved before citations could show them is never late.
+- A holotype is **late** if a batch gave it to a name that was on record before that batch. A `then` has null for it, whatever the cited date, unless it follows a record that came in that batch or after it. The records that it follows are the specimen's standing identification, and the ruling in force on each name in the chain, even a reversal. A holotype that was saved by a build from before `with_holotypes` is never late.
 - A citation whose `with_holotypes` is null gets 400.
 - A cited name's `now` starts again from that name, and not from what it meant then.
 - A date means the end of that day in UTC, and records of one day apply in the order that they were entered. A date after today is refused, in a record or a citation. But a closed day can still be cited if the clock is set back to before it, so that its answers stand.

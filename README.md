@@ -139,7 +139,10 @@ Each either does its whole job, or fails with a message and leaves the data and 
 
 After a restore, everything is as it was at the backup. Later records and batches are lost, so a citation of any day may get another answer than it did. Old passwords, tokens and roles come back too, so shut out again anyone who was shut out since, before they can reach the server.
 
-Don't run a build that took the earlier history only oldest first on data that was entered out of order. It would start, and give wrong answers. A build from before batches won't start once one has been saved, and nor will one from before `with_holotypes` once a newer build has saved a batch.
+## Upgrading
+**Back up before you upgrade.** This build opens any earlier build's data. But once it has started on a folder, a build from before `with_holotypes` refuses that folder and leaves it as it is, so going back to one takes that backup. Don't force it with the `go-back:` line that its log offers, since its batches could then change final answers.
+
+Earlier builds shut out those from before `with_holotypes` only once they had saved a batch. If you went back before that, and a batch there gave an old name a holotype, it isn't marked as late. It counts in `then` from its date, even where a final answer had null before. That can't be told from the data, so the changed answer stands.
 
 ## How we know that it works
 A day is **closed** once it can take no more records, except in a batch. NOTES.md says when that happens.
@@ -190,5 +193,6 @@ A day is **closed** once it can take no more records, except in a batch. NOTES.m
 - Signing in and out, and changing passwords and roles. Passwords and tokens are left to the server library, and every member may read the whole catalog.
 - Callers who act at once, retries, crashes, a failing disk and a clock that's set back.
 - Backing up and restoring. The tests read the commands from this page, and make each part of them fail in turn.
+- Opening an earlier build's data, and shutting out those from before `with_holotypes`. slow/older_builds.sh tries five earlier builds, and is run by hand.
 
 src/model.tests generates histories, in any order before the catalog goes live, and day by day and in batches after it, and compares each whole answer and history with a plain model's. The scripts in test/ give the built server a chain of 2,000 synonyms, and an earlier history of 120,000 records, both out of order. Another sends it batches of 2,000 records with the longest names, and cites a chain of 3,401 with its holotypes.

@@ -48,7 +48,7 @@ pub type Catalog {
   // Until the catalog is live, its earlier history is being entered, and it answers no citations.
   pub readonly is_live: Bool = false,
 
-  // Batches are numbered from 1, since dates can't order those of one day. Any that were saved
+  // Batches have rising numbers, since dates can't order those of one day. Any that were saved
   // before there were numbers count as 0.
   pub readonly last_batch: Int = 0,
 }
@@ -485,6 +485,9 @@ fn Catalog.mention(edit self, name: Name, date: Date) {
 }
 
 // ## Adding a batch
+
+// Leaves 0 to the batches that have no number. The numbers are only compared, so 1 can be skipped.
+pub fn Catalog.start_numbering_batches(edit self) { @last_batch = max(@last_batch, 1) }
 
 // What one of a batch's records says.
 pub type Record =

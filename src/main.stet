@@ -7,6 +7,7 @@ import server/auth
 import server/config
 import server/http
 import server/members
+import server/rules
 import server/saved_state
 import ./accounts
 import ./batches
@@ -30,6 +31,17 @@ fn sign_in(request: http.SignInRequest) -> auth.SignIn<Text> {
   members.identify_caller(request, database.members())
 }
 
+// A build from before `with_holotypes` doesn't mark a holotype as late, so its batches could change
+// a final answer. It has no `last_batch` either, and the store won't open data that uses a field
+// that the build lacks. So this saves one, before any citation is answered.
+fn shut_out_older_builds() {
+  if database.state().catalog.last_batch > 0 { return }
+  database.change(rules.no_caller(), (state, tx) => {
+    tx.allow_when_full()
+    state.catalog.start_numbering_batches()
+  })
+}
+
 fn main() {
   system.private_file_modes()  // so that this machine's other users can't read what it saves
   host = settings.host("HOST") else "127.0.0.1"
@@ -43,6 +55,7 @@ fn main() {
   // Check the settings first, since opening the data may upgrade it, and that can't be undone.
   http_config.validate(host)
   with saved_state.Store = database.open(store_options) {
+    shut_out_older_builds()
     members.add_admin_from_env("ADMIN_NAME", "ADMIN_PASSWORD", database, Role.admin.rank)
     cores.each(config.core_count(port), _ => {
       http.serve(

@@ -600,6 +600,21 @@ test "a clock that's set back can't add to the earlier history once the catalog 
   })
 }
 
+// slow/older_builds.sh shows that this row is what they refuse.
+test "whatever fails as the server first starts, it shuts out older builds before it answers" {
+  scenarios.run(main, autostart: false, () => {
+    reply = simulate(() => {
+      start([])
+      anonymous().get("/healthz")
+    })
+
+    power_loss()
+    if reply.end is :status(_) {
+      expect scenarios.stored_rows("catalog.last_batch").map(row => row.value) == ["1"]
+    }
+  })
+}
+
 // ## Every route, including any that's added later
 
 // These read no body, or ignore what else is in it.
