@@ -5,6 +5,7 @@ part of catalog
 pub proof fn new_catalog_is_sound() {
   claim Catalog().is_sound()
   claim Catalog().knows_its_names()
+  claim Catalog().knows_its_batches()
   claim Catalog().has_no_gaps()
   claim Catalog().has_nothing_later()
 
