@@ -193,6 +193,6 @@ A day is **closed** once it can take no more records, except in a batch. NOTES.m
 - Signing in and out, and changing passwords and roles. Passwords and tokens are left to the server library, and every member may read the whole catalog.
 - Callers who act at once, retries, crashes, a failing disk and a clock that's set back.
 - Backing up and restoring. The tests read the commands from this page, and make each part of them fail in turn.
-- Opening an earlier build's data, and shutting out those from before `with_holotypes`. slow/older_builds.sh tries five earlier builds, and is run by hand.
+- Opening an earlier build's data, and shutting out those from before `with_holotypes`. slow/older_builds.sh tries six earlier builds, and is run by hand.
 
 src/model.tests generates histories, in any order before the catalog goes live, and day by day and in batches after it, and compares each whole answer and history with a plain model's. The scripts in test/ give the built server a chain of 2,000 synonyms, and an earlier history of 120,000 records, both out of order. Another sends it batches of 2,000 records with the longest names, and cites a chain of 3,401 with its holotypes.

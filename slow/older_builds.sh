@@ -32,7 +32,7 @@ expect_holotypes() {
 expect_shut_out() { if try_start "$1/tmp/main"; then fail "the build of $1 started"; fi; }
 
 # These were each in use before `with_holotypes`, and dcade2f is the first that has it.
-before_holotypes="ea65fb8 2dabd3c a1b0adc 80134ec"
+before_holotypes="ea65fb8 92136a9 2dabd3c a1b0adc 80134ec"
 for commit in $before_holotypes dcade2f; do build $commit; done
 
 for maker in "$PROGRAM" 80134ec/tmp/main; do
