@@ -236,6 +236,8 @@ pub proof fn batch_changes_no_answer(
   }
 
   same_meaning(earlier, later, subject, :then(date), with_holotypes)
+
+  // `now` keeps its chain too, so its holotypes are those of the same names.
   same_meaning(earlier, later, subject, :now, with_holotypes)
 }
 
