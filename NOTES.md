@@ -46,6 +46,7 @@ There are none.
 - A token lasts 30 days, and a member's 21st login ends the one that was used least recently. Logging out ends only the token that was sent.
 - A record whose author's role is lowered while its body is still arriving isn't saved. It gets 403. If the body took some seconds, it gets 503 instead, or 401 for a batch.
 - A body's field that its route doesn't take gets 400 `unknown_field`. Joining, and logging in and out, ignore one. `unknown_name` always means a species name that isn't on record.
-- A query on a route that refuses one gets 400 `bad_request`, whatever is in the body. A lone `?` isn't a query. Going live reads its body as JSON, whatever its content type.
+- A query on a route that refuses one gets 400 `bad_request`, before its body's fields are judged. A lone `?` isn't a query.
+- Going live reads its body as JSON, whatever its content type. So a form, or an object that repeats a field, gets 400 `bad_request`.
 - An admin who tries to change their own role gets 403 `outranked`. Accounts aren't deleted or renamed, and a member who is lowered keeps their tokens, and their name on the records that they made.
 - Changing a password gets 403 `bad_password` if the old one is wrong, and 400 if joining would refuse the new one. Nobody can set another member's password, so one that's forgotten means a new account.
