@@ -1,34 +1,27 @@
 # Notes
 
-## Open questions about the spec
-There are none.
-
 ## Rules that must always hold
 1. Following synonyms always ends at an accepted name, on any date, in whatever order the history was entered.
 2. A name never has two holotypes, even when curators act at once, and it keeps its own after becoming a synonym.
-3. A citation is resolved through only the records that were in force on its date.
-4. Once I've been told what a past citation meant, nothing changes that answer, not even a new version of the program.
-5. No record that was acknowledged is ever edited or lost.
-6. Only assistants and curators identify specimens, and only curators rule on names.
-7. There's always an admin, even when two lower each other at once.
-8. A batch never changes a citation's answer, then or now, for a name or specimen that was already on record, except to turn a null in `now`'s `holotypes` into the holotype that it records.
-9. A batch is saved whole or not at all, even in a crash or a race, and nobody ever sees part of one.
-10. Each of a citation's holotypes belongs to the name in the same place in its chain. A synonym never shows its senior's, nor a senior its synonym's.
-11. A citation's `then` never shows a holotype that's dated after the cited day.
-12. If backing up and restoring both report success, I have exactly what I had at that backup. One that fails leaves the live data and every backup as they were. A backup never overwrites another, and a restore keeps the data that it replaces.
-13. A request to change the catalog that has `dry_run` true, in its query or its body, never changes it.
-14. A citation's `now` shows a name's holotype just when it has one.
-15. Data from every earlier build opens. Once this build has started on a folder, one from before `with_holotypes` refuses to, and leaves it usable.
+3. A citation's `then` comes from only the records that were in force on its date, holotypes included.
+4. Once I've been told what a past citation meant, nothing changes that answer, not even a new version of the program. For a name or specimen that was already on record, a batch doesn't change today's `then` or any `now` either, except to turn a null in `now`'s `holotypes` into the holotype that it records.
+5. Each of a citation's holotypes belongs to the name in the same place in its chain, and never to its senior or its synonym. `now` shows it just when the name has one.
+6. No record that was acknowledged is ever edited or lost.
+7. A batch is saved whole or not at all, even in a crash or a race, and nobody ever sees part of one.
+8. A request to change the catalog that has `dry_run` true, in its query or its body, never changes it.
+9. Only assistants and above identify specimens, and only curators and above rule on names.
+10. There's always an admin, even when two lower each other at once.
+11. If backing up and restoring both report success, I have exactly what I had at that backup. One that fails leaves the live data and every backup as they were. A backup never overwrites another, and a restore keeps the data that it replaces.
+12. Data from every earlier build opens. Once this build has started on a folder, one from before `with_holotypes` refuses to, and leaves it usable.
 
 ## Other rules
-- Once the catalog is live, only a batch can be backdated. It may identify only specimens, and rule only on names, that weren't on record before it. So a citation that got 404 may get an answer later.
 - When identifications disagree, the one with the latest date stands, whoever made it. The others stay in the specimen's history, and a mistake is corrected by another identification.
-- A name is on record from the earliest date of any record that mentions it, which is its `since`, and a specimen from its earliest identification. But a batch never moves the `since` of a name that was on record before it. Citing one that has never been mentioned gets 404.
+- A name is on record from the earliest date of any record that mentions it, which is its `since`, and a specimen from its earliest identification. Citing one that has never been mentioned gets 404, though a batch may give that citation an answer later.
 - A name is two or three words of unaccented letters and hyphens, in up to 200 characters. A specimen's number is up to 100 printable ASCII characters, with a letter or a digit among them. Case and extra spaces are ignored in both, except that a record's name is checked for an author first. A note has up to 1,000 characters.
 - A name has no author or year, so two homonyms count as one name.
 - A name may give way to one that is itself a synonym. A name that's already a synonym needs its ruling reversed before it takes another.
 - In the earlier history, a synonym is tried against each later form of its senior's chain. If that takes over a second, which needs hundreds of thousands of links in all, it gets 422 and isn't saved. A batch follows only its own links, and has 20 seconds for all of them, while other writers wait.
-- A holotype needs a name and a specimen that are on record by its date, or in a batch, that an earlier record of the same batch mentions by then. The specimen needn't be identified as that name, may define several names, and is cited by its identification like any other.
+- A holotype's specimen needn't be identified as that name, may define several names, and is cited by its identification like any other.
 - A holotype is permanent, even one that was entered by mistake. There are no lectotypes or neotypes.
 - A holotype is **late** if a batch gave it to a name that was on record before that batch. A `then` has null for it, whatever the cited date, unless it follows a record that came in that batch or after it. The records that it follows are the specimen's standing identification, and the ruling in force on each name in the chain, even a reversal. A holotype that was saved by a build from before `with_holotypes` is never late.
 - A citation whose `with_holotypes` is null gets 400.
