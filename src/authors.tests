@@ -36,6 +36,28 @@ test "a subspecies may be in a name that's all capitals, and is read in any case
   })
 }
 
+test "a subgenus without its brackets, or cf or sp without its dot, makes another name" {
+  with_new_server(() => {
+    root = log_in("root")
+    for typed in ["Bombus (Pyrobombus) pratorum", "Apis cf. mellifera"] {
+      expect identify_on(root, "1900-01-01", "E1", typed).status() == 400
+    }
+
+    for typed in ["Bombus Pyrobombus pratorum", "Apis cf mellifera", "Apis sp"] {
+      expect identify_on(root, "1900-01-01", "E1", typed).status() == 201
+    }
+
+    history = root.get("/specimens/E1")
+    expect history.int_at("identifications.size") == 3
+    for i, name in ["Bombus pyrobombus pratorum", "Apis cf mellifera", "Apis sp"] {
+      expect history.text_at("identifications.{i}.name") == name
+    }
+
+    expect root.get("/names/Bombus%20pratorum").status() == 404
+    expect root.get("/names/Apis%20mellifera").status() == 404
+  })
+}
+
 // How a word is typed.
 type Case = lower | initial | inner | upper
 

@@ -117,6 +117,33 @@ test "a malformed record is named, and gets the error that its own route gives" 
   })
 }
 
+test "a batch is judged on its form, then its sender's role, then whether the catalog is live" {
+  with_new_server(() => {
+    (root, ann) = (log_in("root"), sign_up("ann", :assistant))
+    sunk = synonym(in_year(1900), indica, cerana)
+    malformed = identification(in_year(1900), "E2", "Apis indica Fabricius")
+    expect refusal_at(send_batch(ann, [sunk, malformed])) == "400 bad_request at 1"
+    for (client, expected) in [(ann, "403 forbidden"), (root, "409 not_live")] {
+      reply = send_batch(client, [sunk])
+      expect refusal(reply) == expected and not reply.contains(`"record"`)
+    }
+
+    // A malformed record is reported even if an earlier one would be refused.
+    expect identify_on(root, in_year(1900), "E1", cerana).status() == 201
+    expect root.post("/go-live", "").status() == 204
+    on_record = identification(in_year(1890), "E1", cerana)
+    expect refusal_at(send_batch(root, [on_record, malformed])) == "400 bad_request at 1"
+  })
+}
+
+test "a batch's record that has no date is told so, even if its specimen is on record" {
+  with_catalog(cy => {
+    reply = send_batch(cy, [`{"kind":"identification","specimen":"ENT 1","name":"Apis cerana"}`])
+    expect refusal_at(reply) == "400 date_needed at 0"
+    expect reply.text_at("message") == "records[0]: Each record in a batch needs a date."
+  })
+}
+
 test "a batch has 1 to 2,000 records, in up to 1 MiB" {
   with_catalog(cy => {
     record = identification(in_year(1900), "ENT 3", indica)

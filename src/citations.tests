@@ -84,6 +84,21 @@ test "holotypes are left out unless `with_holotypes` is true, and it can only be
   })
 }
 
+test "`with_holotypes` is ignored in a query" {
+  with_new_server(() => {
+    root = log_in("root")
+    expect identify_on(root, in_year(1900), "E1", cerana).status() == 201
+    expect typify_on(root, in_year(1900), cerana, "E1").status() == 201
+    expect root.post("/go-live", "").status() == 204
+
+    plain = `{"accepted_name":"Apis cerana","chain":["Apis cerana"]}`
+    reply =
+      root.post("/citations?with_holotypes=true", `{"name":"Apis cerana","date":"1950-01-01"}`)
+    expect reply.status() == 200
+    expect reply.body == "\{\"then\":{plain},\"now\":{plain},\"is_final\":true}"
+  })
+}
+
 test "a citation is refused in the same way with holotypes as without" {
   with_catalog((_, rae) => {
     for (client, name, date, status) in [

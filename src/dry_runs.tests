@@ -54,6 +54,14 @@ test "a change of role that has a query isn't made" {
   })
 }
 
+test "a query, or a repeated field in going live, is refused before an unknown field is" {
+  with_server(() => {
+    root = log_in("root")
+    expect refusal(root.post("/identifications?x=1", `{"colour":"red"}`)) == "400 bad_request"
+    expect refusal(root.post("/go-live", `{"a":1,"a":2}`)) == "400 bad_request"
+  })
+}
+
 // ## Every route, including any that's added later
 
 // These change no record and no role.

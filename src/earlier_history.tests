@@ -3,7 +3,8 @@ import json
 import tasks
 import server/scenarios { TestClient, power_loss, start }
 import ./clients {
-  cite, declare_on, identify_on, log_in, refusal, reverse_on, sign_up, typify_on, with_new_server,
+  identify, reversal, send_batch, synonym, cite, declare_on, identify_on, log_in, refusal,
+  reverse_on, sign_up, typify_on, with_new_server,
 }
 
 with scenarios
@@ -73,6 +74,59 @@ test "a synonym is refused just if its loop would last to the end of some day" {
     } else {
       expect reply.status() == 201
     }
+  })
+}
+
+test "a past synonymy can't be entered after a later ruling that it would make a loop with" {
+  with_new_server(() => {
+    root = log_in("root")
+    expect identify_on(root, "1870-01-01", "E1", mellifera).status() == 201
+    expect declare_on(root, "1900-01-01", mellifica, mellifera).status() == 201
+    expect refusal(declare_on(root, "1880-01-01", mellifera, mellifica)) == "409 synonym_loop"
+    expect refusal(reverse_on(root, "1890-01-01", mellifera)) == "409 not_a_synonym"
+
+    expect root.post("/go-live", "").status() == 204
+    expect cite(root, "specimen", "E1", "1885-01-01").json_at("then.chain")
+      == json.encode([mellifera])
+  })
+}
+
+test "two names that swapped places can be entered oldest first" {
+  with_new_server(() => {
+    root = log_in("root")
+    expect identify_on(root, "1870-01-01", "E1", mellifera).status() == 201
+    expect declare_on(root, "1880-01-01", mellifera, mellifica).status() == 201
+    expect reverse_on(root, "1890-01-01", mellifera).status() == 201
+    expect declare_on(root, "1900-01-01", mellifica, mellifera).status() == 201
+
+    expect root.post("/go-live", "").status() == 204
+    answer = cite(root, "specimen", "E1", "1885-01-01")
+    expect answer.json_at("then.chain") == json.encode([mellifera, mellifica])
+    expect answer.json_at("now.chain") == json.encode([mellifera])
+  })
+}
+
+test "a refused date's message says which rule it broke, before and after going live" {
+  with_new_server(() => {
+    root = log_in("root")
+    undated = identify(root, "E1", "Apis cerana")
+    expect refusal(undated) == "400 date_needed"
+    expect undated.text_at("message") == "Until the catalog is live, each record needs a date."
+
+    expect declare_on(root, "1950-01-01", "Apis indica", "Apis cerana").status() == 201
+    out_of_order = reverse_on(root, "1940-01-01", "Apis indica")
+    expect root.post("/go-live", "").status() == 204
+    closed = reverse_on(root, "1940-01-01", "Apis indica")
+    batch = send_batch(root, [
+      synonym("1950-01-01", "Apis florea", "Apis cerana"),
+      reversal("1940-01-01", "Apis florea"),
+    ])
+    for reply in [out_of_order, closed, batch] { expect refusal(reply) == "409 date_closed" }
+
+    ruled_later = "That name has a later ruling, and its rulings have to come oldest first."
+    expect out_of_order.text_at("message") == ruled_later
+    expect closed.text_at("message") == "Records can no longer be added for that day."
+    expect batch.text_at("message") == "records[1]: {ruled_later}"
   })
 }
 

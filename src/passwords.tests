@@ -106,3 +106,12 @@ test "when a password is changed twice at once, just one change stands" {
     }
   })
 }
+
+test "starting with an ADMIN_NAME that's taken adds nobody, and resets no password" {
+  with_server(() => {
+    start(["ADMIN_NAME=root", "ADMIN_PASSWORD=another long password"])
+    expect try_log_in("root", "another long password").status() == 401
+    expect try_log_in("root", "root password").status() == 200
+    expect log_in("root").get("/members").int_at("members.size") == 1
+  })
+}
