@@ -54,26 +54,10 @@ fn add_batch(by: Assistant, request: Request, _: NoQuery, batch: NewBatch) -> Re
 
 fn NewRecord.entry(self) -> BatchEntry {
   match self {
-    :identification(new) => BatchEntry {
-      record: :identification(new.specimen, new.name.stored()),
-      date: new.date,
-      note: new.note,
-    }
-    :synonym(new) => BatchEntry {
-      record: :synonym(new.name.stored(), new.synonym_of.stored()),
-      date: new.date,
-      note: new.note,
-    }
-    :reversal(new) => BatchEntry {
-      record: :reversal(new.name.stored()),
-      date: new.date,
-      note: new.note,
-    }
-    :holotype(new) => BatchEntry {
-      record: :holotype(new.name.stored(), new.specimen),
-      date: new.date,
-      note: new.note,
-    }
+    :identification(new) => BatchEntry { record: new.record(), date: new.date, note: new.note }
+    :synonym(new) => BatchEntry { record: new.record(), date: new.date, note: new.note }
+    :reversal(new) => BatchEntry { record: new.record(), date: new.date, note: new.note }
+    :holotype(new) => BatchEntry { record: new.record(), date: new.date, note: new.note }
   }
 }
 

@@ -9,7 +9,7 @@ fn on(day: Int) -> Stamp {
 
 test "a name's rulings come oldest first" {
   var before = State {}
-  before.catalog.declare_synonym(Name("Aus bus"), Name("Aus cus"), on(6))
+  before.catalog.add(:synonym(Name("Aus bus"), Name("Aus cus")), on(6))
 
   day = each(5, 6)
   var after = copy before

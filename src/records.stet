@@ -3,10 +3,10 @@
 import error
 import json { Json }
 import time { Date }
-import server/http { Created, Request, Response }
+import server/http { Created, Request, Response, SignedIn }
 import server/saved_state { Tx }
 import server/verbs { Verbs }
-import ./catalog { Catalog, Note, Stamp }
+import ./catalog { Catalog, Note, Record, Stamp }
 import ./labels { SpecimenId, TypedName }
 import ./refusals { NoQuery, refused, unknown_field }
 import ./roles { Admin, Assistant, Curator }
@@ -27,47 +27,50 @@ pub data NewIdentification is Json {
   note: Note = "",
 }
 
+pub fn NewIdentification.record(self) -> Record { :identification(@specimen, @name.stored()) }
+
 fn identify(by: Assistant, request: Request, _: NoQuery, new: NewIdentification) -> Response {
-  database.write(request, by.caller, (state, tx) => {
-    stamp = stamp_for(state.catalog, tx, new.date, new.note)
-    state.catalog.identify(new.specimen, new.name.stored(), stamp) catch e { fail refused(e) }
-    recorded(stamp)
-  })
+  add_record(by.caller, request, new.record(), new.date, new.note)
 }
 
 pub data NewSynonym is Json { name: TypedName, synonym_of: TypedName, date: Date?, note: Note = "" }
 
-fn declare_synonym(by: Curator, request: Request, _: NoQuery, new: NewSynonym) -> Response {
-  database.write(request, by.caller, (state, tx) => {
-    stamp = stamp_for(state.catalog, tx, new.date, new.note)
-    state.catalog.declare_synonym(new.name.stored(), new.synonym_of.stored(), stamp) catch e {
-      fail refused(e)
-    }
+pub fn NewSynonym.record(self) -> Record { :synonym(@name.stored(), @synonym_of.stored()) }
 
-    recorded(stamp)
-  })
+fn declare_synonym(by: Curator, request: Request, _: NoQuery, new: NewSynonym) -> Response {
+  add_record(by.caller, request, new.record(), new.date, new.note)
 }
 
 pub data NewReversal is Json { name: TypedName, date: Date?, note: Note = "" }
 
+pub fn NewReversal.record(self) -> Record { :reversal(@name.stored()) }
+
 fn reverse_synonym(by: Curator, request: Request, _: NoQuery, new: NewReversal) -> Response {
-  database.write(request, by.caller, (state, tx) => {
-    stamp = stamp_for(state.catalog, tx, new.date, new.note)
-    state.catalog.reverse_synonym(new.name.stored(), stamp) catch e { fail refused(e) }
-    recorded(stamp)
-  })
+  add_record(by.caller, request, new.record(), new.date, new.note)
 }
 
 pub data NewHolotype is Json { name: TypedName, specimen: SpecimenId, date: Date?, note: Note = "" }
 
-fn record_holotype(by: Curator, request: Request, _: NoQuery, new: NewHolotype) -> Response {
-  database.write(request, by.caller, (state, tx) => {
-    stamp = stamp_for(state.catalog, tx, new.date, new.note)
-    state.catalog.record_holotype(new.name.stored(), new.specimen, stamp) catch e {
-      fail refused(e)
-    }
+pub fn NewHolotype.record(self) -> Record { :holotype(@name.stored(), @specimen) }
 
-    recorded(stamp)
+fn record_holotype(by: Curator, request: Request, _: NoQuery, new: NewHolotype) -> Response {
+  add_record(by.caller, request, new.record(), new.date, new.note)
+}
+
+// The day on which the record takes effect.
+data Recorded is Json { date: Date }
+
+fn add_record(
+  caller: SignedIn<Text>,
+  request: Request,
+  record: Record,
+  asked: Date?,
+  note: Note,
+) -> Response {
+  database.write(request, caller, (state, tx) => {
+    stamp = stamp_for(state.catalog, tx, asked, note)
+    state.catalog.add(record, stamp) catch e { fail refused(e) }
+    Created(Recorded { date: stamp.date }).respond()
   })
 }
 
@@ -102,8 +105,3 @@ fn stamp_for(catalog: Catalog, tx: Tx, asked: Date?, note: Note) -> Stamp {
 pub fn author(tx: Tx) -> Text {
   tx.members.get(tx.user_id)?.name else panic("no route removes a member")
 }
-
-// The day on which the record takes effect.
-data Recorded is Json { date: Date }
-
-fn recorded(stamp: Stamp) -> Response { Created(Recorded { date: stamp.date }).respond() }

@@ -29,11 +29,11 @@ fn state_of(entries: [Entry]) -> State {
 fn enter(edit catalog: Catalog, entry: Entry, entered: Date? = none) {
   match entry {
     :identified(day, specimen, name) =>
-      catalog.identify(SpecimenId(specimen), Name(name), on(day, entered))
+      catalog.add(:identification(SpecimenId(specimen), Name(name)), on(day, entered))
     :synonym(day, junior, senior) =>
-      catalog.declare_synonym(Name(junior), Name(senior), on(day, entered))
+      catalog.add(:synonym(Name(junior), Name(senior)), on(day, entered))
     :holotype(day, name, specimen) =>
-      catalog.record_holotype(Name(name), SpecimenId(specimen), on(day, entered))
+      catalog.add(:holotype(Name(name), SpecimenId(specimen)), on(day, entered))
     :live(day) => catalog.go_live(on(day).date)
     :empty_batch => catalog.add_batch([], "ann", on(20).date)
     :batched(day, record) => enter(edit catalog, record, on(day).date)

@@ -169,20 +169,6 @@ pub spec fn adds_ruling(was: Rulings, now: Rulings, name: Name, added: Ruling) -
     }
 }
 
-// The names in `mentioned` are on record from `date`, unless they were earlier. All others are as
-// they were.
-pub spec fn adds_names(
-  was: store.Table<Name, Date>,
-  now: store.Table<Name, Date>,
-  mentioned: [Name],
-  date: Date,
-) -> Bool {
-  every name: Name {
-    now.row(name)
-      == if mentioned.has(name) { some(min(date, was.row(name) else date)) } else { was.row(name) }
-  }
-}
-
 // The days that were closed still are. Whatever could be cited still can, and has the same records
 // in force on those days.
 pub spec fn Catalog.keeps_past_of(self, was: Catalog) -> Bool {
@@ -247,22 +233,15 @@ pub spec fn Holotype.is_late_for(self, was: Catalog) -> Bool {
   @is_late and was.last_batch < @stamp.last_batch
 }
 
-// What a batch may hold next, where `was` is the catalog before the batch.
-pub spec fn Catalog.takes_from_batch(
-  self,
-  was: Catalog,
-  earlier: [BatchEntry],
-  record: Record,
-  date: Date,
-) -> Bool {
+// What any record needs. `earlier` has those before it in its batch, if it's in one.
+pub spec fn Catalog.takes(self, earlier: [BatchEntry], record: Record, date: Date) -> Bool {
   match record {
-    :identification(id, _) => not was.is_on_record(:specimen(id), latest)
-    :synonym(junior, senior) => not was.is_on_record(:name(junior), latest)
-      and is_in_order(@rulings, junior, date)
+    :identification(_, _) => true
+    :synonym(junior, senior) => is_in_order(@rulings, junior, date)
       and senior_of(@rulings, junior, date) is none
       and not leads_to_from(@rulings, senior, junior, date)
-    :reversal(name) => not was.is_on_record(:name(name), latest)
-      and is_in_order(@rulings, name, date)
+    :reversal(name) => is_in_order(@rulings, name, date)
+      and @names.row(name) is not none
       and senior_of(@rulings, name, date) is not none
     :holotype(name, id) => @holotypes.row(name) is none
       and @is_on_record(:specimen(id), date)
@@ -272,6 +251,29 @@ pub spec fn Catalog.takes_from_batch(
   }
 }
 
+// What a batch may hold next, where `was` is the catalog before the batch.
+pub spec fn Catalog.takes_from_batch(
+  self,
+  was: Catalog,
+  earlier: [BatchEntry],
+  record: Record,
+  date: Date,
+) -> Bool {
+  @takes(earlier, record, date) and match record {
+    :identification(id, _) => not was.is_on_record(:specimen(id), latest)
+    :synonym(name, _) | :reversal(name) => not was.is_on_record(:name(name), latest)
+    :holotype(_, _) => true
+  }
+}
+
+spec fn makes_a_loop(rows: Rulings, record: Record, date: Date) -> Bool {
+  record is :synonym(junior, senior) and leads_to_from(rows, senior, junior, date)
+}
+
+spec fn predates_batch(name: Name, arrival: Arrival) -> Bool {
+  arrival is :in_batch(was, _) and was.names.row(name) is not none
+}
+
 spec fn mentions(record: Record, name: Name) -> Bool {
   match record {
     :identification(_, own) | :reversal(own) | :holotype(own, _) => own == name
@@ -279,27 +281,29 @@ spec fn mentions(record: Record, name: Name) -> Bool {
   }
 }
 
-// A batch's record is saved as it was given, and all other records stay as they were `before` it.
-// Its names are on record from its date, unless they were earlier, or before the batch.
-pub spec fn Catalog.adds_record(
+// A record is saved as it was given, and all other records stay as they were `before` it.
+// Its names are on record from its date, unless they were earlier, or before its batch.
+spec fn Catalog.adds_record(
   self,
   before: Catalog,
-  was: Catalog,
   record: Record,
   stamp: Stamp,
+  arrival: Arrival,
 ) -> Bool {
   @first_open_day == max(before.first_open_day, stamp.date)
+    and @is_live == before.is_live
     and @last_batch == before.last_batch
     and (every name: Name {
       @names.row(name)
         == if record is :identification(_, _) | :synonym(_, _)
             and mentions(record, name)
-            and was.names.row(name) is none {
+            and not predates_batch(name, arrival) {
               some(min(stamp.date, before.names.row(name) else stamp.date))
             } else {
               before.names.row(name)
             }
     })
+    and (record is :identification(_, _) | :synonym(_, _) or identical(@names, before.names))
     and (record is :identification(_, _) or identical(@identifications, before.identifications))
     and (record is :synonym(_, _) | :reversal(_) or identical(@rulings, before.rulings))
     and (record is :holotype(_, _) or identical(@holotypes, before.holotypes))
@@ -314,7 +318,7 @@ pub spec fn Catalog.adds_record(
         adds_ruling(before.rulings, @rulings, junior, Ruling { senior, stamp })
       :reversal(name) => adds_ruling(before.rulings, @rulings, name, Ruling { senior: none, stamp })
       :holotype(name, specimen) => @holotypes.row(name)
-          == Holotype { specimen, stamp, is_late: was.names.row(name) is not none }
+          == Holotype { specimen, stamp, is_late: predates_batch(name, arrival) }
         and @holotypes.differs_only_at(before.holotypes, name)
     }
 }

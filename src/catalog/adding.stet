@@ -1,5 +1,23 @@
-// Checking a record, and saving it.
+// Checking a record and saving it. Every record goes through `check_record` and `save_record`,
+// whether it comes alone or in a batch.
 part of catalog
+
+// What a record says.
+pub type Record =
+  | identification(SpecimenId, Name)
+  | synonym(Name, Name)  // The first gives way to the second.
+  | reversal(Name)
+  | holotype(Name, SpecimenId)
+
+pub fn Record.names(self) -> List<Name> {
+  match self {
+    :identification(_, name) | :reversal(name) | :holotype(name, _) => [name]
+    :synonym(junior, senior) => [junior, senior]
+  }
+}
+
+// `was` is the catalog before the batch, and `earlier` has the entries that were added since.
+type Arrival = alone | in_batch(was: read Catalog, earlier: [BatchEntry])
 
 // Returns the day on which a new record takes effect, given the one that its author asked for.
 pub fn Catalog.effective_date(self, asked: Date?, today: Date) -> Date {
@@ -18,89 +36,16 @@ pub fn Catalog.effective_date(self, asked: Date?, today: Date) -> Date {
   date
 }
 
-pub fn Catalog.identify(edit self, specimen: SpecimenId, name: Name, stamp: Stamp) {
-  spec added = Identification { name, stamp }
-  claim succeeds == (old self).is_open(stamp.date)
+// Adds a record that isn't in a batch.
+pub fn Catalog.add(edit self, record: Record, stamp: Stamp) {
+  claim succeeds == ((old self).is_open(stamp.date) and (old self).takes([], record, stamp.date))
 
   // No record shuts out any of the earlier history's identifications.
-  claim if not old @is_live { succeeds }
-  claim if succeeds {
-    adds_identification(old @identifications, @identifications, specimen, added)
-      and adds_names(old @names, @names, [name], stamp.date)
-      and identical(self, Catalog {
-        ..old self,
-        names: @names,
-        identifications: @identifications,
-        first_open_day: max(old @first_open_day, stamp.date),
-      })
-  } else {
-    identical(self, old self)
-  }
-
-  claim if (old self).knows_its_names() { @knows_its_names() }
-  claim if (old self).knows_its_batches() and stamp.last_batch == @last_batch {
-    @knows_its_batches()
-  }
-
-  claim if (old self).has_no_gaps() { @has_no_gaps() }
-  claim @keeps_past_of(old self)
-
-  @check_open(stamp.date)
-  @mention(name, stamp.date)
-  add_identification(edit @identifications, specimen, Identification { name, stamp })
-  @first_open_day = max(@first_open_day, stamp.date)
-}
-
-pub fn Catalog.declare_synonym(edit self, junior: Name, senior: Name, stamp: Stamp) {
-  claim succeeds
-    == ((old self).may_rule(junior, stamp.date)
-      and senior_of(old @rulings, junior, stamp.date) is none
-      and not leads_to_from(old @rulings, senior, junior, stamp.date))
-  claim if succeeds {
-    adds_ruling(old @rulings, @rulings, junior, Ruling { senior, stamp })
-      and adds_names(old @names, @names, [junior, senior], stamp.date)
-      and identical(self, Catalog {
-        ..old self,
-        names: @names,
-        rulings: @rulings,
-        first_open_day: max(old @first_open_day, stamp.date),
-      })
-  } else {
-    identical(self, old self)
-  }
-
-  claim if (old self).is_sound() { @is_sound() }
-  claim if (old self).knows_its_names() { @knows_its_names() }
-  claim if (old self).knows_its_batches() and stamp.last_batch == @last_batch {
-    @knows_its_batches()
-  }
-
-  claim if (old self).has_no_gaps() { @has_no_gaps() }
-  claim @keeps_past_of(old self)
-
-  @check_may_rule(junior, stamp.date)
-  if @senior_on(junior, stamp.date) is not none { fail Refusal.already_a_synonym }
-
-  // This will be the name's last ruling, so it stands on every later day too.
-  if @ever_leads_to(senior, junior, stamp.date, dead_ends: store.Table()) {
-    fail Refusal.synonym_loop
-  }
-
-  @mention(junior, stamp.date)
-  @mention(senior, stamp.date)
-  add_ruling(edit @rulings, junior, Ruling { senior, stamp })
-  proof no_new_loop(old self, @rulings, junior, Ruling { senior, stamp })
-  @first_open_day = max(@first_open_day, stamp.date)
-}
-
-pub fn Catalog.reverse_synonym(edit self, name: Name, stamp: Stamp) {
-  claim succeeds
-    == ((old self).may_rule(name, stamp.date)
-      and (old @names).row(name) is not none
-      and senior_of(old @rulings, name, stamp.date) is not none)
+  claim if record is :identification(_, _) and not old @is_live { succeeds }
 
   // No curator is stuck with a mistaken synonym.
-  claim if (old self).knows_its_names()
+  claim if record is :reversal(name)
+      and (old self).knows_its_names()
       and (old self).has_nothing_later()
       and old @first_open_day <= stamp.date
       and senior_of(old @rulings, name, stamp.date) is not none {
@@ -108,12 +53,7 @@ pub fn Catalog.reverse_synonym(edit self, name: Name, stamp: Stamp) {
   }
 
   claim if succeeds {
-    adds_ruling(old @rulings, @rulings, name, Ruling { senior: none, stamp })
-      and identical(self, Catalog {
-        ..old self,
-        rulings: @rulings,
-        first_open_day: max(old @first_open_day, stamp.date),
-      })
+    @adds_record(old self, record, stamp, :alone)
   } else {
     identical(self, old self)
   }
@@ -127,40 +67,81 @@ pub fn Catalog.reverse_synonym(edit self, name: Name, stamp: Stamp) {
   claim if (old self).has_no_gaps() { @has_no_gaps() }
   claim @keeps_past_of(old self)
 
-  @check_may_rule(name, stamp.date)
-  if not @names.has(name) { fail Refusal.unknown_name }
-  if @senior_on(name, stamp.date) is none { fail Refusal.not_a_synonym }
-  add_ruling(edit @rulings, name, Ruling { senior: none, stamp })
-  proof no_new_loop(old self, @rulings, name, Ruling { senior: none, stamp })
+  if @is_closed(stamp.date) { fail Refusal.date_closed }
+  @check_record(record, stamp.date, :alone)
+  @save_record(record, stamp, :alone)
+}
+
+fn Catalog.check_record(self, record: Record, date: Date, arrival: Arrival) {
+  match record {
+    :identification(_, _) => {}
+    :synonym(junior, senior) => {
+      @check_in_order(junior, date)
+      if @senior_on(junior, date) is not none { fail Refusal.already_a_synonym }
+      if @would_loop(junior, senior, date, arrival) { fail Refusal.synonym_loop }
+    }
+    :reversal(name) => {
+      @check_in_order(name, date)
+      if not @names.has(name) { fail Refusal.unknown_name }
+      if @senior_on(name, date) is none { fail Refusal.not_a_synonym }
+    }
+    :holotype(name, specimen) => {
+      // This can't be undone, so the name and the specimen have to be on record by its date, which
+      // catches most typing mistakes.
+      if @name_on(:name(name), date) is none and not arrival.follows_mention_of(name, date) {
+        fail Refusal.unknown_name
+      }
+
+      if @name_on(:specimen(specimen), date) is none { fail Refusal.unknown_specimen }
+      if @holotypes.has(name) { fail Refusal.has_a_holotype }
+    }
+  }
+}
+
+// A name's own rulings come oldest first, even in the earlier history or a batch.
+fn Catalog.check_in_order(self, name: Name, date: Date) {
+  count = @rulings.count_under(name)
+  if count > 0 and date < @ruling(name, count - 1).stamp.date { fail Refusal.ruled_later }
+}
+
+fn Catalog.save_record(edit self, record: Record, stamp: Stamp, arrival: Arrival) {
+  claim @adds_record(old self, record, stamp, arrival)
+  claim if (old self).has_no_gaps() { @has_no_gaps() }
+  claim if (old self).is_sound() and not makes_a_loop(old @rulings, record, stamp.date) {
+    @is_sound()
+  }
+
+  match record {
+    :identification(specimen, name) => {
+      @mention(name, stamp.date, arrival)
+      add_identification(edit @identifications, specimen, Identification { name, stamp })
+    }
+    :synonym(junior, senior) => {
+      @mention(junior, stamp.date, arrival)
+      @mention(senior, stamp.date, arrival)
+      add_ruling(edit @rulings, junior, Ruling { senior, stamp })
+      prove if (old self).is_sound() and not makes_a_loop(old @rulings, record, stamp.date) {
+        @is_sound()
+      } by {
+        no_new_loop(old self, @rulings, junior, Ruling { senior, stamp })
+      }
+    }
+    :reversal(name) => {
+      add_ruling(edit @rulings, name, Ruling { senior: none, stamp })
+      proof no_new_loop(old self, @rulings, name, Ruling { senior: none, stamp })
+    }
+    :holotype(name, specimen) =>
+      @holotypes.insert(name, Holotype { specimen, stamp, is_late: arrival.is_old_name(name) })
+  }
+
   @first_open_day = max(@first_open_day, stamp.date)
 }
 
-// This can't be undone, so the name and the specimen have to be on record by its date, which
-// catches most typing mistakes.
-pub fn Catalog.record_holotype(edit self, name: Name, specimen: SpecimenId, stamp: Stamp) {
-  claim succeeds
-    == ((old self).is_open(stamp.date)
-      and (old self).is_on_record(:name(name), stamp.date)
-      and (old self).is_on_record(:specimen(specimen), stamp.date)
-      and (old @holotypes).row(name) is none)
-  claim if succeeds {
-    @holotypes.row(name) == Holotype { specimen, stamp }
-      and @holotypes.differs_only_at(old @holotypes, name)
-      and identical(self, Catalog {
-        ..old self,
-        holotypes: @holotypes,
-        first_open_day: max(old @first_open_day, stamp.date),
-      })
-  } else {
-    identical(self, old self)
-  }
-
-  @check_open(stamp.date)
-  if @name_on(:name(name), stamp.date) is none { fail Refusal.unknown_name }
-  if @name_on(:specimen(specimen), stamp.date) is none { fail Refusal.unknown_specimen }
-  if @holotypes.has(name) { fail Refusal.has_a_holotype }
-  @holotypes.insert(name, Holotype { specimen, stamp })
-  @first_open_day = max(@first_open_day, stamp.date)
+// Puts a name on record from `date`, unless it was earlier.
+fn Catalog.mention(edit self, name: Name, date: Date, arrival: Arrival) {
+  // An earlier `since` would turn a final `then: null` into an answer.
+  if arrival.is_old_name(name) { return }
+  if @name_on(:name(name), date) is none { @names.put(name, date) }
 }
 
 fn add_identification(edit rows: Identifications, specimen: SpecimenId, added: Identification) {
@@ -193,25 +174,4 @@ fn add_ruling(edit rows: Rulings, name: Name, added: Ruling) {
     last_ruling(rows, other, date, (old rows).count_in(:under(other)))
       == ruling_on(old rows, other, date)
   }
-}
-
-fn Catalog.mention(edit self, name: Name, date: Date) {
-  if @name_on(:name(name), date) is none { @names.put(name, date) }
-}
-
-fn Catalog.check_open(self, date: Date) {
-  if @is_closed(date) { fail Refusal.date_closed }
-}
-
-fn Catalog.check_may_rule(self, name: Name, date: Date) {
-  claim succeeds == @may_rule(name, date)
-
-  @check_open(date)
-  @check_in_order(name, date)
-}
-
-// A name's own rulings come oldest first, even in the earlier history or a batch.
-fn Catalog.check_in_order(self, name: Name, date: Date) {
-  count = @rulings.count_under(name)
-  if count > 0 and date < @ruling(name, count - 1).stamp.date { fail Refusal.ruled_later }
 }

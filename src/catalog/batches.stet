@@ -1,22 +1,14 @@
-// Adding a batch.
+// Adding a batch. Its records are checked and saved like any others, except that they may be for
+// closed days. So that no answer changes, a batch treats an old name or specimen, which is one that
+// was on record before it, differently:
+// - It can't identify an old specimen, or rule on an old name.
+// - An old name keeps its `since`, so a holotype's check looks in the batch for a mention too.
+// - An old name's holotype is marked as late.
+// - The search for a loop can stop at an old name.
 part of catalog
 
 // Leaves 0 to the batches that have no number. The numbers are only compared, so 1 can be skipped.
 pub fn Catalog.start_numbering_batches(edit self) { @last_batch = max(@last_batch, 1) }
-
-// What one of a batch's records says.
-pub type Record =
-  | identification(SpecimenId, Name)
-  | synonym(Name, Name)  // The first gives way to the second.
-  | reversal(Name)
-  | holotype(Name, SpecimenId)
-
-pub fn Record.names(self) -> List<Name> {
-  match self {
-    :identification(_, name) | :reversal(name) | :holotype(name, _) => [name]
-    :synonym(junior, senior) => [junior, senior]
-  }
-}
 
 pub data BatchEntry { record: Record, date: Date?, note: Note }
 pub data RefusedEntry { position: Int, refusal: Refusal }
@@ -69,7 +61,7 @@ fn Catalog.add_from_batch(
   }
 
   claim if succeeds {
-    @adds_record(old self, was, record, stamp)
+    @adds_record(old self, record, stamp, :in_batch(was, earlier))
   } else {
     identical(self, old self)
   }
@@ -101,42 +93,9 @@ fn Catalog.add_from_batch(
     :holotype(_, _) => true
   }
 
-  match record {
-    :identification(specimen, name) => {
-      @mention_if_new(was, name, stamp.date)
-      add_identification(edit @identifications, specimen, Identification { name, stamp })
-    }
-    :synonym(junior, senior) => {
-      @check_in_order(junior, stamp.date)
-      if @senior_on(junior, stamp.date) is not none { fail Refusal.already_a_synonym }
-      if @would_loop(was, junior, senior, stamp.date) { fail Refusal.synonym_loop }
-      @mention(junior, stamp.date)
-      @mention_if_new(was, senior, stamp.date)
-      add_ruling(edit @rulings, junior, Ruling { senior, stamp })
-      prove if (old self).is_partway_from(was) and (old self).is_sound() { @is_sound() } by {
-        no_new_loop(old self, @rulings, junior, Ruling { senior, stamp })
-      }
-    }
-    :reversal(name) => {
-      @check_in_order(name, stamp.date)
-      if not @names.has(name) { fail Refusal.unknown_name }
-      if @senior_on(name, stamp.date) is none { fail Refusal.not_a_synonym }
-      add_ruling(edit @rulings, name, Ruling { senior: none, stamp })
-    }
-    :holotype(name, specimen) => {
-      // An old name keeps its `since`, so that doesn't show the batch's mentions of it.
-      if @name_on(:name(name), stamp.date) is none
-          and not earlier.any(entry => entry.mentions_by(name, stamp.date)) {
-        fail Refusal.unknown_name
-      }
-
-      if @name_on(:specimen(specimen), stamp.date) is none { fail Refusal.unknown_specimen }
-      if @holotypes.has(name) { fail Refusal.has_a_holotype }
-      @holotypes.insert(name, Holotype { specimen, stamp, is_late: was.has(:name(name)) })
-    }
-  }
-
-  @first_open_day = max(@first_open_day, stamp.date)
+  arrival = Arrival.in_batch(was, earlier)
+  @check_record(record, stamp.date, arrival)
+  @save_record(record, stamp, arrival)
 }
 
 fn Catalog.is_new_history(self, record: Record) -> Bool {
@@ -147,30 +106,15 @@ fn Catalog.is_new_history(self, record: Record) -> Bool {
   }
 }
 
-// A whole batch is one change, so this avoids following a long chain again for each record. Nothing
-// leads to a name that hasn't been mentioned, and no old name leads to a new one.
-fn Catalog.would_loop(self, was: Catalog, junior: Name, senior: Name, date: Date) -> Bool {
-  spec applies = @is_partway_from(was) and was.names.row(junior) is none
-  claim if applies { result == leads_to_from(@rulings, senior, junior, date) }
+// Says whether the record is in a batch, and the name was on record before that.
+fn Arrival.is_old_name(self, name: Name) -> Bool {
+  claim result == predates_batch(name, self)
 
-  if not @names.has(junior) {
-    prove if applies {
-      leads_to_from(@rulings, senior, junior, date) == (senior == junior)
-    } by {
-      nothing_leads_to_an_unknown_name(self, senior, junior, date)
-    }
-
-    return senior == junior
-  }
-
-  prove if applies { none_leads_to(@rulings, was.names, junior) } by {
-    none_leads_outside(@rulings, was.names, junior)
-  }
-
-  @ever_leads_to(senior, junior, date, dead_ends: was.names)
+  self is :in_batch(was, _) and was.names.has(name)
 }
 
-// An earlier `since` would turn a final `then: null` into an answer.
-fn Catalog.mention_if_new(edit self, was: Catalog, name: Name, date: Date) {
-  if not was.has(:name(name)) { @mention(name, date) }
+// Says whether an earlier record of the same batch mentions the name by `date`. An old name keeps
+// its `since`, so that doesn't show it.
+fn Arrival.follows_mention_of(self, name: Name, date: Date) -> Bool {
+  self is :in_batch(_, earlier) and earlier.any(entry => entry.mentions_by(name, date))
 }

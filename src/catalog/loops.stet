@@ -1,6 +1,37 @@
 // The search for a loop, which follows synonyms over many days at once.
 part of catalog
 
+// A new ruling will be its name's last, so it stands on every later day too.
+fn Catalog.would_loop(self, junior: Name, senior: Name, date: Date, arrival: Arrival) -> Bool {
+  match arrival {
+    :alone => @ever_leads_to(senior, junior, date, dead_ends: store.Table())
+    :in_batch(was, _) => @would_loop_in_batch(was, junior, senior, date)
+  }
+}
+
+// A whole batch is one change, so this avoids following a long chain again for each record. Nothing
+// leads to a name that hasn't been mentioned, and no old name leads to a new one.
+fn Catalog.would_loop_in_batch(self, was: Catalog, junior: Name, senior: Name, date: Date) -> Bool {
+  spec applies = @is_partway_from(was) and was.names.row(junior) is none
+  claim if applies { result == leads_to_from(@rulings, senior, junior, date) }
+
+  if not @names.has(junior) {
+    prove if applies {
+      leads_to_from(@rulings, senior, junior, date) == (senior == junior)
+    } by {
+      nothing_leads_to_an_unknown_name(self, senior, junior, date)
+    }
+
+    return senior == junior
+  }
+
+  prove if applies { none_leads_to(@rulings, was.names, junior) } by {
+    none_leads_outside(@rulings, was.names, junior)
+  }
+
+  @ever_leads_to(senior, junior, date, dead_ends: was.names)
+}
+
 // A name, on the days from `from` up to but not including `until`. With none, they never end.
 data Span { name: Name, from: Date, until: Date? }
 
