@@ -1,4 +1,6 @@
 // The route that says what a cited name or specimen meant on a date, and what it means now.
+part proofs/citations
+
 import error
 import json { Json }
 import time { Date }
@@ -138,142 +140,9 @@ fn meaning_on(catalog: Catalog, subject: Subject, when: When, with_holotypes: Bo
   chain = catalog.chain_on(try catalog.name_on(subject, when.date()), when.date())
   holotypes: List<SpecimenId?>? = match when {
     _ if not with_holotypes => none
-    :then(day) => catalog.holotypes_on(subject, chain, day)
-    :now => chain.map(name => catalog.holotypes.get(name)?.specimen)
+    :then(day) => catalog.holotypes_then(subject, chain, day)
+    :now => catalog.holotypes_now(chain)
   }
 
   Meaning { accepted_name: chain[chain.size - 1], chain, holotypes }
-}
-
-// The stamp of the record that leads to `chain[at]`. A cited name itself has none.
-spec fn stamp_before(
-  catalog: Catalog,
-  subject: Subject,
-  date: Date,
-  chain: [Name],
-  at: Int,
-) -> Stamp? {
-  if 0 < at < chain.size {
-    return ruling_on(catalog.rulings, chain[at - 1], date)?.stamp
-  }
-
-  :specimen(id) = subject else return none
-  standing_on(catalog.identifications, id, date)?.stamp
-}
-
-// Every change keeps the past (see `State.rules`), so a final answer is given again after it, and
-// doesn't turn into a refusal.
-pub proof fn final_answer_stands(
-  earlier: Catalog,
-  later: Catalog,
-  subject: Subject,
-  date: Date,
-  with_holotypes: Bool,
-) {
-  require later.keeps_past_of(earlier), earlier.knows_its_names(), earlier.knows_its_batches()
-
-  // Only a subject that had no answer before can be refused.
-  claim if answer(later, subject, date, with_holotypes) fails {
-    not (answer(earlier, subject, date, with_holotypes) returns _)
-  }
-
-  claim if answer(earlier, subject, date, with_holotypes) returns first and first.is_final {
-    if answer(later, subject, date, with_holotypes) returns second {
-      second.is_final and second.then == first.then
-    }
-  }
-
-  if earlier.is_closed(date) and earlier.named(subject, date) is some(name) {
-    prove earlier.is_on_record(subject, latest)
-    prove every other in earlier.chain_on(name, date) { earlier.is_on_record(:name(other), latest) }
-    one_chain(
-      earlier.rulings,
-      later.rulings,
-      name,
-      date,
-      earlier.chain_on(name, date),
-      later.chain_on(name, date),
-    )
-
-    same_holotypes(earlier, later, subject, earlier.chain_on(name, date), date)
-  }
-}
-
-// The only change is that a null may have become the holotype that its name has in `catalog`.
-spec fn only_gains_holotypes(first: Meaning, second: Meaning, catalog: Catalog) -> Bool {
-  second.accepted_name == first.accepted_name
-    and second.chain == first.chain
-    and if first.holotypes is some(had) {
-      second.holotypes is some(has) and has.size == had.size and every at, name in first.chain {
-        has.get(at) == had.get(at)
-          or (had.get(at) is some(none)
-            and has.get(at) == some(catalog.holotypes.row(name)?.specimen))
-      }
-    } else {
-      second.holotypes is none
-    }
-}
-
-// `Catalog.add_batch` keeps the answers, so a subject that had one gets the same again for any
-// date, except that `now` shows the batch's holotypes.
-pub proof fn batch_changes_no_answer(
-  earlier: Catalog,
-  later: Catalog,
-  subject: Subject,
-  date: Date,
-  with_holotypes: Bool,
-) {
-  require later.keeps_answers_of(earlier), earlier.knows_its_names(), earlier.knows_its_batches()
-
-  claim if answer(later, subject, date, with_holotypes) fails {
-    not (answer(earlier, subject, date, with_holotypes) returns _)
-  }
-
-  claim if answer(earlier, subject, date, with_holotypes) returns first {
-    if answer(later, subject, date, with_holotypes) returns second {
-      second.then == first.then and only_gains_holotypes(first.now, second.now, later)
-    }
-  }
-
-  same_meaning(earlier, later, subject, :then(date), with_holotypes)
-
-  // `now` keeps its chain too, so its holotypes are those of the same names.
-  same_meaning(earlier, later, subject, :now, with_holotypes)
-}
-
-// An old subject's chain has only old names, whose links a batch leaves alone.
-proof fn same_meaning(
-  earlier: Catalog,
-  later: Catalog,
-  subject: Subject,
-  when: When,
-  with_holotypes: Bool,
-) {
-  require later.keeps_answers_of(earlier), earlier.knows_its_names(), earlier.knows_its_batches()
-
-  claim if earlier.is_on_record(subject, latest)
-      and meaning_on(earlier, subject, when, with_holotypes) returns first {
-    if meaning_on(later, subject, when, with_holotypes) returns second {
-      match when {
-        :then(_) => second == first
-        :now => first is some(before)
-          and second is some(after)
-          and only_gains_holotypes(before, after, later)
-      }
-    }
-  }
-
-  date = when.date()
-  if earlier.is_on_record(subject, latest) and earlier.named(subject, date) is some(name) {
-    one_chain(
-      earlier.rulings,
-      later.rulings,
-      name,
-      date,
-      earlier.chain_on(name, date),
-      later.chain_on(name, date),
-    )
-
-    same_holotypes(earlier, later, subject, earlier.chain_on(name, date), date)
-  }
 }

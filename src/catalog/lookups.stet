@@ -94,8 +94,16 @@ pub fn Catalog.chain_on(self, name: Name, date: Date) -> List<Name> {
   chain
 }
 
+// Returns the holotypes for a citation's `now`, with none for a name that has none.
+pub fn Catalog.holotypes_now(self, chain: [Name]) -> List<SpecimenId?> {
+  claim result.size == chain.size
+  claim every at, name in chain { result[at] == @holotypes.row(name)?.specimen }
+
+  chain.map(name => @holotypes.get(name)?.specimen)
+}
+
 // Returns the holotypes for a citation's `then`, with none for a name that didn't yet have one.
-pub fn Catalog.holotypes_on(
+pub fn Catalog.holotypes_then(
   self,
   subject: Subject,
   chain: [Name],
