@@ -37,7 +37,7 @@
 - There's no quota on records, and a history is sent whole. So a runaway script can fill the server's memory, or make a specimen's history too large to read: 70,000 identifications with the longest notes get 507, though citations still work.
 - Anyone may join and read the whole catalog, including notes and the names of those who made the records. Nothing checks whose a member's name is, and two may look alike, so give a role by the `id` that the person got on joining.
 - A token lasts 30 days, and a member's 21st login ends the one that was used least recently. Logging out ends only the token that was sent.
-- A record whose author's role is lowered while its body is still arriving isn't saved. It gets 403. If the body took some seconds, it gets 503 instead, or 401 for a batch.
+- A record whose sender's role is lowered while its body is still arriving isn't saved. It gets 403. If the body took some seconds, it gets 503 instead, or 401 for a batch.
 - A body's field that its route doesn't take gets 400 `unknown_field`. Joining, and logging in and out, ignore one. `unknown_name` always means a species name that isn't on record.
 - A query on a route that refuses one gets 400 `bad_request`, before its body's fields are judged. A lone `?` isn't a query.
 - Going live reads its body as JSON, whatever its content type. So a form, or an object that repeats a field, gets 400 `bad_request`.

@@ -5,7 +5,7 @@ import time
 import server/http { Request, Response }
 import server/verbs { Verbs }
 import ./catalog { BatchEntry, Catalog, Refusal, RefusedEntry }
-import ./records { NewHolotype, NewIdentification, NewReversal, NewSynonym, author }
+import ./records { NewHolotype, NewIdentification, NewReversal, NewSynonym, recorder_name }
 import ./refusals { NoQuery, batch_error_reply, refused, refused_record }
 import ./roles { Assistant, Role }
 import ./state { database }
@@ -39,7 +39,7 @@ fn add_batch(by: Assistant, request: Request, _: NoQuery, batch: NewBatch) -> Re
   entries = batch.records.map(record => record.entry())
   database.write(request, by.caller, (state, tx) => {
     summary = summarize(state.catalog, entries)
-    state.catalog.add_batch(entries, author(tx), time.date(tx.now)) catch e {
+    state.catalog.add_batch(entries, recorder_name(tx), time.date(tx.now)) catch e {
       match e {
         Refusal(refusal) => fail refused(refusal)
         RefusedEntry(entry) => fail refused_record(entry.refusal, entry.position)

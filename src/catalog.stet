@@ -1,6 +1,6 @@
 // The collection's records. They're only ever added, so a correction is a later record.
 part catalog/lookups, catalog/adding, catalog/batches, catalog/loops, catalog/days
-part terms, proofs/past, proofs/loops, proofs/batches
+part terms, proofs/new_catalog, proofs/past, proofs/loops, proofs/batches
 
 import time { Date }
 import server/store
@@ -51,6 +51,10 @@ pub type Catalog {
 
   // Batches have rising numbers, since dates can't order those of one day. Any that were saved
   // before there were numbers count as 0.
+  //
+  // The server raises this to 1 as it first starts, so it's 1 before any batch, and the first batch
+  // is 2. `shut_out_older_builds` in main.stet depends on that: a build that lacks this field
+  // refuses the data only once the field has left its default.
   pub readonly last_batch: Int = 0,
 }
 

@@ -98,10 +98,10 @@ fn stamp_for(catalog: Catalog, tx: Tx, asked: Date?, note: Note) -> Stamp {
   }
 
   date = catalog.effective_date(asked, time.date(tx.now)) catch e { fail refused(e) }
-  Stamp { date, recorded_by: author(tx), note, last_batch: catalog.last_batch }
+  Stamp { date, recorded_by: recorder_name(tx), note, last_batch: catalog.last_batch }
 }
 
-// The name that a change's records are credited to.
-pub fn author(tx: Tx) -> Text {
+// The name of the member that a change's records are credited to.
+pub fn recorder_name(tx: Tx) -> Text {
   tx.members.get(tx.user_id)?.name else panic("no route removes a member")
 }

@@ -27,9 +27,6 @@ pub fn batch_error_reply(request: Request, failure: error.Error) -> Response {
   http.json(reply.status, body.json())
 }
 
-// Returns 3 for "records[3].name".
-fn record_in(field: Str) -> Int? { (try field.strip_prefix("records[")).cut(']').0.to_int() }
-
 // The server library ignores a query that a route doesn't read, so `?dry_run=true` would be saved.
 // Each handler that changes a record or a role takes one of these.
 pub type NoQuery {}
@@ -50,9 +47,15 @@ pub fn refused(refusal: Refusal) -> error.Error {
   error.new(status(refusal), message(refusal), code: "{code(refusal)}")
 }
 
+// A malformed record is refused by the server library before the handler runs, and its position is
+// then only in the text of the error's field. This puts it there too, so that `batch_error_reply`
+// finds it in one way for both kinds of refusal. The field also begins the error's message.
 pub fn refused_record(refusal: Refusal, position: Int) -> error.Error {
   error.with_field(refused(refusal), "records[{position}]")
 }
+
+// Returns 3 for "records[3].name".
+fn record_in(field: Str) -> Int? { (try field.strip_prefix("records[")).cut(']').0.to_int() }
 
 // Some refusals differ from another only in their message.
 table code(refusal: Refusal) -> Refusal {

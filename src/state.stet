@@ -45,7 +45,7 @@ pub State is saved_state.Stored {
     keeps_names = names.all_changes(was.names, (_, earlier, later) => {
       // A batch may put a new name on record from any day.
       stored = earlier else return later is not none
-      later is some(since) and since <= stored and is_open(was, since, today)
+      later is some(since) and since <= stored and is_open_and_not_backdated(was, since, today)
     })
 
     kept_names = tx.keeps_rule("names are only added, or dated earlier to an open day", keeps_names)
@@ -127,11 +127,11 @@ pub State is saved_state.Stored {
 
 // Only a batch can be backdated in a live catalog, and its records say when they were entered.
 fn may_add(was: Catalog, stamp: Stamp, today: Date) -> Bool {
-  entered = stamp.entered else return is_open(was, stamp.date, today)
+  entered = stamp.entered else return is_open_and_not_backdated(was, stamp.date, today)
   was.is_live and entered == today and stamp.date <= today
 }
 
 // The earlier history takes a record for any day, and a live catalog takes no backdated one.
-fn is_open(was: Catalog, date: Date, today: Date) -> Bool {
+fn is_open_and_not_backdated(was: Catalog, date: Date, today: Date) -> Bool {
   not was.is_live or (was.first_open_day <= date and today <= date)
 }

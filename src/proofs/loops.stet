@@ -1,17 +1,6 @@
 // Lemmas for the proof that following synonyms always ends.
 part of catalog
 
-// A new server starts out with what `State.rules` says that every change keeps true.
-pub proof fn new_catalog_is_sound() {
-  claim Catalog().is_sound()
-  claim Catalog().knows_its_names()
-  claim Catalog().knows_its_batches()
-  claim Catalog().has_no_gaps()
-  claim Catalog().has_nothing_later()
-
-  prove every name: Name, date: Date { ends(Catalog().rulings, name, date) }
-}
-
 proof fn ends_after(rows: Rulings, name: Name, date: Date, count: Int) {
   require ends_within(rows, name, date, count)
 
