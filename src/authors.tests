@@ -20,6 +20,16 @@ test "a record whose name has an author is refused" {
   })
 }
 
+test "a malformed name gets the same message in a record as in a citation" {
+  with_new_server(() => {
+    root = log_in("root")
+    for reply in [identify_on(root, date, "ENT 3", "Apis"), cite(root, "name", "Apis", date)] {
+      expect reply.text_at("message")
+        == "name: must be a genus, a species and perhaps a subspecies, in up to 200 unaccented letters"
+    }
+  })
+}
+
 test "a subspecies may be in a name that's all capitals, and is read in any case" {
   with_new_server(() => {
     cy = sign_up("cy", :curator)

@@ -15,12 +15,33 @@ pub Name is FromText {
 
 // A name as it's typed in a new record. Its case still counts here, since that's all that tells an
 // author from a subspecies.
-pub type TypedName = distinct Text
-  where not has_an_author(it), "must leave out the author, or write the subspecies in lower case",
-    Name.read(it) is not none,
-    "must be a genus, a species and perhaps a subspecies, in up to 200 unaccented letters"
+pub type TypedName = Reading
+  where it is :name(_), "must leave out the author, or write the subspecies in lower case"
 
-pub fn TypedName.stored(self) -> Name { Name.read(Text(self)) else panic("its type has read it") }
+pub fn TypedName.stored(self) -> Name {
+  :name(name) = self else panic("its type rules out an author")
+  name
+}
+
+// An author isn't refused here, since a FromText type has only one message.
+pub type Reading = name(Name) | with_author(Text)
+
+pub Reading is Shown {
+  fn text(self) -> Text {
+    match self {
+      :name(name) => Text(name)
+      :with_author(typed) => typed
+    }
+  }
+}
+
+pub Reading is FromText {
+  misfit = Name.misfit
+
+  fn read(text: Str) -> Reading? {
+    if has_an_author(text) { :with_author(text) } else { :name(try Name.read(text)) }
+  }
+}
 
 // A name that's all in capitals gives no sign of one.
 fn has_an_author(typed: Str) -> Bool {
