@@ -1,7 +1,7 @@
 // Taking away an admin's role.
 import tasks
 import server/scenarios { TestClient, anonymous, as_user, power_loss, start }
-import ./clients { identify, log_in, refusal, set_role, with_server }
+import ./clients { identification, log_in, refusal, send, set_role, with_server }
 import ./roles { Role }
 
 with scenarios
@@ -29,7 +29,7 @@ fn Person.is_admin(self) -> Bool {
 test "an admin may lower another for good, whose records still bear their name" {
   with_server(() => {
     (root, ann) = (signed_in("/login", "root"), join_as("ann", :admin))
-    expect identify(root.client, "B1", "Aus bus").status() == 201
+    expect send(root.client, identification("B1", "Aus bus")).status() == 201
     expect refusal(set_role(ann.client, ann.id, :reader)) == "403 outranked"
     expect set_role(ann.client, root.id, :reader).status() == 204
     expect not root.is_admin()
@@ -62,7 +62,8 @@ test "whoever runs the server can take control back from a stolen admin's accoun
     start(["ADMIN_NAME=rescue", "ADMIN_PASSWORD=rescue password"])
     rescue = signed_in("/login", "rescue")
     expect set_role(rescue.client, thief.id, :reader).status() == 204
-    expect not thief.is_admin() and identify(thief.client, "B1", "Aus bus").status() == 403
+    expect not thief.is_admin()
+      and send(thief.client, identification("B1", "Aus bus")).status() == 403
   })
 }
 

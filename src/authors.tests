@@ -1,6 +1,6 @@
 // A name's author mustn't be taken for a subspecies.
 import server/scenarios
-import ./clients { cite, declare_on, identify_on, log_in, sign_up, with_new_server }
+import ./clients { cite, identification, log_in, send, sign_up, synonym, with_new_server }
 
 with scenarios
 
@@ -10,20 +10,23 @@ test "a record whose name has an author is refused" {
   with_new_server(() => {
     cy = sign_up("cy", :curator)
     for author in ["Linnaeus", "LINNAEUS", "L", "L.", "deGeer", "(Linnaeus, 1758)"] {
-      reply = identify_on(cy, date, "ENT 3", "Apis mellifica {author}")
+      reply = send(cy, identification("ENT 3", "Apis mellifica {author}", date))
       expect reply.status() == 400
       expect reply.contains("leave out the author") and reply.contains("subspecies in lower case")
     }
 
     expect cy.get("/specimens/ENT%203").status() == 404
-    expect declare_on(cy, date, "Apis indica", "Apis cerana Fabricius").status() == 400
+    expect send(cy, synonym("Apis indica", "Apis cerana Fabricius", date)).status() == 400
   })
 }
 
 test "a malformed name gets the same message in a record as in a citation" {
   with_new_server(() => {
     root = log_in("root")
-    for reply in [identify_on(root, date, "ENT 3", "Apis"), cite(root, "name", "Apis", date)] {
+    for reply in [
+      send(root, identification("ENT 3", "Apis", date)),
+      cite(root, "name", "Apis", date),
+    ] {
       expect reply.text_at("message")
         == "name: must be a genus, a species and perhaps a subspecies, in up to 200 unaccented letters"
     }
@@ -34,7 +37,7 @@ test "a subspecies may be in a name that's all capitals, and is read in any case
   with_new_server(() => {
     cy = sign_up("cy", :curator)
     for i, typed in ["APIS MELLIFERA CARNICA", "apis Mellifera carnica"] {
-      expect identify_on(cy, date, "ENT 3", typed).status() == 201
+      expect send(cy, identification("ENT 3", typed, date)).status() == 201
       expect cy.get("/specimens/ENT%203").text_at("identifications.{i}.name")
         == "Apis mellifera carnica"
     }
@@ -50,11 +53,11 @@ test "a subgenus without its brackets, or cf or sp without its dot, makes anothe
   with_new_server(() => {
     root = log_in("root")
     for typed in ["Bombus (Pyrobombus) pratorum", "Apis cf. mellifera"] {
-      expect identify_on(root, "1900-01-01", "E1", typed).status() == 400
+      expect send(root, identification("E1", typed, "1900-01-01")).status() == 400
     }
 
     for typed in ["Bombus Pyrobombus pratorum", "Apis cf mellifera", "Apis sp"] {
-      expect identify_on(root, "1900-01-01", "E1", typed).status() == 201
+      expect send(root, identification("E1", typed, "1900-01-01")).status() == 201
     }
 
     history = root.get("/specimens/E1")

@@ -2,11 +2,11 @@
 import json
 import tasks
 import server/scenarios {
-  Reply, TestClient, anonymous, as_user, wait, day, move_clock, power_loss, start,
+  Reply, TestClient, anonymous, as_user, day, move_clock, power_loss, start, wait,
 }
 import ./clients {
-  set_role, try_batch, holotype, reversal, synonym, cite, declare_on, identification, identify,
-  identify_on, log_in, refusal, send_batch, sign_up, with_new_server,
+  TestRecord, batch_body, cite, holotype, identification, log_in, refusal, refusal_at, reversal,
+  send, send_batch, set_role, sign_up, synonym, try_batch, with_new_server,
 }
 import ./roles { Role }
 
@@ -22,8 +22,8 @@ const cerana = "Apis cerana"
 fn in_year(year: Int) -> Text { "{year}-01-01" }
 
 fn enter_earlier_history(root: TestClient) {
-  expect identify_on(root, "1901-05-01", "ENT 1", mellifica).status() == 201
-  expect declare_on(root, in_year(1950), mellifica, mellifera).status() == 201
+  expect send(root, identification("ENT 1", mellifica, "1901-05-01")).status() == 201
+  expect send(root, synonym(mellifica, mellifera, in_year(1950))).status() == 201
 }
 
 // Gives the scene a curator, in a live catalog that has that history.
@@ -36,9 +36,6 @@ fn with_catalog(scene: fn(TestClient)) {
   })
 }
 
-// As in "409 already_on_record at 1".
-fn refusal_at(reply: Reply) -> Text { "{refusal(reply)} at {reply.int_at("record")}" }
-
 fn is_unknown(client: TestClient, kind: Str, subject: Str) -> Bool {
   cite(client, kind, subject, in_year(1940)).status() == 404
     and client.get("/{kind}s/{subject.percent_encode()}").status() == 404
@@ -48,7 +45,7 @@ test "a batch needs a live catalog" {
   with_new_server(() => {
     (root, cy) = (log_in("root"), sign_up("cy", :curator))
     enter_earlier_history(root)
-    reply = send_batch(cy, [identification(in_year(1920), "ENT 2", cerifera)])
+    reply = send_batch(cy, [identification("ENT 2", cerifera, in_year(1920))])
     expect refusal(reply) == "409 not_live" and not reply.contains(`"record"`)
     expect refusal(try_batch(cy, drawer())) == "409 not_live"
 
@@ -62,9 +59,9 @@ test "a batch needs a live catalog" {
 test "a batch's identifications come in any order, and leave an old name's `since` alone" {
   with_catalog(cy => {
     reply = send_batch(sign_up("ann", :assistant), [
-      identification(in_year(1920), "ENT 2", cerifera),
-      identification(in_year(1895), "ENT 2", mellifica),
-      identification(in_year(1888), "ent 10", cerifera),
+      identification("ENT 2", cerifera, in_year(1920)),
+      identification("ENT 2", mellifica, in_year(1895)),
+      identification("ent 10", cerifera, in_year(1888)),
     ])
 
     expect reply.status() == 201
@@ -84,17 +81,22 @@ test "a batch can't identify a specimen that's on record, whatever the date" {
   date = each("1890-01-01", today, "2027-03-02")
   with_catalog(cy => {
     records = [
-      identification(in_year(1900), "ENT 3", indica),
-      identification(date, "ent 1", indica),
+      identification("ENT 3", indica, in_year(1900)),
+      identification("ent 1", indica, date),
     ]
     expect refusal_at(send_batch(cy, records)) == "409 already_on_record at 1"
     expect is_unknown(cy, "specimen", "ENT 3") and is_unknown(cy, "name", indica)
   })
 }
 
+// Sends a batch of a sound record and then this JSON.
+fn send_as_second(client: TestClient, record: Str) -> Reply {
+  first = identification("ENT 3", indica, in_year(1900))
+  client.post("/batches", "\{\"records\":[{first.in_a_batch()},{record}]}")
+}
+
 test "a malformed record is named, and gets the error that its own route gives" {
   with_catalog(cy => {
-    first = identification(in_year(1900), "ENT 3", indica)
     for fields in [
       `"specimen":"ENT 4","name":"Apis indica Fabricius","date":"1900-01-01"`,
       `"specimen":"","name":"Apis indica","date":"1900-01-01"`,
@@ -104,13 +106,13 @@ test "a malformed record is named, and gets the error that its own route gives" 
       `"specimen":"ENT 4","name":"Apis indica","note":"%"`.replace("%", "a".repeat(1_001)),
     ] {
       alone = cy.post("/identifications", "\{{fields}}")
-      reply = send_batch(cy, [first, "\{{fields},\"kind\":\"identification\"}"])
+      reply = send_as_second(cy, "\{{fields},\"kind\":\"identification\"}")
       expect alone.status() == 400 and refusal_at(reply) == "{refusal(alone)} at 1"
       expect reply.text_at("message") == "records[1].{alone.text_at("message")}"
     }
 
     for record in [`{"kind":"lectotype"}`, `{"name":"Apis indica"}`, "null"] {
-      expect refusal_at(send_batch(cy, [first, record])) == "400 bad_request at 1"
+      expect refusal_at(send_as_second(cy, record)) == "400 bad_request at 1"
     }
 
     expect is_unknown(cy, "specimen", "ENT 3")
@@ -120,8 +122,8 @@ test "a malformed record is named, and gets the error that its own route gives" 
 test "a batch is judged on its form, then its sender's role, then whether the catalog is live" {
   with_new_server(() => {
     (root, ann) = (log_in("root"), sign_up("ann", :assistant))
-    sunk = synonym(in_year(1900), indica, cerana)
-    malformed = identification(in_year(1900), "E2", "Apis indica Fabricius")
+    sunk = synonym(indica, cerana, in_year(1900))
+    malformed = identification("E2", "Apis indica Fabricius", in_year(1900))
     expect refusal_at(send_batch(ann, [sunk, malformed])) == "400 bad_request at 1"
     for (client, expected) in [(ann, "403 forbidden"), (root, "409 not_live")] {
       reply = send_batch(client, [sunk])
@@ -129,16 +131,16 @@ test "a batch is judged on its form, then its sender's role, then whether the ca
     }
 
     // A malformed record is reported even if an earlier one would be refused.
-    expect identify_on(root, in_year(1900), "E1", cerana).status() == 201
+    expect send(root, identification("E1", cerana, in_year(1900))).status() == 201
     expect root.post("/go-live", "").status() == 204
-    on_record = identification(in_year(1890), "E1", cerana)
+    on_record = identification("E1", cerana, in_year(1890))
     expect refusal_at(send_batch(root, [on_record, malformed])) == "400 bad_request at 1"
   })
 }
 
 test "a batch's record that has no date is told so, even if its specimen is on record" {
   with_catalog(cy => {
-    reply = send_batch(cy, [`{"kind":"identification","specimen":"ENT 1","name":"Apis cerana"}`])
+    reply = send_batch(cy, [identification("ENT 1", cerana)])
     expect refusal_at(reply) == "400 date_needed at 0"
     expect reply.text_at("message") == "records[0]: Each record in a batch needs a date."
   })
@@ -146,11 +148,11 @@ test "a batch's record that has no date is told so, even if its specimen is on r
 
 test "a batch has 1 to 2,000 records, in up to 1 MiB" {
   with_catalog(cy => {
-    record = identification(in_year(1900), "ENT 3", indica)
+    record = identification("ENT 3", indica, in_year(1900))
     expect send_batch(cy, []).status() == 400
     expect send_batch(cy, List.filled(2_001, record)).status() == 400
 
-    body = "\{\"records\":[{record}]}"
+    body = batch_body([record])
     expect cy.post("/batches", body + " ".repeat((1 << 20) + 1 - body.size)).status() == 413
     expect is_unknown(cy, "specimen", "ENT 3")
     expect cy.post("/batches", body + " ".repeat((1 << 20) - body.size)).status() == 201
@@ -159,14 +161,14 @@ test "a batch has 1 to 2,000 records, in up to 1 MiB" {
 
 // ## Rulings and holotypes
 
-fn drawer() -> List<Text> {
+fn drawer() -> List<TestRecord> {
   [
-    identification(in_year(1920), "ENT 2", cerifera),
-    identification(in_year(1895), "ENT 2", mellifica),
-    synonym(in_year(1930), cerifera, mellifica),
-    identification(in_year(1888), "ent 10", cerifera),
-    holotype(in_year(1895), mellifica, "ENT 2"),
-    reversal(in_year(1970), cerifera),
+    identification("ENT 2", cerifera, in_year(1920)),
+    identification("ENT 2", mellifica, in_year(1895)),
+    synonym(cerifera, mellifica, in_year(1930)),
+    identification("ent 10", cerifera, in_year(1888)),
+    holotype(mellifica, "ENT 2", in_year(1895)),
+    reversal(cerifera, in_year(1970)),
   ]
 }
 
@@ -235,9 +237,9 @@ test "a batch can't rule on a name that's on record, or be sent again" {
   with_catalog(cy => {
     expect send_batch(cy, drawer()).status() == 201
     for record in [
-      synonym(in_year(1900), mellifera, indica),
-      reversal(today, mellifica),
-      synonym(in_year(1980), cerifera, indica),
+      synonym(mellifera, indica, in_year(1900)),
+      reversal(mellifica, today),
+      synonym(cerifera, indica, in_year(1980)),
     ] {
       expect refusal_at(send_batch(cy, [record])) == "409 already_on_record at 0"
     }
@@ -249,16 +251,16 @@ test "a batch can't rule on a name that's on record, or be sent again" {
 test "the earlier history's rules apply in the list's order, and a refusal saves nothing" {
   with_catalog(cy => {
     expect send_batch(cy, drawer()).status() == 201
-    sunk = synonym(in_year(1950), indica, cerana)
-    labeled = identification(in_year(1900), "ENT 3", indica)
-    undated = `{"kind":"identification","specimen":"ENT 4","name":"Apis indica"}`
+    sunk = synonym(indica, cerana, in_year(1950))
+    labeled = identification("ENT 3", indica, in_year(1900))
+    undated = identification("ENT 4", indica)
     for (first, second, expected) in [
-      (sunk, synonym(in_year(1940), cerana, indica), "409 synonym_loop"),
-      (sunk, reversal(in_year(1940), indica), "409 date_closed"),
-      (labeled, holotype(in_year(1950), mellifica, "ENT 3"), "409 has_a_holotype"),
-      (labeled, holotype(in_year(1949), mellifera, "ENT 3"), "404 unknown_name"),
+      (sunk, synonym(cerana, indica, in_year(1940)), "409 synonym_loop"),
+      (sunk, reversal(indica, in_year(1940)), "409 date_closed"),
+      (labeled, holotype(mellifica, "ENT 3", in_year(1950)), "409 has_a_holotype"),
+      (labeled, holotype(mellifera, "ENT 3", in_year(1949)), "404 unknown_name"),
       (labeled, undated, "400 date_needed"),
-      (labeled, identification("2027-03-02", "ENT 4", indica), "400 future_date"),
+      (labeled, identification("ENT 4", indica, "2027-03-02"), "400 future_date"),
     ] {
       reply = send_batch(cy, [first, second])
       expect refusal_at(reply) == "{expected} at 1"
@@ -275,12 +277,12 @@ test "a holotype counts only the mentions that come before it in its own batch" 
   with_catalog(cy => {
     (labeled, typified) = (drawer()[1], drawer()[4])
     expect refusal_at(send_batch(cy, [typified, labeled])) == "404 unknown_name at 0"
-    too_early = holotype("1894-12-31", mellifica, "ENT 2")
+    too_early = holotype(mellifica, "ENT 2", "1894-12-31")
     expect refusal_at(send_batch(cy, [labeled, too_early])) == "404 unknown_name at 1"
     expect send_batch(cy, [labeled]).status() == 201
     expect refusal_at(send_batch(cy, [typified])) == "404 unknown_name at 0"
 
-    reply = send_batch(cy, [holotype("1901-05-01", mellifica, "ENT 1")])
+    reply = send_batch(cy, [holotype(mellifica, "ENT 1", "1901-05-01")])
     expect reply.body == `{"records":1,"new_names":[],"new_specimens":[]}`
   })
 }
@@ -288,9 +290,9 @@ test "a holotype counts only the mentions that come before it in its own batch" 
 test "the other routes take only today's records for what came in a batch" {
   with_catalog(cy => {
     expect send_batch(cy, drawer()).status() == 201
-    expect refusal(identify_on(cy, in_year(1960), "ENT 2", mellifera)) == "409 date_closed"
-    expect refusal(declare_on(cy, in_year(1980), cerifera, mellifera)) == "409 date_closed"
-    expect identify(cy, "ENT 2", mellifera).status() == 201
+    expect refusal(send(cy, identification("ENT 2", mellifera, in_year(1960)))) == "409 date_closed"
+    expect refusal(send(cy, synonym(cerifera, mellifera, in_year(1980)))) == "409 date_closed"
+    expect send(cy, identification("ENT 2", mellifera)).status() == 201
     expect_drawers_past(cy, now: mellifera)
   })
 }
@@ -322,10 +324,11 @@ test "a batch closes the days before its latest record, and a dry run closes non
   is_dry_run = each(false, true)
   with_catalog(cy => {
     move_clock(day)
-    records = [identification("2027-03-02", "ENT 2", cerifera)]
+    records = [identification("ENT 2", cerifera, "2027-03-02")]
     _ = if is_dry_run { try_batch(cy, records) } else { send_batch(cy, records) }
     move_clock(-day)
-    expect identify(cy, "ENT 2", mellifera).status() == if is_dry_run { 201 } else { 409 }
+    expect send(cy, identification("ENT 2", mellifera)).status()
+      == if is_dry_run { 201 } else { 409 }
   })
 }
 
@@ -333,7 +336,8 @@ test "a batch closes the days before its latest record, and a dry run closes non
 test "a batch whose `dry_run` is misspelled, or isn't true or false, is refused" {
   with_catalog(cy => {
     for field in [`"dryrun":true`, `"dry_run":"true"`, `"dry_run":1`, `"dry_run":null`] {
-      expect cy.post("/batches", "\{{field},\"records\":[{drawer()[0]}]}").status() == 400
+      expect cy.post("/batches", "\{{field},\"records\":[{drawer()[0].in_a_batch()}]}").status()
+        == 400
     }
 
     expect is_unknown(cy, "specimen", "ENT 2")
@@ -348,7 +352,7 @@ test "of two batches that bring the same specimen at once, just one is saved" {
     (specimens, names) = (["ENT 4", "ENT 6"], ["Apis florea", "Apis dorsata"])
     replies = simulate(only: [], () => {
       tasks.map_index(2, i => {
-        records = [specimens[i], "ENT 5"].map(it => identification(in_year(1900), it, names[i]))
+        records = [specimens[i], "ENT 5"].map(it => identification(it, names[i], in_year(1900)))
         send_batch(assistants[i], records)
       })
     })
@@ -370,7 +374,7 @@ test "a name that's first used as its drawer arrives keeps the first answer that
       () => tasks.all(
         () => send_batch(cy, drawer()),
         () => {
-          expect identify(ann, "ENT 7", cerifera).status() == 201
+          expect send(ann, identification("ENT 7", cerifera)).status() == 201
           cite(ann, "name", cerifera, in_year(1940))
         },
       ),
@@ -425,8 +429,7 @@ test "a batch of 2,000 gets the same reply after a restart, and isn't saved agai
   with_catalog(cy => {
     ann = sign_up("ann", :assistant).with_header("idempotency-key", "cabinet 1")
     records = List.filled_by(2_000, number => {
-      record = json.object().put("kind", "identification").put("specimen", "BULK {number}")
-      record.put("name", mellifera).put("date", in_year(1960)).put("note", "a".repeat(200)).finish()
+      identification("BULK {number}", mellifera, in_year(1960)).with_note("a".repeat(200))
     })
 
     first = send_batch(ann, records)

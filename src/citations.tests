@@ -2,9 +2,8 @@
 import tasks
 import server/scenarios { TestClient, anonymous, day, move_clock, power_loss, start }
 import ./clients {
-  cite, cite_with_holotypes, declare_on, holotype, identification, identify, identify_on, log_in,
-  refusal, reverse_ruling, send_batch, sign_up, synonym, try_batch, typify, typify_on,
-  with_new_server,
+  TestRecord, cite, cite_with_holotypes, holotype, identification, log_in, refusal, reversal, send,
+  send_batch, sign_up, synonym, try_batch, with_new_server,
 }
 
 with scenarios
@@ -22,12 +21,12 @@ fn with_catalog(scene: fn(TestClient, TestClient)) {
   with_new_server(() => {
     cy = sign_up("cy", :curator)
     for reply in [
-      identify_on(cy, in_year(1901), "ENT 1", mellifica),
-      identify_on(cy, in_year(1920), "ENT 2", mellifera),
-      identify_on(cy, in_year(1930), "ENT 3", mellifica),
-      typify_on(cy, "1905-03-10", mellifica, "ENT 1"),
-      typify_on(cy, in_year(1960), mellifera, "ENT 2"),
-      declare_on(cy, in_year(1950), mellifica, mellifera),
+      send(cy, identification("ENT 1", mellifica, in_year(1901))),
+      send(cy, identification("ENT 2", mellifera, in_year(1920))),
+      send(cy, identification("ENT 3", mellifica, in_year(1930))),
+      send(cy, holotype(mellifica, "ENT 1", "1905-03-10")),
+      send(cy, holotype(mellifera, "ENT 2", in_year(1960))),
+      send(cy, synonym(mellifica, mellifera, in_year(1950))),
     ] {
       expect reply.status() == 201
     }
@@ -87,8 +86,8 @@ test "holotypes are left out unless `with_holotypes` is true, and it can only be
 test "`with_holotypes` is ignored in a query" {
   with_new_server(() => {
     root = log_in("root")
-    expect identify_on(root, in_year(1900), "E1", cerana).status() == 201
-    expect typify_on(root, in_year(1900), cerana, "E1").status() == 201
+    expect send(root, identification("E1", cerana, in_year(1900))).status() == 201
+    expect send(root, holotype(cerana, "E1", in_year(1900))).status() == 201
     expect root.post("/go-live", "").status() == 204
 
     plain = `{"accepted_name":"Apis cerana","chain":["Apis cerana"]}`
@@ -115,24 +114,24 @@ test "a citation is refused in the same way with holotypes as without" {
 
 test "a holotype that's recorded today shows in today's answer, in its stored spelling" {
   with_catalog((cy, rae) => {
-    expect identify(sign_up("ann", :assistant), "ENT 4", cerana).status() == 201
+    expect send(sign_up("ann", :assistant), identification("ENT 4", cerana)).status() == 201
     before = cite_with_holotypes(rae, "name", cerana, today)
     expect before.json_at("then.holotypes") == "[null]"
       and before.json_at("now.holotypes") == "[null]"
     expect before.json_at("is_final") == "false"
 
-    expect typify(cy, cerana, "ent 4").status() == 201
+    expect send(cy, holotype(cerana, "ent 4")).status() == 201
     after = cite_with_holotypes(rae, "name", cerana, today)
     expect after.json_at("then.holotypes") == `["ENT 4"]`
     expect after.json_at("now.holotypes") == `["ENT 4"]`
   })
 }
 
-fn drawer() -> List<Text> {
+fn drawer() -> List<TestRecord> {
   [
-    identification(in_year(1920), "ENT 5", cerifera),
-    holotype(in_year(1925), cerifera, "ENT 5"),
-    synonym(in_year(1930), cerifera, mellifica),
+    identification("ENT 5", cerifera, in_year(1920)),
+    holotype(cerifera, "ENT 5", in_year(1925)),
+    synonym(cerifera, mellifica, in_year(1930)),
   ]
 }
 
@@ -154,7 +153,7 @@ test "a batch's holotype for a new name counts from its date" {
 test "a reversal and a restart leave a past citation's holotypes alone" {
   with_catalog((cy, rae) => {
     expect send_batch(cy, drawer()).status() == 201
-    expect reverse_ruling(cy, mellifica).status() == 201
+    expect send(cy, reversal(mellifica)).status() == 201
     power_loss()
     start([])
 
@@ -173,8 +172,8 @@ const dorsata = "Apis dorsata"
 test "a late holotype shows in `now`, whatever is cited" {
   with_new_server(() => {
     root = log_in("root")
-    expect identify_on(root, in_year(1901), "ENT 1", mellifica).status() == 201
-    expect declare_on(root, in_year(1930), cerifera, mellifica).status() == 201
+    expect send(root, identification("ENT 1", mellifica, in_year(1901))).status() == 201
+    expect send(root, synonym(cerifera, mellifica, in_year(1930))).status() == 201
     expect root.post("/go-live", "").status() == 204
 
     without = `{"accepted_name":"Apis mellifica","chain":["Apis mellifica"],"holotypes":[null]}`
@@ -182,8 +181,8 @@ test "a late holotype shows in `now`, whatever is cited" {
     expect cite_with_holotypes(root, "name", mellifica, in_year(1950)).body == before
 
     records = [
-      identification(in_year(1895), "ENT 2", mellifica),
-      holotype(in_year(1905), mellifica, "ENT 2"),
+      identification("ENT 2", mellifica, in_year(1895)),
+      holotype(mellifica, "ENT 2", in_year(1905)),
     ]
 
     expect try_batch(root, records).status() == 200
@@ -214,8 +213,8 @@ test "a late holotype shows in `now`, whatever is cited" {
 fn with_florea(scene: fn(TestClient, TestClient)) {
   with_catalog((cy, rae) => {
     records = [
-      identification(in_year(1900), "ENT 6", florea),
-      synonym(in_year(1900), dorsata, florea),
+      identification("ENT 6", florea, in_year(1900)),
+      synonym(dorsata, florea, in_year(1900)),
     ]
 
     expect send_batch(cy, records).status() == 201
@@ -240,7 +239,7 @@ test "a late holotype changes only its own null in `now`, for a subject that was
   date = each("1910-01-01", today)
   with_florea((cy, rae) => {
     before = old_answers(rae)
-    expect send_batch(cy, [holotype(date, florea, "ENT 6")]).status() == 201
+    expect send_batch(cy, [holotype(florea, "ENT 6", date)]).status() == 201
     if each(false, true) {
       power_loss()
       start([])
@@ -256,12 +255,12 @@ test "a late holotype changes only its own null in `now`, for a subject that was
 test "a late holotype counts from its date for a subject that came in its batch, or a later one" {
   with_florea((cy, rae) => {
     records = [
-      identification(in_year(1900), "ENT 7", florea),
-      holotype(in_year(1910), florea, "ENT 7"),
+      identification("ENT 7", florea, in_year(1900)),
+      holotype(florea, "ENT 7", in_year(1910)),
     ]
 
     expect send_batch(cy, records).status() == 201
-    expect send_batch(cy, [synonym(in_year(1900), cerana, florea)]).status() == 201
+    expect send_batch(cy, [synonym(cerana, florea, in_year(1900))]).status() == 201
     for (kind, subject, date, then, now) in [
       ("specimen", "ENT 7", "1909-12-31", `[null]`, `["ENT 7"]`),
       ("specimen", "ENT 7", "1910-01-01", `["ENT 7"]`, `["ENT 7"]`),
@@ -275,9 +274,9 @@ test "a late holotype counts from its date for a subject that came in its batch,
 
 test "a later record that leads to a late holotype shows it, and leaves the past alone" {
   with_florea((cy, rae) => {
-    expect send_batch(cy, [holotype(in_year(1910), florea, "ENT 6")]).status() == 201
+    expect send_batch(cy, [holotype(florea, "ENT 6", in_year(1910))]).status() == 201
     for specimen in ["ENT 1", "ENT 6", "ENT 8"] {
-      expect identify(cy, specimen, florea).status() == 201
+      expect send(cy, identification(specimen, florea)).status() == 201
       answer = cite_with_holotypes(rae, "specimen", specimen, today)
       expect answer.json_at("then.holotypes") == `["ENT 6"]`
       expect answer.json_at("now.holotypes") == `["ENT 6"]`
@@ -291,7 +290,7 @@ test "a later record that leads to a late holotype shows it, and leaves the past
 test "a new name's holotype shows for an old specimen that's then identified as it" {
   with_catalog((cy, rae) => {
     expect send_batch(cy, drawer()).status() == 201
-    expect identify(cy, "ENT 3", cerifera).status() == 201
+    expect send(cy, identification("ENT 3", cerifera)).status() == 201
     expect cite_with_holotypes(rae, "specimen", "ENT 3", today).json_at("now.holotypes")
       == `["ENT 5","ENT 1","ENT 2"]`
   })
@@ -304,7 +303,7 @@ test "a final answer stands when holotypes arrive as it's given, even if the clo
     (batch, answer) = simulate(
       only: [],
       () => tasks.all(
-        () => send_batch(cy, [holotype(today, florea, "ENT 6")]),
+        () => send_batch(cy, [holotype(florea, "ENT 6", today)]),
         () => cite_with_holotypes(rae, "name", dorsata, today),
       ),
     )
@@ -313,8 +312,8 @@ test "a final answer stands when holotypes arrive as it's given, even if the clo
     expect answer.json_at("then.holotypes") == "[null,null]"
 
     move_clock(-day)
-    expect refusal(typify(di, dorsata, "ENT 6")) == "409 date_closed"
-    expect send_batch(di, [holotype(today, dorsata, "ENT 6")]).status() == 201
+    expect refusal(send(di, holotype(dorsata, "ENT 6"))) == "409 date_closed"
+    expect send_batch(di, [holotype(dorsata, "ENT 6", today)]).status() == 201
     again = cite_with_holotypes(rae, "name", dorsata, today)
     for path in ["then", "is_final", "now.accepted_name", "now.chain"] {
       expect again.json_at(path) == answer.json_at(path)

@@ -33,24 +33,58 @@ pub fn sign_up(name: Str, role: Role) -> TestClient {
   as_user(name).with_login(joined)
 }
 
-pub fn identify(client: TestClient, specimen: Str, name: Str) -> Reply {
-  client.post(
-    "/identifications",
-    json.object().put("specimen", specimen).put("name", name).finish(),
-  )
+// ## Records, which can be sent alone or in a batch
+
+pub data TestRecord { kind: Text, fields: List<(Text, Text)> }
+
+fn new_record(kind: Str, take fields: List<(Text, Text)>, date: Str?) -> TestRecord {
+  if date is some(day) { fields.push(("date", day)) }
+  TestRecord { kind, fields }
 }
 
-pub fn declare(client: TestClient, name: Str, senior: Str) -> Reply {
-  client.post("/synonyms", json.object().put("name", name).put("synonym_of", senior).finish())
+pub fn identification(specimen: Str, name: Str, date: Str? = none) -> TestRecord {
+  new_record("identification", [("specimen", specimen), ("name", name)], date)
 }
 
-pub fn reverse_ruling(client: TestClient, name: Str) -> Reply {
-  client.post("/reversals", json.object().put("name", name).finish())
+pub fn synonym(name: Str, senior: Str, date: Str? = none) -> TestRecord {
+  new_record("synonym", [("name", name), ("synonym_of", senior)], date)
 }
 
-pub fn typify(client: TestClient, name: Str, specimen: Str) -> Reply {
-  client.post("/holotypes", json.object().put("name", name).put("specimen", specimen).finish())
+pub fn reversal(name: Str, date: Str? = none) -> TestRecord {
+  new_record("reversal", [("name", name)], date)
 }
+
+pub fn holotype(name: Str, specimen: Str, date: Str? = none) -> TestRecord {
+  new_record("holotype", [("name", name), ("specimen", specimen)], date)
+}
+
+pub fn TestRecord.with_note(self, note: Str) -> TestRecord {
+  TestRecord { ..self, fields: @fields + [("note", note)] }
+}
+
+// Its JSON as one of a batch's records.
+pub fn TestRecord.in_a_batch(self) -> Text {
+  json.encode(Map.of_pairs([("kind", @kind)] + @fields))
+}
+
+pub fn send(client: TestClient, record: TestRecord) -> Reply {
+  client.post("/{record.kind}s", json.encode(Map.of_pairs(record.fields)))
+}
+
+pub fn batch_body(records: [TestRecord], is_dry_run: Bool = false) -> Text {
+  dry_run = if is_dry_run { `"dry_run":true,` } else { "" }
+  "\{{dry_run}\"records\":[{records.map(record => record.in_a_batch()).join(",")}]}"
+}
+
+pub fn send_batch(client: TestClient, records: [TestRecord]) -> Reply {
+  client.post("/batches", batch_body(records))
+}
+
+pub fn try_batch(client: TestClient, records: [TestRecord]) -> Reply {
+  client.post("/batches", batch_body(records, is_dry_run: true))
+}
+
+// ## Citations
 
 // `kind` is "name" or "specimen".
 pub fn cite(client: TestClient, kind: Str, subject: Str, date: Str) -> Reply {
@@ -62,55 +96,10 @@ pub fn cite_with_holotypes(client: TestClient, kind: Str, subject: Str, date: St
   client.post("/citations", body.put("with_holotypes", true).finish())
 }
 
-// ## The same, with a date, as in the earlier history
-
-pub fn identify_on(client: TestClient, date: Str, specimen: Str, name: Str) -> Reply {
-  body = json.object().put("specimen", specimen).put("name", name)
-  client.post("/identifications", body.put("date", date).finish())
-}
-
-pub fn declare_on(client: TestClient, date: Str, name: Str, senior: Str) -> Reply {
-  body = json.object().put("name", name).put("synonym_of", senior)
-  client.post("/synonyms", body.put("date", date).finish())
-}
-
-pub fn reverse_on(client: TestClient, date: Str, name: Str) -> Reply {
-  client.post("/reversals", json.object().put("name", name).put("date", date).finish())
-}
-
-pub fn typify_on(client: TestClient, date: Str, name: Str, specimen: Str) -> Reply {
-  body = json.object().put("name", name).put("specimen", specimen)
-  client.post("/holotypes", body.put("date", date).finish())
-}
-
-// ## Batches, whose records are JSON
-
-pub fn identification(date: Str, specimen: Str, name: Str) -> Text {
-  record = json.object().put("kind", "identification").put("specimen", specimen).put("name", name)
-  record.put("date", date).finish()
-}
-
-pub fn synonym(date: Str, name: Str, senior: Str) -> Text {
-  record = json.object().put("kind", "synonym").put("name", name).put("synonym_of", senior)
-  record.put("date", date).finish()
-}
-
-pub fn reversal(date: Str, name: Str) -> Text {
-  json.object().put("kind", "reversal").put("name", name).put("date", date).finish()
-}
-
-pub fn holotype(date: Str, name: Str, specimen: Str) -> Text {
-  record = json.object().put("kind", "holotype").put("name", name).put("specimen", specimen)
-  record.put("date", date).finish()
-}
-
-pub fn send_batch(client: TestClient, records: [Text]) -> Reply {
-  client.post("/batches", "\{\"records\":[{records.join(",")}]}")
-}
-
-pub fn try_batch(client: TestClient, records: [Text]) -> Reply {
-  client.post("/batches", "\{\"dry_run\":true,\"records\":[{records.join(",")}]}")
-}
+// ## Refusals
 
 // A reply's status and its error, as in "409 date_closed".
 pub fn refusal(reply: Reply) -> Text { "{reply.status()} {reply.text_at("error")}" }
+
+// The same for a batch, as in "409 already_on_record at 1".
+pub fn refusal_at(reply: Reply) -> Text { "{refusal(reply)} at {reply.int_at("record")}" }

@@ -1,8 +1,8 @@
 // A request that may have been meant as a dry run is never saved.
 import server/scenarios { TestClient, anonymous, stored_rows }
 import ./clients {
-  declare_on, identification, identify_on, log_in, refusal, send_batch, try_batch, with_new_server,
-  with_server,
+  batch_body, identification, log_in, refusal, send, send_batch, synonym, try_batch,
+  with_new_server, with_server,
 }
 
 with scenarios
@@ -15,19 +15,19 @@ test "going live has no dry run" {
     expect root.post("/go-live?dry_run=true", "").status() == 400
     expect refusal(root.post("/go-live", `{"dry_run":true}`)) == "400 unknown_field"
     expect refusal(root.post("/go-live", `{"dry_run":false}`)) == "400 unknown_field"
-    expect identify_on(root, "1900-01-01", "E1", cerana).status() == 201
+    expect send(root, identification("E1", cerana, "1900-01-01")).status() == 201
 
     expect root.post("/go-live", each("", `{}`, ` { } `), each(:json, :form)).status() == 204
-    expect refusal(identify_on(root, "1900-01-01", "E1", cerana)) == "409 date_closed"
+    expect refusal(send(root, identification("E1", cerana, "1900-01-01"))) == "409 date_closed"
   })
 }
 
 test "a batch or a record that has a query isn't saved" {
   with_server(() => {
     root = log_in("root")
-    label = identification("1920-01-01", "E2", cerana)
+    label = identification("E2", cerana, "1920-01-01")
     for query in ["dry_run=true", "x=1"] {
-      expect root.post("/batches?{query}", "\{\"records\":[{label}]}").status() == 400
+      expect root.post("/batches?{query}", batch_body([label])).status() == 400
       expect root.get("/specimens/E2").status() == 404
     }
 
@@ -73,7 +73,7 @@ fn sound_body(pattern: Str) -> Text {
     "/identifications" | "/holotypes" => `{"name":"Aus bus","specimen":"B1","date":"2027-03-01"}`
     "/synonyms" => `{"name":"Aus cus","synonym_of":"Aus dus","date":"2027-03-01"}`
     "/reversals" => `{"name":"Aus bus","date":"2027-03-01"}`
-    "/batches" => "\{\"records\":[{identification("1920-01-01", "B2", "Aus bus")}]}"
+    "/batches" => batch_body([identification("B2", "Aus bus", "1920-01-01")])
     "/go-live" => `{}`
     "/members/:id/role" => `{"role":"curator"}`
     else => panic("a new route needs a body here, or a place in `may_ignore_a_query`")
@@ -114,8 +114,8 @@ test "no route saves a request that has a query, or `dry_run` in its body" {
   with_new_server(() => {
     root = log_in("root")
     id = anonymous().post("/join", "name=ann&password=ann+password", :form).text_at("id")
-    expect identify_on(root, "1900-01-01", "B1", "Aus bus").status() == 201
-    expect declare_on(root, "1900-01-01", "Aus bus", "Aus cus").status() == 201
+    expect send(root, identification("B1", "Aus bus", "1900-01-01")).status() == 201
+    expect send(root, synonym("Aus bus", "Aus cus", "1900-01-01")).status() == 201
 
     // A batch comes last, since it needs a live catalog.
     for (method, pattern) in scenarios.served_routes().sorted_by(it => it.1 == "/batches") {

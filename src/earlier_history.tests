@@ -1,10 +1,10 @@
 // The collection's earlier history is entered drawer by drawer, so its dates come in no order.
 import json
 import tasks
-import server/scenarios { TestClient, power_loss, start }
+import server/scenarios { TestClient, day, power_loss, start }
 import ./clients {
-  identify, reversal, send_batch, synonym, cite, declare_on, identify_on, log_in, refusal,
-  reverse_on, sign_up, typify_on, with_new_server,
+  cite, holotype, identification, log_in, refusal, reversal, send, send_batch, sign_up, synonym,
+  with_new_server,
 }
 
 with scenarios
@@ -22,13 +22,13 @@ fn enter_identifications(ann: TestClient) {
     ("1890-01-01", "ENT 2", mellifica),
     ("1920-01-01", "ENT 2", mellifera),
   ] {
-    expect identify_on(ann, date, specimen, name).status() == 201
+    expect send(ann, identification(specimen, name, date)).status() == 201
   }
 }
 
 fn enter_synonyms(cy: TestClient) {
-  expect declare_on(cy, "1950-01-01", mellifica, mellifera).status() == 201
-  expect declare_on(cy, "1930-01-01", cerifera, mellifica).status() == 201
+  expect send(cy, synonym(mellifica, mellifera, "1950-01-01")).status() == 201
+  expect send(cy, synonym(cerifera, mellifica, "1930-01-01")).status() == 201
 }
 
 test "identifications come in any order, and are listed by their dates" {
@@ -52,9 +52,9 @@ test "a name's rulings come oldest first, and make no loop on any later date" {
     cy = sign_up("cy", :curator)
     enter_identifications(cy)
     enter_synonyms(cy)
-    expect refusal(reverse_on(cy, "1940-01-01", mellifica)) == "409 date_closed"
-    expect refusal(declare_on(cy, "1940-01-01", mellifica, "Apis cerana")) == "409 date_closed"
-    expect refusal(declare_on(cy, "1935-01-01", mellifera, cerifera)) == "409 synonym_loop"
+    expect refusal(send(cy, reversal(mellifica, "1940-01-01"))) == "409 date_closed"
+    expect refusal(send(cy, synonym(mellifica, "Apis cerana", "1940-01-01"))) == "409 date_closed"
+    expect refusal(send(cy, synonym(mellifera, cerifera, "1935-01-01"))) == "409 synonym_loop"
   })
 }
 
@@ -64,11 +64,11 @@ test "a synonym is refused just if its loop would last to the end of some day" {
 
     // "Aus bus" leads to "Aus dus" only if the two links are in force together.
     reversed_on = each("1949-12-31", "1950-01-01", "1950-01-02")
-    expect declare_on(cy, "1940-01-01", "Aus bus", "Aus cus").status() == 201
-    expect declare_on(cy, "1950-01-01", "Aus cus", "Aus dus").status() == 201
-    expect reverse_on(cy, reversed_on, "Aus bus").status() == 201
+    expect send(cy, synonym("Aus bus", "Aus cus", "1940-01-01")).status() == 201
+    expect send(cy, synonym("Aus cus", "Aus dus", "1950-01-01")).status() == 201
+    expect send(cy, reversal("Aus bus", reversed_on)).status() == 201
 
-    reply = declare_on(cy, "1900-01-01", "Aus dus", "Aus bus")
+    reply = send(cy, synonym("Aus dus", "Aus bus", "1900-01-01"))
     if reversed_on == "1950-01-02" {
       expect refusal(reply) == "409 synonym_loop"
     } else {
@@ -80,10 +80,10 @@ test "a synonym is refused just if its loop would last to the end of some day" {
 test "a past synonymy can't be entered after a later ruling that it would make a loop with" {
   with_new_server(() => {
     root = log_in("root")
-    expect identify_on(root, "1870-01-01", "E1", mellifera).status() == 201
-    expect declare_on(root, "1900-01-01", mellifica, mellifera).status() == 201
-    expect refusal(declare_on(root, "1880-01-01", mellifera, mellifica)) == "409 synonym_loop"
-    expect refusal(reverse_on(root, "1890-01-01", mellifera)) == "409 not_a_synonym"
+    expect send(root, identification("E1", mellifera, "1870-01-01")).status() == 201
+    expect send(root, synonym(mellifica, mellifera, "1900-01-01")).status() == 201
+    expect refusal(send(root, synonym(mellifera, mellifica, "1880-01-01"))) == "409 synonym_loop"
+    expect refusal(send(root, reversal(mellifera, "1890-01-01"))) == "409 not_a_synonym"
 
     expect root.post("/go-live", "").status() == 204
     expect cite(root, "specimen", "E1", "1885-01-01").json_at("then.chain")
@@ -94,10 +94,10 @@ test "a past synonymy can't be entered after a later ruling that it would make a
 test "two names that swapped places can be entered oldest first" {
   with_new_server(() => {
     root = log_in("root")
-    expect identify_on(root, "1870-01-01", "E1", mellifera).status() == 201
-    expect declare_on(root, "1880-01-01", mellifera, mellifica).status() == 201
-    expect reverse_on(root, "1890-01-01", mellifera).status() == 201
-    expect declare_on(root, "1900-01-01", mellifica, mellifera).status() == 201
+    expect send(root, identification("E1", mellifera, "1870-01-01")).status() == 201
+    expect send(root, synonym(mellifera, mellifica, "1880-01-01")).status() == 201
+    expect send(root, reversal(mellifera, "1890-01-01")).status() == 201
+    expect send(root, synonym(mellifica, mellifera, "1900-01-01")).status() == 201
 
     expect root.post("/go-live", "").status() == 204
     answer = cite(root, "specimen", "E1", "1885-01-01")
@@ -109,17 +109,17 @@ test "two names that swapped places can be entered oldest first" {
 test "a refused date's message says which rule it broke, before and after going live" {
   with_new_server(() => {
     root = log_in("root")
-    undated = identify(root, "E1", "Apis cerana")
+    undated = send(root, identification("E1", "Apis cerana"))
     expect refusal(undated) == "400 date_needed"
     expect undated.text_at("message") == "Until the catalog is live, each record needs a date."
 
-    expect declare_on(root, "1950-01-01", "Apis indica", "Apis cerana").status() == 201
-    out_of_order = reverse_on(root, "1940-01-01", "Apis indica")
+    expect send(root, synonym("Apis indica", "Apis cerana", "1950-01-01")).status() == 201
+    out_of_order = send(root, reversal("Apis indica", "1940-01-01"))
     expect root.post("/go-live", "").status() == 204
-    closed = reverse_on(root, "1940-01-01", "Apis indica")
+    closed = send(root, reversal("Apis indica", "1940-01-01"))
     batch = send_batch(root, [
-      synonym("1950-01-01", "Apis florea", "Apis cerana"),
-      reversal("1940-01-01", "Apis florea"),
+      synonym("Apis florea", "Apis cerana", "1950-01-01"),
+      reversal("Apis florea", "1940-01-01"),
     ])
     for reply in [out_of_order, closed, batch] { expect refusal(reply) == "409 date_closed" }
 
@@ -136,7 +136,7 @@ test "curators who enter different years at once can't make a loop between them"
     names = ["Aus bus", "Aus cus", "Aus dus"]
     statuses = simulate(only: [], () => {
       tasks.map_index(3, i => {
-        declare_on(curators[i], "190{i}-01-01", names[i], names[(i + 1) % 3]).status()
+        send(curators[i], synonym(names[i], names[(i + 1) % 3], "190{i}-01-01")).status()
       })
     })
 
@@ -149,10 +149,10 @@ test "a holotype's name and specimen have to be on record by its date" {
     cy = sign_up("cy", :curator)
     enter_identifications(cy)
     enter_synonyms(cy)
-    expect refusal(typify_on(cy, "1919-12-31", mellifera, "ENT 1")) == "404 unknown_name"
-    expect refusal(typify_on(cy, "1895-01-01", mellifica, "ENT 1")) == "404 unknown_specimen"
-    expect typify_on(cy, "1901-05-01", mellifica, "ENT 1").status() == 201
-    expect refusal(typify_on(cy, "1890-01-01", mellifica, "ENT 2")) == "409 has_a_holotype"
+    expect refusal(send(cy, holotype(mellifera, "ENT 1", "1919-12-31"))) == "404 unknown_name"
+    expect refusal(send(cy, holotype(mellifica, "ENT 1", "1895-01-01"))) == "404 unknown_specimen"
+    expect send(cy, holotype(mellifica, "ENT 1", "1901-05-01")).status() == 201
+    expect refusal(send(cy, holotype(mellifica, "ENT 2", "1890-01-01"))) == "409 has_a_holotype"
   })
 }
 
@@ -177,6 +177,6 @@ test "citations follow the records' dates, and not the order that they came in" 
       expect cite(cy, kind, subject, date).json_at("then.chain") == chain
     }
 
-    expect refusal(identify_on(cy, "1960-01-01", "ENT 3", mellifica)) == "409 date_closed"
+    expect refusal(send(cy, identification("ENT 3", mellifica, "1960-01-01"))) == "409 date_closed"
   })
 }

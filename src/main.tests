@@ -5,20 +5,18 @@ import time
 import server/access_test { Customer }
 import server/request_search
 import server/scenarios {
-  Reply, TestClient, anonymous, as_user, checkpoint, day, move_clock, power_loss, set_disk_fault,
-  start, wait,
+  anonymous, as_user, checkpoint, day, move_clock, power_loss, set_disk_fault, start, wait,
 }
 import ./clients {
-  holotype, reversal, synonym, cite, cite_with_holotypes, declare, declare_on, identification,
-  send_batch, identify, identify_on, log_in, reverse_ruling, set_role, sign_up, typify,
-  with_new_server, with_server,
+  cite, cite_with_holotypes, holotype, identification, log_in, refusal, reversal, send, send_batch,
+  set_role, sign_up, synonym, with_new_server, with_server,
 }
 
 with scenarios
 
 test "an identification is dated by the server" {
   with_server(() => {
-    reply = identify(sign_up("ann", :assistant), "B1", "Apis mellifera")
+    reply = send(sign_up("ann", :assistant), identification("B1", "Apis mellifera"))
     expect reply.status() == 201 and reply.text_at("date") == "2027-03-01"
   })
 }
@@ -26,9 +24,9 @@ test "an identification is dated by the server" {
 test "an identification needs a token, a specimen and a species name" {
   with_server(() => {
     ann = sign_up("ann", :assistant)
-    expect identify(anonymous(), "B1", "Apis mellifera").status() == 401
-    expect identify(ann, "", "Apis mellifera").text_at("field") == "specimen"
-    expect identify(ann, "B1", "Apis").text_at("field") == "name"
+    expect send(anonymous(), identification("B1", "Apis mellifera")).status() == 401
+    expect send(ann, identification("", "Apis mellifera")).text_at("field") == "specimen"
+    expect send(ann, identification("B1", "Apis")).text_at("field") == "name"
   })
 }
 
@@ -45,14 +43,14 @@ test "a misspelled field doesn't look like an unknown species" {
 test "logging out ends that token for good, and no other" {
   with_server(() => {
     (ann, elsewhere) = (sign_up("ann", :assistant), log_in("ann"))
-    expect identify(ann, "B1", "Aus bus").status() == 201
+    expect send(ann, identification("B1", "Aus bus")).status() == 201
     expect ann.post("/logout", "").status() == 204
     if each(false, true) {
       power_loss()
       start([])
     }
 
-    expect identify(ann, "B1", "Aus cus").status() == 401
+    expect send(ann, identification("B1", "Aus cus")).status() == 401
     expect ann.get("/specimens/B1").status() == 401
     expect ann.post("/logout", "").status() == 401
     expect elsewhere.get("/specimens/B1").int_at("identifications.size") == 1
@@ -65,7 +63,7 @@ test "a wrong password or a name that's taken gets no token" {
     credentials = "name=cy&password=another+password"
     expect anonymous().post("/login", credentials, :form).status() == 401
     expect anonymous().post("/join", credentials, :form).status() == 409
-    expect declare(log_in("cy"), "Aus bus", "Aus cus").status() == 201
+    expect send(log_in("cy"), synonym("Aus bus", "Aus cus")).status() == 201
   })
 }
 
@@ -100,13 +98,14 @@ test "each role may do only its own work" {
   role = each(Role.all)
   with_server(() => {
     ann = sign_up("ann", role)
-    expect identify(ann, "B1", "Aus bus").status() == if role == :reader { 403 } else { 201 }
-    expect send_batch(ann, [identification("1900-01-01", "B2", "Aus bus")]).status()
+    expect send(ann, identification("B1", "Aus bus")).status()
+      == if role == :reader { 403 } else { 201 }
+    expect send_batch(ann, [identification("B2", "Aus bus", "1900-01-01")]).status()
       == if role == :reader { 403 } else { 201 }
     as_curator = if role is :curator | :admin { 201 } else { 403 }
-    expect declare(ann, "Aus bus", "Aus cus").status() == as_curator
-    expect reverse_ruling(ann, "Aus bus").status() == as_curator
-    expect typify(ann, "Aus bus", "B1").status() == as_curator
+    expect send(ann, synonym("Aus bus", "Aus cus")).status() == as_curator
+    expect send(ann, reversal("Aus bus")).status() == as_curator
+    expect send(ann, holotype("Aus bus", "B1")).status() == as_curator
     expect ann.get("/members").status() == if role == :admin { 200 } else { 403 }
     expect ann.post("/go-live", "").status() == if role == :admin { 204 } else { 403 }
     expect set_role(ann, "nobody", :curator).status() == if role == :admin { 404 } else { 403 }
@@ -120,7 +119,7 @@ test "an assistant who is made a reader can no longer identify" {
     row = if listed.text_at("members.0.name") == "ann" { "members.0" } else { "members.1" }
     expect listed.text_at("{row}.role") == "assistant"
     expect set_role(root, listed.text_at("{row}.id"), :reader).status() == 204
-    expect identify(ann, "B1", "Aus bus").status() == 403
+    expect send(ann, identification("B1", "Aus bus")).status() == 403
   })
 }
 
@@ -130,7 +129,7 @@ test "a curator who is made a reader while sending a ruling can't finish it" {
     (cy, id, root) = (as_user("cy").with_login(joined), joined.text_at("id"), log_in("root"))
     _ = set_role(root, id, :curator)
     (ruling, demotion) = tasks.all(
-      () => declare(cy.with_slow_body(4s), "Aus bus", "Aus cus"),
+      () => send(cy.with_slow_body(4s), synonym("Aus bus", "Aus cus")),
       () => {
         wait(2s)
         set_role(root, id, :reader)
@@ -140,7 +139,7 @@ test "a curator who is made a reader while sending a ruling can't finish it" {
     // The server library drops a request whose caller's role changed as it arrived, and asks for it
     // to be sent again.
     expect demotion.status() == 204 and ruling.status() == 503
-    expect declare(cy, "Aus bus", "Aus cus").status() == 403
+    expect send(cy, synonym("Aus bus", "Aus cus")).status() == 403
     expect root.get("/names/Aus%20bus").status() == 404
   })
 }
@@ -169,7 +168,7 @@ test "an admin can page through all of the members" {
 test "a disputed specimen keeps every opinion, under any spelling of its number" {
   with_server(() => {
     (ann, bo) = (sign_up("ann", :assistant), sign_up("bo", :assistant))
-    _ = identify(ann, "ENT 1921/44", "aus BUS")
+    _ = send(ann, identification("ENT 1921/44", "aus BUS"))
     _ = bo.post("/identifications", `{"specimen":"ent 1921/44","name":"Aus cus","note":"wings"}`)
 
     history = sign_up("rae", :reader).get("/specimens/Ent%201921%2F44")
@@ -188,7 +187,7 @@ test "a specimen's history can be read whatever its number holds" {
     ann = sign_up("ann", :assistant)
     fit_a_path: List<Text> = ["/A", "A/", "A//B", "A%2FB", "A%", "A?B#C", "A+B&C", `A\B`, `A;"B`]
     for number in fit_a_path + ["A/../B", "../A", "A/.", `A\..\B`] {
-      expect identify(ann, number, "Aus bus").status() == 201
+      expect send(ann, identification(number, "Aus bus")).status() == 201
       history = ann.get("/specimens?number={number.percent_encode()}")
       expect history.text_at("specimen") == number and history.int_at("identifications.size") == 1
       if fit_a_path.has(number) {
@@ -204,15 +203,15 @@ test "a specimen's history can be read whatever its number holds" {
 test "a name's history is since the first record that mentions it" {
   with_server(() => {
     cy = sign_up("cy", :curator)
-    _ = identify(cy, "B1", "Aus bus")
+    _ = send(cy, identification("B1", "Aus bus"))
     move_clock(day)
-    _ = declare(cy, "Aus bus", "Aus cus")
-    expect declare(cy, "Aus dus", "Aus dus").text_at("error") == "synonym_loop"
+    _ = send(cy, synonym("Aus bus", "Aus cus"))
+    expect send(cy, synonym("Aus dus", "Aus dus")).text_at("error") == "synonym_loop"
     move_clock(day)
-    _ = declare(cy, "Aus dus", "Aus bus")
-    _ = identify(cy, "B1", "Aus cus")
-    _ = typify(cy, "Aus bus", "B1")
-    _ = reverse_ruling(cy, "Aus bus")
+    _ = send(cy, synonym("Aus dus", "Aus bus"))
+    _ = send(cy, identification("B1", "Aus cus"))
+    _ = send(cy, holotype("Aus bus", "B1"))
+    _ = send(cy, reversal("Aus bus"))
 
     expect cy.get("/names/Aus%20bus").text_at("since") == "2027-03-01"
     expect cy.get("/names/Aus%20cus").text_at("since") == "2027-03-02"
@@ -225,12 +224,16 @@ test "whatever fails, an acknowledged identification is kept and a retry doesn't
     ann = sign_up("ann", :assistant)
     names = ["Aus bus", "Aus cus"]
     clients = ["first", "second"].map(key => ann.with_header("idempotency-key", key))
-    replies = simulate(() => tasks.map_index(2, i => identify(clients[i], "B1", names[i])))
+    replies =
+      simulate(() => tasks.map_index(2, i => send(clients[i], identification("B1", names[i]))))
     for i, reply in replies {
       if reply.end is :status(201) { expect ann.get("/specimens/B1").contains(names[i]) }
     }
 
-    for i, client in clients { expect identify(client, "B1", names[i]).status() == 201 }
+    for i, client in clients {
+      expect send(client, identification("B1", names[i])).status() == 201
+    }
+
     expect ann.get("/specimens/B1").int_at("identifications.size") == 2
   })
 }
@@ -238,35 +241,35 @@ test "whatever fails, an acknowledged identification is kept and a retry doesn't
 test "a clock that was set back can't put records out of order" {
   with_server(() => {
     ann = sign_up("ann", :assistant)
-    expect identify(ann, "B1", "Aus bus").status() == 201
+    expect send(ann, identification("B1", "Aus bus")).status() == 201
     move_clock(-10h)
-    expect identify(ann, "B1", "Aus cus").text_at("error") == "date_closed"
+    expect send(ann, identification("B1", "Aus cus")).text_at("error") == "date_closed"
     move_clock(10h)
-    expect identify(ann, "B1", "Aus cus").status() == 201
+    expect send(ann, identification("B1", "Aus cus")).status() == 201
   })
 }
 
 test "a ruling that would make a loop is refused, until a link is reversed" {
   with_server(() => {
     cy = sign_up("cy", :curator)
-    expect declare(cy, "Aus bus", "aus BUS").text_at("error") == "synonym_loop"
-    expect declare(cy, "Aus bus", "Aus cus").status() == 201
-    expect declare(cy, "Aus cus", "Aus dus").status() == 201
-    expect declare(cy, "Aus dus", "Aus bus").text_at("error") == "synonym_loop"
-    expect reverse_ruling(cy, "Aus cus").status() == 201
-    expect declare(cy, "Aus dus", "Aus bus").status() == 201
+    expect send(cy, synonym("Aus bus", "aus BUS")).text_at("error") == "synonym_loop"
+    expect send(cy, synonym("Aus bus", "Aus cus")).status() == 201
+    expect send(cy, synonym("Aus cus", "Aus dus")).status() == 201
+    expect send(cy, synonym("Aus dus", "Aus bus")).text_at("error") == "synonym_loop"
+    expect send(cy, reversal("Aus cus")).status() == 201
+    expect send(cy, synonym("Aus dus", "Aus bus")).status() == 201
   })
 }
 
 test "a ruling has to be reversed before another is made, and both stay on record" {
   with_server(() => {
     cy = sign_up("cy", :curator)
-    expect reverse_ruling(cy, "Aus bus").status() == 404
-    _ = declare(cy, "Aus bus", "Aus cus")
-    expect declare(cy, "Aus bus", "Aus dus").text_at("error") == "already_a_synonym"
+    expect send(cy, reversal("Aus bus")).status() == 404
+    _ = send(cy, synonym("Aus bus", "Aus cus"))
+    expect send(cy, synonym("Aus bus", "Aus dus")).text_at("error") == "already_a_synonym"
     expect cy.get("/names/Aus%20dus").status() == 404
-    _ = reverse_ruling(cy, "Aus bus")
-    expect reverse_ruling(cy, "Aus bus").text_at("error") == "not_a_synonym"
+    _ = send(cy, reversal("Aus bus"))
+    expect send(cy, reversal("Aus bus")).text_at("error") == "not_a_synonym"
 
     history = cy.get("/names/aus%20bus")
     expect history.int_at("rulings.size") == 2
@@ -281,7 +284,7 @@ test "curators who act at once can't make a loop between them" {
     curators = ["cy", "di", "ed"].map(name => sign_up(name, :curator))
     names = ["Aus bus", "Aus cus", "Aus dus"]
     statuses = simulate(only: [], () => {
-      tasks.map_index(3, i => declare(curators[i], names[i], names[(i + 1) % 3]).status())
+      tasks.map_index(3, i => send(curators[i], synonym(names[i], names[(i + 1) % 3])).status())
     })
 
     expect statuses.sorted() == [201, 201, 409]
@@ -291,17 +294,17 @@ test "curators who act at once can't make a loop between them" {
 test "a name has one holotype, and keeps it after becoming a synonym" {
   with_server(() => {
     cy = sign_up("cy", :curator)
-    _ = identify(cy, "B1", "Aus bus")
-    _ = identify(cy, "C1", "Aus cus")
-    expect typify(cy, "Aus dus", "B1").text_at("error") == "unknown_name"
-    expect typify(cy, "Aus bus", "D1").text_at("error") == "unknown_specimen"
-    expect typify(cy, "Aus bus", "B1").status() == 201
-    expect typify(cy, "AUS  BUS", "C1").text_at("error") == "has_a_holotype"
+    _ = send(cy, identification("B1", "Aus bus"))
+    _ = send(cy, identification("C1", "Aus cus"))
+    expect send(cy, holotype("Aus dus", "B1")).text_at("error") == "unknown_name"
+    expect send(cy, holotype("Aus bus", "D1")).text_at("error") == "unknown_specimen"
+    expect send(cy, holotype("Aus bus", "B1")).status() == 201
+    expect send(cy, holotype("AUS  BUS", "C1")).text_at("error") == "has_a_holotype"
 
-    _ = declare(cy, "Aus bus", "Aus cus")
+    _ = send(cy, synonym("Aus bus", "Aus cus"))
     expect cy.get("/names/Aus%20cus").json_at("holotype") == "null"
-    expect typify(cy, "Aus bus", "C1").text_at("error") == "has_a_holotype"
-    expect typify(cy, "Aus cus", "C1").status() == 201
+    expect send(cy, holotype("Aus bus", "C1")).text_at("error") == "has_a_holotype"
+    expect send(cy, holotype("Aus cus", "C1")).status() == 201
     expect cy.get("/names/Aus%20bus").text_at("holotype.specimen") == "B1"
     expect cy.get("/names/Aus%20cus").text_at("holotype.specimen") == "C1"
   })
@@ -310,9 +313,9 @@ test "a name has one holotype, and keeps it after becoming a synonym" {
 test "when curators record a holotype at once, just one succeeds" {
   with_server(() => {
     curators = ["cy", "di", "ed"].map(name => sign_up(name, :curator))
-    for i, curator in curators { _ = identify(curator, "B{i}", "Aus bus") }
+    for i, curator in curators { _ = send(curator, identification("B{i}", "Aus bus")) }
     statuses = simulate(only: [], () => {
-      tasks.map_index(3, i => typify(curators[i], "Aus bus", "B{i}").status())
+      tasks.map_index(3, i => send(curators[i], holotype("Aus bus", "B{i}")).status())
     })
 
     expect statuses.sorted() == [201, 409, 409]
@@ -324,9 +327,10 @@ test "when curators record a holotype at once, just one succeeds" {
 test "whatever fails while curators record a holotype at once, the acknowledged one is kept" {
   with_server(() => {
     curators = ["cy", "di"].map(name => sign_up(name, :curator))
-    for i, curator in curators { _ = identify(curator, "B{i}", "Aus bus") }
-    replies = simulate(() => tasks.map_index(2, i => typify(curators[i], "Aus bus", "B{i}")))
-    retries = tasks.map_index(2, i => typify(curators[i], "Aus bus", "B{i}"))
+    for i, curator in curators { _ = send(curator, identification("B{i}", "Aus bus")) }
+    replies =
+      simulate(() => tasks.map_index(2, i => send(curators[i], holotype("Aus bus", "B{i}"))))
+    retries = tasks.map_index(2, i => send(curators[i], holotype("Aus bus", "B{i}")))
 
     power_loss()
     start([])
@@ -341,13 +345,13 @@ test "whatever fails while curators record a holotype at once, the acknowledged 
 test "a ruling that's retried on a later day gets its first reply, and isn't made again" {
   with_server(() => {
     cy = sign_up("cy", :curator)
-    _ = identify(cy, "B1", "Aus bus")
+    _ = send(cy, identification("B1", "Aus bus"))
     keyed = ["declare", "reverse", "typify"].map(key => cy.with_header("idempotency-key", key))
     for _ in 0..2 {
       for reply in [
-        declare(keyed[0], "Aus bus", "Aus cus"),
-        reverse_ruling(keyed[1], "Aus bus"),
-        typify(keyed[2], "Aus bus", "B1"),
+        send(keyed[0], synonym("Aus bus", "Aus cus")),
+        send(keyed[1], reversal("Aus bus")),
+        send(keyed[2], holotype("Aus bus", "B1")),
       ] {
         expect reply.status() == 201 and reply.text_at("date") == "2027-03-01"
       }
@@ -362,7 +366,7 @@ test "a ruling that's retried on a later day gets its first reply, and isn't mad
 // There's no limit on a caller's keys, so this keeps a stranger from filling memory with them.
 test "no request that a stranger or a reader may make stores its idempotency key" {
   with_server(() => {
-    _ = identify(sign_up("cy", :curator), "B1", "Aus bus")
+    _ = send(sign_up("cy", :curator), identification("B1", "Aus bus"))
     move_clock(day * 2)
     stranger = anonymous().with_header("idempotency-key", "same")
 
@@ -373,7 +377,7 @@ test "no request that a stranger or a reader may make stores its idempotency key
       expect stranger.post("/login", credentials, :form).status() == 200
 
       reader = log_in("ann").with_header("idempotency-key", "same")
-      expect identify(reader, "B1", "Aus cus").status() == 403
+      expect send(reader, identification("B1", "Aus cus")).status() == 403
       expect cite(reader, "specimen", "B1", date).status() == 200
       expect reader.post("/logout?from={name}", "").status() == 204
 
@@ -387,9 +391,9 @@ test "no request that a stranger or a reader may make stores its idempotency key
 test "a cited name resolves through the rulings of its date, whatever came later" {
   with_server(() => {
     (cy, rae) = (sign_up("cy", :curator), sign_up("rae", :reader))
-    _ = declare(cy, "Aus bus", "Aus cus")
+    _ = send(cy, synonym("Aus bus", "Aus cus"))
     move_clock(day)
-    _ = declare(cy, "Aus cus", "Aus dus")
+    _ = send(cy, synonym("Aus cus", "Aus dus"))
     move_clock(day)
     expect cite(rae, "name", "Aus bus", "2027-03-01").body
       == [
@@ -398,7 +402,7 @@ test "a cited name resolves through the rulings of its date, whatever came later
         `"is_final":true}`,
       ].join("")
 
-    _ = reverse_ruling(cy, "Aus bus")
+    _ = send(cy, reversal("Aus bus"))
     answer = cite(rae, "name", "Aus bus", "2027-03-02")
     expect answer.text_at("then.accepted_name") == "Aus dus"
     expect answer.text_at("now.accepted_name") == "Aus bus"
@@ -409,10 +413,10 @@ test "a cited name resolves through the rulings of its date, whatever came later
 test "a cited specimen resolves through the identification of its date" {
   with_server(() => {
     cy = sign_up("cy", :curator)
-    _ = identify(cy, "B1", "Aus bus")
-    _ = declare(cy, "Aus bus", "Aus cus")
+    _ = send(cy, identification("B1", "Aus bus"))
+    _ = send(cy, synonym("Aus bus", "Aus cus"))
     move_clock(day)
-    _ = identify(cy, "B1", "Xus yus")
+    _ = send(cy, identification("B1", "Xus yus"))
 
     answer = cite(cy, "specimen", "b1", "2027-03-01")
     expect answer.json_at("then.chain") == `["Aus bus","Aus cus"]`
@@ -424,11 +428,11 @@ test "a cited specimen resolves through the identification of its date" {
 test "today's answer isn't final, and tomorrow has none" {
   with_server(() => {
     cy = sign_up("cy", :curator)
-    _ = identify(cy, "B1", "Aus bus")
+    _ = send(cy, identification("B1", "Aus bus"))
     expect cite(cy, "specimen", "B1", "2027-03-01").json_at("is_final") == "false"
     future = each("2027-03-02", "9999-12-31")
     expect cite(cy, "specimen", "B1", future).text_at("error") == "future_date"
-    expect identify(cy, "B1", "Aus cus").status() == 201
+    expect send(cy, identification("B1", "Aus cus")).status() == 201
   })
 }
 
@@ -447,7 +451,7 @@ test "a citation needs one known subject and a real date" {
 test "a final answer outlasts a power failure and a clock that's set back" {
   with_server(() => {
     cy = sign_up("cy", :curator)
-    _ = identify(cy, "B1", "Aus bus")
+    _ = send(cy, identification("B1", "Aus bus"))
     move_clock(day)
     answer = cite(cy, "specimen", "B1", "2027-03-01")
     expect answer.json_at("is_final") == "true"
@@ -455,7 +459,7 @@ test "a final answer outlasts a power failure and a clock that's set back" {
     power_loss()
     start([])
     move_clock(-day)
-    expect declare(cy, "Aus bus", "Aus cus").text_at("error") == "date_closed"
+    expect send(cy, synonym("Aus bus", "Aus cus")).text_at("error") == "date_closed"
     expect cite(cy, "specimen", "B1", "2027-03-01").body == answer.body
   })
 }
@@ -463,25 +467,25 @@ test "a final answer outlasts a power failure and a clock that's set back" {
 test "citing a day closes no later one" {
   with_server(() => {
     cy = sign_up("cy", :curator)
-    _ = identify(cy, "B1", "Aus bus")
+    _ = send(cy, identification("B1", "Aus bus"))
     move_clock(day * 2)
     expect cite(cy, "specimen", "B1", "2027-03-01").json_at("is_final") == "true"
     move_clock(-day)
-    expect identify(cy, "B1", "Aus cus").text_at("date") == "2027-03-02"
+    expect send(cy, identification("B1", "Aus cus")).text_at("date") == "2027-03-02"
   })
 }
 
 test "whatever fails as a past day is first cited, an answer that was given stands" {
   with_server(() => {
     (cy, rae) = (sign_up("cy", :curator), sign_up("rae", :reader))
-    _ = identify(cy, "B1", "Aus bus")
+    _ = send(cy, identification("B1", "Aus bus"))
     move_clock(day)
     replies = simulate(() => tasks.map_index(2, _ => cite(rae, "specimen", "B1", "2027-03-01")))
 
     power_loss()
     start([])
     move_clock(-day)
-    ruling = declare(cy, "Aus bus", "Aus cus")
+    ruling = send(cy, synonym("Aus bus", "Aus cus"))
     for reply in replies {
       if reply.end is :status(200) {
         expect reply.json_at("is_final") == "true" and ruling.text_at("error") == "date_closed"
@@ -494,14 +498,14 @@ test "whatever fails as a past day is first cited, an answer that was given stan
 test "a record that's still being saved at midnight is part of that day's answer" {
   with_server(() => {
     (cy, rae) = (sign_up("cy", :curator), sign_up("rae", :reader))
-    _ = identify(cy, "B1", "Aus bus")
+    _ = send(cy, identification("B1", "Aus bus"))
     move_clock(
       (time.parse("2027-03-01T23:59:59Z") else panic("a real time"))
         - Moment.from_ms(checkpoint().at)
     )
     set_disk_fault(:slow(3s))
     (ruling, answer) = tasks.all(
-      () => declare(cy, "Aus bus", "Aus cus"),
+      () => send(cy, synonym("Aus bus", "Aus cus")),
       () => {
         wait(2s)
         cite(rae, "specimen", "B1", "2027-03-01")
@@ -517,7 +521,7 @@ test "a record that's still being saved at midnight is part of that day's answer
 test "earlier history needs its dates, and answers citations once the catalog is live" {
   with_new_server(() => {
     cy = sign_up("cy", :curator)
-    expect identify_on(cy, "1901-05-01", "B1", "Aus bus").text_at("date") == "1901-05-01"
+    expect send(cy, identification("B1", "Aus bus", "1901-05-01")).text_at("date") == "1901-05-01"
     for (path, body) in [
       ("/holotypes", `{"name":"Aus bus","specimen":"B1","date":"1901-05-01"}`),
       ("/synonyms", `{"name":"Aus bus","synonym_of":"Aus cus","date":"1930-01-01"}`),
@@ -526,11 +530,11 @@ test "earlier history needs its dates, and answers citations once the catalog is
       expect cy.post(path, body).status() == 201
     }
 
-    expect declare_on(cy, "1974-12-31", "Aus bus", "Aus dus").text_at("error") == "date_closed"
-    expect identify_on(cy, "2027-03-02", "B1", "Aus dus").text_at("error") == "future_date"
-    expect identify(cy, "B1", "Aus dus").text_at("error") == "date_needed"
+    expect send(cy, synonym("Aus bus", "Aus dus", "1974-12-31")).text_at("error") == "date_closed"
+    expect send(cy, identification("B1", "Aus dus", "2027-03-02")).text_at("error") == "future_date"
+    expect send(cy, identification("B1", "Aus dus")).text_at("error") == "date_needed"
     expect cite(cy, "specimen", "B1", "2000-01-01").text_at("error") == "not_live"
-    expect identify_on(cy, "1980-01-01", "B1", "Aus dus").status() == 201
+    expect send(cy, identification("B1", "Aus dus", "1980-01-01")).status() == 201
 
     _ = log_in("root").post("/go-live", "")
     for (date, name) in [
@@ -548,11 +552,11 @@ test "earlier history needs its dates, and answers citations once the catalog is
 test "earlier history that arrives as the catalog goes live is in the first answer, or refused" {
   with_new_server(() => {
     (cy, rae, root) = (sign_up("cy", :curator), sign_up("rae", :reader), log_in("root"))
-    _ = identify_on(cy, "1901-05-01", "B1", "Aus bus")
+    _ = send(cy, identification("B1", "Aus bus", "1901-05-01"))
     (record, answer) = simulate(
       only: [],
       () => tasks.all(
-        () => identify_on(cy, "1930-01-01", "B1", "Aus cus"),
+        () => send(cy, identification("B1", "Aus cus", "1930-01-01")),
         () => {
           _ = root.post("/go-live", "")
           cite(rae, "specimen", "B1", "1950-01-01")
@@ -574,15 +578,17 @@ test "earlier history that arrives as the catalog goes live is in the first answ
 test "once the catalog is live, a record can only be for today" {
   with_server(() => {
     ann = sign_up("ann", :assistant)
-    expect identify_on(ann, "2027-02-28", "B1", "Aus bus").text_at("error") == "date_closed"
-    expect identify_on(ann, "2027-03-02", "B1", "Aus bus").text_at("error") == "future_date"
-    expect identify_on(ann, "2027-03-01", "B1", "Aus bus").status() == 201
+    expect send(ann, identification("B1", "Aus bus", "2027-02-28")).text_at("error")
+      == "date_closed"
+    expect send(ann, identification("B1", "Aus bus", "2027-03-02")).text_at("error")
+      == "future_date"
+    expect send(ann, identification("B1", "Aus bus", "2027-03-01")).status() == 201
   })
 }
 
 test "a clock that's set back can't add to the earlier history once the catalog is live" {
   with_new_server(() => {
-    _ = identify_on(sign_up("cy", :curator), "1980-01-01", "B1", "Aus bus")
+    _ = send(sign_up("cy", :curator), identification("B1", "Aus bus", "1980-01-01"))
     _ = log_in("root").post("/go-live", "")
 
     // The machine starts again with its clock wrong, before anything else is recorded or cited.
@@ -590,13 +596,13 @@ test "a clock that's set back can't add to the earlier history once the catalog 
     error = day * each(1, 3_650)
     move_clock(-error)
     start([])
-    record = identify(log_in("cy"), "B1", "Aus cus")
+    record = send(log_in("cy"), identification("B1", "Aus cus"))
     move_clock(error)
 
     cy = log_in("cy")
     expect cite(cy, "specimen", "B1", "2027-02-28").text_at("then.accepted_name") == "Aus bus"
     expect record.text_at("error") == "date_closed"
-    expect identify(cy, "B1", "Aus cus").text_at("date") == "2027-03-01"
+    expect send(cy, identification("B1", "Aus cus")).text_at("date") == "2027-03-01"
   })
 }
 
@@ -640,16 +646,16 @@ fn set_up_members(name: Str) -> Customer {
   assistant = sign_up("{name}-assistant", :assistant)
   reader = sign_up("{name}-reader", :reader)
   (junior, senior, specimen) = ("Aus {name}", "Bus {name}", name.upper_ascii())
-  _ = identify(assistant, specimen, junior)
-  _ = declare(curator, junior, senior)
-  _ = reverse_ruling(curator, junior)
-  _ = declare(curator, junior, senior)
-  _ = typify(curator, junior, specimen)
-  _ = send_batch(assistant, [identification("1900-01-01", "{specimen} 2", junior)])
+  _ = send(assistant, identification(specimen, junior))
+  _ = send(curator, synonym(junior, senior))
+  _ = send(curator, reversal(junior))
+  _ = send(curator, synonym(junior, senior))
+  _ = send(curator, holotype(junior, specimen))
+  _ = send_batch(assistant, [identification("{specimen} 2", junior, "1900-01-01")])
   drawer = [
-    synonym("1900-01-01", "Cus {name}", junior),
-    reversal("1910-01-01", "Cus {name}"),
-    holotype("1910-01-01", "Cus {name}", "{specimen} 2"),
+    synonym("Cus {name}", junior, "1900-01-01"),
+    reversal("Cus {name}", "1910-01-01"),
+    holotype("Cus {name}", "{specimen} 2", "1910-01-01"),
   ]
 
   _ = send_batch(curator, drawer)

@@ -3,7 +3,7 @@
 import json
 import time { Date }
 import server/scenarios { Reply, TestClient, move_clock, power_loss, start }
-import ./clients
+import ./clients { TestRecord }
 
 with scenarios
 
@@ -352,43 +352,28 @@ fn Model.compare_histories(self, client: TestClient) {
   }
 }
 
-// Returns the route and the fields of a step that adds a record.
-fn request_for(step: Step) -> (Text, List<(Text, Text)>) {
-  match step {
-    :identify(specimen, species) =>
-      ("/identifications", [("specimen", specimen.name), ("name", spelled(species))])
-    :declare(junior, senior) =>
-      ("/synonyms", [("name", spelled(junior)), ("synonym_of", spelled(senior))])
-    :reverse_ruling(species) => ("/reversals", [("name", spelled(species))])
-    :typify(species, specimen) =>
-      ("/holotypes", [("name", spelled(species)), ("specimen", specimen.name)])
+fn Entry.request(self, date: Str?) -> TestRecord {
+  record = match @step {
+    :identify(specimen, species) => clients.identification(specimen.name, spelled(species), date)
+    :declare(junior, senior) => clients.synonym(spelled(junior), spelled(senior), date)
+    :reverse_ruling(species) => clients.reversal(spelled(species), date)
+    :typify(species, specimen) => clients.holotype(spelled(species), specimen.name, date)
     else => panic("only records are sent")
   }
+
+  record.with_note(@note)
 }
 
 // Sends a record, which the server has to accept just when the model does.
 fn Model.record(edit self, curator: TestClient, step: Step, note: Str) {
-  (path, fields) = request_for(step)
-  var body = Map.of_pairs(fields)
-  body["note"] = note
-  if not @is_live { body["date"] = date_of(@day) }
-  reply = curator.post(path, json.encode(body))
   entry = Entry { step, day: @day, by: curator.name, note, change: @entries.size }
+  reply = clients.send(curator, entry.request(if @is_live { none } else { date_of(@day) }))
   if @refusal(entry, today: if @is_live { @day } else { 0 }) is some(expected) {
     expect clients.refusal(reply) == expected
   } else {
     expect reply.status() == 201 and reply.text_at("date") == date_of(@day)
     @add(entry)
   }
-}
-
-fn Entry.in_a_batch(self) -> Text {
-  (path, fields) = request_for(@step)
-  var body = Map.of_pairs(fields)
-  body["kind"] = path.trim_prefix("/").trim_suffix("s")
-  body["date"] = date_of(@day)
-  body["note"] = @note
-  json.encode(body)
 }
 
 // Whatever the model takes to be late, a batch has to leave every old `then` alone.
@@ -407,11 +392,11 @@ fn Model.send_batch(edit self, curator: TestClient, batch: [Entry]) -> Bool {
   earlier = copy self
   refusal = @add_batch(batch)
   @expect_answers_of(earlier)
-  records = batch.map(entry => entry.in_a_batch())
+  records = batch.map(entry => entry.request(date_of(entry.day)))
   (tried, reply) = (clients.try_batch(curator, records), clients.send_batch(curator, records))
   expect tried.body == reply.body
   if refusal is some(expected) {
-    expect "{clients.refusal(reply)} at {reply.int_at("record")}" == expected
+    expect clients.refusal_at(reply) == expected
     expect tried.status() == reply.status()
   } else {
     expect tried.status() == 200 and reply.status() == 201

@@ -2,7 +2,7 @@
 import json
 import tasks
 import server/scenarios { Reply, TestClient, anonymous, as_user, power_loss, start }
-import ./clients { declare, log_in, sign_up, with_server }
+import ./clients { log_in, send, sign_up, synonym, with_server }
 import ./roles { Role }
 
 with scenarios
@@ -30,7 +30,7 @@ test "a new password ends all of the member's tokens, and the old password, for 
     reply = change_password(cy, "cy password", "a new password")
     expect reply.status() == 200
     renewed = as_user("cy").with_header("authorization", "Bearer {reply.text_at("token")}")
-    expect declare(renewed, "Aus bus", "Aus cus").status() == 201
+    expect send(renewed, synonym("Aus bus", "Aus cus")).status() == 201
     if each(false, true) {
       power_loss()
       start([])
