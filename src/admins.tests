@@ -1,26 +1,14 @@
 // Taking away an admin's role.
 import tasks
-import server/scenarios { TestClient, anonymous, as_user, power_loss, start }
-import ./clients { identification, log_in, refusal, send, set_role, with_server }
+import server/scenarios { start }
+import ./clients {
+  Member, identification, refusal, restart_after_power_loss, send, set_role, with_server,
+}
 import ./roles { Role }
 
 with scenarios
 
-data Person { client: TestClient, id: Text }
-
-// `path` is "/join" or "/login".
-fn signed_in(path: Str, name: Str) -> Person {
-  reply = anonymous().post(path, "name={name}&password={name}+password", :form)
-  Person { client: as_user(name).with_login(reply), id: reply.text_at("id") }
-}
-
-fn join_as(name: Str, role: Role) -> Person {
-  person = signed_in("/join", name)
-  expect set_role(log_in("root"), person.id, role).status() == 204
-  person
-}
-
-fn Person.is_admin(self) -> Bool {
+fn Member.is_admin(self) -> Bool {
   status = @client.get("/members").status()
   expect status is 200 | 403
   status == 200
@@ -28,15 +16,14 @@ fn Person.is_admin(self) -> Bool {
 
 test "an admin may lower another for good, whose records still bear their name" {
   with_server(() => {
-    (root, ann) = (signed_in("/login", "root"), join_as("ann", :admin))
+    (root, ann) = (Member.log_in("root"), Member.sign_up("ann", :admin))
     expect send(root.client, identification("B1", "Aus bus")).status() == 201
     expect refusal(set_role(ann.client, ann.id, :reader)) == "403 outranked"
     expect set_role(ann.client, root.id, :reader).status() == 204
     expect not root.is_admin()
 
-    power_loss()
-    start([])
-    expect not root.is_admin() and not signed_in("/login", "root").is_admin()
+    restart_after_power_loss()
+    expect not root.is_admin() and not Member.log_in("root").is_admin()
     expect ann.client.get("/specimens/B1").text_at("identifications.0.recorded_by") == "root"
     expect set_role(ann.client, root.id, :admin).status() == 204 and root.is_admin()
   })
@@ -44,7 +31,7 @@ test "an admin may lower another for good, whose records still bear their name" 
 
 test "when two admins lower each other at once, just one does, and is still an admin" {
   with_server(() => {
-    admins = [signed_in("/login", "root"), join_as("ann", :admin)]
+    admins = [Member.log_in("root"), Member.sign_up("ann", :admin)]
     statuses = simulate(only: [], () => {
       tasks.map_index(2, i => set_role(admins[i].client, admins[1 - i].id, :reader).status())
     })
@@ -56,11 +43,11 @@ test "when two admins lower each other at once, just one does, and is still an a
 
 test "whoever runs the server can take control back from a stolen admin's account" {
   with_server(() => {
-    (root, thief) = (signed_in("/login", "root"), join_as("ann", :admin))
+    (root, thief) = (Member.log_in("root"), Member.sign_up("ann", :admin))
     expect set_role(thief.client, root.id, :reader).status() == 204
 
     start(["ADMIN_NAME=rescue", "ADMIN_PASSWORD=rescue password"])
-    rescue = signed_in("/login", "rescue")
+    rescue = Member.log_in("rescue")
     expect set_role(rescue.client, thief.id, :reader).status() == 204
     expect not thief.is_admin()
       and send(thief.client, identification("B1", "Aus bus")).status() == 403
@@ -72,35 +59,35 @@ test "whoever runs the server can take control back from a stolen admin's accoun
 type Who = Int where 0 <= it < 3
 type Changes = List<(Who, Who, Role)> where 4 <= it.size <= 12
 
-fn three_admins() -> List<Person> {
-  [signed_in("/login", "root"), join_as("ann", :admin), join_as("bo", :admin)]
+fn three_admins() -> List<Member> {
+  [Member.log_in("root"), Member.sign_up("ann", :admin), Member.sign_up("bo", :admin)]
 }
 
 test "a role is changed just when an admin changes someone else's" (changes: Changes) {
   with_server(() => {
-    people = three_admins()
+    members = three_admins()
     var roles = List.filled(3, Role.admin)
     for (by, of, role) in changes {
       is_allowed = roles[by] == :admin and by != of
-      reply = set_role(people[by].client, people[of].id, role)
+      reply = set_role(members[by].client, members[of].id, role)
       expect reply.status() == if is_allowed { 204 } else { 403 }
       if is_allowed { roles[of] = role }
-      for i, person in people { expect person.is_admin() == (roles[i] == :admin) }
+      for i, member in members { expect member.is_admin() == (roles[i] == :admin) }
     }
   })
 }
 
 test "whatever changes of role are sent at once, an admin is left" (changes: Changes) {
   with_server(() => {
-    people = three_admins()
-    _ = tasks.map(changes, ((by, of, role)) => set_role(people[by].client, people[of].id, role))
-    expect people.any(person => person.is_admin())
+    members = three_admins()
+    _ = tasks.map(changes, ((by, of, role)) => set_role(members[by].client, members[of].id, role))
+    expect members.any(member => member.is_admin())
   })
 }
 
 test "whatever fails as two admins lower each other, just one is lowered" {
   with_server(() => {
-    admins = [signed_in("/login", "root"), join_as("ann", :admin)]
+    admins = [Member.log_in("root"), Member.sign_up("ann", :admin)]
     _ = simulate(() => {
       tasks.map_index(2, i => set_role(admins[i].client, admins[1 - i].id, :reader))
     })

@@ -1,6 +1,6 @@
 // A name's author mustn't be taken for a subspecies.
 import server/scenarios
-import ./clients { cite, identification, log_in, send, sign_up, synonym, with_new_server }
+import ./clients { cite, go_live, identification, log_in, send, sign_up, synonym, with_new_server }
 
 with scenarios
 
@@ -42,7 +42,7 @@ test "a subspecies may be in a name that's all capitals, and is read in any case
         == "Apis mellifera carnica"
     }
 
-    expect log_in("root").post("/go-live", "").status() == 204
+    go_live()
     expect cite(cy, "name", "Apis mellifera Carnica", date).text_at("then.accepted_name")
       == "Apis mellifera carnica"
     expect cy.get("/names/Apis%20mellifera%20Carnica").text_at("name") == "Apis mellifera carnica"

@@ -1,25 +1,16 @@
 // A drawer's old labels come in one batch, after the catalog has gone live.
 import json
 import tasks
-import server/scenarios {
-  Reply, TestClient, anonymous, as_user, day, move_clock, power_loss, start, wait,
-}
+import server/scenarios { Reply, TestClient, day, move_clock, wait }
 import ./clients {
-  TestRecord, batch_body, cite, holotype, identification, log_in, refusal, refusal_at, reversal,
-  send, send_batch, set_role, sign_up, synonym, try_batch, with_new_server,
+  Member, TestRecord, batch_body, cite, go_live, holotype, identification, log_in, refusal,
+  refusal_at, restart_after_power_loss, reversal, send, send_batch, set_role, sign_up, synonym,
+  try_batch, with_new_server,
 }
 import ./roles { Role }
+import ./samples { cerana, cerifera, dorsata, florea, in_year, indica, mellifera, mellifica, today }
 
 with scenarios
-
-const today = "2027-03-01"
-const mellifera = "Apis mellifera"
-const mellifica = "Apis mellifica"
-const cerifera = "Apis cerifera"
-const indica = "Apis indica"
-const cerana = "Apis cerana"
-
-fn in_year(year: Int) -> Text { "{year}-01-01" }
 
 fn enter_earlier_history(root: TestClient) {
   expect send(root, identification("ENT 1", mellifica, "1901-05-01")).status() == 201
@@ -27,11 +18,11 @@ fn enter_earlier_history(root: TestClient) {
 }
 
 // Gives the scene a curator, in a live catalog that has that history.
-fn with_catalog(scene: fn(TestClient)) {
+fn with_earlier_history(scene: fn(TestClient)) {
   with_new_server(() => {
     root = log_in("root")
     enter_earlier_history(root)
-    expect root.post("/go-live", "").status() == 204
+    go_live()
     scene(sign_up("cy", :curator))
   })
 }
@@ -49,7 +40,7 @@ test "a batch needs a live catalog" {
     expect refusal(reply) == "409 not_live" and not reply.contains(`"record"`)
     expect refusal(try_batch(cy, drawer())) == "409 not_live"
 
-    expect root.post("/go-live", "").status() == 204
+    go_live()
     answer = cite(cy, "name", mellifica, in_year(1896))
     expect answer.json_at("then") == "null" and answer.json_at("is_final") == "true"
     expect is_unknown(cy, "specimen", "ENT 2")
@@ -57,7 +48,7 @@ test "a batch needs a live catalog" {
 }
 
 test "a batch's identifications come in any order, and leave an old name's `since` alone" {
-  with_catalog(cy => {
+  with_earlier_history(cy => {
     reply = send_batch(sign_up("ann", :assistant), [
       identification("ENT 2", cerifera, in_year(1920)),
       identification("ENT 2", mellifica, in_year(1895)),
@@ -79,7 +70,7 @@ test "a batch's identifications come in any order, and leave an old name's `sinc
 
 test "a batch can't identify a specimen that's on record, whatever the date" {
   date = each("1890-01-01", today, "2027-03-02")
-  with_catalog(cy => {
+  with_earlier_history(cy => {
     records = [
       identification("ENT 3", indica, in_year(1900)),
       identification("ent 1", indica, date),
@@ -96,7 +87,7 @@ fn send_as_second(client: TestClient, record: Str) -> Reply {
 }
 
 test "a malformed record is named, and gets the error that its own route gives" {
-  with_catalog(cy => {
+  with_earlier_history(cy => {
     for fields in [
       `"specimen":"ENT 4","name":"Apis indica Fabricius","date":"1900-01-01"`,
       `"specimen":"","name":"Apis indica","date":"1900-01-01"`,
@@ -132,14 +123,14 @@ test "a batch is judged on its form, then its sender's role, then whether the ca
 
     // A malformed record is reported even if an earlier one would be refused.
     expect send(root, identification("E1", cerana, in_year(1900))).status() == 201
-    expect root.post("/go-live", "").status() == 204
+    go_live()
     on_record = identification("E1", cerana, in_year(1890))
     expect refusal_at(send_batch(root, [on_record, malformed])) == "400 bad_request at 1"
   })
 }
 
 test "a batch's record that has no date is told so, even if its specimen is on record" {
-  with_catalog(cy => {
+  with_earlier_history(cy => {
     reply = send_batch(cy, [identification("ENT 1", cerana)])
     expect refusal_at(reply) == "400 date_needed at 0"
     expect reply.text_at("message") == "records[0]: Each record in a batch needs a date."
@@ -147,7 +138,7 @@ test "a batch's record that has no date is told so, even if its specimen is on r
 }
 
 test "a batch has 1 to 2,000 records, in up to 1 MiB" {
-  with_catalog(cy => {
+  with_earlier_history(cy => {
     record = identification("ENT 3", indica, in_year(1900))
     expect send_batch(cy, []).status() == 400
     expect send_batch(cy, List.filled(2_001, record)).status() == 400
@@ -190,7 +181,7 @@ fn expect_drawers_past(client: TestClient, now: Str) {
 }
 
 test "citations follow a drawer's records by their dates, together with all the others" {
-  with_catalog(cy => {
+  with_earlier_history(cy => {
     before = cite(cy, "name", mellifica, in_year(1896))
     reply = send_batch(cy, drawer())
     expect reply.status() == 201 and reply.body == drawer_reply
@@ -220,7 +211,7 @@ test "citations follow a drawer's records by their dates, together with all the 
 test "only a curator's batch may have more than identifications" {
   role = each(Role.all)
   record = each(drawer()[2], drawer()[4], drawer()[5])
-  with_catalog(cy => {
+  with_earlier_history(cy => {
     ann = sign_up("ann", role)
     if role is :curator | :admin {
       expect send_batch(ann, drawer()).status() == 201
@@ -234,7 +225,7 @@ test "only a curator's batch may have more than identifications" {
 }
 
 test "a batch can't rule on a name that's on record, or be sent again" {
-  with_catalog(cy => {
+  with_earlier_history(cy => {
     expect send_batch(cy, drawer()).status() == 201
     for record in [
       synonym(mellifera, indica, in_year(1900)),
@@ -249,7 +240,7 @@ test "a batch can't rule on a name that's on record, or be sent again" {
 }
 
 test "the earlier history's rules apply in the list's order, and a refusal saves nothing" {
-  with_catalog(cy => {
+  with_earlier_history(cy => {
     expect send_batch(cy, drawer()).status() == 201
     sunk = synonym(indica, cerana, in_year(1950))
     labeled = identification("ENT 3", indica, in_year(1900))
@@ -274,7 +265,7 @@ test "the earlier history's rules apply in the list's order, and a refusal saves
 }
 
 test "a holotype counts only the mentions that come before it in its own batch" {
-  with_catalog(cy => {
+  with_earlier_history(cy => {
     (labeled, typified) = (drawer()[1], drawer()[4])
     expect refusal_at(send_batch(cy, [typified, labeled])) == "404 unknown_name at 0"
     too_early = holotype(mellifica, "ENT 2", "1894-12-31")
@@ -288,7 +279,7 @@ test "a holotype counts only the mentions that come before it in its own batch" 
 }
 
 test "the other routes take only today's records for what came in a batch" {
-  with_catalog(cy => {
+  with_earlier_history(cy => {
     expect send_batch(cy, drawer()).status() == 201
     expect refusal(send(cy, identification("ENT 2", mellifera, in_year(1960)))) == "409 date_closed"
     expect refusal(send(cy, synonym(cerifera, mellifera, in_year(1980)))) == "409 date_closed"
@@ -300,17 +291,14 @@ test "the other routes take only today's records for what came in a batch" {
 // ## Dry runs
 
 test "a dry run gets the batch's reply, and saves nothing, not even its idempotency key" {
-  with_catalog(cy => {
+  with_earlier_history(cy => {
     keyed = cy.with_header("idempotency-key", "drawer 7")
     for client in [cy, keyed, keyed] {
       tried = try_batch(client, drawer())
       expect tried.status() == 200 and tried.body == drawer_reply
     }
 
-    if each(false, true) {
-      power_loss()
-      start([])
-    }
+    if each(false, true) { restart_after_power_loss() }
 
     expect is_unknown(cy, "specimen", "ENT 2") and is_unknown(cy, "name", cerifera)
     expect cy.get("/names/Apis%20mellifica").json_at("holotype") == "null"
@@ -322,7 +310,7 @@ test "a dry run gets the batch's reply, and saves nothing, not even its idempote
 
 test "a batch closes the days before its latest record, and a dry run closes none" {
   is_dry_run = each(false, true)
-  with_catalog(cy => {
+  with_earlier_history(cy => {
     move_clock(day)
     records = [identification("ENT 2", cerifera, "2027-03-02")]
     _ = if is_dry_run { try_batch(cy, records) } else { send_batch(cy, records) }
@@ -334,7 +322,7 @@ test "a batch closes the days before its latest record, and a dry run closes non
 
 // A null may be a script's unset variable, and a batch can't be taken back.
 test "a batch whose `dry_run` is misspelled, or isn't true or false, is refused" {
-  with_catalog(cy => {
+  with_earlier_history(cy => {
     for field in [`"dryrun":true`, `"dry_run":"true"`, `"dry_run":1`, `"dry_run":null`] {
       expect cy.post("/batches", "\{{field},\"records\":[{drawer()[0].in_a_batch()}]}").status()
         == 400
@@ -347,9 +335,9 @@ test "a batch whose `dry_run` is misspelled, or isn't true or false, is refused"
 // ## Races, crashes and retries
 
 test "of two batches that bring the same specimen at once, just one is saved" {
-  with_catalog(cy => {
+  with_earlier_history(cy => {
     assistants = ["ann", "bo"].map(name => sign_up(name, :assistant))
-    (specimens, names) = (["ENT 4", "ENT 6"], ["Apis florea", "Apis dorsata"])
+    (specimens, names) = (["ENT 4", "ENT 6"], [florea, dorsata])
     replies = simulate(only: [], () => {
       tasks.map_index(2, i => {
         records = [specimens[i], "ENT 5"].map(it => identification(it, names[i], in_year(1900)))
@@ -367,7 +355,7 @@ test "of two batches that bring the same specimen at once, just one is saved" {
 }
 
 test "a name that's first used as its drawer arrives keeps the first answer that it gave" {
-  with_catalog(cy => {
+  with_earlier_history(cy => {
     ann = sign_up("ann", :assistant)
     (batch, answer) = simulate(
       only: [],
@@ -399,7 +387,7 @@ fn drawers_histories(client: TestClient) -> List<Text> {
 }
 
 test "whatever fails, a batch is seen and saved whole or not at all, and a retry doesn't repeat it" {
-  with_catalog(cy => {
+  with_earlier_history(cy => {
     (keyed, rae) = (cy.with_header("idempotency-key", "drawer 7"), sign_up("rae", :reader))
     without = drawers_histories(rae)
     (first, seen) = simulate(
@@ -409,8 +397,7 @@ test "whatever fails, a batch is seen and saved whole or not at all, and a retry
       )
     )
 
-    power_loss()
-    start([])
+    restart_after_power_loss()
     recovered = drawers_histories(rae)
     retry = send_batch(keyed, drawer())
     expect retry.status() == 201 and retry.body == drawer_reply
@@ -426,7 +413,7 @@ test "whatever fails, a batch is seen and saved whole or not at all, and a retry
 }
 
 test "a batch of 2,000 gets the same reply after a restart, and isn't saved again" {
-  with_catalog(cy => {
+  with_earlier_history(cy => {
     ann = sign_up("ann", :assistant).with_header("idempotency-key", "cabinet 1")
     records = List.filled_by(2_000, number => {
       identification("BULK {number}", mellifera, in_year(1960)).with_note("a".repeat(200))
@@ -436,8 +423,7 @@ test "a batch of 2,000 gets the same reply after a restart, and isn't saved agai
     expect first.status() == 201 and first.json_at("new_names") == "[]"
     expect first.int_at("records") == 2_000 and first.int_at("new_specimens.size") == 2_000
 
-    power_loss()
-    start([])
+    restart_after_power_loss()
     again = send_batch(ann, records)
     expect again.status() == 201 and again.body == first.body
     for number in [0, 1_999] {
@@ -452,20 +438,18 @@ test "a curator who is made an assistant while sending a drawer can't finish it"
   // This route's caller is signed in before its large body is read. The server library does that
   // again after a slow body, and ends the request if their role is lower.
   (sending, status) = each((2s, 403), (4s, 401))
-  with_catalog(cy => {
-    joined = anonymous().post("/join", "name=di&password=di+password", :form)
-    (di, id, root) = (as_user("di").with_login(joined), joined.text_at("id"), log_in("root"))
-    _ = set_role(root, id, :curator)
+  with_earlier_history(cy => {
+    (di, root) = (Member.sign_up("di", :curator), log_in("root"))
     (batch, demotion) = tasks.all(
-      () => send_batch(di.with_slow_body(sending), drawer()),
+      () => send_batch(di.client.with_slow_body(sending), drawer()),
       () => {
         wait(1s)
-        set_role(root, id, :assistant)
+        set_role(root, di.id, :assistant)
       },
     )
 
     expect demotion.status() == 204 and batch.status() == status
-    expect send_batch(di, drawer()).status() == 403
+    expect send_batch(di.client, drawer()).status() == 403
     expect is_unknown(cy, "specimen", "ENT 2")
   })
 }

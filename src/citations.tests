@@ -1,23 +1,18 @@
 // A citation gives the holotypes of its chains' names when it's asked to.
 import tasks
-import server/scenarios { TestClient, anonymous, day, move_clock, power_loss, start }
+import server/scenarios { TestClient, anonymous, day, move_clock }
 import ./clients {
-  TestRecord, cite, cite_with_holotypes, holotype, identification, log_in, refusal, reversal, send,
-  send_batch, sign_up, synonym, try_batch, with_new_server,
+  TestRecord, cite, cite_with_holotypes, go_live, holotype, identification, log_in, refusal,
+  restart_after_power_loss, reversal, send, send_batch, sign_up, synonym, try_batch,
+  with_new_server,
 }
+import ./samples { cerana, cerifera, dorsata, florea, in_year, mellifera, mellifica, today }
 
 with scenarios
 
-const today = "2027-03-01"
-const mellifera = "Apis mellifera"
-const mellifica = "Apis mellifica"
-const cerifera = "Apis cerifera"
-const cerana = "Apis cerana"
-
-fn in_year(year: Int) -> Text { "{year}-01-01" }
-
-// Gives the scene a curator and a reader, in a live catalog with some earlier history.
-fn with_catalog(scene: fn(TestClient, TestClient)) {
+// Gives the scene a curator and a reader, in a live catalog where mellifica has given way to
+// mellifera, and each has a holotype.
+fn with_two_holotypes(scene: fn(TestClient, TestClient)) {
   with_new_server(() => {
     cy = sign_up("cy", :curator)
     for reply in [
@@ -31,7 +26,7 @@ fn with_catalog(scene: fn(TestClient, TestClient)) {
       expect reply.status() == 201
     }
 
-    expect log_in("root").post("/go-live", "").status() == 204
+    go_live()
     scene(cy, sign_up("rae", :reader))
   })
 }
@@ -41,14 +36,14 @@ const sunk_in_1955 = `{"accepted_name":"Apis mellifera","chain":["Apis mellifica
 const sunk_now = `{"accepted_name":"Apis mellifera","chain":["Apis mellifica","Apis mellifera"],"holotypes":["ENT 1","ENT 2"]}`
 
 test "each name in a chain has its own holotype, or null" {
-  with_catalog((_, rae) => {
+  with_two_holotypes((_, rae) => {
     expect cite_with_holotypes(rae, "name", mellifica, in_year(1955)).body
       == "\{\"then\":{sunk_in_1955},\"now\":{sunk_now},\"is_final\":true}"
   })
 }
 
 test "a holotype counts from its date in `then`, and always in `now`" {
-  with_catalog((_, rae) => {
+  with_two_holotypes((_, rae) => {
     for (date, path, expected) in [
       ("1905-03-09", "then.holotypes", `[null]`),
       ("1905-03-10", "then.holotypes", `["ENT 1"]`),
@@ -62,7 +57,7 @@ test "a holotype counts from its date in `then`, and always in `now`" {
 }
 
 test "a cited specimen gets the holotypes of its names, and needn't be one" {
-  with_catalog((_, rae) => {
+  with_two_holotypes((_, rae) => {
     answer = cite_with_holotypes(rae, "specimen", "ENT 3", in_year(1940))
     expect answer.json_at("then.chain") == `["Apis mellifica"]`
     expect answer.json_at("then.holotypes") == `["ENT 1"]` and answer.json_at("now") == sunk_now
@@ -70,7 +65,7 @@ test "a cited specimen gets the holotypes of its names, and needn't be one" {
 }
 
 test "holotypes are left out unless `with_holotypes` is true, and it can only be true or false" {
-  with_catalog((_, rae) => {
+  with_two_holotypes((_, rae) => {
     sunk = `{"accepted_name":"Apis mellifera","chain":["Apis mellifica","Apis mellifera"]}`
     plain = "\{\"then\":{sunk},\"now\":{sunk},\"is_final\":true}"
     body = `{"name":"Apis mellifica","date":"1955-01-01","with_holotypes":%}`
@@ -88,7 +83,7 @@ test "`with_holotypes` is ignored in a query" {
     root = log_in("root")
     expect send(root, identification("E1", cerana, in_year(1900))).status() == 201
     expect send(root, holotype(cerana, "E1", in_year(1900))).status() == 201
-    expect root.post("/go-live", "").status() == 204
+    go_live()
 
     plain = `{"accepted_name":"Apis cerana","chain":["Apis cerana"]}`
     reply =
@@ -99,7 +94,7 @@ test "`with_holotypes` is ignored in a query" {
 }
 
 test "a citation is refused in the same way with holotypes as without" {
-  with_catalog((_, rae) => {
+  with_two_holotypes((_, rae) => {
     for (client, name, date, status) in [
       (rae, "Apis florea", "1955-01-01", 404),
       (rae, mellifica, "2027-03-02", 400),
@@ -113,7 +108,7 @@ test "a citation is refused in the same way with holotypes as without" {
 }
 
 test "a holotype that's recorded today shows in today's answer, in its stored spelling" {
-  with_catalog((cy, rae) => {
+  with_two_holotypes((cy, rae) => {
     expect send(sign_up("ann", :assistant), identification("ENT 4", cerana)).status() == 201
     before = cite_with_holotypes(rae, "name", cerana, today)
     expect before.json_at("then.holotypes") == "[null]"
@@ -127,7 +122,7 @@ test "a holotype that's recorded today shows in today's answer, in its stored sp
   })
 }
 
-fn drawer() -> List<TestRecord> {
+fn cerifera_records() -> List<TestRecord> {
   [
     identification("ENT 5", cerifera, in_year(1920)),
     holotype(cerifera, "ENT 5", in_year(1925)),
@@ -136,8 +131,8 @@ fn drawer() -> List<TestRecord> {
 }
 
 test "a batch's holotype for a new name counts from its date" {
-  with_catalog((cy, rae) => {
-    expect send_batch(cy, drawer()).status() == 201
+  with_two_holotypes((cy, rae) => {
+    expect send_batch(cy, cerifera_records()).status() == 201
     for (year, expected) in [
       (1922, `[null]`),
       (1925, `["ENT 5"]`),
@@ -151,11 +146,10 @@ test "a batch's holotype for a new name counts from its date" {
 }
 
 test "a reversal and a restart leave a past citation's holotypes alone" {
-  with_catalog((cy, rae) => {
-    expect send_batch(cy, drawer()).status() == 201
+  with_two_holotypes((cy, rae) => {
+    expect send_batch(cy, cerifera_records()).status() == 201
     expect send(cy, reversal(mellifica)).status() == 201
-    power_loss()
-    start([])
+    restart_after_power_loss()
 
     answer = cite_with_holotypes(rae, "name", mellifica, in_year(1955))
     expect answer.json_at("then") == sunk_in_1955
@@ -166,15 +160,12 @@ test "a reversal and a restart leave a past citation's holotypes alone" {
 
 // ## A batch's holotype for a name that was already on record
 
-const florea = "Apis florea"
-const dorsata = "Apis dorsata"
-
 test "a late holotype shows in `now`, whatever is cited" {
   with_new_server(() => {
     root = log_in("root")
     expect send(root, identification("ENT 1", mellifica, in_year(1901))).status() == 201
     expect send(root, synonym(cerifera, mellifica, in_year(1930))).status() == 201
-    expect root.post("/go-live", "").status() == 204
+    go_live()
 
     without = `{"accepted_name":"Apis mellifica","chain":["Apis mellifica"],"holotypes":[null]}`
     before = "\{\"then\":{without},\"now\":{without},\"is_final\":true}"
@@ -194,8 +185,7 @@ test "a late holotype shows in `now`, whatever is cited" {
     expect cite_with_holotypes(root, "name", mellifica, in_year(1950)).body == after
     expect cite_with_holotypes(root, "specimen", "ENT 1", in_year(1950)).body == after
 
-    power_loss()
-    start([])
+    restart_after_power_loss()
     for (kind, subject, date, path, then, now) in [
       ("name", cerifera, "1950-01-01", "then.holotypes", `[null,null]`, `[null,"ENT 2"]`),
       ("name", mellifica, "1900-01-01", "then", `null`, `["ENT 2"]`),
@@ -211,7 +201,7 @@ test "a late holotype shows in `now`, whatever is cited" {
 
 // ENT 6 is florea, which has no holotype, and dorsata is a synonym of that.
 fn with_florea(scene: fn(TestClient, TestClient)) {
-  with_catalog((cy, rae) => {
+  with_two_holotypes((cy, rae) => {
     records = [
       identification("ENT 6", florea, in_year(1900)),
       synonym(dorsata, florea, in_year(1900)),
@@ -240,10 +230,7 @@ test "a late holotype changes only its own null in `now`, for a subject that was
   with_florea((cy, rae) => {
     before = old_answers(rae)
     expect send_batch(cy, [holotype(florea, "ENT 6", date)]).status() == 201
-    if each(false, true) {
-      power_loss()
-      start([])
-    }
+    if each(false, true) { restart_after_power_loss() }
 
     // Florea ends each chain, and `now` comes just before `is_final`.
     expect old_answers(rae)
@@ -288,8 +275,8 @@ test "a later record that leads to a late holotype shows it, and leaves the past
 }
 
 test "a new name's holotype shows for an old specimen that's then identified as it" {
-  with_catalog((cy, rae) => {
-    expect send_batch(cy, drawer()).status() == 201
+  with_two_holotypes((cy, rae) => {
+    expect send_batch(cy, cerifera_records()).status() == 201
     expect send(cy, identification("ENT 3", cerifera)).status() == 201
     expect cite_with_holotypes(rae, "specimen", "ENT 3", today).json_at("now.holotypes")
       == `["ENT 5","ENT 1","ENT 2"]`

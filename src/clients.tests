@@ -1,6 +1,6 @@
 // Starts the server for a test, and makes its usual requests.
 import json
-import server/scenarios { Reply, TestClient, anonymous, as_user }
+import server/scenarios { Reply, TestClient, anonymous, as_user, power_loss, start }
 import ./main
 import ./roles { Role }
 
@@ -8,29 +8,51 @@ pub fn with_new_server(scene: fn()) {
   scenarios.run(main.main, settings: ["ADMIN_NAME=root", "ADMIN_PASSWORD=root password"], scene)
 }
 
+// The same, with a catalog that's live.
 pub fn with_server(scene: fn()) {
   with_new_server(() => {
-    expect log_in("root").post("/go-live", "").status() == 204
+    go_live()
     scene()
   })
 }
 
-pub fn log_in(name: Str) -> TestClient {
-  as_user(name)
-    .with_login(anonymous().post("/login", "name={name}&password={name}+password", :form))
+pub fn go_live() { expect log_in("root").post("/go-live", "").status() == 204 }
+
+pub fn restart_after_power_loss() {
+  power_loss()
+  start([])
 }
+
+// ## Members
+
+pub data Member { client: TestClient, id: Text }
+
+// The form that joins or logs in.
+pub fn credentials(name: Str) -> Text { "name={name}&password={name}+password" }
+
+fn signed_in(path: Str, name: Str) -> Member {
+  reply = anonymous().post(path, credentials(name), :form)
+  Member { client: as_user(name).with_login(reply), id: reply.text_at("id") }
+}
+
+pub fn Member.log_in(name: Str) -> Member { signed_in("/login", name) }
+
+pub fn Member.sign_up(name: Str, role: Role) -> Member {
+  member = signed_in("/join", name)
+  if role != :reader {
+    expect set_role(log_in("root"), member.id, role).status() == 204
+  }
+
+  member
+}
+
+// Most tests need only the client.
+pub fn log_in(name: Str) -> TestClient { Member.log_in(name).client }
+
+pub fn sign_up(name: Str, role: Role) -> TestClient { Member.sign_up(name, role).client }
 
 pub fn set_role(client: TestClient, id: Str, role: Role) -> Reply {
   client.put("/members/{id}/role", json.object().put("role", role.name).finish())
-}
-
-pub fn sign_up(name: Str, role: Role) -> TestClient {
-  joined = anonymous().post("/join", "name={name}&password={name}+password", :form)
-  if role != :reader {
-    expect set_role(log_in("root"), joined.text_at("id"), role).status() == 204
-  }
-
-  as_user(name).with_login(joined)
 }
 
 // ## Records, which can be sent alone or in a batch

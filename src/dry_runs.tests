@@ -1,13 +1,12 @@
 // A request that may have been meant as a dry run is never saved.
-import server/scenarios { TestClient, anonymous, stored_rows }
+import server/scenarios { TestClient, stored_rows }
 import ./clients {
-  batch_body, identification, log_in, refusal, send, send_batch, synonym, try_batch,
+  Member, batch_body, identification, log_in, refusal, send, send_batch, synonym, try_batch,
   with_new_server, with_server,
 }
+import ./samples { cerana }
 
 with scenarios
-
-const cerana = "Apis cerana"
 
 test "going live has no dry run" {
   with_new_server(() => {
@@ -48,7 +47,7 @@ test "a batch or a record that has a query isn't saved" {
 
 test "a change of role that has a query isn't made" {
   with_server(() => {
-    id = anonymous().post("/join", "name=ann&password=ann+password", :form).text_at("id")
+    id = Member.sign_up("ann", :reader).id
     expect log_in("root").put("/members/{id}/role?dry_run=true", `{"role":"admin"}`).status() == 400
     expect log_in("ann").get("/members").status() == 403
   })
@@ -113,7 +112,7 @@ fn expect_only_the_plain_request_is_saved(client: TestClient, method: Str, path:
 test "no route saves a request that has a query, or `dry_run` in its body" {
   with_new_server(() => {
     root = log_in("root")
-    id = anonymous().post("/join", "name=ann&password=ann+password", :form).text_at("id")
+    id = Member.sign_up("ann", :reader).id
     expect send(root, identification("B1", "Aus bus", "1900-01-01")).status() == 201
     expect send(root, synonym("Aus bus", "Aus cus", "1900-01-01")).status() == 201
 

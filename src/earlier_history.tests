@@ -1,18 +1,14 @@
 // The collection's earlier history is entered drawer by drawer, so its dates come in no order.
 import json
 import tasks
-import server/scenarios { TestClient, day, power_loss, start }
+import server/scenarios { TestClient, day }
 import ./clients {
-  cite, holotype, identification, log_in, refusal, reversal, send, send_batch, sign_up, synonym,
-  with_new_server,
+  cite, go_live, holotype, identification, log_in, refusal, restart_after_power_loss, reversal,
+  send, send_batch, sign_up, synonym, with_new_server,
 }
+import ./samples { cerana, cerifera, florea, indica, mellifera, mellifica, today }
 
 with scenarios
-
-const today = "2027-03-01"
-const mellifera = "Apis mellifera"
-const mellifica = "Apis mellifica"
-const cerifera = "Apis cerifera"
 
 fn enter_identifications(ann: TestClient) {
   for (date, specimen, name) in [
@@ -53,7 +49,7 @@ test "a name's rulings come oldest first, and make no loop on any later date" {
     enter_identifications(cy)
     enter_synonyms(cy)
     expect refusal(send(cy, reversal(mellifica, "1940-01-01"))) == "409 date_closed"
-    expect refusal(send(cy, synonym(mellifica, "Apis cerana", "1940-01-01"))) == "409 date_closed"
+    expect refusal(send(cy, synonym(mellifica, cerana, "1940-01-01"))) == "409 date_closed"
     expect refusal(send(cy, synonym(mellifera, cerifera, "1935-01-01"))) == "409 synonym_loop"
   })
 }
@@ -85,7 +81,7 @@ test "a past synonymy can't be entered after a later ruling that it would make a
     expect refusal(send(root, synonym(mellifera, mellifica, "1880-01-01"))) == "409 synonym_loop"
     expect refusal(send(root, reversal(mellifera, "1890-01-01"))) == "409 not_a_synonym"
 
-    expect root.post("/go-live", "").status() == 204
+    go_live()
     expect cite(root, "specimen", "E1", "1885-01-01").json_at("then.chain")
       == json.encode([mellifera])
   })
@@ -99,7 +95,7 @@ test "two names that swapped places can be entered oldest first" {
     expect send(root, reversal(mellifera, "1890-01-01")).status() == 201
     expect send(root, synonym(mellifica, mellifera, "1900-01-01")).status() == 201
 
-    expect root.post("/go-live", "").status() == 204
+    go_live()
     answer = cite(root, "specimen", "E1", "1885-01-01")
     expect answer.json_at("then.chain") == json.encode([mellifera, mellifica])
     expect answer.json_at("now.chain") == json.encode([mellifera])
@@ -109,18 +105,16 @@ test "two names that swapped places can be entered oldest first" {
 test "a refused date's message says which rule it broke, before and after going live" {
   with_new_server(() => {
     root = log_in("root")
-    undated = send(root, identification("E1", "Apis cerana"))
+    undated = send(root, identification("E1", cerana))
     expect refusal(undated) == "400 date_needed"
     expect undated.text_at("message") == "Until the catalog is live, each record needs a date."
 
-    expect send(root, synonym("Apis indica", "Apis cerana", "1950-01-01")).status() == 201
-    out_of_order = send(root, reversal("Apis indica", "1940-01-01"))
-    expect root.post("/go-live", "").status() == 204
-    closed = send(root, reversal("Apis indica", "1940-01-01"))
-    batch = send_batch(root, [
-      synonym("Apis florea", "Apis cerana", "1950-01-01"),
-      reversal("Apis florea", "1940-01-01"),
-    ])
+    expect send(root, synonym(indica, cerana, "1950-01-01")).status() == 201
+    out_of_order = send(root, reversal(indica, "1940-01-01"))
+    go_live()
+    closed = send(root, reversal(indica, "1940-01-01"))
+    batch =
+      send_batch(root, [synonym(florea, cerana, "1950-01-01"), reversal(florea, "1940-01-01")])
     for reply in [out_of_order, closed, batch] { expect refusal(reply) == "409 date_closed" }
 
     ruled_later = "That name has a later ruling, and its rulings have to come oldest first."
@@ -160,10 +154,9 @@ test "citations follow the records' dates, and not the order that they came in" 
   with_new_server(() => {
     cy = sign_up("cy", :curator)
     enter_identifications(cy)
-    power_loss()
-    start([])
+    restart_after_power_loss()
     enter_synonyms(cy)
-    expect log_in("root").post("/go-live", "").status() == 204
+    go_live()
 
     expect cite(cy, "specimen", "ENT 1", "1940-01-01").json_at("now.chain")
       == json.encode([mellifera])

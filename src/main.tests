@@ -5,11 +5,12 @@ import time
 import server/access_test { Customer }
 import server/request_search
 import server/scenarios {
-  anonymous, as_user, checkpoint, day, move_clock, power_loss, set_disk_fault, start, wait,
+  anonymous, checkpoint, day, move_clock, power_loss, set_disk_fault, start, wait,
 }
 import ./clients {
-  cite, cite_with_holotypes, holotype, identification, log_in, refusal, reversal, send, send_batch,
-  set_role, sign_up, synonym, with_new_server, with_server,
+  Member, cite, cite_with_holotypes, credentials, go_live, holotype, identification, log_in,
+  refusal, restart_after_power_loss, reversal, send, send_batch, set_role, sign_up, synonym,
+  with_new_server, with_server,
 }
 
 with scenarios
@@ -45,10 +46,7 @@ test "logging out ends that token for good, and no other" {
     (ann, elsewhere) = (sign_up("ann", :assistant), log_in("ann"))
     expect send(ann, identification("B1", "Aus bus")).status() == 201
     expect ann.post("/logout", "").status() == 204
-    if each(false, true) {
-      power_loss()
-      start([])
-    }
+    if each(false, true) { restart_after_power_loss() }
 
     expect send(ann, identification("B1", "Aus cus")).status() == 401
     expect ann.get("/specimens/B1").status() == 401
@@ -60,9 +58,9 @@ test "logging out ends that token for good, and no other" {
 test "a wrong password or a name that's taken gets no token" {
   with_server(() => {
     _ = sign_up("cy", :curator)
-    credentials = "name=cy&password=another+password"
-    expect anonymous().post("/login", credentials, :form).status() == 401
-    expect anonymous().post("/join", credentials, :form).status() == 409
+    form = "name=cy&password=another+password"
+    expect anonymous().post("/login", form, :form).status() == 401
+    expect anonymous().post("/join", form, :form).status() == 409
     expect send(log_in("cy"), synonym("Aus bus", "Aus cus")).status() == 201
   })
 }
@@ -125,21 +123,19 @@ test "an assistant who is made a reader can no longer identify" {
 
 test "a curator who is made a reader while sending a ruling can't finish it" {
   with_server(() => {
-    joined = anonymous().post("/join", "name=cy&password=cy+password", :form)
-    (cy, id, root) = (as_user("cy").with_login(joined), joined.text_at("id"), log_in("root"))
-    _ = set_role(root, id, :curator)
+    (cy, root) = (Member.sign_up("cy", :curator), log_in("root"))
     (ruling, demotion) = tasks.all(
-      () => send(cy.with_slow_body(4s), synonym("Aus bus", "Aus cus")),
+      () => send(cy.client.with_slow_body(4s), synonym("Aus bus", "Aus cus")),
       () => {
         wait(2s)
-        set_role(root, id, :reader)
+        set_role(root, cy.id, :reader)
       },
     )
 
     // The server library drops a request whose caller's role changed as it arrived, and asks for it
     // to be sent again.
     expect demotion.status() == 204 and ruling.status() == 503
-    expect send(cy, synonym("Aus bus", "Aus cus")).status() == 403
+    expect send(cy.client, synonym("Aus bus", "Aus cus")).status() == 403
     expect root.get("/names/Aus%20bus").status() == 404
   })
 }
@@ -147,7 +143,7 @@ test "a curator who is made a reader while sending a ruling can't finish it" {
 test "an admin can make another admin, who can't change their own role" {
   with_server(() => {
     root = log_in("root")
-    id = anonymous().post("/join", "name=ann&password=ann+password", :form).text_at("id")
+    id = Member.sign_up("ann", :reader).id
     expect set_role(root, id, :admin).status() == 204
     expect set_role(log_in("ann"), id, :reader).status() == 403
     expect log_in("ann").get("/members").status() == 200
@@ -332,8 +328,7 @@ test "whatever fails while curators record a holotype at once, the acknowledged 
       simulate(() => tasks.map_index(2, i => send(curators[i], holotype("Aus bus", "B{i}"))))
     retries = tasks.map_index(2, i => send(curators[i], holotype("Aus bus", "B{i}")))
 
-    power_loss()
-    start([])
+    restart_after_power_loss()
     kept = curators[0].get("/names/Aus%20bus").text_at("holotype.specimen")
     expect (replies + retries).count(reply => reply.end is :status(201)) <= 1
     for i in 0..2 {
@@ -372,9 +367,8 @@ test "no request that a stranger or a reader may make stores its idempotency key
 
     // A key that had been stored would get 409 for the next request, since no two are the same.
     for (name, date) in [("ann", "2027-03-01"), ("bo", "2027-03-02")] {
-      credentials = "name={name}&password={name}+password"
-      expect stranger.post("/join", credentials, :form).status() == 200
-      expect stranger.post("/login", credentials, :form).status() == 200
+      expect stranger.post("/join", credentials(name), :form).status() == 200
+      expect stranger.post("/login", credentials(name), :form).status() == 200
 
       reader = log_in("ann").with_header("idempotency-key", "same")
       expect send(reader, identification("B1", "Aus cus")).status() == 403
@@ -456,8 +450,7 @@ test "a final answer outlasts a power failure and a clock that's set back" {
     answer = cite(cy, "specimen", "B1", "2027-03-01")
     expect answer.json_at("is_final") == "true"
 
-    power_loss()
-    start([])
+    restart_after_power_loss()
     move_clock(-day)
     expect send(cy, synonym("Aus bus", "Aus cus")).text_at("error") == "date_closed"
     expect cite(cy, "specimen", "B1", "2027-03-01").body == answer.body
@@ -482,8 +475,7 @@ test "whatever fails as a past day is first cited, an answer that was given stan
     move_clock(day)
     replies = simulate(() => tasks.map_index(2, _ => cite(rae, "specimen", "B1", "2027-03-01")))
 
-    power_loss()
-    start([])
+    restart_after_power_loss()
     move_clock(-day)
     ruling = send(cy, synonym("Aus bus", "Aus cus"))
     for reply in replies {
@@ -536,7 +528,7 @@ test "earlier history needs its dates, and answers citations once the catalog is
     expect cite(cy, "specimen", "B1", "2000-01-01").text_at("error") == "not_live"
     expect send(cy, identification("B1", "Aus dus", "1980-01-01")).status() == 201
 
-    _ = log_in("root").post("/go-live", "")
+    go_live()
     for (date, name) in [
       ("1929-12-31", "Aus bus"),
       ("1930-01-01", "Aus cus"),
@@ -589,7 +581,7 @@ test "once the catalog is live, a record can only be for today" {
 test "a clock that's set back can't add to the earlier history once the catalog is live" {
   with_new_server(() => {
     _ = send(sign_up("cy", :curator), identification("B1", "Aus bus", "1980-01-01"))
-    _ = log_in("root").post("/go-live", "")
+    go_live()
 
     // The machine starts again with its clock wrong, before anything else is recorded or cited.
     power_loss()

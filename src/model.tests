@@ -2,7 +2,7 @@
 // written from the spec and NOTES.md, and calls nothing of the server's.
 import json
 import time { Date }
-import server/scenarios { Reply, TestClient, move_clock, power_loss, start }
+import server/scenarios { Reply, TestClient, move_clock }
 import ./clients { TestRecord }
 
 with scenarios
@@ -435,10 +435,7 @@ fn Model.take_step(edit self, curator: TestClient, step: Step, note: Str) {
     :next_day => @move_by(1)
     :previous_day => @move_by(-1)
     :cite_yesterday => @compare_citations(curator, @day - 1)
-    :power_cut => {
-      power_loss()
-      start([])
-    }
+    :power_cut => clients.restart_after_power_loss()
   }
 }
 
@@ -460,7 +457,7 @@ fn compare(earlier: [Step], steps: [Step], drawers: [(Labels, FewSteps)] = []) {
     model.take_steps(curators, earlier)
     model.compare_histories(reader)
 
-    expect clients.log_in("root").post("/go-live", "").status() == 204
+    clients.go_live()
     model.is_live = true
     model.day = 0
     model.take_steps(curators, steps)

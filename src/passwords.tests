@@ -1,8 +1,8 @@
 // Shutting out someone who has a member's password.
 import json
 import tasks
-import server/scenarios { Reply, TestClient, anonymous, as_user, power_loss, start }
-import ./clients { log_in, send, sign_up, synonym, with_server }
+import server/scenarios { Reply, TestClient, anonymous, as_user, start }
+import ./clients { log_in, restart_after_power_loss, send, sign_up, synonym, with_server }
 import ./roles { Role }
 
 with scenarios
@@ -31,10 +31,7 @@ test "a new password ends all of the member's tokens, and the old password, for 
     expect reply.status() == 200
     renewed = as_user("cy").with_header("authorization", "Bearer {reply.text_at("token")}")
     expect send(renewed, synonym("Aus bus", "Aus cus")).status() == 201
-    if each(false, true) {
-      power_loss()
-      start([])
-    }
+    if each(false, true) { restart_after_power_loss() }
 
     expect not is_signed_in(cy) and not is_signed_in(elsewhere)
     expect is_signed_in(renewed) and is_signed_in(root)
