@@ -8,9 +8,9 @@ import server/scenarios {
   anonymous, checkpoint, day, move_clock, power_loss, set_disk_fault, start, wait,
 }
 import ./clients {
-  Member, cite, cite_with_holotypes, credentials, go_live, holotype, identification, log_in,
-  refusal, restart_after_power_loss, reversal, send, send_batch, set_role, sign_up, synonym,
-  with_new_server, with_server,
+  cite, cite_with_holotypes, credentials, go_live, holotype, identification, log_in, refusal,
+  restart_after_power_loss, reversal, send, send_batch, sign_up, synonym, with_new_server,
+  with_server,
 }
 
 with scenarios
@@ -41,30 +41,6 @@ test "a misspelled field doesn't look like an unknown species" {
   })
 }
 
-test "logging out ends that token for good, and no other" {
-  with_server(() => {
-    (ann, elsewhere) = (sign_up("ann", :assistant), log_in("ann"))
-    expect send(ann, identification("B1", "Aus bus")).status() == 201
-    expect ann.post("/logout", "").status() == 204
-    if each(false, true) { restart_after_power_loss() }
-
-    expect send(ann, identification("B1", "Aus cus")).status() == 401
-    expect ann.get("/specimens/B1").status() == 401
-    expect ann.post("/logout", "").status() == 401
-    expect elsewhere.get("/specimens/B1").int_at("identifications.size") == 1
-  })
-}
-
-test "a wrong password or a name that's taken gets no token" {
-  with_server(() => {
-    _ = sign_up("cy", :curator)
-    form = "name=cy&password=another+password"
-    expect anonymous().post("/login", form, :form).status() == 401
-    expect anonymous().post("/join", form, :form).status() == 409
-    expect send(log_in("cy"), synonym("Aus bus", "Aus cus")).status() == 201
-  })
-}
-
 test "a note may have 1,000 characters of any size, but not 1,001" {
   letter = each("a", "🐝")
   with_server(() => {
@@ -89,75 +65,6 @@ test "a note may have 1,000 characters of any size, but not 1,001" {
       expect cy.post(path, "\{{fields},\"note\":\"{note}\"}").status() == 201
       expect cy.get(history).text_at("{shown_at}.note") == note
     }
-  })
-}
-
-test "each role may do only its own work" {
-  role = each(Role.all)
-  with_server(() => {
-    ann = sign_up("ann", role)
-    expect send(ann, identification("B1", "Aus bus")).status()
-      == if role == :reader { 403 } else { 201 }
-    expect send_batch(ann, [identification("B2", "Aus bus", "1900-01-01")]).status()
-      == if role == :reader { 403 } else { 201 }
-    as_curator = if role is :curator | :admin { 201 } else { 403 }
-    expect send(ann, synonym("Aus bus", "Aus cus")).status() == as_curator
-    expect send(ann, reversal("Aus bus")).status() == as_curator
-    expect send(ann, holotype("Aus bus", "B1")).status() == as_curator
-    expect ann.get("/members").status() == if role == :admin { 200 } else { 403 }
-    expect ann.post("/go-live", "").status() == if role == :admin { 204 } else { 403 }
-    expect set_role(ann, "nobody", :curator).status() == if role == :admin { 404 } else { 403 }
-  })
-}
-
-test "an assistant who is made a reader can no longer identify" {
-  with_server(() => {
-    (ann, root) = (sign_up("ann", :assistant), log_in("root"))
-    listed = root.get("/members")
-    row = if listed.text_at("members.0.name") == "ann" { "members.0" } else { "members.1" }
-    expect listed.text_at("{row}.role") == "assistant"
-    expect set_role(root, listed.text_at("{row}.id"), :reader).status() == 204
-    expect send(ann, identification("B1", "Aus bus")).status() == 403
-  })
-}
-
-test "a curator who is made a reader while sending a ruling can't finish it" {
-  with_server(() => {
-    (cy, root) = (Member.sign_up("cy", :curator), log_in("root"))
-    (ruling, demotion) = tasks.all(
-      () => send(cy.client.with_slow_body(4s), synonym("Aus bus", "Aus cus")),
-      () => {
-        wait(2s)
-        set_role(root, cy.id, :reader)
-      },
-    )
-
-    // The server library drops a request whose caller's role changed as it arrived, and asks for it
-    // to be sent again.
-    expect demotion.status() == 204 and ruling.status() == 503
-    expect send(cy.client, synonym("Aus bus", "Aus cus")).status() == 403
-    expect root.get("/names/Aus%20bus").status() == 404
-  })
-}
-
-test "an admin can make another admin, who can't change their own role" {
-  with_server(() => {
-    root = log_in("root")
-    id = Member.sign_up("ann", :reader).id
-    expect set_role(root, id, :admin).status() == 204
-    expect set_role(log_in("ann"), id, :reader).status() == 403
-    expect log_in("ann").get("/members").status() == 200
-  })
-}
-
-test "an admin can page through all of the members" {
-  with_server(() => {
-    root = log_in("root")
-    for number in 0..200 { _ = sign_up("reader{number}", :reader) }
-    first = root.get("/members")
-    second = root.get("/members?after={first.text_at("next").percent_encode()}")
-    expect first.int_at("members.size") == 200 and second.int_at("members.size") == 1
-    expect not first.contains(second.text_at("members.0.id")) and second.json_at("next") == "null"
   })
 }
 

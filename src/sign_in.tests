@@ -1,11 +1,39 @@
-// Shutting out someone who has a member's password.
+// Joining, logging in and out, and passwords.
 import json
 import tasks
 import server/scenarios { Reply, TestClient, anonymous, as_user, start }
-import ./clients { log_in, restart_after_power_loss, send, sign_up, synonym, with_server }
+import ./clients {
+  identification, log_in, restart_after_power_loss, send, sign_up, synonym, with_server,
+}
 import ./roles { Role }
 
 with scenarios
+
+test "logging out ends that token for good, and no other" {
+  with_server(() => {
+    (ann, elsewhere) = (sign_up("ann", :assistant), log_in("ann"))
+    expect send(ann, identification("B1", "Aus bus")).status() == 201
+    expect ann.post("/logout", "").status() == 204
+    if each(false, true) { restart_after_power_loss() }
+
+    expect send(ann, identification("B1", "Aus cus")).status() == 401
+    expect ann.get("/specimens/B1").status() == 401
+    expect ann.post("/logout", "").status() == 401
+    expect elsewhere.get("/specimens/B1").int_at("identifications.size") == 1
+  })
+}
+
+test "a wrong password or a name that's taken gets no token" {
+  with_server(() => {
+    _ = sign_up("cy", :curator)
+    form = "name=cy&password=another+password"
+    expect anonymous().post("/login", form, :form).status() == 401
+    expect anonymous().post("/join", form, :form).status() == 409
+    expect send(log_in("cy"), synonym("Aus bus", "Aus cus")).status() == 201
+  })
+}
+
+// ## Changing a password
 
 fn change_password(client: TestClient, from: Str, to: Str) -> Reply {
   client.post("/password", json.object().put("old_password", from).put("new_password", to).finish())
