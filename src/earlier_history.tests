@@ -27,6 +27,37 @@ fn enter_synonyms(cy: TestClient) {
   expect send(cy, synonym(cerifera, mellifica, "1930-01-01")).status() == 201
 }
 
+test "earlier history needs its dates, and answers citations once the catalog is live" {
+  with_new_server(() => {
+    cy = sign_up("cy", :curator)
+    expect send(cy, identification("B1", "Aus bus", "1901-05-01")).text_at("date") == "1901-05-01"
+    for (path, body) in [
+      ("/holotypes", `{"name":"Aus bus","specimen":"B1","date":"1901-05-01"}`),
+      ("/synonyms", `{"name":"Aus bus","synonym_of":"Aus cus","date":"1930-01-01"}`),
+      ("/reversals", `{"name":"Aus bus","date":"1975-01-01"}`),
+    ] {
+      expect cy.post(path, body).status() == 201
+    }
+
+    expect send(cy, synonym("Aus bus", "Aus dus", "1974-12-31")).text_at("error") == "date_closed"
+    expect send(cy, identification("B1", "Aus dus", "2027-03-02")).text_at("error") == "future_date"
+    expect send(cy, identification("B1", "Aus dus")).text_at("error") == "date_needed"
+    expect cite(cy, "specimen", "B1", "2000-01-01").text_at("error") == "not_live"
+    expect send(cy, identification("B1", "Aus dus", "1980-01-01")).status() == 201
+
+    go_live()
+    for (date, name) in [
+      ("1929-12-31", "Aus bus"),
+      ("1930-01-01", "Aus cus"),
+      ("1974-12-31", "Aus cus"),
+      ("1975-01-01", "Aus bus"),
+      ("1980-01-01", "Aus dus"),
+    ] {
+      expect cite(cy, "specimen", "B1", date).text_at("then.accepted_name") == name
+    }
+  })
+}
+
 test "identifications come in any order, and are listed by their dates" {
   with_new_server(() => {
     ann = sign_up("ann", :assistant)
@@ -171,5 +202,31 @@ test "citations follow the records' dates, and not the order that they came in" 
     }
 
     expect refusal(send(cy, identification("ENT 3", mellifica, "1960-01-01"))) == "409 date_closed"
+  })
+}
+
+test "earlier history that arrives as the catalog goes live is in the first answer, or refused" {
+  with_new_server(() => {
+    (cy, rae, root) = (sign_up("cy", :curator), sign_up("rae", :reader), log_in("root"))
+    _ = send(cy, identification("B1", "Aus bus", "1901-05-01"))
+    (record, answer) = simulate(
+      only: [],
+      () => tasks.all(
+        () => send(cy, identification("B1", "Aus cus", "1930-01-01")),
+        () => {
+          _ = root.post("/go-live", "")
+          cite(rae, "specimen", "B1", "1950-01-01")
+        },
+      ),
+    )
+
+    if record.status() == 201 {
+      expect answer.text_at("then.accepted_name") == "Aus cus"
+    } else {
+      expect record.text_at("error") == "date_closed"
+      expect answer.text_at("then.accepted_name") == "Aus bus"
+    }
+
+    expect cite(rae, "specimen", "B1", "1950-01-01").body == answer.body
   })
 }

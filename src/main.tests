@@ -1,234 +1,13 @@
-// These tests run the real server on a simulated network, disk and clock. Each begins on
-// 2027-03-01, just after 09:00 UTC.
-import tasks
-import time
+// Starting the server, and what holds of every route. AGENTS.md says where the other tests are.
 import server/access_test { Customer }
 import server/request_search
-import server/scenarios {
-  anonymous, checkpoint, day, move_clock, power_loss, set_disk_fault, start, wait,
-}
+import server/scenarios { anonymous, power_loss, start }
 import ./clients {
-  cite, cite_with_holotypes, go_live, holotype, identification, log_in, restart_after_power_loss,
-  reversal, send, send_batch, sign_up, synonym, with_new_server, with_server,
+  cite, cite_with_holotypes, holotype, identification, log_in, reversal, send, send_batch, sign_up,
+  synonym, with_server,
 }
 
 with scenarios
-
-test "a clock that was set back can't put records out of order" {
-  with_server(() => {
-    ann = sign_up("ann", :assistant)
-    expect send(ann, identification("B1", "Aus bus")).status() == 201
-    move_clock(-10h)
-    expect send(ann, identification("B1", "Aus cus")).text_at("error") == "date_closed"
-    move_clock(10h)
-    expect send(ann, identification("B1", "Aus cus")).status() == 201
-  })
-}
-
-test "a cited name resolves through the rulings of its date, whatever came later" {
-  with_server(() => {
-    (cy, rae) = (sign_up("cy", :curator), sign_up("rae", :reader))
-    _ = send(cy, synonym("Aus bus", "Aus cus"))
-    move_clock(day)
-    _ = send(cy, synonym("Aus cus", "Aus dus"))
-    move_clock(day)
-    expect cite(rae, "name", "Aus bus", "2027-03-01").body
-      == [
-        `{"then":{"accepted_name":"Aus cus","chain":["Aus bus","Aus cus"]},`,
-        `"now":{"accepted_name":"Aus dus","chain":["Aus bus","Aus cus","Aus dus"]},`,
-        `"is_final":true}`,
-      ].join("")
-
-    _ = send(cy, reversal("Aus bus"))
-    answer = cite(rae, "name", "Aus bus", "2027-03-02")
-    expect answer.text_at("then.accepted_name") == "Aus dus"
-    expect answer.text_at("now.accepted_name") == "Aus bus"
-    expect cite(rae, "name", "Aus dus", "2027-03-01").json_at("then") == "null"
-  })
-}
-
-test "a cited specimen resolves through the identification of its date" {
-  with_server(() => {
-    cy = sign_up("cy", :curator)
-    _ = send(cy, identification("B1", "Aus bus"))
-    _ = send(cy, synonym("Aus bus", "Aus cus"))
-    move_clock(day)
-    _ = send(cy, identification("B1", "Xus yus"))
-
-    answer = cite(cy, "specimen", "b1", "2027-03-01")
-    expect answer.json_at("then.chain") == `["Aus bus","Aus cus"]`
-    expect answer.text_at("now.accepted_name") == "Xus yus"
-    expect cite(cy, "specimen", "B1", "2027-02-28").json_at("then") == "null"
-  })
-}
-
-test "today's answer isn't final, and tomorrow has none" {
-  with_server(() => {
-    cy = sign_up("cy", :curator)
-    _ = send(cy, identification("B1", "Aus bus"))
-    expect cite(cy, "specimen", "B1", "2027-03-01").json_at("is_final") == "false"
-    future = each("2027-03-02", "9999-12-31")
-    expect cite(cy, "specimen", "B1", future).text_at("error") == "future_date"
-    expect send(cy, identification("B1", "Aus cus")).status() == 201
-  })
-}
-
-test "a citation needs one known subject and a real date" {
-  with_server(() => {
-    rae = sign_up("rae", :reader)
-    expect cite(anonymous(), "name", "Aus bus", "2027-02-28").status() == 401
-    expect cite(rae, each("name", "specimen"), "Aus bus", "2027-02-28").status() == 404
-    expect cite(rae, "name", "Aus bus", "2027-02-29").status() == 400
-    expect rae.post("/citations", `{"date":"2027-02-28"}`).status() == 400
-    both = `{"name":"Aus bus","specimen":"B1","date":"2027-02-28"}`
-    expect rae.post("/citations", both).status() == 400
-  })
-}
-
-test "a final answer outlasts a power failure and a clock that's set back" {
-  with_server(() => {
-    cy = sign_up("cy", :curator)
-    _ = send(cy, identification("B1", "Aus bus"))
-    move_clock(day)
-    answer = cite(cy, "specimen", "B1", "2027-03-01")
-    expect answer.json_at("is_final") == "true"
-
-    restart_after_power_loss()
-    move_clock(-day)
-    expect send(cy, synonym("Aus bus", "Aus cus")).text_at("error") == "date_closed"
-    expect cite(cy, "specimen", "B1", "2027-03-01").body == answer.body
-  })
-}
-
-test "citing a day closes no later one" {
-  with_server(() => {
-    cy = sign_up("cy", :curator)
-    _ = send(cy, identification("B1", "Aus bus"))
-    move_clock(day * 2)
-    expect cite(cy, "specimen", "B1", "2027-03-01").json_at("is_final") == "true"
-    move_clock(-day)
-    expect send(cy, identification("B1", "Aus cus")).text_at("date") == "2027-03-02"
-  })
-}
-
-test "whatever fails as a past day is first cited, an answer that was given stands" {
-  with_server(() => {
-    (cy, rae) = (sign_up("cy", :curator), sign_up("rae", :reader))
-    _ = send(cy, identification("B1", "Aus bus"))
-    move_clock(day)
-    replies = simulate(() => tasks.map_index(2, _ => cite(rae, "specimen", "B1", "2027-03-01")))
-
-    restart_after_power_loss()
-    move_clock(-day)
-    ruling = send(cy, synonym("Aus bus", "Aus cus"))
-    for reply in replies {
-      if reply.end is :status(200) {
-        expect reply.json_at("is_final") == "true" and ruling.text_at("error") == "date_closed"
-        expect cite(rae, "specimen", "B1", "2027-03-01").body == reply.body
-      }
-    }
-  })
-}
-
-test "a record that's still being saved at midnight is part of that day's answer" {
-  with_server(() => {
-    (cy, rae) = (sign_up("cy", :curator), sign_up("rae", :reader))
-    _ = send(cy, identification("B1", "Aus bus"))
-    move_clock(
-      (time.parse("2027-03-01T23:59:59Z") else panic("a real time"))
-        - Moment.from_ms(checkpoint().at)
-    )
-    set_disk_fault(:slow(3s))
-    (ruling, answer) = tasks.all(
-      () => send(cy, synonym("Aus bus", "Aus cus")),
-      () => {
-        wait(2s)
-        cite(rae, "specimen", "B1", "2027-03-01")
-      },
-    )
-
-    expect ruling.text_at("date") == "2027-03-01"
-    expect answer.text_at("then.accepted_name") == "Aus cus"
-    expect answer.json_at("is_final") == "true"
-  })
-}
-
-test "earlier history needs its dates, and answers citations once the catalog is live" {
-  with_new_server(() => {
-    cy = sign_up("cy", :curator)
-    expect send(cy, identification("B1", "Aus bus", "1901-05-01")).text_at("date") == "1901-05-01"
-    for (path, body) in [
-      ("/holotypes", `{"name":"Aus bus","specimen":"B1","date":"1901-05-01"}`),
-      ("/synonyms", `{"name":"Aus bus","synonym_of":"Aus cus","date":"1930-01-01"}`),
-      ("/reversals", `{"name":"Aus bus","date":"1975-01-01"}`),
-    ] {
-      expect cy.post(path, body).status() == 201
-    }
-
-    expect send(cy, synonym("Aus bus", "Aus dus", "1974-12-31")).text_at("error") == "date_closed"
-    expect send(cy, identification("B1", "Aus dus", "2027-03-02")).text_at("error") == "future_date"
-    expect send(cy, identification("B1", "Aus dus")).text_at("error") == "date_needed"
-    expect cite(cy, "specimen", "B1", "2000-01-01").text_at("error") == "not_live"
-    expect send(cy, identification("B1", "Aus dus", "1980-01-01")).status() == 201
-
-    go_live()
-    for (date, name) in [
-      ("1929-12-31", "Aus bus"),
-      ("1930-01-01", "Aus cus"),
-      ("1974-12-31", "Aus cus"),
-      ("1975-01-01", "Aus bus"),
-      ("1980-01-01", "Aus dus"),
-    ] {
-      expect cite(cy, "specimen", "B1", date).text_at("then.accepted_name") == name
-    }
-  })
-}
-
-test "earlier history that arrives as the catalog goes live is in the first answer, or refused" {
-  with_new_server(() => {
-    (cy, rae, root) = (sign_up("cy", :curator), sign_up("rae", :reader), log_in("root"))
-    _ = send(cy, identification("B1", "Aus bus", "1901-05-01"))
-    (record, answer) = simulate(
-      only: [],
-      () => tasks.all(
-        () => send(cy, identification("B1", "Aus cus", "1930-01-01")),
-        () => {
-          _ = root.post("/go-live", "")
-          cite(rae, "specimen", "B1", "1950-01-01")
-        },
-      ),
-    )
-
-    if record.status() == 201 {
-      expect answer.text_at("then.accepted_name") == "Aus cus"
-    } else {
-      expect record.text_at("error") == "date_closed"
-      expect answer.text_at("then.accepted_name") == "Aus bus"
-    }
-
-    expect cite(rae, "specimen", "B1", "1950-01-01").body == answer.body
-  })
-}
-
-test "a clock that's set back can't add to the earlier history once the catalog is live" {
-  with_new_server(() => {
-    _ = send(sign_up("cy", :curator), identification("B1", "Aus bus", "1980-01-01"))
-    go_live()
-
-    // The machine starts again with its clock wrong, before anything else is recorded or cited.
-    power_loss()
-    error = day * each(1, 3_650)
-    move_clock(-error)
-    start([])
-    record = send(log_in("cy"), identification("B1", "Aus cus"))
-    move_clock(error)
-
-    cy = log_in("cy")
-    expect cite(cy, "specimen", "B1", "2027-02-28").text_at("then.accepted_name") == "Aus bus"
-    expect record.text_at("error") == "date_closed"
-    expect send(cy, identification("B1", "Aus cus")).text_at("date") == "2027-03-01"
-  })
-}
 
 // slow/older_builds.sh shows that this row is what they refuse.
 test "whatever fails as the server first starts, it shuts out older builds before it answers" {
