@@ -11,35 +11,19 @@ with scenarios
 type Species = alba | nigra | rubra | flava
 type Pinned = first | second
 
-type Step =
-  | identify(Pinned, Species)
-  | declare(Species, Species)
-  | reverse_ruling(Species)
-  | typify(Species, Pinned)
-  // While earlier history is entered, these two change the date that's sent. After that, they move
-  // the server's clock.
-  | next_day
-  | previous_day
-  | cite_yesterday
-  | power_cut
-
-type Steps = List<Step> where it.size <= 24
-
-// The steps that a batch can hold.
 type Record =
   | identify(Pinned, Species)
   | declare(Species, Species)
   | reverse_ruling(Species)
   | typify(Species, Pinned)
 
-fn Record.step(self) -> Step {
-  match self {
-    :identify(specimen, species) => :identify(specimen, species)
-    :declare(junior, senior) => :declare(junior, senior)
-    :reverse_ruling(species) => :reverse_ruling(species)
-    :typify(species, specimen) => :typify(species, specimen)
-  }
-}
+// While earlier history is entered, the first two change the date that's sent. After that, they
+// move the server's clock.
+type Event = next_day | previous_day | cite_yesterday | power_cut
+
+// The events share one case, so that they don't crowd the records out of generated steps.
+type Step = record(Record) | event(Event)
+type Steps = List<Step> where it.size <= 24
 
 // This is counted from the day on which the batch is sent.
 type DrawerDay = Int where -5 <= it <= 1
@@ -73,8 +57,8 @@ fn Snapshot.chain(self, species: Species) -> List<Species>? {
 fn Snapshot.has_a_loop(self) -> Bool { Species.all.any(species => @chain(species) is none) }
 
 fn Snapshot.apply(edit self, entry: Entry) {
-  if rules_on(entry.step) is some(species) { @decided_in[:name(species)] = entry.change }
-  match entry.step {
+  if rules_on(entry.record) is some(species) { @decided_in[:name(species)] = entry.change }
+  match entry.record {
     :identify(specimen, species) => {
       @identified_as[specimen] = species
       @decided_in[:specimen(specimen)] = entry.change
@@ -85,12 +69,11 @@ fn Snapshot.apply(edit self, entry: Entry) {
       @defined_by[species] = specimen
       if entry.old_names.has(species) { @late_in[species] = entry.change }
     }
-    else => {}
   }
 }
 
-fn mentioned(step: Step) -> List<Species> {
-  match step {
+fn mentioned(record: Record) -> List<Species> {
+  match record {
     :identify(_, species) => [species]
     :declare(junior, senior) => [junior, senior]
     else => []
@@ -104,7 +87,7 @@ fn date_of(day_number: Int) -> Text {
 }
 
 data Entry {
-  step: Step,
+  record: Record,
   day: Int,
   by: Text,
   note: Text,
@@ -147,7 +130,7 @@ fn Model.evening_of(self, day_number: Int) -> Snapshot {
   for entry in @entries {
     if entry.day > day_number { continue }
     snapshot.apply(entry)
-    snapshot.known.extend(mentioned(entry.step).filter(it => not entry.old_names.has(it)))
+    snapshot.known.extend(mentioned(entry.record).filter(it => not entry.old_names.has(it)))
   }
 
   snapshot
@@ -156,8 +139,8 @@ fn Model.evening_of(self, day_number: Int) -> Snapshot {
 // Every holotype shows now, late or not.
 fn Model.now(self) -> Snapshot { Snapshot { ..@evening_of(Int.max_value()), late_in: Map() } }
 
-fn rules_on(step: Step) -> Species? {
-  match step {
+fn rules_on(record: Record) -> Species? {
+  match record {
     :declare(species, _) | :reverse_ruling(species) => species
     else => none
   }
@@ -167,13 +150,13 @@ fn rules_on(step: Step) -> Species? {
 fn Model.refusal(self, new: Entry, today: Int) -> Text? {
   if new.day > today { return "400 future_date" }
   if @is_closed(new.day) { return "409 date_closed" }
-  if rules_on(new.step) is some(species)
-      and @entries.any(entry => rules_on(entry.step) == species and entry.day > new.day) {
+  if rules_on(new.record) is some(species)
+      and @entries.any(entry => rules_on(entry.record) == species and entry.day > new.day) {
     return "409 date_closed"
   }
 
   evening = @evening_of(new.day)
-  match new.step {
+  match new.record {
     :declare(junior, _) => {
       if evening.gives_way_to.has(junior) { return "409 already_a_synonym" }
       var tried = copy self
@@ -189,7 +172,7 @@ fn Model.refusal(self, new: Entry, today: Int) -> Text? {
     :typify(species, specimen) => {
       if not evening.known.has(species) { return "404 unknown_name" }
       if not evening.identified_as.has(specimen) { return "404 unknown_specimen" }
-      if @entries.any(entry => entry.step is :typify(defined, _) and defined == species) {
+      if @entries.any(entry => entry.record is :typify(defined, _) and defined == species) {
         return "409 has_a_holotype"
       }
     }
@@ -206,9 +189,9 @@ fn Model.add_batch(edit self, batch: [Entry]) -> Text? {
   // The earlier history's rules apply, under which any mention puts a name on record.
   var tried = Model { ..self, is_live: false }
   for position, entry in batch {
-    is_old = match entry.step {
+    is_old = match entry.record {
       :identify(specimen, _) => before.identified_as.has(specimen)
-      else => rules_on(entry.step) is some(species) and before.known.has(species)
+      else => rules_on(entry.record) is some(species) and before.known.has(species)
     }
 
     if is_old { return "409 already_on_record at {position}" }
@@ -272,7 +255,7 @@ fn Entry.shown(self, field: Str, value: Str) -> Text {
 fn Model.specimen_history(self, specimen: Pinned) -> Text? {
   var shown = List<Text>()
   for entry in @entries {
-    if entry.step is :identify(id, species) and id == specimen {
+    if entry.record is :identify(id, species) and id == specimen {
       shown.push(entry.shown("name", json.quote(spelled(species))))
     }
   }
@@ -285,7 +268,7 @@ fn Model.name_history(self, species: Species) -> Text? {
   since = (try @entries.first_where(entry => @evening_of(entry.day).known.has(species))).day
   var holotype = "null", rulings = List<Text>()
   for entry in @entries {
-    match entry.step {
+    match entry.record {
       :declare(junior, senior) if junior == species =>
         rulings.push(entry.shown("synonym_of", json.quote(spelled(senior))))
       :reverse_ruling(junior) if junior == species =>
@@ -353,20 +336,19 @@ fn Model.compare_histories(self, client: TestClient) {
 }
 
 fn Entry.request(self, date: Str?) -> TestRecord {
-  record = match @step {
+  record = match @record {
     :identify(specimen, species) => clients.identification(specimen.name, spelled(species), date)
     :declare(junior, senior) => clients.synonym(spelled(junior), spelled(senior), date)
     :reverse_ruling(species) => clients.reversal(spelled(species), date)
     :typify(species, specimen) => clients.holotype(spelled(species), specimen.name, date)
-    else => panic("only records are sent")
   }
 
   record.with_note(@note)
 }
 
 // Sends a record, which the server has to accept just when the model does.
-fn Model.record(edit self, curator: TestClient, step: Step, note: Str) {
-  entry = Entry { step, day: @day, by: curator.name, note, change: @entries.size }
+fn Model.send(edit self, curator: TestClient, record: Record, note: Str) {
+  entry = Entry { record, day: @day, by: curator.name, note, change: @entries.size }
   reply = clients.send(curator, entry.request(if @is_live { none } else { date_of(@day) }))
   if @refusal(entry, today: if @is_live { @day } else { 0 }) is some(expected) {
     expect clients.refusal(reply) == expected
@@ -411,7 +393,7 @@ fn Model.send_batch(edit self, curator: TestClient, batch: [Entry]) -> Bool {
 fn Model.bring_in(edit self, curator: TestClient, drawer: [(DrawerDay, Record)]) {
   var batch = List<Entry>()
   for index, (day, record) in drawer {
-    entry = Entry { step: record.step(), day: @day + day, by: curator.name, note: "label {index}" }
+    entry = Entry { record, day: @day + day, by: curator.name, note: "label {index}" }
     var tried = copy self
     if tried.add_batch(batch + [entry]) is none {
       batch.push(entry)
@@ -430,12 +412,11 @@ fn Model.move_by(edit self, days: Int) {
 
 fn Model.take_step(edit self, curator: TestClient, step: Step, note: Str) {
   match step {
-    :identify(_, _) | :declare(_, _) | :reverse_ruling(_) | :typify(_, _) =>
-      @record(curator, step, note)
-    :next_day => @move_by(1)
-    :previous_day => @move_by(-1)
-    :cite_yesterday => @compare_citations(curator, @day - 1)
-    :power_cut => clients.restart_after_power_loss()
+    :record(record) => @send(curator, record, note)
+    :event(:next_day) => @move_by(1)
+    :event(:previous_day) => @move_by(-1)
+    :event(:cite_yesterday) => @compare_citations(curator, @day - 1)
+    :event(:power_cut) => clients.restart_after_power_loss()
   }
 }
 
@@ -474,12 +455,12 @@ fn compare(earlier: [Step], steps: [Step], drawers: [(Labels, FewSteps)] = []) {
   })
 }
 
-test "the server agrees with a snapshot of each day" (steps: Steps) {
+test "a live catalog's answers match the model's" (steps: Steps) {
   set_time_limit(120s)
   compare([], steps)
 }
 
-test "the server agrees with them after its earlier history is entered" (
+test "answers match the model's after an earlier history is entered" (
   earlier: Steps,
   steps: Steps,
 ) {
@@ -494,8 +475,9 @@ type Shuffled<T> = List<(PastDay, T)> where 16 <= it.size <= 32
 fn on_their_days(dated: [(PastDay, Step)]) -> List<Step> {
   var steps = List<Step>(), day = first_day
   for (wanted, step) in dated {
-    if step is :next_day | :previous_day { continue }
-    steps.grow_by((wanted - day).abs(), if day < wanted { :next_day } else { :previous_day })
+    if step is :event(:next_day | :previous_day) { continue }
+    toward: Event = if day < wanted { :next_day } else { :previous_day }
+    steps.grow_by((wanted - day).abs(), :event(toward))
     steps.push(step)
     day = wanted
   }
@@ -503,7 +485,7 @@ fn on_their_days(dated: [(PastDay, Step)]) -> List<Step> {
   steps
 }
 
-test "the server agrees with them whatever order its earlier history comes in" (
+test "answers match the model's whatever order the earlier history comes in" (
   earlier: Shuffled<Step>,
 ) {
   set_time_limit(120s)
@@ -511,18 +493,24 @@ test "the server agrees with them whatever order its earlier history comes in" (
 }
 
 // A loop that begins on a later day takes several rulings, which a mix of steps seldom has.
-test "the server agrees with them whatever order its earlier rulings come in" (
+test "answers match the model's whatever order the earlier rulings come in" (
   rulings: Shuffled<(Species, Species?)>,
 ) {
   set_time_limit(120s)
   earlier = rulings.map(((day, (name, senior))) => {
-    (day, if senior is some(other) { Step.declare(name, other) } else { Step.reverse_ruling(name) })
+    ruling: Record = if senior is some(other) {
+      :declare(name, other)
+    } else {
+      :reverse_ruling(name)
+    }
+
+    (day, Step.record(ruling))
   })
 
   compare(on_their_days(earlier), [])
 }
 
-test "the server agrees with them when drawers are brought in after it's live" (
+test "answers match the model's when drawers are brought into a live catalog" (
   earlier: FewSteps,
   steps: FewSteps,
   first: (Drawer, FewSteps),
@@ -532,7 +520,7 @@ test "the server agrees with them when drawers are brought in after it's live" (
   compare(earlier, steps, [first, second])
 }
 
-test "the server agrees with them on each ruling that a drawer could end with" {
+test "answers match the model's for each ruling that a drawer could end with" {
   set_time_limit(120s)
   rulings: List<(DrawerDay, Record)> = [
     (-4, :declare(:alba, :nigra)),
@@ -542,19 +530,23 @@ test "the server agrees with them on each ruling that a drawer could end with" {
   ]
 
   // The chain ends at a new name, or goes on to an old one.
-  earlier: List<Step> = if each(false, true) { [:identify(:first, :flava)] } else { [] }
+  earlier: List<Step> = if each(false, true) { [:record(:identify(:first, :flava))] } else { [] }
   (name, day) = (each(Species.all), each(-5..0))
   last = Species.all.map(it => Record.declare(name, it)) + [Record.reverse_ruling(name)]
   compare(earlier, [], [(rulings + [(day, each(last))], [])])
 }
 
-test "the server agrees with them on a late holotype, whatever comes before and after it" {
+test "answers match the model's for a late holotype, whatever comes before and after it" {
   set_time_limit(120s)
-  earlier: List<Step> = [:identify(:first, :alba), :declare(:alba, :nigra)]
+  earlier: List<Step> = [:record(:identify(:first, :alba)), :record(:declare(:alba, :nigra))]
   typified: Labels = [(-2, :typify(:nigra, :first))]
   others: Labels = [(-4, :identify(:second, :rubra)), (-3, :declare(:rubra, :alba))]
-  between =
-    each(Step.identify(:first, :nigra), :declare(:nigra, :flava), :reverse_ruling(:alba), :next_day)
+  between = each(
+    Step.record(:identify(:first, :nigra)),
+    :record(:declare(:nigra, :flava)),
+    :record(:reverse_ruling(:alba)),
+    :event(:next_day),
+  )
 
   // The other records come in an earlier batch, the same one or a later one.
   drawers: List<(Labels, FewSteps)> = match each(0..3) {
@@ -567,9 +559,9 @@ test "the server agrees with them on a late holotype, whatever comes before and 
 }
 
 test "two names can swap places over time, or within a day" {
-  there: List<Step> = [:identify(:first, :alba), :declare(:alba, :nigra)]
-  back: List<Step> = [:reverse_ruling(:alba), :declare(:nigra, :alba)]
-  steps = there + [each(Step.power_cut, Step.next_day)] + back + [:next_day]
+  there: List<Step> = [:record(:identify(:first, :alba)), :record(:declare(:alba, :nigra))]
+  back: List<Step> = [:record(:reverse_ruling(:alba)), :record(:declare(:nigra, :alba))]
+  steps = there + [:event(each(Event.power_cut, :next_day))] + back + [:event(:next_day)]
 
   // The catalog goes live at each point in turn.
   split = each(0..=steps.size)
@@ -577,9 +569,15 @@ test "two names can swap places over time, or within a day" {
 }
 
 test "a final answer is still given when the clock is set back to before its date" {
-  cited: List<Step> = [:identify(:first, :alba), :next_day, :cite_yesterday]
-  compare(
-    [],
-    cited + [:previous_day, :declare(:alba, :nigra), :previous_day, :identify(:first, :rubra)],
-  )
+  steps: List<Step> = [
+    :record(:identify(:first, :alba)),
+    :event(:next_day),
+    :event(:cite_yesterday),
+    :event(:previous_day),
+    :record(:declare(:alba, :nigra)),
+    :event(:previous_day),
+    :record(:identify(:first, :rubra)),
+  ]
+
+  compare([], steps)
 }
