@@ -1,15 +1,15 @@
 // Sends the built server the largest batches, and those whose checks take the longest. It then
 // cites the long chain that they made, with its holotypes.
-import exec
 import json { Json }
 import web
-import ./built { log_in_as_admin, long_name, start }
+import ./built {
+  cite, go_live, log_in_as_admin, long_name, post, restart_after_kill, start, stop_cleanly,
+}
 
 data Summary is Json { records: Int, new_names: List<Text>, new_specimens: List<Text> }
-data Meaning { chain: List<Text>, holotypes: List<Text?> = [] }
-data Answer is Json { then: Meaning, now: Meaning }
 
 const most = 2_000
+const date = "1900-01-01"
 
 // These take over a second to check, and 2,000 take twice as long. On a machine that's overloaded,
 // that would come too near a request's 30 s.
@@ -19,39 +19,22 @@ const slow_links = 1_400
 fn name(batch: Int, number: Int) -> Text { long_name(batch * 10_000 + number) }
 
 fn record(kind: Str, name: Str, field: Str, value: Str) -> Text {
-  json.object()
-    .put("kind", kind)
-    .put("name", name)
-    .put(field, value)
-    .put("date", "1900-01-01")
-    .finish()
+  json.object().put("kind", kind).put("name", name).put(field, value).put("date", date).finish()
 }
 
 fn synonym(junior: Str, senior: Str) -> Text { record("synonym", junior, "synonym_of", senior) }
 
-// This fails if the batch is refused.
 fn send(api: web.Client, key: Str, records: [Text]) -> Summary {
   body = "\{\"records\":[{records.join(",")}]}"
-  request = web.Request {
-    method: "POST",
-    headers: [("idempotency-key", key)],
-    body: :bytes("application/json", body.bytes),
-    // The server limits a batch's CPU time, and this shares a machine with other scripts.
-    timeout: 60s,
-  }
 
-  json.decode<Summary>(api.request("/batches", request).body)
-}
-
-fn cite_in_1900(api: web.Client, kind: Str, subject: Str) -> Answer {
-  citation = json.object().put(kind, subject).put("date", "1900-01-01").put("with_holotypes", true)
-  api.post_json<Answer>("/citations", citation.finish())
+  // The server limits a batch's CPU time, and this shares a machine with other scripts.
+  json.decode<Summary>(post(api, "/batches", body, key: key, timeout: 60s))
 }
 
 fn main() {
   var server = start()
   api = log_in_as_admin()
-  _ = api.request("/go-live", web.Request { method: "POST" })
+  go_live(api)
 
   // This has the largest reply, which has to be kept for a retry.
   pairs = List.filled_by(most, i => synonym(name(0, i), name(0, most + i)))
@@ -85,22 +68,20 @@ fn main() {
   )
   _ = send(api, "label", [record("identification", name(2, 0), "specimen", "ENT 1")])
 
-  _ = exec.stop(server, :kill, 0s)
-  server = start()
+  server = restart_after_kill(server)
   if send(api, "pairs", pairs) != first { panic("a retry got another reply") }
-  citation = json.object().put("name", name(2, 0)).put("date", "1900-01-01").finish()
-  if api.post_json<Answer>("/citations", citation).then.chain.size != slow_links + most + 1 {
+  if cite(api, "name", name(2, 0), date).then.chain.size != slow_links + most + 1 {
     panic("the answer is wrong after a restart")
   }
 
   without: List<Text?> = List.filled(slow_links + 1, none)
   typified = without + List.filled(most, some(specimen))
-  by_name = cite_in_1900(api, "name", name(2, 0))
-  if cite_in_1900(api, "specimen", "ENT 1").then.holotypes != typified
+  by_name = cite(api, "name", name(2, 0), date, with_holotypes: true)
+  if cite(api, "specimen", "ENT 1", date, with_holotypes: true).then.holotypes != typified
       or by_name.then.holotypes.any(it => it is not none)
       or by_name.now.holotypes != typified {
     panic("the holotypes are wrong after a restart")
   }
 
-  if exec.stop(server, :term, 10s) is not :exited(0) { panic("the server didn't stop cleanly") }
+  stop_cleanly(server)
 }

@@ -1,32 +1,17 @@
 // Enters a large collection's earlier history from one account, with its years in no order, and
 // with an Idempotency-Key on each record, as README.md advises.
-import exec
 import json
 import tasks
 import web
-import ./built { log_in_as_admin, start }
+import ./built { log_in_as_admin, post, species, start, stop_cleanly }
 
 // Each has one record of each of the four kinds.
 const specimens = 30_000
 
-// A different name for each number.
-fn species(number: Int) -> Text {
-  var name = "Aus "
-  for digit in "{number}".bytes { name.push(digit - '0' + 'a') }
-  name
-}
-
 fn record(api: web.Client, path: Url, kind: Str, number: Int, fields: [(Text, Text)]) {
   var body = Map.of_pairs(fields)
   body["date"] = "{1800 + number * 73 % 200}-01-01"
-  encoded = json.encode(body)
-  request = web.Request {
-    method: "POST",
-    headers: [("idempotency-key", "{kind}-{number}")],
-    body: :bytes("application/json", encoded.bytes),
-  }
-
-  _ = api.request(path, request)  // This fails if the record is refused.
+  _ = post(api, path, json.encode(body), key: "{kind}-{number}")
 }
 
 fn enter(api: web.Client, number: Int) {
@@ -53,5 +38,5 @@ fn main() {
     }
   }
 
-  if exec.stop(server, :term, 10s) is not :exited(0) { panic("the server didn't stop cleanly") }
+  stop_cleanly(server)
 }
