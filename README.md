@@ -1,36 +1,46 @@
 # Specimen Name History
 
-An HTTP service where curators track the changing names of insect specimens, and readers find out what a cited name meant on the date it was used.
+In a museum's insect collection, the name on a specimen can change as opinion does. This HTTP service keeps that history. Curators record each change, and a reader who meets a name or a specimen in an old publication can ask what it meant on that date, and what it's called now.
 
-## Running it
+The history is called the **catalog**, and it has four kinds of record:
+- An **identification** says that a specimen belongs to a named species.
+- A **synonym** is a name that a curator has ruled to mean the same species as another, so it gives way to that name. A name that gives way to no other is **accepted**.
+- A **reversal** makes a synonym an accepted name again. Synonyms and reversals are both called **rulings**.
+- A **holotype** is the single specimen that defines a name.
+
+Records are never edited, so a correction is a later record. A name or a specimen is **on record** once a record mentions it. A reader's question is called a **citation**.
+
+## A first example
+Build the server and start it. The example makes changes that can't be undone, so this gives it a throwaway folder for its data:
+
     stet build
-    ADMIN_NAME=root ADMIN_PASSWORD='a long password' tmp/main
+    DATA=$(mktemp -d) ADMIN_NAME=root ADMIN_PASSWORD='a long password' tmp/main
 
-Those two settings make the first admin. It listens on `HOST` and `PORT` (127.0.0.1:8080), and keeps its data in `DATA` (data/). Once it's deployed, set `HOSTS` to the names that it's called by.
-
-A new catalog first takes the collection's **earlier history**. Each record then needs a `date`, and you can work drawer by drawer:
-- Identifications come in any order. The one with the latest date stands, and within a day the last one entered. A specimen's history is listed in that order, oldest first.
-- Each name's own rulings come oldest first. A synonym or a reversal that's dated before that name's last ruling gets `date_closed`.
-- A synonym gets `synonym_loop` if it would make a loop on its own date or any later one, given the rulings entered so far. So **enter related names' rulings oldest first,** or a sound one may be refused for want of a reversal that you haven't entered yet.
-- A holotype comes in any order, but its name and specimen have to be on record by its date.
-
-An admin then makes the catalog **live**, which can't be undone. From then on it answers citations, and a record takes effect on the day that it's entered, unless it comes in a batch (below). If there's no earlier history, go live at once.
+In another terminal, log in as that admin. This needs curl 7.82 or later, and defines a `post` command that sends your token with each request:
 
     url=127.0.0.1:8080
     token=$(curl -s $url/login --json '{"name":"root","password":"a long password"}' | sed 's/.*"token":"\([^"]*\)".*/\1/')
     post() { curl -s $url$1 -H "Authorization: Bearer $token" --json "$2"; echo; }
 
+A new catalog first takes the collection's **earlier history**. Record that the specimen ENT 44 was identified as Apis mellifica in 1901, and became that name's holotype. Then make the catalog **live**, which ends the earlier history and lets it answer citations:
+
     post /identifications '{"specimen":"ENT 44","name":"Apis mellifica","date":"1901-05-01"}'
     post /holotypes '{"name":"Apis mellifica","specimen":"ENT 44","date":"1901-05-01"}'
     post /go-live ''
+
+Today a curator rules that Apis mellifica is a synonym of Apis mellifera. A reader then asks about a paper of 1950 that cites ENT 44:
+
     post /synonyms '{"name":"Apis mellifica","synonym_of":"Apis mellifera","note":"The older name."}'
     post /citations '{"specimen":"ENT 44","date":"1950-06-30"}'
 
-The last one prints:
+Each record's reply is the date on which it takes effect. The citation prints:
 
     {"then":{"accepted_name":"Apis mellifica","chain":["Apis mellifica"]},"now":{"accepted_name":"Apis mellifera","chain":["Apis mellifica","Apis mellifera"]},"is_final":true}
 
-`chain` runs from the cited name, or the specimen's identification, to the accepted name. `then` is null if the subject wasn't yet on record. `is_final` is true for any day that's over, in UTC.
+So the specimen was Apis mellifica then, and is Apis mellifera now. To cite a name, send `name` in place of `specimen`.
+- `chain` runs from the cited name, or the specimen's identification, through any synonyms to the accepted name.
+- `then` is null if the name or specimen wasn't yet on record.
+- `is_final` says that `then` will never change. It's true for any day that's over, in UTC. Such a day is **closed**, which means that it takes no more records that could change the answer.
 
 To get the specimens that define those names too, add `with_holotypes`:
 
@@ -40,14 +50,47 @@ That prints:
 
     {"then":{"accepted_name":"Apis mellifica","chain":["Apis mellifica"],"holotypes":["ENT 44"]},"now":{"accepted_name":"Apis mellifera","chain":["Apis mellifica","Apis mellifera"],"holotypes":["ENT 44",null]},"is_final":true}
 
-`holotypes` has the number of each name's own holotype, in the order of `chain`, or null if it has none. `now` always shows a name's holotype. In `then` it counts from its record's date, and **a null there can also mean a late holotype** (below).
+`holotypes` has the number of each name's own holotype, in the order of `chain`, or null if it has none. `now` always shows a name's holotype. In `then` it counts from its record's date, and **a null there can also mean that it was entered late,** as "Bringing in a drawer's old labels" explains.
+
+## Setting up your own catalog
+Start the server as in the example, with a password of your own and a lasting folder for its data. It reads these environment variables:
+
+| Variable | Default | What it sets |
+|-|-|-|
+| `ADMIN_NAME`, `ADMIN_PASSWORD` | | The first admin's name and password |
+| `DATA` | data | The folder that holds its data |
+| `HOST`, `PORT` | 127.0.0.1, 8080 | Where it listens |
+| `HOSTS` | | The names that it's called by, once it's deployed |
+
+Everyone else joins as a reader, and an admin gives the assistants and curators their roles (see "Routes").
+
+Next, enter the earlier history, in which each record needs a `date`. You can work drawer by drawer, within these rules:
+- Identifications come in any order. The one with the latest date stands, and within a day the last one entered. A specimen's history is listed in that order, oldest first.
+- A holotype comes in any order, but its name and specimen have to be on record by its date.
+- Each name's own rulings come oldest first. One that's dated before that name's last ruling gets `date_closed`.
+- A synonym gets `synonym_loop` if it would make a name give way to itself, on its own date or any later one, given the rulings entered so far.
+
+**Enter related names' rulings oldest first. A past synonymy that would make a loop with a later ruling that's already entered can't be entered at all, even if it was reversed in time.** Suppose that Apis mellifera gave way to Apis mellifica from 1880 to 1890, and mellifica has given way to mellifera since 1900. Entered oldest first, all three rulings are accepted. But once the ruling of 1900 is in, the synonym of 1880 gets `synonym_loop`, and its reversal gets `not_a_synonym`. Citations for 1885 then leave that synonymy out. The only remedy is to restore an earlier backup, or to start again with an empty folder.
+
+When the history is in, an admin makes the catalog live, which can't be undone. From then on, a record takes effect on the day that it's entered, unless it comes in a batch (below). If there's no earlier history, go live at once.
+
+## Writing a name
+Write just the genus, the species and any subspecies. The catalog knows a name only by its spelling, so a stray word makes another name, with rulings and a holotype of its own.
+
+**Leave out the author,** who is the person that published the name. A record gets 400 if a name's third word has a capital, as in "Apis mellifica Linnaeus", unless the name has no lower-case letter at all. So write a subspecies in lower case. Citations and histories ignore case. These authors aren't caught:
+- One in lower case, as in "Apis mellifica linnaeus".
+- One in a name that's all capitals, as in "APIS MELLIFICA LINNAEUS".
+- One that isn't the third word, as in "Apis Linnaeus" or "Apis mellifica-Linnaeus".
+- One that was saved before this check was added.
+
+**Leave out a subgenus, "cf." and "sp." too.** "Bombus (Pyrobombus) pratorum" and "Apis cf. mellifera" get 400. But a subgenus without its brackets, or "cf" or "sp" without its dot, makes another name, as an author can. So "Bombus Pyrobombus pratorum" and "Apis cf mellifera" are accepted, and have nothing to do with Bombus pratorum and Apis mellifera. "Apis sp" is taken for a species too.
 
 ## Bringing in a drawer's old labels
-Once the catalog is live, a **batch** adds the history of specimens and names that it has never heard of. Its records may be for any day up to today, even a closed one, and it's saved whole or not at all.
+Once the catalog is live, a **batch** adds the history of specimens and names that it has never heard of. Its records may be for any day up to today, even one that's closed, and it's saved whole or not at all.
 
-**A specimen's old labels, and a name's old rulings, can come only in the batch that first mentions it.** After that it's on record, and takes only today's records. That's so even of a name that's only used on a label, or that another gives way to. So have a curator look over a dry run's `new_names` first, for misspellings and for names whose rulings are missing. A batch can't be taken back.
+**A specimen's old labels, and a name's old rulings, can come only in the batch that first mentions it.** After that it's on record, and takes only today's records. That's so even of a name that's only used on a label, or that another gives way to. A batch can't be taken back, so send it first as a **dry run**, which saves nothing. Have a curator look over the reply's `new_names`, for misspellings and for names whose rulings are missing.
 
-This goes on from the example above:
+This goes on from the first example:
 
     records='[
       {"kind":"identification","specimen":"ENT 2","name":"Apis cerifera","date":"1920-01-01"},
@@ -60,7 +103,7 @@ This goes on from the example above:
     post /batches '{"records":'"$records"'}'
     post /citations '{"specimen":"ENT 2","date":"1940-01-01"}'
 
-The dry run saves nothing, and gets the reply that the batch would, with 200 for 201. Those print:
+The dry run gets the reply that the batch would, with the status 200 in place of 201. Those print:
 
     {"records":5,"new_names":["Apis cerifera"],"new_specimens":["ENT 2"]}
     {"records":5,"new_names":["Apis cerifera"],"new_specimens":["ENT 2"]}
@@ -73,7 +116,7 @@ A batch has 1 to 2,000 records, in up to 1 MiB. Each has a `kind`, a `date` and 
 
 A refused batch gets its first refused record's status and error, with `record`, which is that one's position from 0.
 
-A name that was already on record keeps its `since`, even if the batch mentions it earlier. So citing Apis mellifica for 1896 still gives `then: null`, though it's now in ENT 2's chain for that year. In the histories, a batch's records are credited to its sender, and have `entered`, the day on which it was saved.
+A name's history shows `since`, the date from which it's on record. A name that was already on record keeps that date, even if the batch mentions it earlier. So citing Apis mellifica for 1896 still gives `then: null`, though it's now in ENT 2's chain for that year. In the histories, a batch's records are credited to its sender, and have `entered`, the day on which it was saved.
 
 **A holotype that a batch gives to a name that was already on record is late, and that name's citations have null for it in `then`,** even for today, since a batch never changes a `then` that could already be given. A `then` shows it only if it follows an identification or a ruling from that batch or after it, such as that of the drawer's own specimen. `now` and `GET /names/:name` always have it.
 
@@ -102,12 +145,6 @@ The roles are reader, assistant, curator and admin, and each includes those befo
 The four routes that add a record also take a `date` and a `note`, and reply 201 with the record's date. To retry one or a batch safely, send an `Idempotency-Key` header, and retry within 24 hours. After that it's recorded again, and could override a later correction. NOTES.md has the smaller rules.
 
 **Only a batch has a dry run, and it's asked for in the body.** The four routes that add a record, `POST /batches`, `POST /go-live` and changing a role get 400 for any query parameter, or any field that they don't take, and change nothing.
-
-**Leave a name's author out.** A record gets 400 if a name's third word has a capital, as in "Apis mellifica Linnaeus", unless the name has no lower-case letter at all. So write a subspecies in lower case. Citations and histories ignore case. These authors aren't caught, and make another name, with rulings and a holotype of its own:
-- One in lower case, as in "Apis mellifica linnaeus".
-- One in a name that's all capitals, as in "APIS MELLIFICA LINNAEUS".
-- One that isn't the third word, as in "Apis Linnaeus" or "Apis mellifica-Linnaeus".
-- One that was saved before this check was added.
 
 ## Shutting someone out
 If a member's password has leaked, they change it with `POST /password`, which ends all of their tokens. If the thief has changed it first, an admin makes that account a reader, and the member joins again under another name. Any admin can do that to another admin.
@@ -138,6 +175,8 @@ Each either does its whole job, or fails with a message and leaves the data and 
 - A restore refuses a backup that no longer matches its checksums. A copy that was made by hand has none, and is restored as it is. If such a copy has a `data` inside it, that's a later backup, so move that out to restore it.
 
 After a restore, everything is as it was at the backup. Later records and batches are lost, so a citation of any day may get another answer than it did. Old passwords, tokens and roles come back too, so shut out again anyone who was shut out since, before they can reach the server.
+
+**If a data file is cut short after the server was killed, the server may start with records missing.** After a clean stop, it refuses to start on such a file. So if the data may have been damaged after a crash, check that your latest records are there, or restore a backup.
 
 ## Upgrading
 **Back up before you upgrade.** This build opens any earlier build's data. But once it has started on a folder, a build from before `with_holotypes` refuses that folder and leaves it as it is, so going back to one takes that backup. Don't force it with the `go-back:` line that its log offers, since its batches could then change final answers.
