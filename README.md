@@ -183,55 +183,68 @@ After a restore, everything is as it was at the backup. Later records and batche
 
 Earlier builds shut out those from before `with_holotypes` only once they had saved a batch. If you went back before that, and a batch there gave an old name a holotype, it isn't marked as late. It counts in `then` from its date, even where a final answer had null before. That can't be told from the data, so the changed answer stands.
 
-## How we know that it works
-A day is **closed** once it can take no more records, except in a batch. NOTES.md says when that happens.
+## What is proved, and what is only tested
+What's **proved** holds for every input, and `stet prove --thorough` checks the proofs. What's **only tested** has been tried on many inputs, by `stet test --thorough --scripts`. What's proved **for every route** also covers any route that's added later. The first four headings are the promises in SPEC.md.
 
-**Proved for every route,** including any that's added later:
-- Following synonyms ends at an accepted name, from any name and on any date, in whatever order the history was entered.
-- A ruling is never dated before the same name's previous one.
-- No identification, ruling or holotype is edited or removed. A name has at most one holotype, and keeps it whatever is ruled.
-- Once a citation's answer is final, it stays final, never turns into a 404, and keeps the same `then`, with or without holotypes. A live catalog stays live.
+### Following synonyms always ends at an accepted name
+- This is proved for every route, from any name and on any date, in whatever order the history was entered.
+- It's also proved that sound rulings are accepted. Outside a batch, if its date is allowed (see "Records are kept as they were given"), a synonym is refused just when the name already is one, or the link would make a loop on its date or a later one. With such a date, any synonym can be reversed.
+
+### A name never has two holotypes, and keeps its own
+- It's proved for every route that a name has at most one holotype, and keeps it whatever is ruled.
+- It's proved that outside a batch, if its date is allowed, a holotype is accepted just when its name and specimen are on record by that date and the name has none.
+- The proofs rely on the store to make one change at a time, so curators who act at once are only tested.
+
+### A past citation uses only the records in force on its date
+These are proved:
+- There's an answer just when the cited name or specimen is on record. Of the records that are dated on or before the cited day, it follows the latest identification and each name's latest ruling, and within a day the last one entered.
 - The chain for a date has only names that were on record by then, unless the record that leads to one came in a batch.
-- A live catalog takes no record that's dated before the server's today, or before the day that it went live, unless it's marked as a batch's. No day is closed before it's over.
-- A record that's marked as a batch's is added only to a live catalog, has the server's today as `entered`, and isn't dated after that. It never identifies a specimen, or rules on a name, that was on record before that change.
-
-**Proved of the code that answers a citation:**
-- There's an answer just when the cited name or specimen is on record. Of the records that are dated on or before the cited day, it follows the latest identification and each name's latest ruling, and within a day the last one entered. It's final just when that day is closed.
 - An answer has holotypes just when they're asked for, with one entry for each name in the chain. An entry is never another name's holotype, nor in `then` one that's dated after the cited day.
 - In `now`, an entry is null just when the name has no holotype.
 - In `then`, an entry is null in just two cases: the name has no holotype by that day, or it has a late one and the chain follows no record from that batch or after it.
 
-**Proved of the code that adds records:**
-- In the earlier history, a record needs a date up to today, and gets that date. In a live catalog, a record outside a batch gets today's date, and is refused if it asks for another.
-- Outside a batch, a record for a closed day is refused, and so is a ruling that's dated before its name's last one. If its date passes those checks:
-  - Every identification is accepted, and so is every reversal of a synonym.
-  - A synonym is accepted unless the name already is one, or the link would make a loop on its date or a later one.
-  - A holotype is accepted just when its name and specimen are on record by its date and the name has none.
-- No day is closed until the catalog is live. After that, no ruling or identification is later than an open day, so none stands in the way of that day's record.
+It's only tested that a citation is refused if it's for the future, or until the catalog is live.
+
+### Later corrections never change that answer
+These are proved:
+- For every route, once a citation's answer is final, it stays final, never turns into a 404, and keeps the same `then`, with or without holotypes. A live catalog stays live.
+- An answer is final just when its day is closed. No day is closed until the catalog is live, and no route closes one before it's over.
+- For every route, a live catalog takes no record that's dated before the server's today, or before the day that it went live, unless it's marked as a batch's.
+- For every route, a record that's marked as a batch's is added only to a live catalog, has the server's today as `entered`, and isn't dated after that. It never identifies a specimen, or rules on a name, that was on record before that change.
 - A batch never changes the `then` of a name or specimen that was already on record, for any date, with or without holotypes, nor such a name's `since`. In its `now`, it can only turn a null into that name's holotype. A batch's holotype is marked as late just when its name was already on record.
-- Taken one at a time, a batch's record is accepted just when it isn't for the future and meets the conditions listed above for a batch. Going through the list is only tested (below).
-- An accepted record is saved as it was given, and all other records stay as they were. A refused record changes nothing. For a batch, it's only tested that each record keeps the date and note that it had in the list.
+
+It's only tested that a citation closes a past day before it's answered, which is what makes its answer final. NOTES.md lists the other ways in which a day is closed.
+
+### Records are kept as they were given
+These are proved:
+- No route edits or removes an identification, a ruling or a holotype, or dates a ruling before the same name's previous one.
+- In the earlier history, a record needs a date up to today, and gets that date. In a live catalog, a record outside a batch gets today's date, and is refused if it asks for another.
+- Outside a batch, a record for a closed day is refused, and so is a ruling that's dated before its name's last one. A date that passes these checks is allowed, and every identification with an allowed date is accepted.
+- In a live catalog, no ruling or identification is later than an open day, so none stands in the way of that day's record.
+- Taken one at a time, a batch's record is accepted just when it isn't for the future and meets the conditions listed above for a batch.
+- An accepted record is saved as it was given, and all other records stay as they were. A refused record changes nothing.
 - An accepted record puts its names on record from its date, unless they have an earlier `since` or were on record before its batch. In a live catalog, it closes the days before its date.
 - No two stored names, or specimens' numbers, differ only in their case.
 
-**Where the proofs stop:**
+Going through a batch's list is only tested: that each record is tried in turn, keeps its own date and note, and counts only the records before it. So is the rule that a refused batch, a dry run or a request with a stray query saves nothing.
+
+### Each role does only its own work
+This isn't proved, but it's tested, and the server checks it on every change. Only assistants and above identify, only curators and above rule on names and record holotypes, and only an admin makes the catalog live. Whoever lowers a role is still an admin afterwards, so there's always one.
+
+### Where the proofs stop
 - They take the store's own code on trust, and start from an empty catalog. Data that an older build saved, or that was edited by other means, isn't checked against these rules when it's loaded.
 - They take the server's clock on trust, so "today" and "over" are only as right as it is.
 - They know a name only by its spelling. "Apis mellifera linnaeus" is another name than "Apis mellifera", and can have its own holotype.
 - They cover calls that return. It isn't proved that a request never panics, or that it finishes within its limits on time and memory.
 - They don't see a request or a reply. That each route passes on the right fields, and sends what was worked out, is only tested.
 
-**Checked on every change, and tested:** only assistants and above identify, only curators and above rule on names and record holotypes, and only an admin goes live. Whoever lowers a role is still an admin afterwards, so there's always one.
-
-**Only tested:**
+### What else is only tested
+The tests also cover these jobs, which have no proofs:
 - Reading requests and writing replies, which error a refusal gets, the limits on lengths, refusing an author, and reducing what's typed to one spelling.
-- That a citation is refused until the catalog is live or if it's for the future, and closes a past day before it's answered.
-- That each of a batch's records is tried in turn, with its own date and note, and counts only the records before it in the list.
-- That a refused batch, a dry run or a request with a stray query saves nothing, and which names and specimens a batch's reply lists.
-- Who a record is credited to, and the histories of names and specimens, with their order.
+- Which names and specimens a batch's reply lists, who a record is credited to, and the histories of names and specimens, with their order.
 - Signing in and out, and changing passwords and roles. Passwords and tokens are left to the server library, and every member may read the whole catalog.
 - Callers who act at once, retries, crashes, a failing disk and a clock that's set back.
 - Backing up and restoring. The tests read the commands from this page, and make each part of them fail in turn.
 - Opening an earlier build's data, and shutting out those from before `with_holotypes`. slow/older_builds.sh tries six earlier builds, and is run by hand.
 
-src/model.tests generates histories, in any order before the catalog goes live, and day by day and in batches after it, and compares each whole answer and history with a plain model's. The scripts in test/ give the built server a chain of 2,000 synonyms, and an earlier history of 120,000 records, both out of order. Another sends it batches of 2,000 records with the longest names, and cites a chain of 3,401 with its holotypes.
+src/model.tests generates histories, in any order before the catalog goes live, and day by day and in batches after it, and compares each whole answer and history with a plain model's. The scripts in test/ give the built server a chain of 2,000 synonyms, and an earlier history of 120,000 records, both out of order. Another sends it batches of 2,000 records with the longest names, and cites a chain of 3,401 with its holotypes. One more runs this page's examples. AGENTS.md says where to find each rule's tests.
