@@ -15,19 +15,19 @@
 12. Data from every earlier build opens. Once this build has started on a folder, one from before `with_holotypes` refuses to, and leaves it usable.
 
 ## Other rules
-- When identifications disagree, the one with the latest date stands, whoever made it. The others stay in the specimen's history, and a mistake is corrected by another identification.
+- When identifications disagree, it doesn't matter who made them, so an assistant's can replace a curator's.
 - A name is on record from the earliest date of any record that mentions it, which is its `since`, and a specimen from its earliest identification. Citing one that has never been mentioned gets 404, though a batch may give that citation an answer later.
 - A name is two or three words of unaccented letters and hyphens, in up to 200 characters. A specimen's number is up to 100 printable ASCII characters, with a letter or a digit among them. Case and extra spaces are ignored in both, except that a record's name is checked for an author first. A note has up to 1,000 characters.
 - A name has no author or year, so two homonyms count as one name.
 - A name may give way to one that is itself a synonym. A name that's already a synonym needs its ruling reversed before it takes another.
 - In the earlier history, a synonym is tried against each later form of its senior's chain. If that takes over a second, which needs hundreds of thousands of links in all, it gets 422 and isn't saved. A batch follows only its own links, and has 20 seconds for all of them, while other writers wait.
 - A holotype's specimen needn't be identified as that name, may define several names, and is cited by its identification like any other.
-- A holotype is permanent, even one that was entered by mistake. There are no lectotypes or neotypes.
-- A holotype is **late** if a batch gave it to a name that was on record before that batch. A `then` has null for it, whatever the cited date, unless it follows a record that came in that batch or after it. The records that it follows are the specimen's standing identification, and the ruling in force on each name in the chain, even a reversal. A holotype that was saved by a build from before `with_holotypes` is never late.
+- There are no lectotypes or neotypes, so nothing replaces a holotype that was entered by mistake.
+- The records that can make a `then` show a late holotype are the specimen's standing identification, and the ruling in force on each name in the chain, even a reversal. A holotype that was saved by a build from before `with_holotypes` is never late.
 - A citation whose `with_holotypes` is null gets 400.
 - A cited name's `now` starts again from that name, and not from what it meant then.
 - A date means the end of that day in UTC, and records of one day apply in the order that they were entered. A date after today is refused, in a record or a citation. But a closed day can still be cited if the clock is set back to before it, so that its answers stand.
-- No day is closed until the catalog is live. Then a day is closed once there's a record for a later day, once the catalog has gone live on a later day, or once it or a later day has been cited after it ended. Outside a batch, a record for a closed day gets 409 `date_closed`. So if the clock is set back into one, those records are refused until it catches up. Only restoring a backup opens a day again.
+- In a live catalog, a day is closed once there's a record for a later day, once the catalog has gone live on a later day, or once it or a later day has been cited after it ended. Outside a batch, a record for a closed day gets 409 `date_closed`. So if the clock is set back into one, those records are refused until it catches up. Only restoring a backup opens a day again.
 - The clock is trusted. While it's ahead, a record, going live or any reader's citation can close days that haven't come. While it's behind, a record gets the wrong date if that day is still open.
 - The first citation of a past day that's still open has to save that it's closed, so it gets 507 if the disk is full.
 - A batch is judged in this order: a query, or a malformed body or record (400), its sender's role (403), `not_live`, and then each record in turn. So a malformed record is reported even if an earlier one would be refused. Within a record, `date_needed` comes first, then `already_on_record`, and then `future_date`.
@@ -35,7 +35,7 @@
 - If the server's memory is half full, a batch's reply of over 2,000 bytes isn't kept, so a retry gets 409 `already_done` instead.
 - A mistaken date in the earlier history or a batch can't be taken back, and a ruling that's dated too late shuts out that name's older ones. Restore a backup, or start again with an empty data folder.
 - There's no quota on records, and a history is sent whole. So a runaway script can fill the server's memory, or make a specimen's history too large to read: 70,000 identifications with the longest notes get 507, though citations still work.
-- Anyone may join and read the whole catalog, including notes and the names of those who made the records. Nothing checks whose a member's name is, and two may look alike, so give a role by the `id` that the person got on joining.
+- Anyone who joins can read every note, and the names of those who made the records. Nothing checks whose a member's name is, and two may look alike, so give a role by the `id` that the person got on joining.
 - A token lasts 30 days, and a member's 21st login ends the one that was used least recently. Logging out ends only the token that was sent.
 - A record whose sender's role is lowered while its body is still arriving isn't saved. It gets 403. If the body took some seconds, it gets 503 instead, or 401 for a batch.
 - A body's field that its route doesn't take gets 400 `unknown_field`. Joining, and logging in and out, ignore one. `unknown_name` always means a species name that isn't on record.
