@@ -128,6 +128,8 @@ fn Catalog.save_record(edit self, record: Record, stamp: Stamp, arrival: Arrival
     }
     :reversal(name) => {
       add_ruling(edit @rulings, name, Ruling { senior: none, stamp })
+
+      // A reversal only takes a link away, so every chain still ends.
       proof no_new_loop(old self, @rulings, name, Ruling { senior: none, stamp })
     }
     :holotype(name, specimen) =>
